@@ -1,0 +1,115 @@
+// The clay on the wheel, as a stack of rings that each hold a whole number of units.
+//
+// A ring's height isn't stored. It follows from the ring's clay and its radii, so a wall that's
+// made thinner has to rise. Lengths are in micrometers, and a unit is a cubic millimeter of wet
+// clay.
+import math { pi }
+
+const cubic_micrometers_per_unit = 1e9
+
+// A level cut through the pot. `inner` is 0 where the clay is solid.
+pub data Section { inner: Int, outer: Int } where 0 <= inner < outer
+
+pub fn Section.thickness(self) -> Int { @outer - @inner }
+
+// Ring i, counting up from the wheel, lies between sections i and i + 1. A ring with no clay has
+// no height, which makes a ledge, such as the top of the floor.
+pub type Pot {
+  pub readonly lump: Int,
+  pub readonly rings: List<Int>,
+  pub readonly trimmings: Int,
+  pub readonly sections: List<Section>,
+}
+  // The clay in the pot plus the trimmings is the starting lump.
+  claim @rings.sum() + @trimmings == @lump
+  // The sum isn't balanced by a debt.
+  claim @trimmings >= 0, every clay in @rings { clay >= 0 }
+  claim @sections.size == @rings.size + 1
+
+// Returns the clay that each micrometer of height holds, in a hollow cone between two sections.
+fn clay_per_height(bottom: Section, top: Section) -> F64 {
+  (mean_disc(bottom.outer, top.outer) - mean_disc(bottom.inner, top.inner))
+    / cubic_micrometers_per_unit
+}
+
+// Returns the mean area of a disc whose radius changes evenly from one value to the other.
+fn mean_disc(from: Int, to: Int) -> F64 { pi * F64(from * from + from * to + to * to) / 3.0 }
+
+// Returns the whole units that come closest to filling a gap, or 0 if it's filled already.
+fn clay_to_fill(gap: F64, per_height: F64) -> Int {
+  claim result >= 0
+
+  if gap <= 0.0 { return 0 }
+  (gap * per_height).round().to_int(0, Int.max_value()) else panic("a pot's size is limited")
+}
+
+// Weighs out the clay that puts each section at its height. Each ring makes up for the rounding of
+// those below it, so that errors don't add up on the way to the rim.
+pub fn Pot.filling(sections: [Section], heights: [F64]) -> Pot {
+  require sections.size >= 1, heights.size == sections.size
+  claim result.trimmings == 0, result.sections == sections
+
+  var rings = List<Int>(), reached = 0.0
+  for ring in 0..sections.size - 1 {
+    per_height = clay_per_height(sections[ring], sections[ring + 1])
+    clay = clay_to_fill(heights[ring + 1] - reached, per_height)
+    rings.push(clay)
+    reached += F64(clay) / per_height
+  }
+
+  Pot { lump: rings.sum(), rings, trimmings: 0, sections }
+}
+
+// Returns the clay that's still in the pot.
+pub fn Pot.clay(self) -> Int {
+  claim result + @trimmings == @lump
+
+  @rings.sum()
+}
+
+// Returns the height of each section above the wheel.
+pub fn Pot.heights(self) -> List<F64> {
+  var heights: List<F64> = [0.0]
+  for ring, clay in @rings {
+    heights.push(heights[ring] + F64(clay) / clay_per_height(@sections[ring], @sections[ring + 1]))
+  }
+
+  heights
+}
+
+pub fn Pot.height(self) -> F64 { @heights()[@rings.size] }
+
+// Moves the clay to new radii. Every ring keeps its own clay.
+pub fn Pot.reshaped(self, take sections: List<Section>) -> Pot {
+  require sections.size == @sections.size
+  claim result.sections == old sections
+  claim result.rings == @rings, result.trimmings == @trimmings, result.lump == @lump
+
+  Pot { ..self, sections }
+}
+
+// Cuts the pot down to new radii, and leaves its heights as they are. What's cut off becomes
+// trimmings.
+pub fn Pot.trimmed(self, take sections: List<Section>) -> Pot {
+  require sections.size == @sections.size
+  claim result.sections == old sections, result.lump == @lump
+
+  // Trimming never adds clay to a ring.
+  claim every ring, clay in result.rings { clay <= @rings[ring] }
+
+  heights = @heights()
+  var rings = @rings, trimmings = @trimmings, reached = 0.0
+  for ring in 0..rings.size {
+    (bottom, top) = (sections[ring], sections[ring + 1])
+    per_height = clay_per_height(bottom, top)
+    if bottom != @sections[ring] or top != @sections[ring + 1] {
+      cut = max(rings[ring] - clay_to_fill(heights[ring + 1] - reached, per_height), 0)
+      rings[ring] -= cut
+      trimmings += cut
+    }
+
+    reached += F64(rings[ring]) / per_height
+  }
+
+  Pot { lump: @lump, rings, trimmings, sections }
+}
