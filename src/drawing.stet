@@ -1,0 +1,32 @@
+// What the teacher asks for. Lengths are the fired pot's, in micrometers.
+import ./outline { Outline }
+
+// The share of each length that's lost from wet to fired, in thousandths.
+pub type Shrinkage = Int where 0 <= it <= 500
+
+// The share of its thickness that the wall may lose in one pull, in percent.
+pub type Share = Int where 1 <= it <= 90
+
+pub data Drawing {
+  name: Text,
+  outline: Outline,
+  wall: Int,
+  floor: Int,
+  foot: Int,  // The height of the hollow under the floor.
+  shrinkage: Shrinkage,
+  thinning: Share,
+  overhang: Int,  // The most that the wall may lean, in degrees from upright.
+  tolerance: Int,
+}
+
+// Returns how long something has to be while it's wet, to have this length once it's fired.
+pub fn Drawing.wet(self, fired: Int) -> Int { (fired * 1000).ceil_div(1000 - @shrinkage) }
+
+// Returns what every wet length is multiplied by as the pot dries and is fired.
+pub fn Drawing.fired_scale(self) -> F64 { F64(1000 - @shrinkage) / 1000.0 }
+
+// Returns the height of the floor's upper side.
+pub fn Drawing.floor_top(self) -> Int { @foot + @floor }
+
+// Writes micrometers as millimeters, to the nearest tenth.
+pub fn millimeters(length: F64) -> Text { (length / 1000.0).to_fixed(1) }

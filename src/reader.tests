@@ -1,0 +1,71 @@
+const cup = "wall 5\nshrink 12.5\n0 30\n80 40.5\n"
+
+fn mistake(text: Str) -> Text {
+  _ = read(text) catch e { return "{e.line else 0}: {e.message}" }
+  "no mistake"
+}
+
+test "what's left out takes its default" {
+  expect read(cup) == Drawing {
+    name: "Untitled pot",
+    outline: Outline([
+      Point { height: 0, radius: 30_000 },
+      Point { height: 80_000, radius: 40_500 },
+    ]),
+    wall: 5000,
+    floor: 5000,
+    foot: 5000,
+    shrinkage: 125,
+    thinning: 30,
+    overhang: 45,
+    tolerance: 500,
+  }
+}
+
+test "every setting is read, around comments, tabs and blank lines" {
+  settings =
+    " name Cup #2 \r\n\n# mm\nfloor\t7 # thick\nfoot 0\nthinning 20\noverhang 60\ntolerance 0.2"
+  expect read(cup + settings) == Drawing {
+    ..read(cup),
+    name: "Cup #2",
+    floor: 7000,
+    foot: 0,
+    thinning: 20,
+    overhang: 60,
+    tolerance: 200,
+  }
+}
+
+test "a name can't send commands to the terminal" {
+  expect read(cup + "name a\u{1b}[2J").name == "a\u{fffd}[2J"
+}
+
+test "a mistake in a line is reported with that line" {
+  expect mistake(cup + "wall 6") == "5: wall is given twice"
+  expect mistake("name a\nname b") == "2: name is given twice"
+  expect mistake("name") == "1: name needs some text after it"
+  expect mistake("wall 5 mm") == "1: wall needs one number after it, with no unit"
+  expect mistake("height 5")
+    == "1: the settings are name, wall, shrink, floor, foot, thinning, overhang, tolerance"
+  expect mistake("wall " + each("0.4", "2000.1", "5.25", "-5", "thin", "99999999999999999999"))
+    == "1: wall must be a number from 0.5 to 2000 mm, with one decimal at most"
+  expect mistake("thinning " + each("0", "91", "12.5"))
+    == "1: thinning must be a number from 1 to 90 percent, with no decimals"
+  expect mistake("0 1") == "1: radius must be a number from 2 to 2000 mm, with one decimal at most"
+  expect mistake("0") == "1: a point is a height and a radius, as in \"40 62.5\""
+  expect mistake("5 30") == "1: the first point must be at height 0"
+  expect mistake(cup + each("80 50", "79 50")) == "5: each point must be higher than the one before"
+}
+
+test "a drawing has to be complete" {
+  expect mistake("") == "0: the wall's thickness is missing, as in \"wall 5\""
+  expect mistake("wall 5") == "0: the shrinkage is missing, as in \"shrink 12\""
+  expect mistake("wall 5\nshrink 0\n0 30") == "0: the outline needs two points or more"
+  expect mistake(cup + "floor 75")
+    == "0: the foot and the floor reach the rim, so there's no wall to pull"
+}
+
+test "a damaged file is read or refused, and never crashes the reader" (at: u16, insert: Text) {
+  cut = Int(at) % cup.size
+  _ = mistake("{cup[..cut]}{insert}{cup[cut..]}")
+}
