@@ -1,7 +1,8 @@
 // Reads a drawing file, whose format is in README.md.
 import printf
+import ./curve { Mark }
 import ./drawing { Drawing }
-import ./outline { Outline, Point }
+import ./outline { Point }
 
 type Number = Decimal(1)
 
@@ -47,7 +48,7 @@ fn Measure.read(self, word: Str) -> Number {
 fn micrometers(millimeters: Number) -> Int { millimeters.units * 100 }
 
 // What the lines so far have said.
-type Draft { name: Text? = none, settings: Map<Measure, Number> = Map(), points: List<Point> = [] }
+type Draft { name: Text? = none, settings: Map<Measure, Number> = Map(), marks: List<Mark> = [] }
 
 fn Draft.add_line(edit self, line: Str) {
   // A name is the rest of its line, since it may have a # in it.
@@ -57,8 +58,9 @@ fn Draft.add_line(edit self, line: Str) {
   match words {
     [] => {}
     [word, ..] if word[0].is_letter() => @add_setting(word, words[1..])
-    [height, radius] => @add_point(height, radius)
-    else => fail refuse("a point is a height and a radius, as in \"40 62.5\"")
+    [height, radius] => @add_mark(height, radius, is_corner: false)
+    [height, radius, "corner"] => @add_mark(height, radius, is_corner: true)
+    else => fail refuse("a point is a height and a radius, as in \"40 62.5\" or \"40 62.5 corner\"")
   }
 }
 
@@ -77,29 +79,29 @@ fn Draft.add_setting(edit self, word: Str, values: [Str]) {
   @settings[measure] = measure.read(value)
 }
 
-fn Draft.add_point(edit self, height: Str, radius: Str) {
+fn Draft.add_mark(edit self, height: Str, radius: Str, is_corner: Bool) {
   point = Point {
     height: micrometers(Measure.height.read(height)),
     radius: micrometers(Measure.radius.read(radius)),
   }
 
-  if @points.last() is some(last) {
+  if @marks.last()?.point is some(last) {
     if point.height <= last.height { fail refuse("each point must be higher than the one before") }
   } else if point.height != 0 {
     fail refuse("the first point must be at height 0")
   }
 
-  @points.push(point)
+  @marks.push(Mark { point, is_corner })
 }
 
 fn Draft.finish(self) -> Drawing {
   wall = @settings.get(:wall) else fail refuse("the wall's thickness is missing, as in \"wall 5\"")
   shrink = @settings.get(:shrink) else fail refuse("the shrinkage is missing, as in \"shrink 12\"")
-  if @points.size < 2 { fail refuse("the outline needs two points or more") }
+  if @marks.size < 2 { fail refuse("the outline needs two points or more") }
 
   drawing = Drawing {
     name: @name else "Untitled pot",
-    outline: Outline(@points),
+    outline: curve.through(@marks),
     wall: micrometers(wall),
     floor: micrometers(@settings.get(:floor) else wall),
     foot: micrometers(@settings.get(:foot) else wall),

@@ -1,3 +1,5 @@
+import ./outline { Outline }
+
 const cup = "wall 5\nshrink 12.5\n0 30\n80 40.5\n"
 
 fn mistake(text: Str) -> Text {
@@ -36,6 +38,11 @@ test "every setting is read, around comments, tabs and blank lines" {
   }
 }
 
+test "the outline is smooth, except at a corner" {
+  expect read(cup + "90 60 corner\n100 30").outline.points.size > 4
+  expect read("wall 5\nshrink 0\n0 30\n90 60 corner\n100 30").outline.points.size == 3
+}
+
 test "a name can't send commands to the terminal" {
   expect read(cup + "name a\u{1b}[2J").name == "a\u{fffd}[2J"
 }
@@ -52,7 +59,8 @@ test "a mistake in a line is reported with that line" {
   expect mistake("thinning " + each("0", "91", "12.5"))
     == "1: thinning must be a number from 1 to 90 percent, with no decimals"
   expect mistake("0 1") == "1: radius must be a number from 2 to 2000 mm, with one decimal at most"
-  expect mistake("0") == "1: a point is a height and a radius, as in \"40 62.5\""
+  expect mistake(each("0", "0 30 round"))
+    == "1: a point is a height and a radius, as in \"40 62.5\" or \"40 62.5 corner\""
   expect mistake("5 30") == "1: the first point must be at height 0"
   expect mistake(cup + each("80 50", "79 50")) == "5: each point must be higher than the one before"
 }

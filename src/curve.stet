@@ -1,0 +1,85 @@
+// Joins the teacher's points with a smooth curve, as a hand would.
+//
+// Each span is a cubic that stays inside the box between its two points. So the curve never bulges
+// past what was drawn, and never turns back down.
+import ./outline { Outline, Point }
+
+// About how far the outline's straight lines may stray from the curve, in micrometers.
+const flatness = 10.0
+
+// A drawn point. The curve may turn sharply at a corner.
+pub data Mark { point: Point, is_corner: Bool }
+
+// How quickly the curve gains height and radius, for each micrometer of a span's length.
+data Heading { up: F64, out: F64 }
+
+fn heading(from: Point, to: Point) -> Heading {
+  length = from.distance_to(to)
+  Heading { up: F64(to.height - from.height) / length, out: F64(to.radius - from.radius) / length }
+}
+
+// Blends the slopes on the two sides of a point, by Steffen's method, which can't overshoot.
+fn blend_slopes(before: F64, after: F64, weight_of_before: F64) -> F64 {
+  if before * after <= 0.0 { return 0.0 }
+  blend = before * weight_of_before + after * (1.0 - weight_of_before)
+  min(blend.abs(), 2.0 * min(before.abs(), after.abs())).copysign(before)
+}
+
+// Returns the curve's heading through a mark, or none at a corner or an end.
+fn heading_through(marks: [Mark], at: Int) -> Heading? {
+  if at == 0 or at == marks.size - 1 or marks[at].is_corner { return none }
+  (below, point, above) = (marks[at - 1].point, marks[at].point, marks[at + 1].point)
+  (before, after) = (heading(below, point), heading(point, above))
+  weight = point.distance_to(above) / (below.distance_to(point) + point.distance_to(above))
+  Heading {
+    up: blend_slopes(before.up, after.up, weight),
+    out: blend_slopes(before.out, after.out, weight),
+  }
+}
+
+// Returns the heading at a span's free end that makes the span a plain parabola.
+fn free_heading(chord: Heading, other_end: Heading?) -> Heading {
+  other = other_end else chord
+  Heading { up: 2.0 * chord.up - other.up, out: 2.0 * chord.out - other.out }
+}
+
+// Evaluates the cubic that goes from one value to another, with these slopes at its ends.
+fn cubic(from: Int, to: Int, first_slope: F64, last_slope: F64, t: F64) -> Int {
+  rise = F64(to - from) * t * t * (3.0 - 2.0 * t)
+  bend = t * (1.0 - t) * (first_slope * (1.0 - t) - last_slope * t)
+  from + ((rise + bend).round().to_int() else panic("a span is finite"))
+}
+
+// Adds the points of the curve from the mark before `top`, which is there already, up to `top`.
+fn add_span(edit points: List<Point>, marks: [Mark], top: Int) {
+  (from, to) = (marks[top - 1].point, marks[top].point)
+  (chord, length) = (heading(from, to), from.distance_to(to))
+  (leaving, arriving) = (heading_through(marks, top - 1), heading_through(marks, top))
+  first = leaving else free_heading(chord, arriving)
+  last = arriving else free_heading(chord, leaving)
+
+  // A straight span stays one line, so that rounding can't change how far it leans.
+  swerve = max(
+    (first.up * chord.out - first.out * chord.up).abs(),
+    (last.up * chord.out - last.out * chord.up).abs(),
+  )
+  pieces = (0.75 * swerve * length / flatness).sqrt().ceil().to_int() else panic("a span is finite")
+
+  for piece in 1..pieces {
+    t = F64(piece) / F64(pieces)
+    height = cubic(from.height, to.height, first.up * length, last.up * length, t)
+    radius = cubic(from.radius, to.radius, first.out * length, last.out * length, t)
+
+    // Where the curve is all but level, two points can round to the same height.
+    if points[points.size - 1].height < height < to.height { points.push(Point { height, radius }) }
+  }
+
+  points.push(to)
+}
+
+// There have to be two marks or more, rising from height 0.
+pub fn through(marks: [Mark]) -> Outline {
+  var points: List<Point> = [marks[0].point]
+  for top in 1..marks.size { add_span(edit points, marks, top) }
+  Outline(points)
+}
