@@ -47,6 +47,47 @@ pub fn Outline.point_at(self, height: Int) -> Point {
   Point { height, radius: @points[top - 1].radius_toward(@points[top], height) }
 }
 
+// Returns the points that are strictly between two heights.
+pub fn Outline.points_between(self, low: Int, high: Int) -> [Point] {
+  above = @points[@points.partition_point(point => point.height <= low)..]
+  above[..above.partition_point(point => point.height < high)]
+}
+
+// Returns how far out the hollow reaches at a height, if no part of it may come closer to the
+// outline than `wall`. That's measured square to the surface, so a leaning wall is no thinner than
+// an upright one. The result is 0 or less if there's no room for a hollow.
+pub fn Outline.inner_radius(self, height: Int, wall: Int) -> Int {
+  var inner = F64(@point_at(height).radius - wall)
+  for top in @line_at(height - wall)..=@line_at(height + wall) {
+    (from, to) = (@points[top - 1], @points[top])
+    slope = F64(to.radius - from.radius) / F64(to.height - from.height)
+
+    // Roll a ball of radius `wall` along this line. It reaches farthest in from this much higher
+    // up.
+    rise = (-F64(wall) * slope / slope.hypot(1.0)).clamp(
+      F64(from.height - height),
+      F64(to.height - height),
+    )
+    if rise.abs() > F64(wall) { continue }
+    center = F64(from.radius) + slope * (F64(height - from.height) + rise)
+    inner = min(inner, center - (F64(wall * wall) - rise * rise).sqrt())
+  }
+
+  inner.round().to_int() else panic("an outline is finite")
+}
+
+test "a leaning wall is wider on the level, and a corner is rounded inside" {
+  outline = Outline([
+    Point { height: 0, radius: 90_000 },
+    Point { height: 30_000, radius: 50_000 },
+    Point { height: 60_000, radius: 90_000 },
+    Point { height: 90_000, radius: 90_000 },
+  ])
+  expect outline.inner_radius(80_000, wall: 3000) == 90_000 - 3000
+  expect outline.inner_radius(45_000, wall: 3000) == 70_000 - 5000
+  expect outline.inner_radius(31_800, wall: 3000) == 50_000 - 2400
+}
+
 test "an outline is measured along its lines" {
   outline = Outline([
     Point { height: 0, radius: 10 },

@@ -1,0 +1,37 @@
+import ./outline { Point }
+import ./reader
+import ./samples { Sample }
+
+test "the foot is hollow, the floor is solid, and the wall is as thick as it was drawn" {
+  profile = of(reader.read("wall 5\nshrink 10\nfoot 3\nfloor 7\n0 50\n100 50"))
+  var steps = profile.levels.map(level => level.section.inner)
+  steps.dedup()
+  expect steps == [45_000, 0, 45_000]
+  expect profile.levels.filter(level => level.section.inner == 0).map(level => level.height).min()
+    == 3000
+  expect profile.levels[profile.wall_start - 1].height == 10_000
+  expect profile.levels[profile.wall_start].height == 10_000
+  expect profile.levels.all(level => level.section.outer == 50_000)
+}
+
+test "between the levels too, the wall is within a tenth of its thickness" {
+  drawing = each(Sample.all).drawing()
+  profile = of(drawing)
+  outside = List.filled_by(2001, i => drawing.outline.point_at(drawing.outline.height() * i / 2000))
+  for top in profile.wall_start + 1..profile.levels.size {
+    (below, above) = (profile.levels[top - 1], profile.levels[top])
+    inside = Point {
+      height: (below.height + above.height) / 2,
+      radius: (below.section.inner + above.section.inner) / 2,
+    }
+
+    thickness = outside.map(point => point.distance_to(inside)).min() else panic("there are points")
+    expect thickness.is_near(F64(drawing.wall), F64(drawing.wall) / 10.0)
+  }
+}
+
+test "a neck that the wall would close is refused" {
+  bottle = "shrink 10\n0 40\n60 40 corner\n90 6 corner\n120 6\n"
+  expect of(reader.read(bottle + "wall 6")) fails Closed { height: 88_000..=90_000 }
+  expect of(reader.read(bottle + "wall 5.9")).levels.last()?.section.inner == 100
+}
