@@ -7,10 +7,13 @@ pub type Shrinkage = Int where 0 <= it <= 500
 // The share of its thickness that the wall may lose in one pull, in percent.
 pub type Share = Int where 1 <= it <= 90
 
+// From half a millimeter to two meters.
+pub type Wall = Int where 500 <= it <= 2_000_000
+
 pub data Drawing {
   name: Text,
   outline: Outline,
-  wall: Int,
+  wall: Wall,
   floor: Int,
   foot: Int,  // The height of the hollow under the floor.
   shrinkage: Shrinkage,

@@ -34,6 +34,17 @@ pub fn Outline.length(self) -> F64 {
   length
 }
 
+// Returns the average radius, going along the outline.
+pub fn Outline.mean_radius(self) -> F64 {
+  var total = 0.0
+  for i in 1..@points.size {
+    (from, to) = (@points[i - 1], @points[i])
+    total += from.distance_to(to) * F64(from.radius + to.radius) / 2.0
+  }
+
+  total / @length()
+}
+
 // Returns the index of the point at the top of the line that passes a height. A height beyond
 // either end gets the line at that end.
 fn Outline.line_at(self, height: Int) -> Int {
@@ -96,4 +107,5 @@ test "an outline is measured along its lines" {
   ])
   expect [0, 20, 40, 45, 50].map(height => outline.point_at(height).radius) == [10, 25, 40, 40, 40]
   expect outline.length() == 60.0 and outline.height() == 50 and outline.widest_radius() == 40
+  expect outline.mean_radius() == 27.5
 }
