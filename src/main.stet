@@ -2,6 +2,8 @@
 import cli
 import io
 import system
+import ./plan
+import ./profile
 import ./reader
 import ./report
 
@@ -14,7 +16,7 @@ Options is cli.Cli { drawing as "DRAWING" }
 
 fn run(options: Options) {
   drawing = reader.read(io.read_text(options.drawing.path()))
-  io.write_stdout(report.text(drawing))
+  io.write_stdout(report.text(plan.make(drawing)))
 }
 
 fn complain(exit_code: u8, message: Str) -> u8 {
@@ -26,6 +28,7 @@ fn main() -> u8 {
   run(options) catch e {
     return match e {
       reader.Mistake(mistake) => complain(1, "{mistake}")
+      profile.Closed(closed) => complain(1, "{closed}")
       io.Error(error) => complain(2, "{error}")
     }
   }

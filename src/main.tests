@@ -7,10 +7,42 @@ fn with_tool(scene: fn()) {
   scenarios.run(main, autostart: false, files: [("cup.txt", cup)], scene)
 }
 
+const cup_plan = """
+  Cup
+  80.0 mm tall and 80.0 mm wide, with a 5.0 mm wall, after shrinking by 12%
+
+  Start with 167,176 units of clay, about 318 g. A unit is 1 mm³, wet.
+  Lengths are in mm. No pull thins the wall by more than 30%.
+
+  Stage                Height  Width  Wall  Thinned  In the pot  Trimmings
+  Center the lump        63.7   64.8                    167,176          0
+  Open it                63.7   66.0                    167,176          0
+  Widen the floor        51.8   68.2  20.3              167,176          0
+  Pull 1 of 4            59.4   68.2  15.2    25.0%     167,176          0
+  Pull 2 of 4            70.2   68.2  11.4    25.0%     167,176          0
+  Pull 3 of 4            85.1   68.2   8.6    25.0%     167,176          0
+  Pull 4 of 4           102.5   68.2   6.6    22.3%     167,176          0
+  Rough out the shape    95.1   80.7                    167,176          0
+  Finish the shape       90.9   90.9   5.7              167,176          0
+  Trim the side          90.9   90.9   5.7              150,897     16,279
+  Hollow the foot        90.9   90.9   5.7              136,490     30,686
+  Dry and fire           80.0   80.0   5.0              136,490     30,686
+
+  """
+
 test "the plan is printed" with scenarios {
   with_tool(() => {
+    expect run_command("cup.txt") == CommandResult { stdout: cup_plan }
+  })
+}
+
+test "a pot that can't be made exits with 1" with scenarios {
+  with_tool(() => {
+    write_file("cup.txt", "wall 30\nshrink 12\n0 30\n80 30\n")
     expect run_command("cup.txt") == CommandResult {
-      stdout: "Cup\n80.0 mm tall and 80.0 mm wide, with a 5.0 mm wall, after shrinking by 12%\n",
+      exit_code: 1,
+      stderr: "wheel: the wall closes the pot at a height of 60.0 mm: "
+        + "draw it wider, thin the wall, or raise the floor above there\n",
     }
   })
 }

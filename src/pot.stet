@@ -12,6 +12,16 @@ pub data Section { inner: Int, outer: Int } where 0 <= inner < outer
 
 pub fn Section.thickness(self) -> Int { @outer - @inner }
 
+// Returns the section that's part of the way to another, for a `progress` from 0 to 1.
+pub fn Section.toward(self, goal: Section, progress: F64) -> Section {
+  inner = between(@inner, goal.inner, progress)
+  Section { inner, outer: inner + between(@thickness(), goal.thickness(), progress) }
+}
+
+fn between(from: Int, to: Int, progress: F64) -> Int {
+  from + ((F64(to - from) * progress).round().to_int() else panic("progress is from 0 to 1"))
+}
+
 // Ring i, counting up from the wheel, lies between sections i and i + 1. A ring with no clay has
 // no height, which makes a ledge, such as the top of the floor.
 pub type Pot {
@@ -78,6 +88,22 @@ pub fn Pot.heights(self) -> List<F64> {
 }
 
 pub fn Pot.height(self) -> F64 { @heights()[@rings.size] }
+
+pub fn Pot.widest_radius(self) -> Int {
+  @sections.map(section => section.outer).max() else panic("a pot has sections")
+}
+
+// Returns the share of the pot's clay that's below each section, from 0 to 1.
+pub fn Pot.shares_below(self) -> List<F64> {
+  var shares: List<F64> = [0.0], below = 0
+  total = F64(@clay())
+  for clay in @rings {
+    below += clay
+    shares.push(F64(below) / total)
+  }
+
+  shares
+}
 
 // Moves the clay to new radii. Every ring keeps its own clay.
 pub fn Pot.reshaped(self, take sections: List<Section>) -> Pot {

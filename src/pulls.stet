@@ -59,7 +59,7 @@ fn schedule(from: Int, to: Int, share: Share) -> List<Int> {
 
 // The proportions of the cylinder, at the fired size. They depend on the outline alone, which is
 // why a thinner wall can't mean fewer pulls.
-pub data Cylinder {
+data Cylinder {
   radius: Int,
   spare: Int,    // How much thicker the wall is before the first pull than after the last.
   stretch: Int,  // The radius after shaping, on average, as a percentage of this one.
@@ -67,8 +67,8 @@ pub data Cylinder {
 
 fn round_up(length: F64) -> Int { length.ceil().to_int() else panic("an outline is finite") }
 
-pub fn Cylinder.around(outline: Outline) -> Cylinder {
-  radius = max(F64(outline.points[0].radius), 0.75 * outline.mean_radius())
+fn Cylinder.around(outline: Outline) -> Cylinder {
+  radius = max(F64(outline.points[0].radius), 0.85 * outline.mean_radius())
   Cylinder {
     radius: round_up(radius),
     spare: round_up(min(0.4 * radius, outline.length() / 6.0)),
@@ -89,6 +89,13 @@ pub fn last_thickness(drawing: Drawing) -> Int {
 // Returns the wall's thickness once the lump is opened.
 pub fn first_thickness(drawing: Drawing) -> Int {
   last_thickness(drawing) + drawing.wet(Cylinder.around(drawing.outline).spare)
+}
+
+// Returns the cylinder's outer radius. That stays the same while the wall is pulled, so that the
+// floor isn't disturbed.
+pub fn outer_radius(drawing: Drawing) -> Int {
+  radius = drawing.wet(Cylinder.around(drawing.outline).radius)
+  max(radius, first_thickness(drawing) + radius / 4)  // Even a very thick wall needs a hollow.
 }
 
 // Lists the wall's thickness before the first pull, and then after each.

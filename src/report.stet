@@ -1,5 +1,10 @@
-// The plan in words, for standard output.
+// The plan in words, for standard output and for the picture's captions.
+import unicode
 import ./drawing { Drawing, millimeters }
+import ./plan { Plan, Step }
+
+// A typical throwing clay, in grams for each cubic centimeter.
+const density = 1.9
 
 pub fn describe(drawing: Drawing) -> Text {
   height = millimeters(F64(drawing.outline.height()))
@@ -9,4 +14,82 @@ pub fn describe(drawing: Drawing) -> Text {
   "{height} mm tall and {width} mm wide, with a {wall} mm wall, after shrinking by {shrinkage}%"
 }
 
-pub fn text(drawing: Drawing) -> Text { "{drawing.name}\n{describe(drawing)}\n" }
+pub fn weight(clay: Int) -> Text {
+  "about {(F64(clay) * density / 1000.0).to_fixed(0).with_commas()} g"
+}
+
+pub fn title(plan: Plan, step: Step) -> Text {
+  match step {
+    :center => "Center the lump"
+    :open => "Open it"
+    :widen => "Widen the floor"
+    :pull(pull) => "Pull {pull} of {plan.pull_count()}"
+    :rough_shape => "Rough out the shape"
+    :final_shape => "Finish the shape"
+    :trim_side => "Trim the side"
+    :trim_foot => "Hollow the foot"
+    :fire => "Dry and fire"
+  }
+}
+
+// Returns the wall's thickness after a stage, if it has just one.
+fn wall(plan: Plan, stage: Int) -> Int? {
+  match plan.stages[stage].step {
+    :center | :open | :rough_shape => none
+    :widen | :pull(_) => plan.stages[stage].pot.sections[plan.profile.wall_start].thickness()
+    :final_shape | :trim_side | :trim_foot => plan.drawing.wet(plan.drawing.wall)
+    :fire => plan.drawing.wall
+  }
+}
+
+// What a ruler would show after a stage, in millimeters, and how much a pull thinned the wall.
+pub data Readings { height: Text, width: Text, wall: Text?, thinned: Text? }
+
+pub fn readings(plan: Plan, stage: Int) -> Readings {
+  (step, pot) = (plan.stages[stage].step, plan.stages[stage].pot)
+  var thinned: Text? = none
+  if step is :pull(_)
+      and wall(plan, stage - 1) is some(before)
+      and wall(plan, stage) is some(after) {
+    thinned = "{(100.0 * F64(before - after) / F64(before)).to_fixed(1)}%"
+  }
+
+  Readings {
+    height: millimeters(pot.height() * plan.scale_at(step)),
+    width: millimeters(F64(2 * pot.widest_radius()) * plan.scale_at(step)),
+    wall: wall(plan, stage).map(thickness => millimeters(F64(thickness))),
+    thinned,
+  }
+}
+
+fn stage_table(plan: Plan) -> Text {
+  var rows: List<List<Text>> = [
+    ["Stage", "Height", "Width", "Wall", "Thinned", "In the pot", "Trimmings"],
+  ]
+  for at, stage in plan.stages {
+    measured = readings(plan, at)
+    rows.push([
+      title(plan, stage.step),
+      measured.height,
+      measured.width,
+      measured.wall else "",
+      measured.thinned else "",
+      stage.pot.clay().with_commas(),
+      stage.pot.trimmings.with_commas(),
+    ])
+  }
+
+  unicode.format_table(rows, [:left, :right, :right, :right, :right, :right, :right])
+}
+
+pub fn text(plan: Plan) -> Text {
+  """
+    {plan.drawing.name}
+    {describe(plan.drawing)}
+
+    Start with {plan.lump.with_commas()} units of clay, {weight(plan.lump)}. A unit is 1 mm³, wet.
+    Lengths are in mm. No pull thins the wall by more than {plan.drawing.thinning}%.
+
+    {stage_table(plan)}
+    """
+}

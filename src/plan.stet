@@ -1,0 +1,136 @@
+// Weighs the lump, and takes it through every stage to the fired pot.
+import ./drawing { Drawing }
+import ./forms
+import ./pot { Pot, Section }
+import ./profile { Profile }
+import ./pulls { is_allowed }
+
+// How far the first of the two shaping passes takes the wall.
+const rough_shaping = 0.55
+
+// Pulls are counted from 1.
+pub type Step =
+  | center
+  | open
+  | widen
+  | pull(Int)
+  | rough_shape
+  | final_shape
+  | trim_side
+  | trim_foot
+  | fire
+
+pub fn Step.is_trimming(self) -> Bool { self is :trim_side | :trim_foot }
+
+// A step, and the pot after it. The pot is always at its wet size, and firing only changes the
+// scale that it's measured at.
+pub data Stage { step: Step, pot: Pot }
+
+spec fn thins_within(before: [Section], after: [Section], share: Int) -> Bool {
+  before.size == after.size and every level in 0..after.size {
+    is_allowed(
+      before[level].outer - before[level].inner,
+      after[level].outer - after[level].inner,
+      share,
+    )
+  }
+}
+
+pub type Plan {
+  pub readonly drawing: Drawing,
+  pub readonly profile: Profile,
+  pub readonly lump: Int,
+  pub readonly stages: List<Stage>,
+}
+  claim @stages.size >= 1
+  // At every stage, the clay in the pot plus the trimmings is the starting lump.
+  claim every stage in @stages { stage.pot.lump == @lump }
+  // No pull thins any part of the pot by more than the teacher allows.
+  claim every i in 1..@stages.size {
+    if @stages[i].step is :pull(_) {
+      thins_within(@stages[i - 1].pot.sections, @stages[i].pot.sections, @drawing.thinning)
+    }
+  }
+  // Only trimming takes clay out of a ring, and nothing puts any in.
+  claim every i in 1..@stages.size {
+    @stages[i].step.is_trimming() or @stages[i].pot.rings == @stages[i - 1].pot.rings
+  }
+
+// Returns the pot after the last stage.
+pub fn Plan.pot(self) -> read Pot { @stages[@stages.size - 1].pot }
+
+pub fn Plan.pull_count(self) -> Int { @stages.count(stage => stage.step is :pull(_)) }
+
+// Returns what a stage's wet lengths are multiplied by, to get its real ones.
+pub fn Plan.scale_at(self, step: Step) -> F64 {
+  if step is :fire { @drawing.fired_scale() } else { 1.0 }
+}
+
+// Works back from the drawing to the clay that it needs, and centers that on the wheel.
+fn Plan.centered(drawing: Drawing) -> Plan {
+  claim if succeeds {
+    identical(result.drawing, drawing) and result.pull_count() == 0
+  }
+
+  slices = profile.of(drawing)
+  heights = slices.levels.map(level => F64(level.height) / drawing.fired_scale())
+  thrown = Pot.filling(forms.thrown(drawing, slices), heights)
+  lump = thrown.reshaped(forms.dome(thrown, pulls.outer_radius(drawing)))
+  Plan { drawing, profile: slices, lump: lump.lump, stages: [Stage { step: :center, pot: lump }] }
+}
+
+fn Plan.reshape(edit self, step: Step, sections: [Section]) {
+  require step is not :pull(_)
+  claim @pull_count() == (old self).pull_count()
+
+  @stages.push(Stage { step, pot: @pot().reshaped(sections) })
+}
+
+fn Plan.pull(edit self, number: Int, sections: [Section]) {
+  proved require thins_within(@pot().sections, sections, @drawing.thinning)
+
+  @stages.push(Stage { step: :pull(number), pot: @pot().reshaped(sections) })
+}
+
+fn Plan.trim(edit self, step: Step, sections: [Section]) {
+  require step.is_trimming()
+  claim @pull_count() == (old self).pull_count()
+
+  if sections != @pot().sections { @stages.push(Stage { step, pot: @pot().trimmed(sections) }) }
+}
+
+fn Plan.open_and_pull(edit self) {
+  claim @pull_count() == (old self).pull_count() + pulls.thicknesses(@drawing).size - 1
+
+  (outer, thicknesses) = (pulls.outer_radius(@drawing), pulls.thicknesses(@drawing))
+  @reshape(:open, forms.holed(@pot().sections, @profile.wall_start, outer - thicknesses[0]))
+  @reshape(:widen, forms.cylinder(@profile, outer, thicknesses[0]))
+  for pull in 1..thicknesses.size {
+    invariant @pull_count() == (old self).pull_count() + pull - 1
+    invariant forms.is_cylinder(@pot().sections, @profile, outer, thicknesses[pull - 1])
+
+    @pull(pull, forms.cylinder(@profile, outer, thicknesses[pull]))
+  }
+}
+
+fn Plan.shape(edit self) {
+  claim @pull_count() == (old self).pull_count()
+
+  (cylinder, thrown) = (@pot().sections, forms.thrown(@drawing, @profile))
+  rough = List.filled_by(thrown.size, level => cylinder[level].toward(thrown[level], rough_shaping))
+  @reshape(:rough_shape, rough)
+  @reshape(:final_shape, thrown)
+}
+
+pub fn make(drawing: Drawing) -> Plan {
+  claim if succeeds { identical(result.drawing, drawing) }
+  claim if succeeds { result.pull_count() == pulls.thicknesses(drawing).size - 1 }
+
+  var plan = Plan.centered(drawing)
+  plan.open_and_pull()
+  plan.shape()
+  plan.trim(:trim_side, forms.solid_footed(drawing, plan.profile))
+  plan.trim(:trim_foot, forms.finished(drawing, plan.profile))
+  plan.reshape(:fire, plan.pot().sections)
+  plan
+}
