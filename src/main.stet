@@ -29,6 +29,7 @@ fn main() -> u8 {
     return match e {
       reader.Mistake(mistake) => complain(1, "{mistake}")
       profile.Closed(closed) => complain(1, "{closed}")
+      plan.OutOfTolerance(miss) => complain(1, "{miss}")
       io.Error(error) => complain(2, "{error}")
     }
   }

@@ -28,6 +28,8 @@ const cup_plan = """
   Hollow the foot        90.9   90.9   5.7              136,490     30,686
   Dry and fire           80.0   80.0   5.0              136,490     30,686
 
+  Fired, it's within 0.01 mm of the drawing. The tolerance is 0.5 mm.
+
   """
 
 test "the plan is printed" with scenarios {

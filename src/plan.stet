@@ -1,5 +1,6 @@
 // Weighs the lump, and takes it through every stage to the fired pot.
-import ./drawing { Drawing }
+import ./drawing { Drawing, millimeters }
+import ./fit
 import ./forms
 import ./pot { Pot, Section }
 import ./profile { Profile }
@@ -122,7 +123,22 @@ fn Plan.shape(edit self) {
   @reshape(:final_shape, thrown)
 }
 
+// Returns how far the fired pot is from the drawing at most, in micrometers.
+pub fn Plan.gap(self) -> Int { fit.gap(@drawing, @profile, @pot()) }
+
+// Whole units of clay are too coarse for so slight a pot, and this is the tolerance that it needs.
+pub data OutOfTolerance { gap: Int }
+
+pub OutOfTolerance is Shown {
+  fn text(self) -> Text {
+    "in whole units of clay, this pot only comes within {millimeters(F64(@gap.round_up(100)))} mm "
+      + "of the drawing: raise the tolerance, or make it larger"
+  }
+}
+
 pub fn make(drawing: Drawing) -> Plan {
+  // This is checked on every call, and no plan that fails it is returned.
+  claim if succeeds { result.gap() <= drawing.tolerance }
   claim if succeeds { identical(result.drawing, drawing) }
   claim if succeeds { result.pull_count() == pulls.thicknesses(drawing).size - 1 }
 
@@ -132,5 +148,8 @@ pub fn make(drawing: Drawing) -> Plan {
   plan.trim(:trim_side, forms.solid_footed(drawing, plan.profile))
   plan.trim(:trim_foot, forms.finished(drawing, plan.profile))
   plan.reshape(:fire, plan.pot().sections)
+
+  gap = plan.gap()
+  if gap > drawing.tolerance { fail OutOfTolerance { gap } }
   plan
 }

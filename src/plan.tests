@@ -1,5 +1,6 @@
 import math { pi }
-import ./samples { Sample }
+import ./reader
+import ./samples { Sample, Sketch }
 
 test "a straight tube takes the clay that a hand calculation gives" {
   plan = make(Sample.tube.drawing())
@@ -49,4 +50,65 @@ test "each pull raises the wall, and trimming leaves its height alone" {
       expect after.height().is_near(before.height(), 5.0) and after.trimmings > before.trimmings
     }
   }
+}
+
+// A slow, plain measure that doesn't use `fit`: the distance from a spot to the nearest line.
+fn distance_to_lines(spot: (F64, F64), lines: [(F64, F64)]) -> F64 {
+  var nearest = F64.infinity()
+  for i in 1..lines.size {
+    (x, y) = (spot.0 - lines[i - 1].0, spot.1 - lines[i - 1].1)
+    (dx, dy) = (lines[i].0 - lines[i - 1].0, lines[i].1 - lines[i - 1].1)
+    along = if dx == 0.0 and dy == 0.0 { 0.0 } else { (x * dx + y * dy) / (dx * dx + dy * dy) }
+    share = along.clamp(0.0, 1.0)
+    nearest = min(nearest, (x - share * dx).hypot(y - share * dy))
+  }
+
+  nearest
+}
+
+fn expect_true_gap(plan: Plan) {
+  scale = 1.0 - F64(plan.drawing.shrinkage) / 1000.0
+  heights = plan.pot().heights()
+  drawn = plan.drawing.outline.points.map(point => (F64(point.radius), F64(point.height)))
+  fired = List.filled_by(heights.size, level => {
+    (F64(plan.pot().sections[level].outer) * scale, heights[level] * scale)
+  })
+
+  gap = F64(plan.gap())
+  for spot in drawn { expect distance_to_lines(spot, fired) <= gap }
+  for spot in fired { expect distance_to_lines(spot, drawn) <= gap }
+}
+
+test "everyday pots meet the tightest tolerance, by a plain measure too" {
+  plan = make(Drawing { ..each(Sample.all).drawing(), tolerance: each(100, 500) })
+  expect_true_gap(plan)
+}
+
+test "any drawing gets a true plan, unless it's closed or too slight for its tolerance" (
+  sketch: Sketch,
+) {
+  drawing = sketch.drawing()
+  plan = make(drawing) catch e {
+    // Only a wall with under 20 mm² of clay in a level cut can be out by 0.05 mm from rounding.
+    if e is OutOfTolerance(_) {
+      levels = profile.of(drawing).levels
+      expect levels.any(level => {
+        pi * F64(level.section.outer.pow(2) - level.section.inner.pow(2)) < 20e6
+      })
+    }
+
+    return
+  }
+
+  expect_true_gap(plan)
+}
+
+test "a thimble that whole units can't match is refused, with the tolerance that it needs" {
+  thimble = "wall 0.5\nshrink 0\nfoot 0\n0 2\n9 2\n"
+  expect make(reader.read(thimble + "tolerance 0.1")) fails OutOfTolerance { gap: 101..=200 }
+  expect make(reader.read(thimble + "tolerance 0.2")).gap() <= 200
+}
+
+test "the gap allows for radii that are rounded to micrometers" {
+  expect_true_gap(make(reader.read("wall 0.7\nfloor 0.6\nfoot 0\nshrink 0.1\n0 355.6\n63.7 246.3")))
 }

@@ -62,6 +62,12 @@ pub fn readings(plan: Plan, stage: Int) -> Readings {
   }
 }
 
+pub fn describe_fit(plan: Plan) -> Text {
+  gap = (F64(plan.gap().round_up(10)) / 1000.0).to_fixed(2)
+  tolerance = millimeters(F64(plan.drawing.tolerance))
+  "Fired, it's within {gap} mm of the drawing. The tolerance is {tolerance} mm."
+}
+
 fn stage_table(plan: Plan) -> Text {
   var rows: List<List<Text>> = [
     ["Stage", "Height", "Width", "Wall", "Thinned", "In the pot", "Trimmings"],
@@ -91,5 +97,7 @@ pub fn text(plan: Plan) -> Text {
     Lengths are in mm. No pull thins the wall by more than {plan.drawing.thinning}%.
 
     {stage_table(plan)}
+    {describe_fit(plan)}
+
     """
 }
