@@ -29,12 +29,27 @@ const cup_plan = """
   Dry and fire           80.0   80.0   5.0              136,490     30,686
 
   Fired, it's within 0.01 mm of the drawing. The tolerance is 0.5 mm.
+  No overhang beyond the limit of 45°.
 
   """
 
 test "the plan is printed" with scenarios {
   with_tool(() => {
     expect run_command("cup.txt") == CommandResult { stdout: cup_plan }
+  })
+}
+
+test "overhangs are flagged, and the pot is still planned" with scenarios {
+  with_tool(() => {
+    write_file("cup.txt", "wall 4\nshrink 12\noverhang 40\n0 30\n30 70 corner\n60 40")
+    outcome = run_command("cup.txt")
+    expect outcome.exit_code == 0
+    expect outcome.stdout.ends_with("""
+      Warning: 2 overhangs beyond the limit of 40°.
+        0.0 to 30.0 mm up: leans out by up to 53.2°
+        30.0 to 60.0 mm up: leans in by up to 45°
+
+      """)
   })
 }
 

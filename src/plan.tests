@@ -84,19 +84,19 @@ test "everyday pots meet the tightest tolerance, by a plain measure too" {
   expect_true_gap(plan)
 }
 
+// Only a wall with under 20 mm² of clay in a level cut can be out by 0.05 mm from rounding.
+fn is_slight(drawing: Drawing) -> Bool {
+  profile.of(drawing).levels.any(level => {
+    pi * F64(level.section.outer.pow(2) - level.section.inner.pow(2)) < 20e6
+  })
+}
+
 test "any drawing gets a true plan, unless it's closed or too slight for its tolerance" (
   sketch: Sketch,
 ) {
   drawing = sketch.drawing()
   plan = make(drawing) catch e {
-    // Only a wall with under 20 mm² of clay in a level cut can be out by 0.05 mm from rounding.
-    if e is OutOfTolerance(_) {
-      levels = profile.of(drawing).levels
-      expect levels.any(level => {
-        pi * F64(level.section.outer.pow(2) - level.section.inner.pow(2)) < 20e6
-      })
-    }
-
+    expect e is profile.Closed(_) or is_slight(drawing)
     return
   }
 

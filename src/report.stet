@@ -1,6 +1,7 @@
 // The plan in words, for standard output and for the picture's captions.
 import unicode
 import ./drawing { Drawing, millimeters }
+import ./overhang { Overhang }
 import ./plan { Plan, Step }
 
 // A typical throwing clay, in grams for each cubic centimeter.
@@ -68,6 +69,26 @@ pub fn describe_fit(plan: Plan) -> Text {
   "Fired, it's within {gap} mm of the drawing. The tolerance is {tolerance} mm."
 }
 
+// Heights are the drawing's.
+pub fn describe_overhang(flag: Overhang) -> Text {
+  (low, high) = (flag.points[0].height, flag.points[flag.points.size - 1].height)
+  side = if flag.leans_out() { "out" } else { "in" }
+  degrees = F64(flag.steepest.abs()) / 10.0
+  "{millimeters(F64(low))} to {millimeters(F64(high))} mm up: leans {side} by up to {degrees}°"
+}
+
+pub fn overhang_heading(drawing: Drawing, count: Int) -> Text {
+  found = if count == 0 { "No overhang" } else { count.with_noun("overhang", "overhangs") }
+  "{found} beyond the limit of {drawing.overhang}°"
+}
+
+fn overhang_list(drawing: Drawing) -> Text {
+  flags = overhang.find(drawing)
+  heading = overhang_heading(drawing, flags.size)
+  if flags.is_empty() { return "{heading}." }
+  "Warning: {heading}.\n{flags.map(flag => "  {describe_overhang(flag)}").join("\n")}"
+}
+
 fn stage_table(plan: Plan) -> Text {
   var rows: List<List<Text>> = [
     ["Stage", "Height", "Width", "Wall", "Thinned", "In the pot", "Trimmings"],
@@ -98,6 +119,7 @@ pub fn text(plan: Plan) -> Text {
 
     {stage_table(plan)}
     {describe_fit(plan)}
+    {overhang_list(plan.drawing)}
 
     """
 }
