@@ -1,0 +1,165 @@
+// Fills in the movement between a plan's stages. Every frame is a pot in its own right, made by
+// moving or trimming the clay of the stage before, so the clay stays true in the middle of a step.
+import ./outline { Point }
+import ./plan { Plan, Step }
+import ./pot { Pot, Section }
+
+// How long the hands take to come to the clay, or to leave it.
+const pause_ms = 250
+
+// A place on the pot's side: a level, and a share of the way up to the next.
+pub data Place { level: Int, beyond: F64 = 0.0 }
+
+pub data Frame {
+  ms: Int,  // The time since the start.
+  stage: Int,
+  pot: Pot,
+  scale: F64,    // This falls below 1 as the pot shrinks.
+  place: Place,  // Where the hands are working, or are about to.
+  is_touching: Bool,
+}
+
+// A change that travels along the pot from one level to another, with the hands in its middle.
+// `spread` is how much of that way is changing at once.
+data Sweep { from: Int, to: Int, spread: F64 }
+
+// How a step is played. With no sweep, the whole pot changes at once.
+data Pace { ms: Int, frames: Int, sweep: Sweep? = none }
+
+fn pace(plan: Plan, stage: Int) -> Pace {
+  (wall, rim) = (plan.profile.wall_start, plan.profile.levels.size - 1)
+  match plan.stages[stage].step {
+    :center => Pace { ms: 900, frames: 1 }
+    :open => Pace { ms: 1500, frames: 10, sweep: Sweep { from: rim, to: wall, spread: 0.2 } }
+    :widen => Pace { ms: 1200, frames: 6 }
+    // Pulls go by more quickly when there are many.
+    :pull(_) => Pace {
+      ms: (12_000 / plan.pull_count()).clamp(100, 1800),
+      frames: (84 / plan.pull_count()).clamp(2, 14),
+      sweep: Sweep { from: wall, to: rim, spread: 0.25 },
+    }
+    :rough_shape | :final_shape => Pace {
+      ms: 2000,
+      frames: 12,
+      sweep: Sweep { from: 0, to: rim, spread: 0.7 },
+    }
+    :trim_side => {
+      (before, after) = (plan.stages[stage - 1].pot.sections, plan.stages[stage].pot.sections)
+      var above_skirt = rim
+      while before[above_skirt - 1] == after[above_skirt - 1] { above_skirt -= 1 }
+      Pace { ms: 1800, frames: 10, sweep: Sweep { from: above_skirt, to: 0, spread: 0.3 } }
+    }
+    :trim_foot => Pace { ms: 1400, frames: 8 }
+    :fire => Pace { ms: 2000, frames: 2 }
+  }
+}
+
+// Rises smoothly from 0 to 1, and stays there on either side.
+fn ease(progress: F64) -> F64 {
+  t = progress.clamp(0.0, 1.0)
+  t * t * (3.0 - 2.0 * t)
+}
+
+// Returns the distance to each level from the foot, along the drawn outline.
+fn distances(plan: Plan) -> List<F64> {
+  points =
+    plan.profile.levels.map(level => Point { height: level.height, radius: level.section.outer })
+  var along: List<F64> = [0.0]
+  for i in 1..points.size {
+    along.push(along[i - 1] + points[i - 1].distance_to(points[i]))
+  }
+
+  along
+}
+
+// Returns how much of its change a level has made, from 0 to 1.
+fn Sweep.done_at(self, along: [F64], level: Int, progress: F64) -> F64 {
+  position = ((along[level] - along[@from]) / (along[@to] - along[@from])).clamp(0.0, 1.0)
+  ease((progress * (1.0 + @spread) - position) / @spread)
+}
+
+fn Sweep.place(self, along: [F64], progress: F64) -> Place {
+  position = (progress * (1.0 + @spread) - @spread / 2.0).clamp(0.0, 1.0)
+  distance = along[@from] + position * (along[@to] - along[@from])
+  for level in min(@from, @to)..max(@from, @to) {
+    if distance < along[level + 1] and along[level] < along[level + 1] {
+      return Place { level, beyond: (distance - along[level]) / (along[level + 1] - along[level]) }
+    }
+  }
+
+  Place { level: max(@from, @to) }
+}
+
+// The wall swells outward where the fingers are pulling it, as a real one does.
+fn swollen(section: Section, done: F64) -> Section {
+  pushed = Section {
+    inner: section.inner + section.thickness(),
+    outer: section.outer + section.thickness(),
+  }
+
+  section.toward(pushed, done * (1.0 - done))
+}
+
+// Returns the pot partway through a stage, for a `progress` from 0 to 1.
+fn pot_during(plan: Plan, stage: Int, sweep: Sweep?, along: [F64], progress: F64) -> Pot {
+  claim result.lump == plan.lump
+
+  (step, after) = (plan.stages[stage].step, plan.stages[stage].pot)
+  if stage == 0 or progress == 1.0 { return after }
+
+  before = plan.stages[stage - 1].pot
+  sections = List.filled_by(after.sections.size, level => {
+    done = if sweep is some(wave) { wave.done_at(along, level, progress) } else { ease(progress) }
+    section = before.sections[level].toward(after.sections[level], done)
+    if step is :pull(_) and section.inner > 0 { swollen(section, done) } else { section }
+  })
+
+  if step.is_trimming() { before.trimmed(sections) } else { before.reshaped(sections) }
+}
+
+fn stage_frames(plan: Plan, stage: Int, start_ms: Int, along: [F64]) -> List<Frame> {
+  claim every frame in result { frame.pot.lump == plan.lump }
+
+  Pace { ms, frames: count, sweep } = pace(plan, stage)
+  last_scale = plan.scale_at(plan.stages[stage].step)
+  pause = min(pause_ms, ms / 4)
+
+  // The hands arrive in the first two frames, and leave in the last.
+  List.filled_by(count + 3, index => {
+    tick = (index - 1).clamp(0, count)
+    progress = F64(tick) / F64(count)
+    is_touching = 1 <= index <= count + 1
+    pauses = if index == 0 { 0 } else if is_touching { 1 } else { 2 }
+    Frame {
+      ms: start_ms + pauses * pause + ms * tick / count,
+      stage,
+      pot: pot_during(plan, stage, sweep, along, progress),
+      scale: 1.0 + (last_scale - 1.0) * progress,
+      place: sweep.map(wave => wave.place(along, progress))
+        else Place { level: plan.profile.wall_start },
+      is_touching,
+    }
+  })
+}
+
+// The pot is trimmed upside down, as it is on a real wheel.
+pub fn is_upside_down(step: Step) -> Bool { step.is_trimming() }
+
+pub fn frames(plan: Plan) -> List<Frame> {
+  // In every frame, the clay in the pot plus the trimmings is the starting lump.
+  claim every frame in result { frame.pot.lump == plan.lump }
+
+  along = distances(plan)
+  var all = List<Frame>()
+  for at, stage in plan.stages {
+    var start_ms = 0
+    if all.last() is some(last) {
+      is_turned_over = is_upside_down(stage.step) != is_upside_down(plan.stages[last.stage].step)
+      start_ms = last.ms + if is_turned_over { 800 } else { 20 }
+    }
+
+    all.append(stage_frames(plan, at, start_ms, along))
+  }
+
+  all
+}

@@ -1,0 +1,43 @@
+import ./samples { Sample, Sketch }
+
+fn expect_to_follow(plan: Plan) {
+  played = frames(plan)
+  expect played[0].ms == 0 and played[0].pot == plan.stages[0].pot
+  expect played.last()?.pot == plan.pot()
+  for i in 1..played.size {
+    (before, frame) = (played[i - 1], played[i])
+    expect before.ms < frame.ms
+
+    // The clay doesn't jump from one stage to the next.
+    if frame.stage != before.stage {
+      expect frame.stage == before.stage + 1
+      expect before.pot == plan.stages[before.stage].pot and frame.pot == before.pot
+    }
+
+    if not plan.stages[frame.stage].step.is_trimming() {
+      expect frame.pot.rings == before.pot.rings
+    }
+  }
+}
+
+test "the frames pass through every stage in order" {
+  expect_to_follow(plan.make(each(Sample.all).drawing()))
+}
+
+test "so do those of any drawing" (sketch: Sketch) {
+  expect_to_follow(plan.make(sketch.drawing()) catch _ { return })
+}
+
+test "in a pull, the fingers climb, with thinned wall below them and thick wall above" {
+  tube = plan.make(Sample.tube.drawing())
+  first_pull = frames(tube).filter(frame => tube.stages[frame.stage].step is :pull(1))
+  expect first_pull.map(frame => frame.place.level).is_sorted()
+
+  (wall, rim) = (tube.profile.wall_start, tube.profile.levels.size - 1)
+  (start, halfway) = (first_pull[0], first_pull[first_pull.size / 2])
+  end = first_pull[first_pull.size - 1]
+  expect start.place.level == wall and end.place.level == rim
+  expect halfway.pot.sections[wall] == end.pot.sections[wall]
+  expect halfway.pot.sections[rim] == start.pot.sections[rim]
+  expect start.pot.height() < halfway.pot.height() < end.pot.height()
+}
