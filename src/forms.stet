@@ -14,7 +14,8 @@ pub fn dome(pot: Pot, cylinder_radius: Int) -> List<Section> {
   squat = 1000.0 * (0.35 * F64(pot.lump)).cbrt()  // The radius at which it's about as tall as that.
   radius = (0.95 * F64(cylinder_radius)).clamp(0.7 * squat, squat)
   pot.shares_below().map(share => {
-    outer = (radius * (1.0 - 0.7 * share.powi(4)).sqrt()).to_int() else panic("a lump has clay")
+    outer = (radius * (1.0 - 0.2 * share * share - 0.58 * share.powi(10)).sqrt()).to_int()
+      else panic("a lump has clay")
     Section { inner: 0, outer }
   })
 }

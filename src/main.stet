@@ -1,7 +1,8 @@
-// The command: it reads a drawing, and prints the plan for throwing it.
+// The command: it reads a drawing, prints the plan for throwing it, and saves the animation.
 import cli
 import io
 import system
+import ./picture
 import ./plan
 import ./profile
 import ./reader
@@ -10,13 +11,20 @@ import ./report
 // Plans how to throw a drawn pot from a lump of clay.
 data Options {
   drawing: cli.File,  // the pot's outline, wall thickness and shrinkage
+  picture: cli.File,  // where to save the animated SVG
 }
 
-Options is cli.Cli { drawing as "DRAWING" }
+Options is cli.Cli { drawing as "DRAWING", picture as "SVG" }
+
+data WouldOverwrite {}
 
 fn run(options: Options) {
-  drawing = reader.read(io.read_text(options.drawing.path()))
-  io.write_stdout(report.text(plan.make(drawing)))
+  (source, target) = (options.drawing.path(), options.picture.path())
+  if io.is_same_file(source, target) { fail WouldOverwrite {} }
+
+  planned = plan.make(reader.read(io.read_text(source)))
+  io.save(target, picture.draw(planned))
+  io.write_stdout(report.text(planned))
 }
 
 fn complain(exit_code: u8, message: Str) -> u8 {
@@ -30,6 +38,7 @@ fn main() -> u8 {
       reader.Mistake(mistake) => complain(1, "{mistake}")
       profile.Closed(closed) => complain(1, "{closed}")
       plan.OutOfTolerance(miss) => complain(1, "{miss}")
+      WouldOverwrite(_) => complain(2, "the picture would overwrite the drawing")
       io.Error(error) => complain(2, "{error}")
     }
   }

@@ -1,5 +1,5 @@
 // These tests run the real main on a simulated machine.
-import server/scenarios { CommandResult, run_command, write_file }
+import server/scenarios { CommandResult, read_file, run_command, write_file }
 
 const cup = "name Cup\nwall 5\nshrink 12\n0 30\n80 40\n"
 
@@ -15,8 +15,8 @@ const cup_plan = """
   Lengths are in mm. No pull thins the wall by more than 30%.
 
   Stage                Height  Width  Wall  Thinned  In the pot  Trimmings
-  Center the lump        63.7   64.8                    167,176          0
-  Open it                63.7   66.0                    167,176          0
+  Center the lump        61.7   64.8                    167,176          0
+  Open it                61.7   65.5                    167,176          0
   Widen the floor        51.8   68.2  20.3              167,176          0
   Pull 1 of 4            59.4   68.2  15.2    25.0%     167,176          0
   Pull 2 of 4            70.2   68.2  11.4    25.0%     167,176          0
@@ -33,16 +33,17 @@ const cup_plan = """
 
   """
 
-test "the plan is printed" with scenarios {
+test "the plan is printed, and the picture is saved" with scenarios {
   with_tool(() => {
-    expect run_command("cup.txt") == CommandResult { stdout: cup_plan }
+    expect run_command("cup.txt cup.svg") == CommandResult { stdout: cup_plan }
+    expect (read_file("cup.svg") else "").starts_with("<svg ")
   })
 }
 
 test "overhangs are flagged, and the pot is still planned" with scenarios {
   with_tool(() => {
     write_file("cup.txt", "wall 4\nshrink 12\noverhang 40\n0 30\n30 70 corner\n60 40")
-    outcome = run_command("cup.txt")
+    outcome = run_command("cup.txt cup.svg")
     expect outcome.exit_code == 0
     expect outcome.stdout.ends_with("""
       Warning: 2 overhangs beyond the limit of 40°.
@@ -56,7 +57,7 @@ test "overhangs are flagged, and the pot is still planned" with scenarios {
 test "a pot that can't be made exits with 1" with scenarios {
   with_tool(() => {
     write_file("cup.txt", "wall 30\nshrink 12\n0 30\n80 30\n")
-    expect run_command("cup.txt") == CommandResult {
+    expect run_command("cup.txt cup.svg") == CommandResult {
       exit_code: 1,
       stderr: "wheel: the wall closes the pot at a height of 60.0 mm: "
         + "draw it wider, thin the wall, or raise the floor above there\n",
@@ -67,14 +68,23 @@ test "a pot that can't be made exits with 1" with scenarios {
 test "a mistake in the drawing exits with 1" with scenarios {
   with_tool(() => {
     write_file("cup.txt", cup + "wall 6")
-    expect run_command("cup.txt")
+    expect run_command("cup.txt cup.svg")
       == CommandResult { exit_code: 1, stderr: "wheel: line 6: wall is given twice\n" }
+    expect read_file("cup.svg") is none
   })
 }
 
 test "a drawing that can't be read exits with 2" with scenarios {
   with_tool(() => {
-    expect run_command("x")
+    expect run_command("x cup.svg")
       == CommandResult { exit_code: 2, stderr: "wheel: \"x\": no such file or folder\n" }
+  })
+}
+
+test "the drawing is never overwritten" with scenarios {
+  with_tool(() => {
+    expect run_command("cup.txt ./cup.txt")
+      == CommandResult { exit_code: 2, stderr: "wheel: the picture would overwrite the drawing\n" }
+    expect read_file("cup.txt") == cup
   })
 }

@@ -19,10 +19,10 @@ expect_text() {
 }
 
 printf 'wall 5\nshrink 12\n0 30\n80 40\n' > cup.txt
-expect_exit 0 "$PROGRAM" cup.txt
+expect_exit 0 "$PROGRAM" cup.txt cup.svg
 expect_text out '80.0 mm tall'
 
-expect_exit 2 "$PROGRAM" missing
+expect_exit 2 "$PROGRAM" missing cup.svg
 expect_text err 'no such file or folder'
 
 expect_exit 0 "$PROGRAM" --help

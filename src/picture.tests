@@ -1,0 +1,108 @@
+// These tests read the saved SVG back, and play it as a browser would.
+import math { pi }
+import ./drawing { Drawing }
+import ./samples { Sample }
+
+// One band's animation. Each shape is x, y, x, y and so on.
+data Playback { times: List<F64>, shapes: List<List<F64>> }
+
+fn attribute(element: Str, name: Str) -> Str {
+  (element.cut_text(" {name}='").1 else panic("no {name}")).cut('\'').0
+}
+
+fn numbers(text: Str, separator: u8) -> List<F64> {
+  text.split(separator).map(word => word.to_float() else panic("{word} isn't a number"))
+}
+
+fn played_bands(picture: Str) -> List<Playback> {
+  picture.lines().filter(line => line.contains("class='band'")).map(line => Playback {
+    times: numbers(attribute(line, "keyTimes"), ';'),
+    shapes: attribute(line, "values").split(';').map(path => numbers(path[1..path.size - 1], ' ')),
+  })
+}
+
+fn Playback.shape_at(self, time: F64) -> List<F64> {
+  next = @times.partition_point(key => key <= time)
+  share = (time - @times[next - 1]) / (@times[next] - @times[next - 1])
+  (from, to) = (@shapes[next - 1], @shapes[next])
+  expect from.size == to.size  // A browser would jump otherwise.
+  List.filled_by(from.size, i => from[i] + (to[i] - from[i]) * share)
+}
+
+// Returns the volume that a shape sweeps out about the axis, by Pappus's theorem.
+fn volume(shape: [F64]) -> F64 {
+  var moment = 0.0
+  for i in 0..shape.size by 2 {
+    next = (i + 2) % shape.size
+    moment += (shape[i] + shape[next]) * (shape[i] * shape[next + 1] - shape[next] * shape[i + 1])
+  }
+
+  (pi * moment / 3.0).abs()
+}
+
+// A picture, with what it takes to measure it in millimeters and milliseconds.
+data Screening { bands: List<Playback>, loop_ms: F64, pixels_per_mm: F64 }
+
+// The scale comes from the drawing alone: the pot that's left at the end is as tall as that.
+fn screen(planned: Plan) -> Screening {
+  picture = draw(planned)
+  bands = played_bands(picture)
+  top = bands[bands.size - 1].shape_at(0.999).min() else panic("a band has corners")
+  last_line =
+    picture.lines().last_where(line => line.contains("class='band'")) else panic("no band")
+  Screening {
+    bands,
+    loop_ms: attribute(last_line, "dur").trim_suffix("ms").to_float() else panic("no duration"),
+    pixels_per_mm: -top * 1000.0 / F64(planned.drawing.outline.height()),
+  }
+}
+
+fn Screening.clay_at(self, ms: Int) -> List<F64> {
+  @bands.map(band => volume(band.shape_at(F64(ms) / @loop_ms)) / @pixels_per_mm.powi(3))
+}
+
+// Positions are rounded to a hundredth of a pixel, and a browser goes straight from frame to frame.
+fn is_about(shown: F64, clay: F64, percent: F64) -> Bool {
+  shown.is_near(clay, clay * percent / 100.0)
+}
+
+test "in every frame until the firing, the picture holds the clay that the numbers say" {
+  planned = plan.make(each(Sample.all).drawing())
+  screening = screen(planned)
+  for frame in motion.frames(planned).filter(frame => frame.scale == 1.0) {
+    expect is_about(screening.clay_at(frame.ms).sum(), F64(frame.pot.clay()), percent: 0.2)
+  }
+}
+
+test "each band keeps its own clay until the trimming, even between frames" {
+  planned = plan.make(each(Sample.all).drawing())
+  screening = screen(planned)
+  thrown = motion.frames(planned)
+      .last_where(frame => planned.stages[frame.stage].step is :final_shape)
+    else panic("every pot is shaped")
+  in_the_lump = screening.clay_at(0)
+  expect in_the_lump.size >= 8
+  for ms in 0..thrown.ms by 70 {
+    for band, clay in screening.clay_at(ms) {
+      expect is_about(clay, in_the_lump[band], percent: 3.0)
+    }
+  }
+}
+
+test "the pot at the end of the picture has the drawn outline" {
+  planned = plan.make(each(Sample.all).drawing())
+  (screening, outline) = (screen(planned), planned.drawing.outline)
+  for band in screening.bands {
+    shape = band.shape_at(0.999).map(pixels => pixels / screening.pixels_per_mm * 1000.0)
+    for i in 0..shape.size / 2 by 2 {
+      height = (-shape[i + 1]).to_int_clamped(0, outline.height())
+      expect shape[i].is_near(F64(outline.point_at(height).radius), F64(planned.drawing.tolerance))
+    }
+  }
+}
+
+test "a name can't add markup" {
+  named = Drawing { ..Sample.mug.drawing(), name: "<script>&" }
+  picture = draw(plan.make(named))
+  expect picture.contains("&lt;script&gt;&amp;") and not picture.contains("<script")
+}

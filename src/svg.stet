@@ -1,0 +1,85 @@
+// Paths and looping animations, in SVG's own terms. The picture needs no script.
+import markup
+
+// An attribute's value. It can only be made from numbers, so it's safe anywhere in markup.
+pub type Value { pub readonly text: Text }
+
+// A position in pixels, with y going down.
+pub data Pixel { x: F64, y: F64 }
+
+fn digits(number: F64, places: Int) -> Text {
+  require number.is_finite()
+
+  // Adding 0 turns -0 into 0.
+  "{number.round_to(places) + 0.0}"
+}
+
+pub fn number(value: F64) -> Value { Value { text: digits(value, 3) } }
+
+pub fn pair(at: Pixel) -> Value { Value { text: "{digits(at.x, 2)} {digits(at.y, 2)}" } }
+
+pub fn line(points: [Pixel]) -> Value {
+  Value { text: "M{points.map(at => pair(at).text).join(" ")}" }
+}
+
+pub fn polygon(points: [Pixel]) -> Value { Value { text: line(points).text + "Z" } }
+
+pub table Motion | element: Str {
+  outline        | "animate attributeName='d'"
+  opacity        | "animate attributeName='opacity'"
+  blink          | "animate attributeName='opacity' calcMode='discrete'"
+  move           | "animateTransform attributeName='transform' type='translate'"
+  turn           | "animateTransform attributeName='transform' type='rotate'"
+  grow           | "animateTransform attributeName='transform' type='scale'"
+}
+
+data Key { ms: Int, value: Value }
+
+// The values that one attribute takes, over a loop that's `loop_ms` long.
+pub type Track { loop_ms: Int, keys: List<Key> }
+
+pub fn Track.new(loop_ms: Int) -> Track { Track { loop_ms, keys: [] } }
+
+// Adds a value, later than the others. The first one holds from the start of the loop.
+pub fn Track.add(edit self, ms: Int, take value: Value) {
+  if @keys.is_empty() and ms > 0 { @keys.push(Key { ms: 0, value }) }
+
+  // A value that stays the same only needs a key at each end.
+  if @keys is [.., earlier, last] and earlier.value == value and last.value == value {
+    _ = @keys.pop()
+  }
+
+  @keys.push(Key { ms, value })
+}
+
+// Returns the value at the end, which is also what a viewer that can't animate should show.
+pub fn Track.last(self) -> Str { @keys[@keys.size - 1].value.text }
+
+// Returns the element that plays the track. The last value holds to the end of the loop.
+pub fn Track.play(self, motion: Motion) -> Html {
+  var values = @keys.map(key => key.value.text).join(";")
+  var times = @keys.map(key => digits(F64(key.ms) / F64(@loop_ms), 6)).join(";")
+  if @keys[@keys.size - 1].ms < @loop_ms {
+    values += ";{@last()}"
+    times += ";1"
+  }
+
+  // A template won't fill in `values`, since that could set a link. These are only numbers.
+  markup.any_html(
+    "<{motion.element} dur='{@loop_ms}ms' repeatCount='indefinite' keyTimes='{times}' values='{values}'/>"
+  )
+}
+
+test "a track fills its loop, and drops the keys that say nothing" {
+  var track = Track(1000)
+  for (ms, value) in [(100, 0.0), (200, -0.0001), (300, 0.5), (400, 0.5), (500, 0.5), (750, 1.0)] {
+    track.add(ms, number(value))
+  }
+
+  expect track.last() == "1"
+  expect track.play(:opacity).text()
+    == "<animate attributeName='opacity' dur='1000ms' repeatCount='indefinite' "
+      + "keyTimes='0;0.2;0.3;0.5;0.75;1' values='0;0;0.5;0.5;1;1'/>"
+}
+
+expect polygon([Pixel { x: 0.0, y: -1.256 }, Pixel { x: 30.004, y: 2.0 }]).text == "M0 -1.26 30 2Z"
