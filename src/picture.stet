@@ -1,6 +1,7 @@
 // Lays out the animated SVG.
 import markup
 import ./cutaway { View }
+import ./hands
 import ./motion { Frame }
 import ./plan { Plan }
 import ./report
@@ -40,13 +41,14 @@ pub fn draw(plan: Plan) -> Text {
   page: Html = """
     <svg xmlns='http://www.w3.org/2000/svg' viewBox='0 0 960 740' font-family='system-ui, sans-serif' font-size='14' fill='#3b2a20'>
     <title>{plan.drawing.name}, from the lump to the fired pot</title>
-    <defs>{cutaway.shading()}</defs>
+    <defs>{cutaway.shading()}{hands.shading}</defs>
     <rect width='960' height='740' fill='#faf5ec'/>
     <text x='28' y='44' font-size='26' font-weight='700'>{plan.drawing.name}</text>
     <text x='28' y='68' fill='#76655a'>{report.describe(plan.drawing)}</text>
     <g id='wheel' transform='translate(315 545)'>
     {wheel((F64(widest) * zoom).round() + 60.0)}
     {cutaway.animated(views, cutaway.bands(plan), loop_ms)}
+    {hands.animated(plan, frames, views, loop_ms)}
     </g>
     </svg>
 

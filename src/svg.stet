@@ -40,6 +40,8 @@ pub type Track { loop_ms: Int, keys: List<Key> }
 
 pub fn Track.new(loop_ms: Int) -> Track { Track { loop_ms, keys: [] } }
 
+pub fn Track.is_empty(self) -> Bool { @keys.is_empty() }
+
 // Adds a value, later than the others. The first one holds from the start of the loop.
 pub fn Track.add(edit self, ms: Int, take value: Value) {
   if @keys.is_empty() and ms > 0 { @keys.push(Key { ms: 0, value }) }

@@ -1,0 +1,31 @@
+import ./samples { Sample }
+
+test "in a pull, the fingertips are on the two sides of the wall" {
+  tube = plan.make(Sample.tube.drawing())
+  for frame in motion.frames(tube).filter(frame => tube.stages[frame.stage].step is :pull(_)) {
+    view = View.of(tube, frame, zoom: 0.002)
+    inner = pose(tube, frame, view, :inner_finger) else panic("a pull takes two fingers")
+    outer = pose(tube, frame, view, :outer_finger) else panic("a pull takes two fingers")
+    (left, right) = (view.inside[frame.place.level], view.outside[frame.place.level])
+    expect inner.tip.x < left.x and right.x < outer.tip.x
+    expect (inner.tip.x - left.x).hypot(inner.tip.y - left.y) < 2.0 * tip_radius
+    expect (outer.tip.x - right.x).hypot(outer.tip.y - right.y) < 2.0 * tip_radius
+  }
+}
+
+test "fingers throw, the tool trims, and nothing touches the pot in the kiln" {
+  planned = plan.make(each(Sample.all).drawing())
+  for frame in motion.frames(planned) {
+    view = View.of(planned, frame, zoom: 0.001)
+    step = planned.stages[frame.stage].step
+    expected: List<Hand> = if step is :fire {
+      []
+    } else if step.is_trimming() {
+      [:tool]
+    } else {
+      [:inner_finger, :outer_finger]
+    }
+
+    expect Hand.all.filter(hand => pose(planned, frame, view, hand) is not none) == expected
+  }
+}
