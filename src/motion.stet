@@ -142,6 +142,11 @@ fn stage_frames(plan: Plan, stage: Int, start_ms: Int, along: [F64]) -> List<Fra
   })
 }
 
+// Returns when a stage begins.
+pub fn start_of(frames: [Frame], stage: Int) -> Int {
+  frames[frames.partition_point(frame => frame.stage < stage)].ms
+}
+
 // The pot is trimmed upside down, as it is on a real wheel.
 pub fn is_upside_down(step: Step) -> Bool { step.is_trimming() }
 

@@ -1,6 +1,7 @@
 // Lays out the animated SVG.
 import markup
 import ./cutaway { View }
+import ./guide
 import ./hands
 import ./motion { Frame }
 import ./plan { Plan }
@@ -48,6 +49,7 @@ pub fn draw(plan: Plan) -> Text {
     <g id='wheel' transform='translate(315 545)'>
     {wheel((F64(widest) * zoom).round() + 60.0)}
     {cutaway.animated(views, cutaway.bands(plan), loop_ms)}
+    {guide.animated(plan, frames, zoom, loop_ms)}
     {hands.animated(plan, frames, views, loop_ms)}
     </g>
     </svg>

@@ -101,6 +101,12 @@ test "the pot at the end of the picture has the drawn outline" {
   }
 }
 
+test "each overhang is marked on the wet guide and on the fired one" {
+  vase = Sample.vase.drawing()
+  expect draw(plan.make(vase)).count("class='overhang'") == 2 * 3  // Foot, shoulder and lip.
+  expect draw(plan.make(Drawing { ..vase, overhang: 60 })).count("class='overhang'") == 0
+}
+
 test "a name can't add markup" {
   named = Drawing { ..Sample.mug.drawing(), name: "<script>&" }
   picture = draw(plan.make(named))

@@ -72,6 +72,21 @@ pub fn Track.play(self, motion: Motion) -> Html {
   )
 }
 
+// Shows something from one time in the loop until another.
+pub fn during(from_ms: Int, until_ms: Int, loop_ms: Int, content: Html) -> Html {
+  var opacity = Track(loop_ms)
+  if from_ms > 0 { opacity.add(0, number(0.0)) }
+  opacity.add(from_ms, number(1.0))
+  if until_ms < loop_ms { opacity.add(until_ms, number(0.0)) }
+  "<g opacity='{opacity.last()}'>{opacity.play(:blink)}{content}</g>\n"
+}
+
+test "only what lasts to the end of the loop shows in a still picture" {
+  expect during(250, 500, 1000, "").text().starts_with("<g opacity='0'>")
+  expect during(250, 500, 1000, "").text().contains("keyTimes='0;0.25;0.5;1' values='0;1;0;0'")
+  expect during(500, 1000, 1000, "").text().starts_with("<g opacity='1'>")
+}
+
 test "a track fills its loop, and drops the keys that say nothing" {
   var track = Track(1000)
   for (ms, value) in [(100, 0.0), (200, -0.0001), (300, 0.5), (400, 0.5), (500, 0.5), (750, 1.0)] {

@@ -1,0 +1,59 @@
+// Draws the teacher's outline as a dashed guide, with its overhangs marked in red.
+import markup
+import ./motion { Frame }
+import ./outline { Point }
+import ./overhang { Overhang }
+import ./plan { Plan }
+import ./svg { Pixel }
+
+pub const warning_color = "#d01f2e"
+
+// An overhang's number, to match its mark with its description.
+pub fn badge(number: Int, at: Pixel) -> Html {
+  """
+    <g transform='translate({svg.pair(at).text})'><circle r='9' fill='{warning_color}'/><text y='4' text-anchor='middle' font-size='11' font-weight='700' fill='#fff'>{number}</text></g>
+    """
+}
+
+// Places points on the left of the axis, which is the side that the hands aren't on.
+fn on_the_left(points: [Point], zoom: F64) -> List<Pixel> {
+  points.map(point => Pixel { x: -F64(point.radius) * zoom, y: -F64(point.height) * zoom })
+}
+
+// The mark runs just outside the outline, so that it doesn't hide the wall.
+fn mark(number: Int, flag: Overhang, zoom: F64) -> Html {
+  line = on_the_left(flag.points, zoom)
+  (first, last) = (line[0], line[line.size - 1])
+  length = (last.x - first.x).hypot(last.y - first.y)
+  away = Pixel { x: (last.y - first.y) / length, y: (first.x - last.x) / length }
+  shifted = line.map(at => Pixel { x: at.x + 5.0 * away.x, y: at.y + 5.0 * away.y })
+  label = Pixel {
+    x: (first.x + last.x) / 2.0 + 24.0 * away.x,
+    y: min((first.y + last.y) / 2.0 + 24.0 * away.y, -10.0),
+  }
+
+  """
+    <path class='overhang' d='{svg.line(shifted).text}' fill='none' stroke='{warning_color}' stroke-width='3.5' stroke-linecap='round' stroke-linejoin='round'/>{badge(number, label)}
+    """
+}
+
+fn drawn_outline(plan: Plan, zoom: F64) -> Html {
+  side = svg.line(on_the_left(plan.drawing.outline.points, zoom)).text
+  flags = overhang.find(plan.drawing)
+  marks = List.filled_by(flags.size, at => mark(at + 1, flags[at], zoom))
+  """
+    <g fill='none' stroke='#5d4c41' stroke-width='1.2' stroke-dasharray='5 4'><path d='{side}'/><path d='{side}' transform='scale(-1 1)'/></g>{marks}
+    """
+}
+
+// The guide is at its wet size while the pot is thrown. It comes back at its true size for the
+// firing, and the pot shrinks into it.
+pub fn animated(plan: Plan, frames: [Frame], zoom: F64, loop_ms: Int) -> List<Html> {
+  thrown = frames.last_where(frame => plan.stages[frame.stage].step is :final_shape)
+    else panic("every pot is shaped")
+  firing_ms = motion.start_of(frames, plan.stages.size - 1)
+  [
+    svg.during(0, thrown.ms, loop_ms, drawn_outline(plan, zoom / plan.drawing.fired_scale())),
+    svg.during(firing_ms, loop_ms, loop_ms, drawn_outline(plan, zoom)),
+  ]
+}
