@@ -47,8 +47,8 @@ test "overhangs are flagged, and the pot is still planned" with scenarios {
     expect outcome.exit_code == 0
     expect outcome.stdout.ends_with("""
       Warning: 2 overhangs beyond the limit of 40°.
-        0.0 to 30.0 mm up: leans out by up to 53.2°
-        30.0 to 60.0 mm up: leans in by up to 45°
+        0.0 to 30.0 mm: leans out up to 53.2°
+        30.0 to 60.0 mm: leans in up to 45°
 
       """)
   })

@@ -4,6 +4,7 @@ import ./cutaway { View }
 import ./guide
 import ./hands
 import ./motion { Frame }
+import ./panel
 import ./plan { Plan }
 import ./report
 
@@ -37,6 +38,7 @@ pub fn draw(plan: Plan) -> Text {
   loop_ms = frames[frames.size - 1].ms + closing_ms
   zoom = zoom_to_fit(frames)
   views = frames.map(frame => View.of(plan, frame, zoom))
+  bands = cutaway.bands(plan)
   widest = frames.map(frame => frame.pot.widest_radius()).max() else panic("a plan has frames")
 
   page: Html = """
@@ -46,12 +48,15 @@ pub fn draw(plan: Plan) -> Text {
     <rect width='960' height='740' fill='#faf5ec'/>
     <text x='28' y='44' font-size='26' font-weight='700'>{plan.drawing.name}</text>
     <text x='28' y='68' fill='#76655a'>{report.describe(plan.drawing)}</text>
-    <g id='wheel' transform='translate(315 545)'>
+    <text x='28' y='88' fill='#76655a'>{report.describe_fit(plan)}</text>
+    <g id='wheel' transform='translate(311 555)'>
     {wheel((F64(widest) * zoom).round() + 60.0)}
-    {cutaway.animated(views, cutaway.bands(plan), loop_ms)}
+    {cutaway.animated(views, bands, loop_ms)}
     {guide.animated(plan, frames, zoom, loop_ms)}
     {hands.animated(plan, frames, views, loop_ms)}
     </g>
+    <rect x='622' y='86' width='322' height='520' rx='10' fill='#fffdf8' stroke='#e3d8c8'/>
+    <g transform='translate(638 118)'>{panel.animated(plan, frames, bands, loop_ms)}</g>
     </svg>
 
     """

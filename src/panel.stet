@@ -1,0 +1,123 @@
+// The column beside the wheel: the stage, the clay's account and the overhangs. Positions are from
+// its top left.
+import markup
+import ./cutaway { Band }
+import ./guide
+import ./motion { Frame }
+import ./overhang
+import ./plan { Plan, Step }
+import ./report
+import ./svg { Pixel, Track }
+
+const width = 290.0
+const trimmings_color = "#a39a90"
+
+// There's room for this many overhangs. The printed plan lists them all.
+const listed_overhangs = 4
+
+fn advice(step: Step) -> Str {
+  match step {
+    :center => "Hold still until it runs true."
+    :open => "Press down, and stop at the floor."
+    :widen => "Draw the clay out toward you."
+    :pull(_) => "Pinch low, and rise steadily."
+    :rough_shape => "Ease the wall toward the line."
+    :final_shape => "Follow the line up to the rim."
+    :trim_side => "Leather-hard: cut the skirt away."
+    :trim_foot => "Cut outward, and leave a ring."
+    :fire => "It shrinks into the drawing."
+  }
+}
+
+fn row(y: Int, label: Str, value: Str) -> Html {
+  "<text y='{y}' fill='#76655a'>{label}</text><text x='{width}' y='{y}' text-anchor='end'>{value}</text>"
+}
+
+fn caption(plan: Plan, stage: Int) -> Html {
+  (step, measured) = (plan.stages[stage].step, report.readings(plan, stage))
+  var rows: List<Html> = [
+    row(58, "Height after it", "{measured.height} mm"),
+    row(80, "Width", "{measured.width} mm"),
+  ]
+  if measured.wall is some(wall) { rows.push(row(102, "Wall", "{wall} mm")) }
+  if measured.thinned is some(share) {
+    rows.push(row(124, "Thinned by", "{share} (limit {plan.drawing.thinning}%)"))
+  }
+
+  "<text font-size='21' font-weight='700'>{report.title(plan, step)}</text><text y='24' font-style='italic'>{advice(step)}</text>{rows}"
+}
+
+fn captions(plan: Plan, frames: [Frame], loop_ms: Int) -> List<Html> {
+  List.filled_by(plan.stages.size, stage => {
+    end = if stage + 1 < plan.stages.size { motion.start_of(frames, stage + 1) } else { loop_ms }
+    svg.during(motion.start_of(frames, stage), end, loop_ms, caption(plan, stage))
+  })
+}
+
+// A bar as long as the lump, which has each band's clay, and the trimmings at its left end.
+fn clay_bar(plan: Plan, frames: [Frame], bands: [Band], loop_ms: Int) -> Html {
+  var parts = List<Html>()
+  for band in bands {
+    // Each part runs to the right end, and the next covers what isn't its own.
+    var track = Track(loop_ms)
+    for frame in frames {
+      left = width * F64(frame.pot.trimmings + frame.pot.rings[..band.start].sum()) / F64(plan.lump)
+      corners = [(left, 196.0), (width, 196.0), (width, 216.0), (left, 216.0)]
+      track.add(frame.ms, svg.polygon(corners.map(((x, y)) => Pixel { x, y })))
+    }
+
+    parts.push("<path fill='{band.color.cut}' d='{track.last()}'>{track.play(:outline)}</path>")
+  }
+
+  "<rect y='196' width='{width}' height='20' fill='{trimmings_color}'/>{parts}"
+}
+
+// The figures change with each frame of the trimming.
+fn account(frames: [Frame], loop_ms: Int) -> List<Html> {
+  var figures = List<Html>(), since_ms = 0
+  for at, frame in frames {
+    next = frames.get(at + 1)
+    if next?.pot.trimmings == frame.pot.trimmings { continue }
+    until_ms = next?.ms else loop_ms
+    rows = [
+      row(240, "In the pot", frame.pot.clay().with_commas()),
+      row(262, "+ Trimmings", frame.pot.trimmings.with_commas()),
+    ]
+    figures.push(svg.during(since_ms, until_ms, loop_ms, Html.join(rows)))
+    since_ms = until_ms
+  }
+
+  figures
+}
+
+fn overhangs(plan: Plan) -> Html {
+  flags = overhang.find(plan.drawing)
+  var lines = List<Html>()
+  for at, flag in flags.first_items(listed_overhangs) {
+    y = 388.0 + 23.0 * F64(at)
+    lines.push(guide.badge(at + 1, Pixel { x: 9.0, y: y - 4.0 }))
+    lines.push("<text x='24' y='{y}' font-size='11.5'>{report.describe_overhang(flag)}</text>")
+  }
+
+  if flags.size > listed_overhangs {
+    lines.push(
+      "<text x='24' y='478' font-size='11.5'>and {flags.size - listed_overhangs} more, in the printed plan</text>"
+    )
+  }
+
+  color = if flags.is_empty() { "#4d7038" } else { guide.warning_color }
+  "<text y='362' font-size='13' font-weight='700' fill='{color}'>{report.overhang_heading(plan.drawing, flags.size)}</text>{lines}"
+}
+
+pub fn animated(plan: Plan, frames: [Frame], bands: [Band], loop_ms: Int) -> Html {
+  """
+    {captions(plan, frames, loop_ms)}
+    <path d='M0 150H{width}M0 330H{width}M170 271H{width}' stroke='#d9cdbd'/>
+    <text y='182' font-size='13' font-weight='700'>Clay, in units of 1 mm³</text>
+    {clay_bar(plan, frames, bands, loop_ms)}
+    {account(frames, loop_ms)}
+    {row(290, "= The lump", plan.lump.with_commas())}
+    {row(310, "", report.weight(plan.lump))}
+    {overhangs(plan)}
+    """
+}
