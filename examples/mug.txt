@@ -4,6 +4,7 @@ shrink 15
 floor 5
 foot 3
 thinning 25
+overhang 60
 
 0    35
 3    35  corner

@@ -60,12 +60,12 @@ pub fn View.of(plan: Plan, frame: Frame, zoom: F64) -> View {
   view
 }
 
-pub fn View.cut_face(self, band: Band) -> Value {
+fn View.cut_face(self, band: Band) -> Value {
   svg.polygon(@outside[band.start..band.end + 1] + @inside[band.start..band.end + 1].reversed())
 }
 
 // This reaches just past the axis, so that no seam shows between the halves.
-pub fn View.far_wall(self, band: Band) -> Value {
+fn View.far_wall(self, band: Band) -> Value {
   ends = [band.end, band.start].map(level => Pixel { x: -0.5, y: @inside[level].y })
   svg.polygon(@inside[band.start..band.end + 1] + ends)
 }
@@ -75,6 +75,14 @@ pub fn shading() -> Html {
   Html.join(Color.all.map(color => """
     <linearGradient id='{color.name}'><stop offset='0.2' stop-color='{color.lit}'/><stop offset='1' stop-color='{color.shaded}'/></linearGradient>
     """))
+}
+
+pub fn still(view: View, layers: [Band]) -> Html {
+  walls: List<Html> =
+    layers.map(band => "<path fill='url(#{band.color.name})' d='{view.far_wall(band).text}'/>")
+  faces: List<Html> =
+    layers.map(band => "<path fill='{band.color.cut}' d='{view.cut_face(band).text}'/>")
+  "{walls}<g transform='scale(-1 1)'>{walls}{faces}</g>{faces}"
 }
 
 pub fn animated(views: [View], layers: [Band], loop_ms: Int) -> Html {

@@ -36,7 +36,7 @@ fn row(y: Int, label: Str, value: Str) -> Html {
 fn caption(plan: Plan, stage: Int) -> Html {
   (step, measured) = (plan.stages[stage].step, report.readings(plan, stage))
   var rows: List<Html> = [
-    row(58, "Height after it", "{measured.height} mm"),
+    row(58, "Aim for a height of", "{measured.height} mm"),
     row(80, "Width", "{measured.width} mm"),
   ]
   if measured.wall is some(wall) { rows.push(row(102, "Wall", "{wall} mm")) }

@@ -7,6 +7,7 @@ import ./motion { Frame }
 import ./panel
 import ./plan { Plan }
 import ./report
+import ./strip
 
 // The room for the pot, in pixels above the wheel head and to each side of its axis.
 const headroom = 405.0
@@ -57,6 +58,7 @@ pub fn draw(plan: Plan) -> Text {
     </g>
     <rect x='622' y='86' width='322' height='520' rx='10' fill='#fffdf8' stroke='#e3d8c8'/>
     <g transform='translate(638 118)'>{panel.animated(plan, frames, bands, loop_ms)}</g>
+    <g transform='translate(480 706)'>{strip.animated(plan, frames, bands, zoom, loop_ms)}</g>
     </svg>
 
     """

@@ -1,0 +1,55 @@
+// A row of small stills under the wheel, so that the whole plan shows at a glance, or on paper.
+// Positions are from the middle of the line that they stand on.
+import markup
+import ./cutaway { Band, View }
+import ./motion { Frame }
+import ./plan { Plan, Step }
+import ./report
+import ./svg
+
+const spacing = 102.0
+
+// A still's size beside the animation's.
+const reduction = 0.19
+
+// If there are more pulls than this, the stills are spread among them, ending with the last.
+const max_pulls = 4
+
+// Returns none for a stage that has no still.
+fn label(step: Step, pull_count: Int, is_last_cut: Bool = false) -> Text? {
+  match step {
+    :center => "Lump"
+    :widen => "Opened"
+    :pull(pull) if pull * max_pulls / pull_count > (pull - 1) * max_pulls / pull_count =>
+      "Pull {pull}"
+    :final_shape => "Shaped"
+    :trim_side | :trim_foot if is_last_cut => "Trimmed"
+    :fire => "Fired"
+    :open | :pull(_) | :rough_shape | :trim_side | :trim_foot => none
+  }
+}
+
+// Each still lights up while the animation is on its way there.
+pub fn animated(plan: Plan, frames: [Frame], bands: [Band], zoom: F64, loop_ms: Int) -> List<Html> {
+  pull_count = plan.pull_count()
+  var labels = List<(Int, Text)>()
+  for at, stage in plan.stages {
+    is_last_cut = at == plan.stages.size - 2
+    if label(stage.step, pull_count, is_last_cut) is some(name) { labels.push((at, name)) }
+  }
+
+  var stills = List<Html>(), since_ms = 0
+  for at, (stage, name) in labels {
+    last = frames.partition_point(frame => frame.stage <= stage) - 1
+    until_ms = frames.get(last + 1)?.ms else loop_ms
+    light: Html =
+      "<rect x='-49' y='-88' width='98' height='114' rx='8' fill='#fffdf8' stroke='#c9b79e'/>"
+    x = spacing * (F64(at) - F64(labels.size - 1) / 2.0)
+    stills.push("""
+      <g transform='translate({x} 0)'>{svg.during(since_ms, until_ms, loop_ms, light)}{cutaway.still(View.of(plan, frames[last], zoom * reduction), bands)}<text y='18' text-anchor='middle' font-size='12'>{name}</text></g>
+      """)
+    since_ms = until_ms
+  }
+
+  stills
+}
