@@ -1,7 +1,7 @@
 // These tests read the saved SVG back, and play it as a browser would.
 import math { pi }
 import ./drawing { Drawing }
-import ./samples { Sample }
+import ./samples { Sample, Sketch }
 
 // One band's animation. Each shape is x, y, x, y and so on.
 data Playback { times: List<F64>, shapes: List<List<F64>> }
@@ -111,4 +111,21 @@ test "a name can't add markup" {
   named = Drawing { ..Sample.mug.drawing(), name: "<script>&" }
   picture = draw(plan.make(named))
   expect picture.contains("&lt;script&gt;&amp;") and not picture.contains("<script")
+}
+
+test "any pot that can be planned can be drawn, and stays in its part of the picture" (
+  sketch: Sketch,
+) {
+  set_time_limit(120s)
+  planned = plan.make(sketch.drawing()) catch _ { return }
+  for band in played_bands(draw(planned)) {
+    expect band.times[0] == 0.0 and band.times.last() == 1.0 and band.times.is_sorted()
+    expect band.times.size == band.shapes.size
+    for shape in band.shapes {
+      expect shape.size == band.shapes[0].size
+      for i in 0..shape.size by 2 {
+        expect 0.0 <= shape[i] <= elbow_room and -headroom <= shape[i + 1] <= 0.0
+      }
+    }
+  }
 }
