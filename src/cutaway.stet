@@ -16,8 +16,27 @@ pub table Color | cut: Str  | lit: Str  | shaded: Str {
 
 const band_count = 10
 
-// The rings from `start` up to `end`, but not including it.
-pub data Band { start: Int, end: Int, color: Color }
+// A pot with more levels than this has more detail than the picture has pixels for.
+const max_levels = 800
+
+// `levels` are the ones that its outline goes through, from its bottom to its top.
+pub data Band { levels: List<Int>, color: Color }
+
+// Returns the levels from `start` to `end`. In a very detailed pot, it leaves out those that are
+// within half a pixel's height of both their neighbors, or the file could grow to gigabytes.
+fn levels_to_draw(plan: Plan, start: Int, end: Int) -> List<Int> {
+  levels = plan.profile.levels
+  grain = if levels.size > max_levels { plan.drawing.outline.height() / max_levels } else { 0 }
+  var drawn: List<Int> = [start]
+  for level in start + 1..end {
+    if levels[level + 1].height - levels[drawn[drawn.size - 1]].height >= grain {
+      drawn.push(level)
+    }
+  }
+
+  drawn.push(end)
+  drawn
+}
 
 // Divides the lump into layers with about the same clay in each.
 pub fn bands(plan: Plan) -> List<Band> {
@@ -31,7 +50,8 @@ pub fn bands(plan: Plan) -> List<Band> {
     }
 
     if end == start { continue }
-    layers.push(Band { start, end, color: Color.all[layers.size % Color.all.size] })
+    color = Color.all[layers.size % Color.all.size]
+    layers.push(Band { levels: levels_to_draw(plan, start, end), color })
     start = end
   }
 
@@ -39,13 +59,13 @@ pub fn bands(plan: Plan) -> List<Band> {
 }
 
 // A frame as it's seen: each section's inside and outside, on the right of the axis.
-pub data View { ms: Int, inside: List<Pixel>, outside: List<Pixel> }
+pub data View { inside: List<Pixel>, outside: List<Pixel> }
 
 // `zoom` is the pixels in a micrometer.
 pub fn View.of(plan: Plan, frame: Frame, zoom: F64) -> View {
   (heights, scale) = (frame.pot.heights(), zoom * frame.scale)
   is_upside_down = motion.is_upside_down(plan.stages[frame.stage].step)
-  var view = View { ms: frame.ms, inside: [], outside: [] }
+  var view = View { inside: [], outside: [] }
   for level, section in frame.pot.sections {
     height = if is_upside_down {
       heights[heights.size - 1] - heights[level]
@@ -61,13 +81,15 @@ pub fn View.of(plan: Plan, frame: Frame, zoom: F64) -> View {
 }
 
 fn View.cut_face(self, band: Band) -> Value {
-  svg.polygon(@outside[band.start..band.end + 1] + @inside[band.start..band.end + 1].reversed())
+  svg.polygon(
+    band.levels.map(level => @outside[level]) + band.levels.reversed().map(level => @inside[level])
+  )
 }
 
 // This reaches just past the axis, so that no seam shows between the halves.
 fn View.far_wall(self, band: Band) -> Value {
-  ends = [band.end, band.start].map(level => Pixel { x: -0.5, y: @inside[level].y })
-  svg.polygon(@inside[band.start..band.end + 1] + ends)
+  edge = band.levels.map(level => @inside[level])
+  svg.polygon(edge + [edge[edge.size - 1], edge[0]].map(end => Pixel { x: -0.5, y: end.y }))
 }
 
 // The gradients that make the far wall look round.
@@ -85,15 +107,19 @@ pub fn still(view: View, layers: [Band]) -> Html {
   "{walls}<g transform='scale(-1 1)'>{walls}{faces}</g>{faces}"
 }
 
-pub fn animated(views: [View], layers: [Band], loop_ms: Int) -> Html {
-  var walls = List<Html>(), faces = List<Html>()
-  for band in layers {
-    var wall = Track(loop_ms), face = Track(loop_ms)
-    for view in views {
-      wall.add(view.ms, view.far_wall(band))
-      face.add(view.ms, view.cut_face(band))
+pub fn animated(plan: Plan, frames: [Frame], layers: [Band], zoom: F64, loop_ms: Int) -> Html {
+  var tracks = List.filled(layers.size, (Track(loop_ms), Track(loop_ms)))
+  for frame in frames {
+    view = View.of(plan, frame, zoom)
+    for at, band in layers {
+      tracks[at].0.add(frame.ms, view.far_wall(band))
+      tracks[at].1.add(frame.ms, view.cut_face(band))
     }
+  }
 
+  var walls = List<Html>(), faces = List<Html>()
+  for at, band in layers {
+    (wall, face) = tracks[at]
     walls.push(
       "<path fill='url(#{band.color.name})' d='{wall.last()}'>{wall.play(:outline)}</path>\n"
     )

@@ -92,12 +92,12 @@ pub const shading: Html = """
   <linearGradient id='skin-edge'><stop offset='0.65' stop-color='#94603f'/><stop offset='1' stop-color='#94603f' stop-opacity='0'/></linearGradient>
   """
 
-pub fn animated(plan: Plan, frames: [Frame], views: [View], loop_ms: Int) -> List<Html> {
+pub fn animated(plan: Plan, frames: [Frame], zoom: F64, loop_ms: Int) -> List<Html> {
   var drawn = List<Html>()
   for hand in Hand.all {
     var opacity = Track(loop_ms), position = Track(loop_ms), angle = Track(loop_ms)
-    for at, frame in frames {
-      held = pose(plan, frame, views[at], hand)
+    for frame in frames {
+      held = pose(plan, frame, View.of(plan, frame, zoom), hand)
       opacity.add(
         frame.ms,
         svg.number(if held is not none and frame.is_touching { 1.0 } else { 0.0 }),

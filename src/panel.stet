@@ -61,7 +61,8 @@ fn clay_bar(plan: Plan, frames: [Frame], bands: [Band], loop_ms: Int) -> Html {
     // Each part runs to the right end, and the next covers what isn't its own.
     var track = Track(loop_ms)
     for frame in frames {
-      left = width * F64(frame.pot.trimmings + frame.pot.rings[..band.start].sum()) / F64(plan.lump)
+      before = frame.pot.trimmings + frame.pot.rings[..band.levels[0]].sum()
+      left = width * F64(before) / F64(plan.lump)
       corners = [(left, 196.0), (width, 196.0), (width, 216.0), (left, 216.0)]
       track.add(frame.ms, svg.polygon(corners.map(((x, y)) => Pixel { x, y })))
     }
@@ -76,9 +77,9 @@ fn clay_bar(plan: Plan, frames: [Frame], bands: [Band], loop_ms: Int) -> Html {
 fn account(frames: [Frame], loop_ms: Int) -> List<Html> {
   var figures = List<Html>(), since_ms = 0
   for at, frame in frames {
-    next = frames.get(at + 1)
-    if next?.pot.trimmings == frame.pot.trimmings { continue }
-    until_ms = next?.ms else loop_ms
+    is_last = at == frames.size - 1
+    if not is_last and frames[at + 1].pot.trimmings == frame.pot.trimmings { continue }
+    until_ms = if is_last { loop_ms } else { frames[at + 1].ms }
     rows = [
       row(240, "In the pot", frame.pot.clay().with_commas()),
       row(262, "+ Trimmings", frame.pot.trimmings.with_commas()),

@@ -1,6 +1,6 @@
 // Lays out the animated SVG.
 import markup
-import ./cutaway { View }
+import ./cutaway
 import ./guide
 import ./hands
 import ./motion { Frame }
@@ -38,7 +38,6 @@ pub fn draw(plan: Plan) -> Text {
   frames = motion.frames(plan)
   loop_ms = frames[frames.size - 1].ms + closing_ms
   zoom = zoom_to_fit(frames)
-  views = frames.map(frame => View.of(plan, frame, zoom))
   bands = cutaway.bands(plan)
   widest = frames.map(frame => frame.pot.widest_radius()).max() else panic("a plan has frames")
 
@@ -52,9 +51,9 @@ pub fn draw(plan: Plan) -> Text {
     <text x='28' y='88' fill='#76655a'>{report.describe_fit(plan)}</text>
     <g id='wheel' transform='translate(311 555)'>
     {wheel((F64(widest) * zoom).round() + 60.0)}
-    {cutaway.animated(views, bands, loop_ms)}
+    {cutaway.animated(plan, frames, bands, zoom, loop_ms)}
     {guide.animated(plan, frames, zoom, loop_ms)}
-    {hands.animated(plan, frames, views, loop_ms)}
+    {hands.animated(plan, frames, zoom, loop_ms)}
     </g>
     <rect x='622' y='86' width='322' height='520' rx='10' fill='#fffdf8' stroke='#e3d8c8'/>
     <g transform='translate(638 118)'>{panel.animated(plan, frames, bands, loop_ms)}</g>
