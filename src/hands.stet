@@ -62,7 +62,11 @@ fn pose(plan: Plan, frame: Frame, view: View, hand: Hand) -> Pose? {
     (:widen | :pull(_) | :rough_shape | :final_shape, :inner_finger) =>
       inside(view, frame.place, wall_start)
     (:widen | :pull(_) | :rough_shape | :final_shape, :outer_finger) => outside(view, frame.place)
-    (:trim_side, :tool) => touching(view.outside, 0, frame.place, side: -90.0)
+    // The cut can undercut the skirt, so following the surface would swing the handle into the pot.
+    (:trim_side, :tool) => Pose {
+      ..touching(view.outside, 0, frame.place, side: -90.0),
+      angle: -25.0,
+    }
     (:trim_foot, :tool) => {
       underside = plan.profile.levels.partition_point(level => level.height < plan.drawing.foot)
       pressing_down(max(view.inside[0].x - tip_radius, 0.0), view.inside[underside].y)
