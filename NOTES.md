@@ -16,3 +16,22 @@
 5. Every part of my drawing that leans beyond my limit is flagged, and nothing else is.
 6. The picture doesn't cheat: what it shows holds as much clay as the numbers say, and each colored
    band keeps its own clay until it's trimmed.
+
+## Other rules that a user would notice
+- The wall is an upright cylinder while it's pulled, and flares in two shaping passes afterward.
+- A pot gets the fewest pulls that the share allows, and they thin the wall about equally.
+- The last pull leaves the wall a little thick for shaping to stretch, but never by more than one
+  pull's share.
+- The lump includes a skirt around the lowest sixth of the wall, and the clay in the foot's hollow.
+  Both become trimmings. Nothing is allowed for slurry.
+- The lump's weight in grams assumes 1.9 g/cm³.
+- The rim is cut level, so a wall that flares widely ends in a sharp edge.
+- A foot that's too narrow for a hollow is left solid.
+- A pot is refused if its wall would close it anywhere above the floor. For a solid stem, make the
+  floor as thick as the stem is tall.
+- A lean of exactly the limit isn't flagged. Leans are rounded up to a tenth of a degree, and the
+  foot is judged like the rest. A flag's heights are the drawing's.
+- The picture lists four overhangs and counts the rest. It marks them all, as the printed plan does.
+- In a pot of over 800 slices, the picture leaves out ridges that are too fine to see. The plan and
+  its checks keep them.
+- The picture replaces any file of its name, except the drawing. A refused drawing writes nothing.
