@@ -118,7 +118,6 @@ pub proof fn thinner_pots_get_no_fewer_pulls(thin: Drawing, thick: Drawing) {
   }
 
   if thicknesses(thin) returns more and thicknesses(thick) returns fewer {
-    prove thin.wet(thin.wall) <= thick.wet(thick.wall)
     thicker_stays_thicker(
       thin.wet(thin.wall),
       thick.wet(thick.wall),
