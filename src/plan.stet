@@ -2,7 +2,7 @@
 import ./drawing { Drawing, millimeters }
 import ./fit
 import ./forms
-import ./pot { Pot, Section }
+import ./pot { Pot, Section, gains_no_clay }
 import ./profile { Profile }
 import ./pulls { is_allowed }
 
@@ -52,10 +52,14 @@ pub type Plan {
       thins_within(@stages[i - 1].pot.sections, @stages[i].pot.sections, @drawing.thinning)
     }
   }
-  // Only trimming takes clay out of a ring, and nothing puts any in.
+  // The whole lump starts on the wheel.
+  claim @stages[0].pot.trimmings == 0
+  // Only trimming takes clay out of a ring.
   claim every i in 1..@stages.size {
     @stages[i].step.is_trimming() or @stages[i].pot.rings == @stages[i - 1].pot.rings
   }
+  // Nothing puts clay into a ring, or takes it back from the trimmings.
+  claim every i in 1..@stages.size { gains_no_clay(@stages[i - 1].pot, @stages[i].pot) }
 
 // Returns the pot after the last stage.
 pub fn Plan.pot(self) -> read Pot { @stages[@stages.size - 1].pot }

@@ -36,6 +36,13 @@ pub type Pot {
   claim @trimmings >= 0, every clay in @rings { clay >= 0 }
   claim @sections.size == @rings.size + 1
 
+// Whether every ring has at most the clay that it had, and all that was trimmed stays trimmed.
+pub spec fn gains_no_clay(before: Pot, after: Pot) -> Bool {
+  after.trimmings >= before.trimmings
+    and after.rings.size == before.rings.size
+    and every ring, clay in after.rings { clay <= before.rings[ring] }
+}
+
 // Returns the clay that each micrometer of height holds, in a hollow cone between two sections.
 fn clay_per_height(bottom: Section, top: Section) -> F64 {
   (mean_disc(bottom.outer, top.outer) - mean_disc(bottom.inner, top.inner))
@@ -119,9 +126,7 @@ pub fn Pot.reshaped(self, take sections: List<Section>) -> Pot {
 pub fn Pot.trimmed(self, take sections: List<Section>) -> Pot {
   require sections.size == @sections.size
   claim result.sections == old sections, result.lump == @lump
-
-  // Trimming never adds clay to a ring.
-  claim every ring, clay in result.rings { clay <= @rings[ring] }
+  claim gains_no_clay(self, result)
 
   heights = @heights()
   var rings = @rings, trimmings = @trimmings, reached = 0.0
