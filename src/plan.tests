@@ -1,5 +1,6 @@
 import math { pi }
 import ./reader
+import ./ruler { Sides, Spot }
 import ./samples { Sample, Sketch }
 
 test "a straight tube takes the clay that a hand calculation gives" {
@@ -52,31 +53,13 @@ test "each pull raises the wall, and trimming leaves its height alone" {
   }
 }
 
-// A slow, plain measure that doesn't use `fit`: the distance from a spot to the nearest line.
-fn distance_to_lines(spot: (F64, F64), lines: [(F64, F64)]) -> F64 {
-  var nearest = F64.infinity()
-  for i in 1..lines.size {
-    (x, y) = (spot.0 - lines[i - 1].0, spot.1 - lines[i - 1].1)
-    (dx, dy) = (lines[i].0 - lines[i - 1].0, lines[i].1 - lines[i - 1].1)
-    along = if dx == 0.0 and dy == 0.0 { 0.0 } else { (x * dx + y * dy) / (dx * dx + dy * dy) }
-    share = along.clamp(0.0, 1.0)
-    nearest = min(nearest, (x - share * dx).hypot(y - share * dy))
-  }
-
-  nearest
-}
-
 fn expect_true_gap(plan: Plan) {
-  scale = 1.0 - F64(plan.drawing.shrinkage) / 1000.0
-  heights = plan.pot().heights()
-  drawn = plan.drawing.outline.points.map(point => (F64(point.radius), F64(point.height)))
-  fired = List.filled_by(heights.size, level => {
-    (F64(plan.pot().sections[level].outer) * scale, heights[level] * scale)
-  })
-
+  drawn =
+    plan.drawing.outline.points.map(point => Spot { x: F64(point.radius), y: F64(point.height) })
+  fired = Sides.of(plan.pot(), scale: 1.0 - F64(plan.drawing.shrinkage) / 1000.0).outside
   gap = F64(plan.gap())
-  for spot in drawn { expect distance_to_lines(spot, fired) <= gap }
-  for spot in fired { expect distance_to_lines(spot, drawn) <= gap }
+  for spot in drawn { expect spot.distance_to_lines(fired) <= gap }
+  for spot in fired { expect spot.distance_to_lines(drawn) <= gap }
 }
 
 test "everyday pots meet the tightest tolerance, by a plain measure too" {

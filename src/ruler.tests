@@ -1,0 +1,69 @@
+// Slow, plain measurements for the other modules' tests. They share no code with the program's.
+import math { pi }
+import ./pot { Pot, Section }
+
+// A place in the cutaway: how far it is from the axis, and how high.
+pub data Spot { x: F64, y: F64 }
+
+pub fn Spot.distance_to(self, other: Spot) -> F64 {
+  ((@x - other.x).powi(2) + (@y - other.y).powi(2)).sqrt()
+}
+
+// Returns the distance to the nearest of the straight lines that join some corners.
+pub fn Spot.distance_to_lines(self, corners: [Spot]) -> F64 {
+  var nearest = F64.infinity()
+  for i in 1..corners.size {
+    (from, to) = (corners[i - 1], corners[i])
+    (dx, dy) = (to.x - from.x, to.y - from.y)
+    along = if from == to {
+      0.0
+    } else {
+      ((@x - from.x) * dx + (@y - from.y) * dy) / (dx * dx + dy * dy)
+    }
+
+    share = along.clamp(0.0, 1.0)
+    nearest = min(nearest, @distance_to(Spot { x: from.x + share * dx, y: from.y + share * dy }))
+  }
+
+  nearest
+}
+
+// The two surfaces of a pot, or of part of one, each from the bottom up.
+pub data Sides { inside: List<Spot>, outside: List<Spot> }
+
+// Returns the area of clay in a level cut, in mm².
+pub fn area(section: Section) -> F64 { pi * F64(section.outer.pow(2) - section.inner.pow(2)) / 1e6 }
+
+// Stacks up a pot's clay, in micrometers times `scale`. Simpson's rule is exact for a cone.
+pub fn Sides.of(pot: Pot, scale: F64 = 1.0) -> Sides {
+  var sides = Sides { inside: [], outside: [] }, height = 0.0
+  for level, top in pot.sections {
+    if level > 0 {
+      bottom = pot.sections[level - 1]
+      doubled_middle = Section { inner: bottom.inner + top.inner, outer: bottom.outer + top.outer }
+      mean_area = (area(bottom) + area(doubled_middle) + area(top)) / 6.0
+      height += 1000.0 * F64(pot.rings[level - 1]) / mean_area
+    }
+
+    sides.inside.push(Spot { x: F64(top.inner) * scale, y: height * scale })
+    sides.outside.push(Spot { x: F64(top.outer) * scale, y: height * scale })
+  }
+
+  sides
+}
+
+// Returns the shortest way through the wall, in any direction. Its inside begins at `wall_start`.
+pub fn Sides.thinnest(self, wall_start: Int) -> F64 {
+  hollow = @inside[wall_start..]
+  var thinnest = F64.infinity()
+  for spot in hollow { thinnest = min(thinnest, spot.distance_to_lines(@outside)) }
+  for spot in @outside { thinnest = min(thinnest, spot.distance_to_lines(hollow)) }
+  thinnest
+}
+
+test "a leaning wall is thinner than a level cut through it" {
+  sections = [Section { inner: 45_000, outer: 50_000 }, Section { inner: 85_000, outer: 90_000 }]
+  sides = Sides.of(Pot.filling(sections, [0.0, 30_000.0]))
+  expect sides.outside[1].y.is_near(30_000.0, 1.0)
+  expect sides.thinnest(wall_start: 0).is_near(3000.0, 1.0)
+}
