@@ -1,7 +1,7 @@
 // Fills in the movement between a plan's stages. Every frame is a pot in its own right, made by
 // moving or trimming the clay of the stage before, so the clay stays true in the middle of a step.
 import ./outline { Point }
-import ./plan { Plan, Step }
+import ./plan { Plan, Step, thins_within }
 import ./pot { Pot, Section }
 
 // How long the hands take to come to the clay, or to leave it.
@@ -90,19 +90,33 @@ fn Sweep.place(self, along: [F64], progress: F64) -> Place {
   Place { level: max(@from, @to) }
 }
 
-// The wall swells outward where the fingers are pulling it, as a real one does.
-fn swollen(section: Section, done: F64) -> Section {
-  pushed = Section {
-    inner: section.inner + section.thickness(),
-    outer: section.outer + section.thickness(),
-  }
+// Returns a section partway through a pull. The wall swells outward where the fingers are, as a
+// real one does, and that makes it lean. A leaning wall is thinner than a level cut shows, so it
+// only swells by as much as it has yet to lose. The pulled wall then always fits inside it.
+fn pulled(before: Section, after: Section, done: F64) -> Section {
+  claim result.inner <= after.inner, result.outer >= after.outer
+  claim result.thickness() <= max(before.thickness(), after.thickness())
 
-  section.toward(pushed, done * (1.0 - done))
+  thickness = before.toward(after, done).thickness()
+  spare = min(thickness, before.thickness()) - after.thickness()
+  if spare <= 0 { return after }
+  swell = (F64(thickness) * done * (1.0 - done)).round().to_int_clamped(0, spare)
+  Section { inner: after.inner - spare + swell, outer: after.outer + swell }
+}
+
+// Whether a pot is one that the clay may pass through on its way to a stage.
+spec fn is_on_the_way(plan: Plan, stage: Int, pot: Pot) -> Bool {
+  0 <= stage < plan.stages.size
+    and pot.lump == plan.lump
+    and (plan.stages[stage].step.is_trimming() or pot.rings == plan.stages[stage].pot.rings)
+    and if plan.stages[stage].step is :pull(_) {
+      thins_within(plan.stages[stage - 1].pot.sections, pot.sections, plan.drawing.thinning)
+    }
 }
 
 // Returns the pot partway through a stage, for a `progress` from 0 to 1.
 fn pot_during(plan: Plan, stage: Int, sweep: Sweep?, along: [F64], progress: F64) -> Pot {
-  claim result.lump == plan.lump
+  claim is_on_the_way(plan, stage, result)
 
   (step, after) = (plan.stages[stage].step, plan.stages[stage].pot)
   if stage == 0 or progress == 1.0 { return after }
@@ -110,15 +124,15 @@ fn pot_during(plan: Plan, stage: Int, sweep: Sweep?, along: [F64], progress: F64
   before = plan.stages[stage - 1].pot
   sections = List.filled_by(after.sections.size, level => {
     done = if sweep is some(wave) { wave.done_at(along, level, progress) } else { ease(progress) }
-    section = before.sections[level].toward(after.sections[level], done)
-    if step is :pull(_) and section.inner > 0 { swollen(section, done) } else { section }
+    (from, to) = (before.sections[level], after.sections[level])
+    if step is :pull(_) { pulled(from, to, done) } else { from.toward(to, done) }
   })
 
   if step.is_trimming() { before.trimmed(sections) } else { before.reshaped(sections) }
 }
 
 fn stage_frames(plan: Plan, stage: Int, start_ms: Int, along: [F64]) -> List<Frame> {
-  claim every frame in result { frame.pot.lump == plan.lump }
+  claim every frame in result { is_on_the_way(plan, frame.stage, frame.pot) }
 
   Pace { ms, frames: count, sweep } = pace(plan, stage)
   last_scale = plan.scale_at(plan.stages[stage].step)
@@ -153,6 +167,10 @@ pub fn is_upside_down(step: Step) -> Bool { step.is_trimming() }
 pub fn frames(plan: Plan) -> List<Frame> {
   // In every frame, the clay in the pot plus the trimmings is the starting lump.
   claim every frame in result { frame.pot.lump == plan.lump }
+
+  // Each ring has its stage's clay unless it's being trimmed, and a pull keeps to the share all the
+  // way through.
+  claim every frame in result { is_on_the_way(plan, frame.stage, frame.pot) }
 
   along = distances(plan)
   var all = List<Frame>()

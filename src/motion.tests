@@ -1,3 +1,5 @@
+import ./reader
+import ./ruler { Sides }
 import ./samples { Sample, Sketch }
 
 fn expect_to_follow(plan: Plan) {
@@ -40,4 +42,26 @@ test "in a pull, the fingers climb, with thinned wall below them and thick wall 
   expect halfway.pot.sections[wall] == end.pot.sections[wall]
   expect halfway.pot.sections[rim] == start.pot.sections[rim]
   expect start.pot.height() < halfway.pot.height() < end.pot.height()
+}
+
+// Measures the wall square to its surface, in every frame of a pull.
+fn expect_within_share(plan: Plan, pull: Int) {
+  stage = plan.stages.find_where(stage => stage.step == :pull(pull)) else panic("no pull {pull}")
+  wall_start = plan.profile.wall_start
+  before = Sides.of(plan.stages[stage - 1].pot).thinnest(wall_start)
+  for frame in frames(plan).filter(frame => frame.stage == stage) {
+    thinnest = Sides.of(frame.pot).thinnest(wall_start)
+    expect 100.0 * (before - thinnest) <= F64(plan.drawing.thinning) * before + 1e-6
+  }
+}
+
+test "where the wall leans under the fingers, it's still no thinner than the share allows" {
+  // This wall once went from 13.4 mm to 8.5 mm early in pull 3, which is 36%.
+  tube = plan.make(reader.read("wall 6\nshrink 12\nfoot 0\n0 45\n150 45"))
+  for pull in 1..=tube.pull_count() { expect_within_share(tube, pull) }
+}
+
+test "so is the wall of any drawing" (sketch: Sketch, pull: u16) {
+  planned = plan.make(sketch.drawing()) catch _ { return }
+  expect_within_share(planned, 1 + Int(pull) % planned.pull_count())
 }

@@ -27,13 +27,19 @@ pub fn Step.is_trimming(self) -> Bool { self is :trim_side | :trim_foot }
 // scale that it's measured at.
 pub data Stage { step: Step, pot: Pot }
 
-spec fn thins_within(before: [Section], after: [Section], share: Int) -> Bool {
+// Whether the wall has kept its share, in whichever direction it's measured. Each level's inside is
+// compared with the outside of every level, and not just its own, so it doesn't matter how the wall
+// leans or how high the levels are. No level gets thicker, either.
+pub spec fn thins_within(before: [Section], after: [Section], share: Int) -> Bool {
   before.size == after.size and every level in 0..after.size {
-    is_allowed(
-      before[level].outer - before[level].inner,
-      after[level].outer - after[level].inner,
-      share,
-    )
+    after[level].outer - after[level].inner <= before[level].outer - before[level].inner
+      and every other in 0..after.size {
+        is_allowed(
+          before[level].outer - before[level].inner,
+          after[other].outer - after[level].inner,
+          share,
+        )
+      }
   }
 }
 
@@ -53,7 +59,7 @@ pub type Plan {
     }
   }
   // The whole lump starts on the wheel.
-  claim @stages[0].pot.trimmings == 0
+  claim @stages[0].step is :center, @stages[0].pot.trimmings == 0
   // Only trimming takes clay out of a ring.
   claim every i in 1..@stages.size {
     @stages[i].step.is_trimming() or @stages[i].pot.rings == @stages[i - 1].pot.rings

@@ -26,6 +26,7 @@ fn descend(from: Int, to: Int, share: Share) -> List<Int> {
   claim result.size == 1 + pulls_needed(from, to, share)
   claim result[0] == from, result[result.size - 1] == to
   claim every i in 1..result.size { is_allowed(result[i - 1], result[i], share) }
+  claim every i in 1..result.size { result[i] <= result[i - 1] }
 
   var thicknesses: List<Int> = [from], thickness = from
   while thickness > to {
@@ -47,6 +48,7 @@ fn schedule(from: Int, to: Int, share: Share) -> List<Int> {
   claim result.size == 1 + pulls_needed(from, to, share)
   claim result[0] == from, result[result.size - 1] == to
   claim every i in 1..result.size { is_allowed(result[i - 1], result[i], share) }
+  claim every i in 1..result.size { result[i] <= result[i - 1] }
 
   hardest = descend(from, to, share)
   for gentler in 1..share {
@@ -104,6 +106,7 @@ pub fn thicknesses(drawing: Drawing) -> List<Int> {
     == 1 + pulls_needed(first_thickness(drawing), last_thickness(drawing), drawing.thinning)
   claim result[0] == first_thickness(drawing), result[result.size - 1] == last_thickness(drawing)
   claim every i in 1..result.size { is_allowed(result[i - 1], result[i], drawing.thinning) }
+  claim every i in 1..result.size { result[i] <= result[i - 1] }
 
   schedule(first_thickness(drawing), last_thickness(drawing), drawing.thinning)
 }
