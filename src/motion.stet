@@ -2,7 +2,7 @@
 // moving or trimming the clay of the stage before, so the clay stays true in the middle of a step.
 import ./outline { Point }
 import ./plan { Plan, Step, thins_within }
-import ./pot { Pot, Section }
+import ./pot { Pot, Section, gains_no_clay }
 
 // How long the hands take to come to the clay, or to leave it.
 const pause_ms = 250
@@ -108,52 +108,96 @@ fn pulled(before: Section, after: Section, done: F64) -> Section {
 spec fn is_on_the_way(plan: Plan, stage: Int, pot: Pot) -> Bool {
   0 <= stage < plan.stages.size
     and pot.lump == plan.lump
+    and gains_no_clay(pot, plan.stages[stage].pot)
     and (plan.stages[stage].step.is_trimming() or pot.rings == plan.stages[stage].pot.rings)
     and if plan.stages[stage].step is :pull(_) {
       thins_within(plan.stages[stage - 1].pot.sections, pot.sections, plan.drawing.thinning)
     }
 }
 
-// Returns the pot partway through a stage, for a `progress` from 0 to 1.
-fn pot_during(plan: Plan, stage: Int, sweep: Sweep?, along: [F64], progress: F64) -> Pot {
-  claim is_on_the_way(plan, stage, result)
+// Returns the sections partway through a stage, for a `progress` from 0 to 1.
+fn sections_during(
+  plan: Plan,
+  stage: Int,
+  sweep: Sweep?,
+  along: [F64],
+  progress: F64,
+) -> List<Section> {
+  claim result.size == plan.stages[stage].pot.sections.size
+  claim if plan.stages[stage].step is :pull(_) {
+    thins_within(plan.stages[stage - 1].pot.sections, result, plan.drawing.thinning)
+  }
 
   (step, after) = (plan.stages[stage].step, plan.stages[stage].pot)
-  if stage == 0 or progress == 1.0 { return after }
-
-  before = plan.stages[stage - 1].pot
-  sections = List.filled_by(after.sections.size, level => {
+  before = plan.stages[max(stage - 1, 0)].pot
+  List.filled_by(after.sections.size, level => {
     done = if sweep is some(wave) { wave.done_at(along, level, progress) } else { ease(progress) }
     (from, to) = (before.sections[level], after.sections[level])
     if step is :pull(_) { pulled(from, to, done) } else { from.toward(to, done) }
   })
-
-  if step.is_trimming() { before.trimmed(sections) } else { before.reshaped(sections) }
 }
 
-fn stage_frames(plan: Plan, stage: Int, start_ms: Int, along: [F64]) -> List<Frame> {
-  claim every frame in result { is_on_the_way(plan, frame.stage, frame.pot) }
+// Returns the pot partway through a stage. Trimming goes on from the frame before, which is `last`,
+// so that rounding can't put back a unit that has been cut off.
+fn pot_during(
+  plan: Plan,
+  stage: Int,
+  last: Pot,
+  sweep: Sweep?,
+  along: [F64],
+  progress: F64,
+) -> Pot {
+  proved require 0 <= stage < plan.stages.size, last.lump == plan.lump
+  proved require gains_no_clay(last, plan.stages[stage].pot)
+  claim is_on_the_way(plan, stage, result), gains_no_clay(last, result)
+
+  (step, after) = (plan.stages[stage].step, plan.stages[stage].pot)
+  if progress == 1.0 { return after }
+
+  sections = sections_during(plan, stage, sweep, along, progress)
+  if step.is_trimming() { last.trimmed_toward(after, sections) } else { after.reshaped(sections) }
+}
+
+// Whether each frame is on the way to its stage, and no clay comes back from one to the next.
+spec fn keeps_to_plan(plan: Plan, frames: [Frame]) -> Bool {
+  (every frame in frames { is_on_the_way(plan, frame.stage, frame.pot) })
+    and every i in 1..frames.size { gains_no_clay(frames[i - 1].pot, frames[i].pot) }
+}
+
+// Whether the next frame can be one of this stage's.
+spec fn is_ready_for(plan: Plan, stage: Int, frames: [Frame]) -> Bool {
+  frames.size == 0 or gains_no_clay(frames[frames.size - 1].pot, plan.stages[stage].pot)
+}
+
+fn add_stage(edit frames: List<Frame>, plan: Plan, stage: Int, start_ms: Int, along: [F64]) {
+  proved require 0 <= stage < plan.stages.size
+  proved require keeps_to_plan(plan, frames), is_ready_for(plan, stage, frames)
+  claim keeps_to_plan(plan, frames), is_ready_for(plan, stage, frames)
 
   Pace { ms, frames: count, sweep } = pace(plan, stage)
   last_scale = plan.scale_at(plan.stages[stage].step)
   pause = min(pause_ms, ms / 4)
 
   // The hands arrive in the first two frames, and leave in the last.
-  List.filled_by(count + 3, index => {
+  for index in 0..count + 3 {
+    invariant keeps_to_plan(plan, frames) and is_ready_for(plan, stage, frames)
+
     tick = (index - 1).clamp(0, count)
     progress = F64(tick) / F64(count)
     is_touching = 1 <= index <= count + 1
     pauses = if index == 0 { 0 } else if is_touching { 1 } else { 2 }
-    Frame {
+    last = if frames.is_empty() { plan.stages[stage].pot } else { frames[frames.size - 1].pot }
+    pot = pot_during(plan, stage, last, sweep, along, progress)
+    frames.push(Frame {
       ms: start_ms + pauses * pause + ms * tick / count,
       stage,
-      pot: pot_during(plan, stage, sweep, along, progress),
+      pot,
       scale: 1.0 + (last_scale - 1.0) * progress,
       place: sweep.map(wave => wave.place(along, progress))
         else Place { level: plan.profile.wall_start },
       is_touching,
-    }
-  })
+    })
+  }
 }
 
 // Returns when a stage begins.
@@ -168,20 +212,23 @@ pub fn frames(plan: Plan) -> List<Frame> {
   // In every frame, the clay in the pot plus the trimmings is the starting lump.
   claim every frame in result { frame.pot.lump == plan.lump }
 
-  // Each ring has its stage's clay unless it's being trimmed, and a pull keeps to the share all the
-  // way through.
-  claim every frame in result { is_on_the_way(plan, frame.stage, frame.pot) }
+  // Each ring has its stage's clay unless it's being trimmed, no ring ever gains any, and a pull
+  // keeps to the share all the way through.
+  claim keeps_to_plan(plan, result)
 
   along = distances(plan)
   var all = List<Frame>()
   for at, stage in plan.stages {
+    invariant keeps_to_plan(plan, all)
+    invariant if at == 0 { all.size == 0 } else { is_ready_for(plan, at - 1, all) }
+
     var start_ms = 0
     if all.last() is some(last) {
       is_turned_over = is_upside_down(stage.step) != is_upside_down(plan.stages[last.stage].step)
       start_ms = last.ms + if is_turned_over { 800 } else { 20 }
     }
 
-    all.append(stage_frames(plan, at, start_ms, along))
+    add_stage(edit all, plan, at, start_ms, along)
   }
 
   all

@@ -19,6 +19,8 @@ fn expect_to_follow(plan: Plan) {
     if not plan.stages[frame.stage].step.is_trimming() {
       expect frame.pot.rings == before.pot.rings
     }
+
+    for ring, clay in frame.pot.rings { expect clay <= before.pot.rings[ring] }
   }
 }
 
@@ -28,6 +30,13 @@ test "the frames pass through every stage in order" {
 
 test "so do those of any drawing" (sketch: Sketch) {
   expect_to_follow(plan.make(sketch.drawing()) catch _ { return })
+}
+
+test "the pot stays as tall while it's being trimmed" {
+  planned = plan.make(each(Sample.all).drawing())
+  for frame in frames(planned).filter(frame => planned.stages[frame.stage].step.is_trimming()) {
+    expect frame.pot.height().is_near(planned.pot().height(), 10.0)
+  }
 }
 
 test "in a pull, the fingers climb, with thinned wall below them and thick wall above" {

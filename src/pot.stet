@@ -128,13 +128,34 @@ pub fn Pot.trimmed(self, take sections: List<Section>) -> Pot {
   claim result.sections == old sections, result.lump == @lump
   claim gains_no_clay(self, result)
 
-  heights = @heights()
+  @cut(sections, @heights(), least: List.filled(@rings.size, 0))
+}
+
+// Makes part of the cut that ends at `goal`. Rounding never takes a unit that the goal still has.
+pub fn Pot.trimmed_toward(self, goal: Pot, take sections: List<Section>) -> Pot {
+  require sections.size == @sections.size
+  proved require gains_no_clay(self, goal), goal.lump == @lump
+  claim result.sections == old sections, result.lump == @lump
+  claim gains_no_clay(self, result), gains_no_clay(result, goal)
+
+  @cut(sections, goal.heights(), least: goal.rings)
+}
+
+// Takes clay from each ring whose sections change, to put it at its height, but leaves it `least`.
+fn Pot.cut(self, take sections: List<Section>, heights: [F64], least: [Int]) -> Pot {
+  require sections.size == @sections.size, least.size == @rings.size
+  proved require every ring, clay in least { 0 <= clay <= @rings[ring] }
+  claim result.sections == old sections, result.lump == @lump
+  claim gains_no_clay(self, result)
+  claim every ring, clay in least { clay <= result.rings[ring] }
+
   var rings = @rings, trimmings = @trimmings, reached = 0.0
   for ring in 0..rings.size {
     (bottom, top) = (sections[ring], sections[ring + 1])
     per_height = clay_per_height(bottom, top)
     if bottom != @sections[ring] or top != @sections[ring + 1] {
-      cut = max(rings[ring] - clay_to_fill(heights[ring + 1] - reached, per_height), 0)
+      kept = max(clay_to_fill(heights[ring + 1] - reached, per_height), least[ring])
+      cut = max(rings[ring] - kept, 0)
       rings[ring] -= cut
       trimmings += cut
     }
