@@ -43,14 +43,44 @@ pub spec fn gains_no_clay(before: Pot, after: Pot) -> Bool {
     and every ring, clay in after.rings { clay <= before.rings[ring] }
 }
 
-// Returns the clay that each micrometer of height holds, in a hollow cone between two sections.
-fn clay_per_height(bottom: Section, top: Section) -> F64 {
-  (mean_disc(bottom.outer, top.outer) - mean_disc(bottom.inner, top.inner))
-    / cubic_micrometers_per_unit
+// By the textbook, the volume of a hollow cone is π/3 times its height times this.
+spec fn cone_factor(bottom: Section, top: Section) -> Int {
+  (bottom.outer * bottom.outer + bottom.outer * top.outer + top.outer * top.outer)
+    - (bottom.inner * bottom.inner + bottom.inner * top.inner + top.inner * top.inner)
 }
 
-// Returns the mean area of a disc whose radius changes evenly from one value to the other.
-fn mean_disc(from: Int, to: Int) -> F64 { pi * F64(from * from + from * to + to * to) / 3.0 }
+// Whether a hollow cone of this height holds this much clay, to twelve digits.
+spec fn holds(factor: Int, height: F64, clay: Int) -> Bool {
+  1 <= factor <= Int.max_value()
+    and 0 <= clay <= Int.max_value()
+    and (3.141592653589793 / 3.0 * height * F64(factor) - 1e9 * F64(clay)).abs() <= 1e-3 * F64(clay)
+}
+
+// The hollow is taken off in whole numbers, so that a thin wall loses no digits.
+fn squares_between(bottom: Section, top: Section) -> Int {
+  claim result == cone_factor(bottom, top), result >= 1
+
+  (bottom.outer + top.outer) * bottom.outer
+    + top.outer * top.outer
+    - ((bottom.inner + top.inner) * bottom.inner + top.inner * top.inner)
+}
+
+// Returns the clay that each micrometer of height holds, in a hollow cone between two sections.
+fn clay_per_height(bottom: Section, top: Section) -> F64 {
+  clay_per_height_of(squares_between(bottom, top))
+}
+
+fn clay_per_height_of(squares: Int) -> F64 {
+  F64(squares) * (pi / 3.0 / cubic_micrometers_per_unit)
+}
+
+fn ring_height(squares: Int, clay: Int) -> F64 {
+  proved require squares >= 1, clay >= 0
+  claim 0.0 <= result <= 1e30
+  claim holds(squares, result, clay)
+
+  F64(clay) / clay_per_height_of(squares)
+}
 
 // Returns the whole units that come closest to filling a gap, or 0 if it's filled already.
 fn clay_to_fill(gap: F64, per_height: F64) -> Int {
@@ -84,11 +114,32 @@ pub fn Pot.clay(self) -> Int {
   @rings.sum()
 }
 
+// Whether each ring stands on the one below, and is as tall as its clay makes it.
+pub spec fn is_stacked(pot: Pot, heights: [F64]) -> Bool {
+  heights.size == pot.sections.size and heights[0] == 0.0 and every ring, clay in pot.rings {
+    any height: F64 {
+      holds(cone_factor(pot.sections[ring], pot.sections[ring + 1]), height, clay)
+        and heights[ring + 1] == heights[ring] + height
+    }
+  }
+}
+
 // Returns the height of each section above the wheel.
 pub fn Pot.heights(self) -> List<F64> {
+  claim is_stacked(self, result)
+
   var heights: List<F64> = [0.0]
   for ring, clay in @rings {
-    heights.push(heights[ring] + F64(clay) / clay_per_height(@sections[ring], @sections[ring + 1]))
+    invariant heights.size == ring + 1 and heights[0] == 0.0
+    invariant every below in 0..ring {
+      any height: F64 {
+        holds(cone_factor(@sections[below], @sections[below + 1]), height, @rings[below])
+          and heights[below + 1] == heights[below] + height
+      }
+    }
+
+    squares = squares_between(@sections[ring], @sections[ring + 1])
+    heights.push(heights[ring] + ring_height(squares, clay))
   }
 
   heights
