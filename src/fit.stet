@@ -1,49 +1,58 @@
 // Measures how closely a pot matches the drawing once it has shrunk.
 import ./drawing { Drawing }
+import ./nearness { Marked, stays_near }
 import ./outline { Point }
 import ./pot { Pot }
 import ./profile { Profile }
 
-data Spot { height: F64, radius: F64 }
-
-fn Spot.distance_to(self, point: Point) -> F64 {
-  (@height - F64(point.height)).hypot(@radius - F64(point.radius))
+// Whether a fired length is a wet one after shrinking, to the nearest micrometer.
+spec fn is_shrunk(fired: Int, wet: F64, shrinkage: Int) -> Bool {
+  0 <= fired <= 1_000_000_000
+    and 0 <= shrinkage <= 1000
+    and (F64(fired) - wet * (1.0 - F64(shrinkage) / 1000.0)).abs() <= 0.501
 }
 
-fn Spot.toward(self, other: Spot, share: F64) -> Spot {
-  Spot {
-    height: @height + (other.height - @height) * share,
-    radius: @radius + (other.radius - @radius) * share,
-  }
+fn shrunk(drawing: Drawing, wet: F64) -> Int {
+  require 0.0 <= wet <= 1e9
+  claim is_shrunk(result, wet, drawing.shrinkage)
+
+  (wet * drawing.fired_scale()).round().to_int() else panic("it's in range")
 }
 
-// Returns a distance in micrometers, such that no part of either outline is farther than that from
-// the other. The pot's outline is worked out afresh from its clay, and the profile only says which
-// part of the drawing to compare each ring with.
-//
-// Both outlines are made of straight lines, so they're farthest apart where one of them bends.
-pub fn gap(drawing: Drawing, profile: Profile, pot: Pot) -> Int {
-  require profile.levels.all(level => 0 <= level.height <= drawing.outline.height())
-
-  (outline, levels) = (drawing.outline, profile.levels)
-  (heights, scale) = (pot.heights(), drawing.fired_scale())
-  fired = List.filled_by(heights.size, level => {
-    Spot { height: heights[level] * scale, radius: F64(pot.sections[level].outer) * scale }
-  })
-
-  var widest = max(
-    fired[0].distance_to(outline.points[0]),
-    fired[fired.size - 1].distance_to(outline.point_at(outline.height())),
-  )
-  for top in 1..fired.size {
-    (low, high) = (levels[top - 1].height, levels[top].height)
-    widest = max(widest, fired[top].distance_to(outline.point_at(high)))
-    for point in outline.points_between(low, high) {
-      share = F64(point.height - low) / F64(high - low)
-      widest = max(widest, fired[top - 1].toward(fired[top], share).distance_to(point))
+// Works the pot's outline out afresh from its clay.
+pub fn fired_outline(drawing: Drawing, pot: Pot) -> List<Point> {
+  claim result.size == pot.sections.size
+  claim if pot.heights() returns heights {
+    every level, corner in result {
+      is_shrunk(corner.height, heights[level], drawing.shrinkage)
+        and is_shrunk(corner.radius, F64(pot.sections[level].outer), drawing.shrinkage)
     }
   }
 
-  // `point_at` gives whole micrometers, so it can hide up to one more.
-  (widest + 1.0).ceil().to_int() else panic("a pot is finite")
+  heights = pot.heights()
+  List.filled_by(heights.size, level => Point {
+    height: shrunk(drawing, heights[level]),
+    radius: shrunk(drawing, F64(pot.sections[level].outer)),
+  })
+}
+
+// Whether no point of either outline is farther than `gap` from the other. Rounding moves a fired
+// corner by less than a micrometer, so that much is kept in hand.
+pub spec fn matches(drawn: [Point], fired: [Point], gap: Int) -> Bool {
+  gap >= 1 and stays_near(drawn, fired, gap - 1) and stays_near(fired, drawn, gap - 1)
+}
+
+// Returns how far the fired pot is from the drawing at most, in micrometers. The profile only says
+// which part of the drawing to compare each ring with, so a wrong one can't make the gap too small.
+pub fn gap(drawing: Drawing, profile: Profile, pot: Pot) -> Int {
+  claim matches(drawing.outline.points, fired_outline(drawing, pot), result)
+
+  points = drawing.outline.points
+  drawn = Marked { corners: points, marks: points.map(point => point.height) }
+  fired = Marked {
+    corners: fired_outline(drawing, pot),
+    marks: profile.levels.map(level => level.height),
+  }
+
+  nearness.gap(drawn, fired) + 1
 }

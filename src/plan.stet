@@ -149,6 +149,10 @@ pub OutOfTolerance is Shown {
 pub fn make(drawing: Drawing) -> Plan {
   // This is checked on every call, and no plan that fails it is returned.
   claim if succeeds { result.gap() <= drawing.tolerance }
+  claim if succeeds {
+    fit.matches(drawing.outline.points, fit.fired_outline(drawing, result.pot()), result.gap())
+  }
+
   claim if succeeds { identical(result.drawing, drawing) }
   claim if succeeds { result.pull_count() == pulls.thicknesses(drawing).size - 1 }
 
