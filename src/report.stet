@@ -1,6 +1,7 @@
 // The plan in words, for standard output and for the picture's captions.
 import unicode
 import ./drawing { Drawing, millimeters }
+import ./gauge
 import ./overhang { Overhang }
 import ./plan { Plan, Step }
 
@@ -33,13 +34,15 @@ pub fn title(plan: Plan, step: Step) -> Text {
   }
 }
 
-// Returns the wall's thickness after a stage, if it has just one.
-fn wall(plan: Plan, stage: Int) -> Int? {
-  match plan.stages[stage].step {
+// Measures the wall where it's thinnest after a stage, or returns none if it's only roughly formed.
+fn wall(plan: Plan, stage: Int) -> F64? {
+  (step, pot) = (plan.stages[stage].step, plan.stages[stage].pot)
+  match step {
     :center | :open | :rough_shape => none
-    :widen | :pull(_) => plan.stages[stage].pot.sections[plan.profile.wall_start].thickness()
-    :final_shape | :trim_side | :trim_foot => plan.drawing.wet(plan.drawing.wall)
-    :fire => plan.drawing.wall
+    // The wall is upright, and as thick all the way up.
+    :widen | :pull(_) => F64(pot.sections[plan.profile.wall_start].thickness())
+    :final_shape | :trim_side | :trim_foot | :fire =>
+      gauge.thinnest(pot, plan.profile.wall_start) * plan.scale_at(step)
   }
 }
 
@@ -52,13 +55,13 @@ pub fn readings(plan: Plan, stage: Int) -> Readings {
   if step is :pull(_)
       and wall(plan, stage - 1) is some(before)
       and wall(plan, stage) is some(after) {
-    thinned = "{(100.0 * F64(before - after) / F64(before)).to_fixed(1)}%"
+    thinned = "{(100.0 * (before - after) / before).to_fixed(1)}%"
   }
 
   Readings {
     height: millimeters(pot.height() * plan.scale_at(step)),
     width: millimeters(F64(2 * pot.widest_radius()) * plan.scale_at(step)),
-    wall: wall(plan, stage).map(thickness => millimeters(F64(thickness))),
+    wall: wall(plan, stage).map(thickness => millimeters(thickness)),
     thinned,
   }
 }

@@ -52,13 +52,17 @@ pub fn Sides.of(pot: Pot, scale: F64 = 1.0) -> Sides {
   sides
 }
 
+// Returns the shortest distance between two surfaces that don't cross.
+pub fn distance_between(one: [Spot], other: [Spot]) -> F64 {
+  var shortest = F64.infinity()
+  for spot in one { shortest = min(shortest, spot.distance_to_lines(other)) }
+  for spot in other { shortest = min(shortest, spot.distance_to_lines(one)) }
+  shortest
+}
+
 // Returns the shortest way through the wall, in any direction. Its inside begins at `wall_start`.
 pub fn Sides.thinnest(self, wall_start: Int) -> F64 {
-  hollow = @inside[wall_start..]
-  var thinnest = F64.infinity()
-  for spot in hollow { thinnest = min(thinnest, spot.distance_to_lines(@outside)) }
-  for spot in @outside { thinnest = min(thinnest, spot.distance_to_lines(hollow)) }
-  thinnest
+  distance_between(@inside[wall_start..], @outside)
 }
 
 test "a leaning wall is thinner than a level cut through it" {

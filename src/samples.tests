@@ -1,4 +1,5 @@
 // Drawings for the other modules' tests.
+import random
 import ./drawing { Drawing, Share, Shrinkage }
 import ./reader
 
@@ -62,4 +63,43 @@ pub fn Sketch.drawing(self) -> Drawing {
     overhang {@overhang}
     tolerance {tenths(@tolerance)}
     """)
+}
+
+// Generated sketches lean toward the ends of their ranges, and many can't be made. Scattered ones
+// have a few strokes of every size in between.
+pub type Design = sketched(Sketch) | scattered(seed: u32)
+
+// Each doubling is as likely as any other.
+fn scatter(edit rng: random.Rng, low: Int, high: Int) -> Int {
+  (F64(low) * (F64(high) / F64(low)).pow(rng.float())).to_int_clamped(low, high)
+}
+
+fn scattered_stroke(edit rng: random.Rng, size: Int) -> Stroke {
+  Stroke {
+    rise: scatter(edit rng, max(size / 100, 1), min(2 * size, 5000)),
+    radius: scatter(edit rng, max(size / 4, 20), 2 * size),
+    is_corner: rng.below(2) == 0,
+  }
+}
+
+pub fn Design.drawing(self) -> Drawing {
+  match self {
+    :sketched(sketch) => sketch.drawing()
+    :scattered(seed) => {
+      var rng = random.new(seed)
+      size = scatter(edit rng, 50, 10_000)
+      Sketch {
+        foot_radius: scattered_stroke(edit rng, size).radius,
+        rim: scattered_stroke(edit rng, size),
+        strokes: List.filled_by(rng.below(7), _ => scattered_stroke(edit rng, size)),
+        wall: scatter(edit rng, 5, size / 5),
+        floor: scatter(edit rng, 5, size / 5),
+        foot: rng.below(min(size / 5, 300)),
+        shrinkage: rng.below(501),
+        thinning: scatter(edit rng, 10, 90),
+        overhang: rng.below(91),
+        tolerance: scatter(edit rng, 1, 50),
+      }.drawing()
+    }
+  }
 }
