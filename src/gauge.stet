@@ -1,4 +1,5 @@
 // Measures a pot's wall from its clay, square to the surface, as calipers would.
+import ./outline { Point }
 import ./pot { Pot }
 
 data Spot { height: F64, radius: F64 }
@@ -9,6 +10,16 @@ fn Spot.squared_distance_to_line(self, from: Spot, to: Spot) -> F64 {
   along = above * up + beyond * out
   share = if along <= 0.0 { 0.0 } else { min(along / (up * up + out * out), 1.0) }
   (above - share * up).powi(2) + (beyond - share * out).powi(2)
+}
+
+fn Spot.at(point: Point) -> Spot {
+  Spot { height: F64(point.height), radius: F64(point.radius) }
+}
+
+// Whether any of the points is closer than `distance` to the straight line between two others.
+pub fn is_any_closer(points: [Point], from: Point, to: Point, distance: Int) -> Bool {
+  (start, end, limit) = (Spot.at(from), Spot.at(to), F64(distance).powi(2))
+  points.any(point => Spot.at(point).squared_distance_to_line(start, end) < limit)
 }
 
 // Returns the shortest distance from any corner to a surface, or `limit` if that's shorter. The

@@ -1,7 +1,7 @@
 import math { pi }
 import ./reader
 import ./ruler { Sides, Spot }
-import ./samples { Sample, Sketch }
+import ./samples { Design, Sample, Sketch }
 
 test "a straight tube takes the clay that a hand calculation gives" {
   plan = make(Sample.tube.drawing())
@@ -94,4 +94,66 @@ test "a thimble that whole units can't match is refused, with the tolerance that
 
 test "the gap allows for radii that are rounded to micrometers" {
   expect_true_gap(make(reader.read("wall 0.7\nfloor 0.6\nfoot 0\nshrink 0.1\n0 355.6\n63.7 246.3")))
+}
+
+// Returns how far whole units can put a level from its height, in micrometers. Weighing the lump
+// and the two trimmings each round by half a unit, and lengths are whole micrometers.
+fn rounding(pot: Pot) -> F64 {
+  2.0 + 1500.0 / (pot.sections.map(ruler.area).min() else panic("a pot has sections"))
+}
+
+// Measures the fired pot from its clay alone, and compares it with the drawing's figures.
+fn expect_as_drawn(plan: Plan) {
+  (drawing, slack) = (plan.drawing, rounding(plan.pot()))
+  fired = Sides.of(plan.pot(), scale: 1.0 - F64(drawing.shrinkage) / 1000.0)
+  (wall, leeway) = (F64(drawing.wall), F64(drawing.wall) / 10.0 + 2.0 * slack)
+  underside = fired.inside.find_where(spot => spot.x == 0.0) else panic("a pot has a floor")
+  floor_top = fired.inside.find_last_where(spot => spot.x == 0.0) else panic("a pot has a floor")
+
+  // The wall is nowhere too thin, and nowhere too thick.
+  expect fired.thinnest(floor_top + 1) >= wall - leeway
+  for top in floor_top + 2..fired.inside.size {
+    (below, above) = (fired.inside[top - 1], fired.inside[top])
+    middle = Spot { x: (below.x + above.x) / 2.0, y: (below.y + above.y) / 2.0 }
+    for spot in [below, middle, above] {
+      expect spot.distance_to_lines(fired.outside) <= wall + leeway
+    }
+  }
+
+  // The floor has no gap in it, and ends where the drawing says.
+  expect fired.inside[underside..floor_top].all(spot => spot.x == 0.0)
+  expect fired.inside[floor_top].y.is_near(F64(drawing.foot + drawing.floor), slack)
+  expect fired.inside[floor_top + 1].y.is_near(F64(drawing.foot + drawing.floor), slack)
+
+  // The foot is hollowed as deep as it was drawn and as far out as a wall allows, if there's room.
+  hollow = if underside > 0 {
+    fired.inside[..underside]
+  } else {
+    [Spot { x: 0.0, y: 0.0 }, Spot { x: 0.0, y: F64(drawing.foot) }]
+  }
+
+  ring = ruler.distance_between(hollow, fired.outside)
+  if underside > 0 {
+    expect hollow.all(spot => spot.x == hollow[0].x) and ring.is_near(wall, leeway)
+    expect fired.inside[underside - 1].y.is_near(F64(drawing.foot), slack)
+    expect fired.inside[underside].y.is_near(F64(drawing.foot), slack)
+  } else {
+    expect drawing.foot == 0 or ring <= wall + leeway
+  }
+}
+
+test "the wall, floor and foot of an everyday pot come out as they were drawn" {
+  expect_as_drawn(make(each(Sample.all).drawing()))
+}
+
+test "so do those of any drawing" (design: Design) {
+  expect_as_drawn(make(design.drawing()) catch _ { return })
+}
+
+test "the wall keeps its thickness where its inside bends both ways in one slice" {
+  // This wall was once only 4.5 mm thick, just under the step.
+  points = "0 7.5\n326.1 19.1\n415 19.3\n415.1 9.8\n502.1 74.9"
+  expect_as_drawn(
+    make(reader.read("wall 5.8\nfloor 0.5\nfoot 0\nshrink 0\ntolerance 0.1\n{points}"))
+  )
 }

@@ -1,6 +1,8 @@
 // Cuts the drawn pot into level slices, each of which becomes a ring of clay. Everything here is
 // at the fired size.
 import ./drawing { Drawing, millimeters }
+import ./gauge
+import ./outline { Point }
 import ./pot { Section }
 
 // No slice takes up more than this part of the outline, so that the wall moves smoothly.
@@ -41,11 +43,24 @@ fn split_height(drawing: Drawing, longest: F64, low: Int, high: Int) -> Int? {
   if high - low <= thin_slice { return none }
   middle = (low + high) / 2
   if bottom.distance_to(top) > longest { return middle }
-  if low < drawing.floor_top() { return none }
+  if low < drawing.floor_top() or follows_inside(drawing, low, high) { none } else { middle }
+}
 
-  ends = outline.inner_radius(low, drawing.wall) + outline.inner_radius(high, drawing.wall)
-  stray = (outline.inner_radius(middle, drawing.wall) - ends / 2).abs()
-  if stray > drawing.wall / 25 { middle } else { none }
+// Whether a straight line will do for the wall's inside between two heights.
+fn follows_inside(drawing: Drawing, low: Int, high: Int) -> Bool {
+  (outline, wall, leeway) = (drawing.outline, drawing.wall, drawing.wall / 25)
+  bottom = Point { height: low, radius: outline.inner_radius(low, wall) }
+  top = Point { height: high, radius: outline.inner_radius(high, wall) }
+  stray = outline.inner_radius((low + high) / 2, wall) - (bottom.radius + top.radius) / 2
+  if stray.abs() > leeway { return false }
+
+  // An inside that bends both ways can cross the line at its middle, and be far from it elsewhere.
+  not gauge.is_any_closer(
+    outline.points_between(low - wall, high + wall),
+    bottom,
+    top,
+    wall - leeway,
+  )
 }
 
 // Returns the heights to cut at, from `low` to `high`, including both.

@@ -1,4 +1,3 @@
-import ./outline { Point }
 import ./reader
 import ./samples { Sample }
 
