@@ -1,62 +1,10 @@
 // Draws the pot cut in half, in colored bands that each stay with the same rings of clay.
 // Positions are from the middle of the wheel head. The right half is drawn, and then mirrored.
 import markup
+import ./banding { Band, Color }
 import ./motion { Frame }
 import ./plan { Plan }
 import ./svg { Pixel, Track, Value }
-
-// A band's color on the cut face, and on the far wall at its middle and at its edge.
-pub table Color | cut: Str  | lit: Str  | shaded: Str {
-  terracotta    | "#b5502f" | "#f3d5c6" | "#dba088"
-  ochre         | "#dc9a2e" | "#faebc8" | "#e8c583"
-  sage          | "#77935a" | "#e3ebd2" | "#b3c59a"
-  slate         | "#3f7590" | "#d6e6ec" | "#9bbccb"
-  plum          | "#85527a" | "#ebdae7" | "#c3a2bc"
-}
-
-const band_count = 10
-
-// A pot with more levels than this has more detail than the picture has pixels for.
-const max_levels = 800
-
-// `levels` are the ones that its outline goes through, from its bottom to its top.
-pub data Band { levels: List<Int>, color: Color }
-
-// Returns the levels from `start` to `end`. In a very detailed pot, it leaves out those that are
-// within half a pixel's height of both their neighbors, or the file could grow to gigabytes.
-fn levels_to_draw(plan: Plan, start: Int, end: Int) -> List<Int> {
-  levels = plan.profile.levels
-  grain = if levels.size > max_levels { plan.drawing.outline.height() / max_levels } else { 0 }
-  var drawn: List<Int> = [start]
-  for level in start + 1..end {
-    if levels[level + 1].height - levels[drawn[drawn.size - 1]].height >= grain {
-      drawn.push(level)
-    }
-  }
-
-  drawn.push(end)
-  drawn
-}
-
-// Divides the lump into layers with about the same clay in each.
-pub fn bands(plan: Plan) -> List<Band> {
-  shares = plan.stages[0].pot.shares_below()
-  var layers = List<Band>(), start = 0
-  for layer in 1..=band_count {
-    end = if layer == band_count {
-      shares.size - 1
-    } else {
-      shares.partition_point(share => share < F64(layer) / F64(band_count))
-    }
-
-    if end == start { continue }
-    color = Color.all[layers.size % Color.all.size]
-    layers.push(Band { levels: levels_to_draw(plan, start, end), color })
-    start = end
-  }
-
-  layers
-}
 
 // A frame as it's seen: each section's inside and outside, on the right of the axis.
 pub data View { inside: List<Pixel>, outside: List<Pixel> }
@@ -81,14 +29,12 @@ pub fn View.of(plan: Plan, frame: Frame, zoom: F64) -> View {
 }
 
 fn View.cut_face(self, band: Band) -> Value {
-  svg.polygon(
-    band.levels.map(level => @outside[level]) + band.levels.reversed().map(level => @inside[level])
-  )
+  svg.polygon(band.trace(@outside) + band.trace(@inside).reversed())
 }
 
 // This reaches just past the axis, so that no seam shows between the halves.
 fn View.far_wall(self, band: Band) -> Value {
-  edge = band.levels.map(level => @inside[level])
+  edge = band.trace(@inside)
   svg.polygon(edge + [edge[edge.size - 1], edge[0]].map(end => Pixel { x: -0.5, y: end.y }))
 }
 

@@ -1,7 +1,7 @@
 // The column beside the wheel: the stage, the clay's account and the overhangs. Positions are from
 // its top left.
 import markup
-import ./cutaway { Band }
+import ./banding { Band }
 import ./guide
 import ./motion { Frame }
 import ./overhang

@@ -1,5 +1,6 @@
 // Lays out the animated SVG.
 import markup
+import ./banding
 import ./cutaway
 import ./guide
 import ./hands
@@ -38,7 +39,7 @@ pub fn draw(plan: Plan) -> Text {
   frames = motion.frames(plan)
   loop_ms = frames[frames.size - 1].ms + closing_ms
   zoom = zoom_to_fit(frames)
-  bands = cutaway.bands(plan)
+  bands = banding.bands(plan)
   widest = frames.map(frame => frame.pot.widest_radius()).max() else panic("a plan has frames")
 
   page: Html = """

@@ -1,44 +1,8 @@
 // These tests read the saved SVG back, and play it as a browser would.
-import math { pi }
 import ./drawing { Drawing }
-import ./samples { Sample, Sketch }
-
-// One band's animation. Each shape is x, y, x, y and so on.
-data Playback { times: List<F64>, shapes: List<List<F64>> }
-
-fn attribute(element: Str, name: Str) -> Str {
-  (element.cut_text(" {name}='").1 else panic("no {name}")).cut('\'').0
-}
-
-fn numbers(text: Str, separator: u8) -> List<F64> {
-  text.split(separator).map(word => word.to_float() else panic("{word} isn't a number"))
-}
-
-fn played_bands(picture: Str) -> List<Playback> {
-  picture.lines().filter(line => line.contains("class='band'")).map(line => Playback {
-    times: numbers(attribute(line, "keyTimes"), ';'),
-    shapes: attribute(line, "values").split(';').map(path => numbers(path[1..path.size - 1], ' ')),
-  })
-}
-
-fn Playback.shape_at(self, time: F64) -> List<F64> {
-  next = @times.partition_point(key => key <= time)
-  share = (time - @times[next - 1]) / (@times[next] - @times[next - 1])
-  (from, to) = (@shapes[next - 1], @shapes[next])
-  expect from.size == to.size  // A browser would jump otherwise.
-  List.filled_by(from.size, i => from[i] + (to[i] - from[i]) * share)
-}
-
-// Returns the volume that a shape sweeps out about the axis, by Pappus's theorem.
-fn volume(shape: [F64]) -> F64 {
-  var moment = 0.0
-  for i in 0..shape.size by 2 {
-    next = (i + 2) % shape.size
-    moment += (shape[i] + shape[next]) * (shape[i] * shape[next + 1] - shape[next] * shape[i + 1])
-  }
-
-  (pi * moment / 3.0).abs()
-}
+import ./playback { Playback, attribute, played_bands, volume }
+import ./reader
+import ./samples { Design, Sample, Sketch }
 
 // A picture, with what it takes to measure it in millimeters and milliseconds.
 data Screening { bands: List<Playback>, loop_ms: F64, pixels_per_mm: F64 }
@@ -87,6 +51,41 @@ test "each band keeps its own clay until the trimming, even between frames" {
       expect is_about(clay, in_the_lump[band], percent: 3.0)
     }
   }
+}
+
+// Compares each band in the file with its own rings, in every frame.
+fn expect_true_bands(planned: Plan) {
+  (frames, played) = (motion.frames(planned), played_bands(draw(planned)))
+  (bands, pixels_per_mm) = (banding.bands(planned), 1000.0 * zoom_to_fit(frames))
+  expect played.size == bands.size
+  for frame in frames {
+    var counted = 0
+    for at, band in bands {
+      clay = frame.pot.rings[band.levels[0]..band.levels[band.levels.size - 1]].sum()
+      (shape, unit) = (played[at].at_ms(frame.ms), (pixels_per_mm * frame.scale).powi(3))
+      expect volume(shape).is_near(F64(clay) * unit, playback.volume_rounding(shape))
+      counted += clay
+    }
+
+    expect counted + frame.pot.trimmings == planned.lump
+  }
+}
+
+test "in every frame of any pot, each band holds its own clay, to a hundredth of a pixel" (
+  design: Design,
+) {
+  set_time_limit(120s)
+  expect_true_bands(plan.make(design.drawing()) catch _ { return })
+}
+
+test "the clay in ridges that are too fine to see is still in the picture" {
+  set_time_limit(120s)
+  var ridged = "wall 1\nshrink 10\nfoot 0\n"
+  for ridge in 0..=900 {
+    ridged += "{ridge / 10}.{ridge % 10} {40 + ridge % 2 * 3} corner\n"
+  }
+
+  expect_true_bands(plan.make(reader.read(ridged + each("160 40", "170 50", "400 90"))))
 }
 
 test "the pot at the end of the picture has the drawn outline" {

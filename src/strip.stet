@@ -1,7 +1,8 @@
 // A row of small stills under the wheel, so that the whole plan shows at a glance, or on paper.
 // Positions are from the middle of the line that they stand on.
 import markup
-import ./cutaway { Band, View }
+import ./banding { Band }
+import ./cutaway { View }
 import ./motion { Frame }
 import ./plan { Plan, Step }
 import ./report

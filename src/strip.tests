@@ -11,6 +11,6 @@ test "a few pulls all have stills, and many share four" {
 
 test "there's one still of the trimmed pot, whether or not its foot is hollow" {
   planned = plan.make(each(Sample.mug, Sample.tube).drawing())
-  stills = animated(planned, motion.frames(planned), cutaway.bands(planned), 0.001, loop_ms: 99_000)
+  stills = animated(planned, motion.frames(planned), banding.bands(planned), 0.001, loop_ms: 99_000)
   expect Html.join(stills).text().count(">Trimmed<") == 1
 }

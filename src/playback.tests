@@ -1,0 +1,72 @@
+// Reads a saved SVG back, and plays it as a browser would, for the other modules' tests.
+import math { pi }
+import ./ruler { Spot }
+
+pub fn attribute(element: Str, name: Str) -> Str {
+  (element.cut_text(" {name}='").1 else panic("no {name}")).cut('\'').0
+}
+
+pub fn numbers(text: Str, separator: u8) -> List<F64> {
+  text.split(separator).map(word => word.to_float() else panic("{word} isn't a number"))
+}
+
+// Reads a path, a position or a single number.
+pub fn value(text: Str) -> List<F64> { numbers(text.trim_prefix("M").trim_suffix("Z"), ' ') }
+
+// Pairs up x, y, x, y and so on. Heights are above the wheel head, where SVG's go down.
+pub fn spots(shape: [F64]) -> List<Spot> {
+  List.filled_by(shape.size / 2, i => Spot { x: shape[2 * i], y: -shape[2 * i + 1] })
+}
+
+// One attribute's animation.
+pub data Playback { loop_ms: F64, times: List<F64>, shapes: List<List<F64>> }
+
+// Reads the first animation in some markup.
+pub fn Playback.of(markup: Str) -> Playback {
+  Playback {
+    loop_ms: attribute(markup, "dur").trim_suffix("ms").to_float() else panic("no duration"),
+    times: numbers(attribute(markup, "keyTimes"), ';'),
+    shapes: attribute(markup, "values").split(';').map(value),
+  }
+}
+
+pub fn played_bands(picture: Str) -> List<Playback> {
+  picture.lines().filter(line => line.contains("class='band'")).map(line => Playback.of(line))
+}
+
+pub fn Playback.shape_at(self, time: F64) -> List<F64> {
+  next = @times.partition_point(key => key <= time)
+  share = (time - @times[next - 1]) / (@times[next] - @times[next - 1])
+  (from, to) = (@shapes[next - 1], @shapes[next])
+  expect from.size == to.size  // A browser would jump otherwise.
+  List.filled_by(from.size, i => from[i] + (to[i] - from[i]) * share)
+}
+
+// The file gives times to six places, so this lands right on a frame that's at that time.
+pub fn Playback.at_ms(self, ms: Int) -> List<F64> { @shape_at((F64(ms) / @loop_ms).round_to(6)) }
+
+// Returns the volume that a shape sweeps out about the axis, by Pappus's theorem.
+pub fn volume(shape: [F64]) -> F64 {
+  var moment = 0.0
+  for i in 0..shape.size by 2 {
+    next = (i + 2) % shape.size
+    moment += (shape[i] + shape[next]) * (shape[i] * shape[next + 1] - shape[next] * shape[i + 1])
+  }
+
+  (pi * moment / 3.0).abs()
+}
+
+// The file gives positions to a hundredth of a pixel, so each may be out by this much either way.
+pub const rounding = 0.005_001
+
+// Returns the most that rounding a shape's corners can have changed its volume.
+pub fn volume_rounding(shape: [F64]) -> F64 {
+  var surface = 0.0
+  for i in 0..shape.size by 2 {
+    next = (i + 2) % shape.size
+    edge = (shape[i] - shape[next]).abs() + (shape[i + 1] - shape[next + 1]).abs() + 4.0 * rounding
+    surface += pi * (shape[i] + shape[next] + 2.0 * rounding) * edge
+  }
+
+  surface * rounding
+}
