@@ -1,5 +1,6 @@
 // Divides the clay into colored bands, which each stay with the same rings.
 import ./plan { Plan }
+import ./pot { Pot }
 import ./svg { Pixel }
 
 // A band's color on the cut face, and on the far wall at its middle and at its edge.
@@ -78,7 +79,7 @@ pub fn Band.trace(self, surface: [Pixel]) -> List<Pixel> {
   corners
 }
 
-// Returns the volume inside a surface as it turns about the axis, over π. It's negative going up.
+// Returns the volume inside a surface as it turns about the axis, over π. It's negative if y falls.
 fn swept(surface: [Pixel]) -> F64 {
   var volume = 0.0
   for top in 1..surface.size {
@@ -87,4 +88,40 @@ fn swept(surface: [Pixel]) -> F64 {
   }
 
   volume / 3.0
+}
+
+// A band's two surfaces as they're drawn, but in micrometers.
+pub data Figure { inside: List<Pixel>, outside: List<Pixel> }
+
+pub fn figures(layers: [Band], pot: Pot) -> List<Figure> {
+  (heights, sections) = (pot.heights(), pot.sections)
+  inside = List.filled_by(heights.size, at => Pixel { x: F64(sections[at].inner), y: heights[at] })
+  outside = List.filled_by(heights.size, at => Pixel { x: F64(sections[at].outer), y: heights[at] })
+  layers.map(band => Figure { inside: band.trace(inside), outside: band.trace(outside) })
+}
+
+// Returns the volume when every corner has gone a share of the way to its place in `next`.
+fn Figure.volume_toward(self, next: Figure, share: F64) -> F64 {
+  swept(moved(@outside, next.outside, share)) - swept(moved(@inside, next.inside, share))
+}
+
+fn moved(from: [Pixel], to: [Pixel], share: F64) -> List<Pixel> {
+  List.filled_by(from.size, at => Pixel {
+    x: from[at].x + (to[at].x - from[at].x) * share,
+    y: from[at].y + (to[at].y - from[at].y) * share,
+  })
+}
+
+// Whether each band stays within 3% of its clay while a browser moves its corners in straight
+// lines. The error is a cubic that's 0 at both ends, so it's never over 4/3 of what it is at the
+// quarters.
+pub fn keeps_clay_between(from: [Figure], to: [Figure]) -> Bool {
+  for band, figure in from {
+    clay = swept(figure.outside) - swept(figure.inside)
+    for share in [0.25, 0.75] {
+      if not figure.volume_toward(to[band], share).is_near(clay, 0.022 * clay) { return false }
+    }
+  }
+
+  true
 }

@@ -1,5 +1,6 @@
 // Fills in the movement between a plan's stages. Every frame is a pot in its own right, made by
 // moving or trimming the clay of the stage before, so the clay stays true in the middle of a step.
+import ./banding { Band }
 import ./outline { Point }
 import ./plan { Plan, Step, thins_within }
 import ./pot { Pot, Section, gains_no_clay }
@@ -169,34 +170,73 @@ spec fn is_ready_for(plan: Plan, stage: Int, frames: [Frame]) -> Bool {
   frames.size == 0 or gains_no_clay(frames[frames.size - 1].pot, plan.stages[stage].pot)
 }
 
-fn add_stage(edit frames: List<Frame>, plan: Plan, stage: Int, start_ms: Int, along: [F64]) {
+// When a frame is shown, and how far through its stage it is.
+data Cue { ms: Int, progress: F64, is_touching: Bool }
+
+// The hands arrive in the first two frames, and leave in the last.
+fn Pace.cues(self, start_ms: Int) -> List<Cue> {
+  pause = min(pause_ms, @ms / 4)
+  List.filled_by(@frames + 3, index => {
+    tick = (index - 1).clamp(0, @frames)
+    is_touching = 1 <= index <= @frames + 1
+    pauses = if index == 0 { 0 } else if is_touching { 1 } else { 2 }
+    Cue {
+      ms: start_ms + pauses * pause + @ms * tick / @frames,
+      progress: F64(tick) / F64(@frames),
+      is_touching,
+    }
+  })
+}
+
+fn Cue.halfway_to(self, next: Cue) -> Cue {
+  Cue { ..next, ms: (@ms + next.ms) / 2, progress: (@progress + next.progress) / 2.0 }
+}
+
+fn add_stage(
+  edit frames: List<Frame>,
+  plan: Plan,
+  stage: Int,
+  start_ms: Int,
+  along: [F64],
+  bands: [Band],
+) {
   proved require 0 <= stage < plan.stages.size
   proved require keeps_to_plan(plan, frames), is_ready_for(plan, stage, frames)
   claim keeps_to_plan(plan, frames), is_ready_for(plan, stage, frames)
 
-  Pace { ms, frames: count, sweep } = pace(plan, stage)
-  last_scale = plan.scale_at(plan.stages[stage].step)
-  pause = min(pause_ms, ms / 4)
-
-  // The hands arrive in the first two frames, and leave in the last.
-  for index in 0..count + 3 {
+  (step, timing) = (plan.stages[stage].step, pace(plan, stage))
+  var pending = timing.cues(start_ms).reversed()
+  var shown = pending[pending.size - 1]
+  var figures = banding.figures(bands, plan.stages[max(stage - 1, 0)].pot)
+  while pending.pop() is some(cue) {
     invariant keeps_to_plan(plan, frames) and is_ready_for(plan, stage, frames)
 
-    tick = (index - 1).clamp(0, count)
-    progress = F64(tick) / F64(count)
-    is_touching = 1 <= index <= count + 1
-    pauses = if index == 0 { 0 } else if is_touching { 1 } else { 2 }
     last = if frames.is_empty() { plan.stages[stage].pot } else { frames[frames.size - 1].pot }
-    pot = pot_during(plan, stage, last, sweep, along, progress)
+    pot = pot_during(plan, stage, last, timing.sweep, along, cue.progress)
+
+    // A browser goes straight from one frame to the next. Where clay moves so far that this would
+    // swell a band or shrink it, another frame goes in between.
+    if cue.progress > shown.progress and not step.is_trimming() {
+      next = banding.figures(bands, pot)
+      if cue.ms > shown.ms + 1 and not banding.keeps_clay_between(figures, next) {
+        pending.extend([cue, shown.halfway_to(cue)])
+        continue
+      }
+
+      figures = next
+    }
+
     frames.push(Frame {
-      ms: start_ms + pauses * pause + ms * tick / count,
+      ms: cue.ms,
       stage,
       pot,
-      scale: 1.0 + (last_scale - 1.0) * progress,
-      place: sweep.map(wave => wave.place(along, progress))
+      scale: 1.0 + (plan.scale_at(step) - 1.0) * cue.progress,
+      place: timing.sweep.map(wave => wave.place(along, cue.progress))
         else Place { level: plan.profile.wall_start },
-      is_touching,
+      is_touching: cue.is_touching,
     })
+
+    shown = cue
   }
 }
 
@@ -216,7 +256,7 @@ pub fn frames(plan: Plan) -> List<Frame> {
   // keeps to the share all the way through.
   claim keeps_to_plan(plan, result)
 
-  along = distances(plan)
+  (along, bands) = (distances(plan), banding.bands(plan))
   var all = List<Frame>()
   for at, stage in plan.stages {
     invariant keeps_to_plan(plan, all)
@@ -228,7 +268,7 @@ pub fn frames(plan: Plan) -> List<Frame> {
       start_ms = last.ms + if is_turned_over { 800 } else { 20 }
     }
 
-    add_stage(edit all, plan, at, start_ms, along)
+    add_stage(edit all, plan, at, start_ms, along, bands)
   }
 
   all

@@ -1,5 +1,7 @@
 // These tests read the saved SVG back, and play it as a browser would.
+import ./banding { Band }
 import ./drawing { Drawing }
+import ./motion { Frame }
 import ./playback { Playback, attribute, played_bands, volume }
 import ./reader
 import ./samples { Design, Sample, Sketch }
@@ -53,7 +55,11 @@ test "each band keeps its own clay until the trimming, even between frames" {
   }
 }
 
-// Compares each band in the file with its own rings, in every frame.
+fn clay_in(band: Band, frame: Frame) -> Int {
+  frame.pot.rings[band.levels[0]..band.levels[band.levels.size - 1]].sum()
+}
+
+// Compares each band in the file with its own rings, in every frame and on the way to the next.
 fn expect_true_bands(planned: Plan) {
   (frames, played) = (motion.frames(planned), played_bands(draw(planned)))
   (bands, pixels_per_mm) = (banding.bands(planned), 1000.0 * zoom_to_fit(frames))
@@ -61,7 +67,7 @@ fn expect_true_bands(planned: Plan) {
   for frame in frames {
     var counted = 0
     for at, band in bands {
-      clay = frame.pot.rings[band.levels[0]..band.levels[band.levels.size - 1]].sum()
+      clay = clay_in(band, frame)
       (shape, unit) = (played[at].at_ms(frame.ms), (pixels_per_mm * frame.scale).powi(3))
       expect volume(shape).is_near(F64(clay) * unit, playback.volume_rounding(shape))
       counted += clay
@@ -69,13 +75,44 @@ fn expect_true_bands(planned: Plan) {
 
     expect counted + frame.pot.trimmings == planned.lump
   }
+
+  for next in 1..frames.size {
+    (from, to) = (frames[next - 1], frames[next])
+    steps = [from, to].map(frame => planned.stages[frame.stage].step)
+
+    // While the pot is turned over, it's seen foreshortened.
+    if steps[0].is_trimming() != steps[1].is_trimming() { continue }
+    for fifth in 1..5 {
+      share = F64((to.ms - from.ms) * fifth / 5) / F64(to.ms - from.ms)
+      unit = (pixels_per_mm * (from.scale + (to.scale - from.scale) * share)).powi(3)
+      for at, band in bands {
+        shape = played[at].at_ms(from.ms + (to.ms - from.ms) * fifth / 5)
+        (shown, rounding) = (volume(shape), playback.volume_rounding(shape))
+        expect shown <= 1.03 * F64(clay_in(band, from)) * unit + rounding
+        expect shown >= 0.97 * F64(clay_in(band, to)) * unit - rounding
+      }
+    }
+  }
 }
 
-test "in every frame of any pot, each band holds its own clay, to a hundredth of a pixel" (
+test "in any pot, each band holds its own clay, and stays within 3% of it between frames" (
   design: Design,
 ) {
   set_time_limit(120s)
   expect_true_bands(plan.make(design.drawing()) catch _ { return })
+}
+
+test "a band keeps its clay through a hard pull, or as it's laid down flat" {
+  expect_true_bands(
+    plan.make(
+      reader.read(
+        each(
+          "wall 1\nshrink 12\nthinning 90\n0 45\n150 45",
+          "wall 2\nshrink 12\n0 30\n10 30 corner\n11 200",
+        )
+      )
+    )
+  )
 }
 
 test "the clay in ridges that are too fine to see is still in the picture" {
