@@ -22,16 +22,44 @@ pub fn is_any_closer(points: [Point], from: Point, to: Point, distance: Int) -> 
   points.any(point => Spot.at(point).squared_distance_to_line(start, end) < limit)
 }
 
+// A few neighboring lines of a surface, and the box around them. A thick wall has thousands of
+// lines within reach of each corner, and most can be passed over by their box.
+data Stretch { spots: [Spot], least: Spot, most: Spot }
+
+const stretch_lines = 32
+
+fn stretches(surface: [Spot]) -> List<Stretch> {
+  List.filled_by((surface.size - 1).ceil_div(stretch_lines), at => {
+    spots = surface[at * stretch_lines..].first_items(stretch_lines + 1)
+    var least = spots[0], most = spots[spots.size - 1]
+    for spot in spots {
+      least.radius = min(least.radius, spot.radius)
+      most.radius = max(most.radius, spot.radius)
+    }
+
+    Stretch { spots, least, most }
+  })
+}
+
+fn Spot.squared_distance_to_box(self, box: Stretch) -> F64 {
+  (@height - @height.clamp(box.least.height, box.most.height)).powi(2)
+    + (@radius - @radius.clamp(box.least.radius, box.most.radius)).powi(2)
+}
+
 // Returns the shortest distance from any corner to a surface, or `limit` if that's shorter. The
 // surface rises, so only its lines that are about as high as a corner need trying.
 fn nearest(corners: [Spot], surface: [Spot], limit: F64) -> F64 {
+  boxes = stretches(surface)
   var shortest = limit
   for corner in corners {
-    lowest = surface.partition_point(spot => spot.height < corner.height - shortest)
-    for top in max(lowest, 1)..surface.size {
-      if surface[top - 1].height > corner.height + shortest { break }
-      squared = corner.squared_distance_to_line(surface[top - 1], surface[top])
-      if squared < shortest * shortest { shortest = squared.sqrt() }
+    lowest = boxes.partition_point(box => box.most.height < corner.height - shortest)
+    for box in boxes[lowest..] {
+      if box.least.height > corner.height + shortest { break }
+      if corner.squared_distance_to_box(box) >= shortest * shortest { continue }
+      for top in 1..box.spots.size {
+        squared = corner.squared_distance_to_line(box.spots[top - 1], box.spots[top])
+        if squared < shortest * shortest { shortest = squared.sqrt() }
+      }
     }
   }
 

@@ -1,7 +1,7 @@
 import ./plan
 import ./pot { Section }
 import ./ruler { Sides }
-import ./samples { Sketch }
+import ./samples { Design }
 
 // Each level is a height, an inner radius and an outer one, in mm.
 fn thinnest_mm(levels: [(Int, Int, Int)]) -> Text {
@@ -17,8 +17,8 @@ test "a wall is measured square to its surface, from whichever side has the corn
   expect thinnest_mm([(0, 45, 99), (30, 45, 50), (60, 85, 130)]) == "3.00"
 }
 
-test "it agrees with a plain ruler at any stage of any pot" (sketch: Sketch, stage: u16) {
-  planned = plan.make(sketch.drawing()) catch _ { return }
+test "it agrees with a plain ruler at any stage of any pot" (design: Design, stage: u16) {
+  planned = plan.make(design.drawing()) catch _ { return }
   (pot, wall_start) =
     (planned.stages[Int(stage) % planned.stages.size].pot, planned.profile.wall_start)
   expect thinnest(pot, wall_start).is_near(Sides.of(pot).thinnest(wall_start), 0.01)
