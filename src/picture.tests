@@ -1,9 +1,14 @@
 // These tests read the saved SVG back, and play it as a browser would.
+import math { pi }
 import ./banding { Band }
 import ./drawing { Drawing }
 import ./motion { Frame }
+import ./outline { Point }
+import ./overhang
+import ./plan { Step }
 import ./playback { Playback, attribute, played_bands, volume }
 import ./reader
+import ./ruler { Spot }
 import ./samples { Design, Sample, Sketch }
 
 // A picture, with what it takes to measure it in millimeters and milliseconds.
@@ -141,6 +146,83 @@ test "each overhang is marked on the wet guide and on the fired one" {
   vase = Sample.vase.drawing()
   expect draw(plan.make(vase)).count("class='overhang'") == 2 * 3  // Foot, shoulder and lip.
   expect draw(plan.make(Drawing { ..vase, overhang: 60 })).count("class='overhang'") == 0
+}
+
+// Returns each guide's markup: the wet one, and then the fired one.
+fn guides(picture: Str) -> List<Text> {
+  picture.split_text("<g opacity=")
+    .filter(group => group.contains("stroke-dasharray='5 4'"))
+    .map(group => "{group}")
+}
+
+fn on_the_left(points: [Point], scale: F64) -> List<Spot> {
+  points.map(point => Spot { x: -F64(point.radius) * scale, y: F64(point.height) * scale })
+}
+
+fn is_about_at(shown: Spot, spot: Spot) -> Bool {
+  shown.distance_to(spot) <= 2.0 * playback.rounding
+}
+
+// A mark follows its own part of the outline, 5 pixels clear of it, and has its number beside it.
+fn expect_mark(mark: Str, number: Int, flagged: [Spot]) {
+  line = playback.spots(playback.value(attribute(mark, "d")))
+  (low, high) = (flagged[0], flagged[flagged.size - 1])
+  outward = (high.y - low.y).atan2(high.x - low.x) + pi / 2.0
+  expect line.size == flagged.size and outward.cos() < 0.0
+  for at, spot in flagged {
+    expect is_about_at(line[at], Spot {
+      x: spot.x + 5.0 * outward.cos(),
+      y: spot.y + 5.0 * outward.sin(),
+    })
+  }
+
+  badge = playback.spots(
+    playback.value(attribute(mark, "transform").trim_prefix("translate(").trim_suffix(")"))
+  )[0]
+  middle = Spot { x: (low.x + high.x) / 2.0, y: (low.y + high.y) / 2.0 }
+  expect badge.x <= middle.x + playback.rounding and badge.distance_to(middle) <= 26.01
+  expect mark.contains("fill='#fff'>{number}</text>")
+}
+
+fn expect_true_guides(planned: Plan) {
+  (drawing, frames) = (planned.drawing, motion.frames(planned))
+  [wet, fired] = guides(draw(planned)) else panic("there are two guides")
+  for (markup, step, scale) in [
+    (wet, Step.final_shape, zoom_to_fit(frames) * 1000.0 / F64(1000 - drawing.shrinkage)),
+    (fired, Step.fire, zoom_to_fit(frames)),
+  ] {
+    // Each is on show as the pot comes to its size, and not while the pot is upside down.
+    opacity = Playback.of(markup)
+    for frame in frames.filter(frame => frame.is_touching) {
+      now = planned.stages[frame.stage].step
+      if now == step or now.is_trimming() {
+        expect opacity.held_at_ms(frame.ms) == [if now == step { 1.0 } else { 0.0 }]
+      }
+    }
+
+    pieces = markup.split_text("<path class='overhang'").list()
+    (dashed, drawn) = (
+      playback.spots(playback.value(attribute(pieces[0], "d"))),
+      on_the_left(drawing.outline.points, scale),
+    )
+    expect dashed.size == drawn.size
+    for at, spot in drawn { expect is_about_at(dashed[at], spot) }
+
+    flags = overhang.find(drawing)
+    expect pieces.size == 1 + flags.size
+    for at, flag in flags {
+      expect_mark(pieces[at + 1], at + 1, on_the_left(flag.points, scale))
+    }
+  }
+}
+
+test "the guides have the clay's scale, and each mark is beside its overhang" {
+  expect_true_guides(plan.make(each(Sample.all).drawing()))
+}
+
+test "so it is for any drawing" (design: Design) {
+  set_time_limit(120s)
+  expect_true_guides(plan.make(design.drawing()) catch _ { return })
 }
 
 test "a name can't add markup" {

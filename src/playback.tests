@@ -45,6 +45,11 @@ pub fn Playback.shape_at(self, time: F64) -> List<F64> {
 // The file gives times to six places, so this lands right on a frame that's at that time.
 pub fn Playback.at_ms(self, ms: Int) -> List<F64> { @shape_at((F64(ms) / @loop_ms).round_to(6)) }
 
+// Plays an animation that jumps from each value to the next.
+pub fn Playback.held_at_ms(self, ms: Int) -> List<F64> {
+  @shapes[@times.partition_point(key => key <= (F64(ms) / @loop_ms).round_to(6)) - 1]
+}
+
 // Returns the volume that a shape sweeps out about the axis, by Pappus's theorem.
 pub fn volume(shape: [F64]) -> F64 {
   var moment = 0.0
