@@ -35,19 +35,44 @@ fn touching(surface: [Pixel], lowest: Int, place: Place, side: F64) -> Pose {
   Pose { tip, angle }
 }
 
+// Moves a tip sideways to where it just touches a surface, so that clay above or below the place
+// can't bury it. `side` is 1 if it comes from outside the pot, and -1 if from the axis.
+fn resting_on(surface: [Pixel], tip: Pixel, side: F64) -> Pixel {
+  var reach = -F64.infinity()
+  for top in 1..surface.size {
+    (from, to) = (surface[top - 1], surface[top])
+    if min(from.y, to.y) > tip.y + tip_radius or max(from.y, to.y) < tip.y - tip_radius { continue }
+
+    // The tip meets a line at one of its ends, or where the line is square to the tip's radius.
+    (dx, dy) = (to.x - from.x, to.y - from.y)
+    square_y = tip.y + side * tip_radius * dx / dx.hypot(dy).copysign(dy)
+    square = if dy == 0.0 { 0.0 } else { ((square_y - from.y) / dy).clamp(0.0, 1.0) }
+    for share in [0.0, square, 1.0] {
+      room = tip_radius.powi(2) - (from.y + share * dy - tip.y).powi(2)
+      if room >= 0.0 {
+        reach = max(reach, side * (from.x + share * dx) + room.sqrt())
+      }
+    }
+  }
+
+  if reach.is_finite() { Pixel { ..tip, x: side * reach } } else { tip }
+}
+
 // The outer finger stays above the wheel head.
 fn outside(view: View, place: Place) -> Pose {
   Pose { tip, angle } = touching(view.outside, 0, place, side: 90.0)
-  Pose { tip: Pixel { ..tip, y: min(tip.y, -tip_radius) }, angle: min(angle - 30.0, -5.0) }
+  Pose {
+    tip: resting_on(view.outside, Pixel { ..tip, y: min(tip.y, -tip_radius) }, side: 1.0),
+    angle: min(angle - 30.0, -5.0),
+  }
 }
 
 // The inner finger stays above the floor, and on its own side of the axis.
 fn inside(view: View, place: Place, wall_start: Int) -> Pose {
   Pose { tip, angle } = touching(view.inside, wall_start, place, side: -90.0)
-  Pose {
-    tip: Pixel { x: max(tip.x, 0.0), y: min(tip.y, view.inside[wall_start].y - tip_radius) },
-    angle: (angle + 70.0).clamp(-130.0, up),
-  }
+  raised = Pixel { ..tip, y: min(tip.y, view.inside[wall_start].y - tip_radius) }
+  rested = resting_on(view.inside[wall_start..], raised, side: -1.0)
+  Pose { tip: Pixel { ..rested, x: max(rested.x, 0.0) }, angle: (angle + 70.0).clamp(-130.0, up) }
 }
 
 fn pressing_down(x: F64, y: F64) -> Pose { Pose { tip: Pixel { x, y: y - tip_radius }, angle: up } }
@@ -63,9 +88,9 @@ fn pose(plan: Plan, frame: Frame, view: View, hand: Hand) -> Pose? {
       inside(view, frame.place, wall_start)
     (:widen | :pull(_) | :rough_shape | :final_shape, :outer_finger) => outside(view, frame.place)
     // The cut can undercut the skirt, so following the surface would swing the handle into the pot.
-    (:trim_side, :tool) => Pose {
-      ..touching(view.outside, 0, frame.place, side: -90.0),
-      angle: -25.0,
+    (:trim_side, :tool) => {
+      tip = touching(view.outside, 0, frame.place, side: -90.0).tip
+      Pose { tip: resting_on(view.outside, tip, side: 1.0), angle: -25.0 }
     }
     (:trim_foot, :tool) => {
       underside = plan.profile.levels.partition_point(level => level.height < plan.drawing.foot)

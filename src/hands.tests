@@ -8,8 +8,11 @@ test "in a pull, the fingertips are on the two sides of the wall" {
     outer = pose(tube, frame, view, :outer_finger) else panic("a pull takes two fingers")
     (left, right) = (view.inside[frame.place.level], view.outside[frame.place.level])
     expect inner.tip.x < left.x and right.x < outer.tip.x
-    expect (inner.tip.x - left.x).hypot(inner.tip.y - left.y) < 2.0 * tip_radius
     expect (outer.tip.x - right.x).hypot(outer.tip.y - right.y) < 2.0 * tip_radius
+
+    // The thick wall just above can hold the inner finger off, by as much as it juts out.
+    jut = left.x - view.inside[view.inside.size - 1].x
+    expect max(left.x - inner.tip.x - jut, 0.0).hypot(inner.tip.y - left.y) < 2.0 * tip_radius
   }
 }
 

@@ -1,6 +1,6 @@
 import ./reader
 import ./ruler { Sides }
-import ./samples { Sample, Sketch }
+import ./samples { Design, Sample, Sketch }
 
 fn expect_to_follow(plan: Plan) {
   played = frames(plan)
@@ -53,6 +53,23 @@ test "in a pull, the fingers climb, with thinned wall below them and thick wall 
   expect start.pot.height() < halfway.pot.height() < end.pot.height()
 }
 
+test "in any pull or shaping, the fingers are where the wall is halfway changed" (design: Design) {
+  planned = plan.make(design.drawing()) catch _ { return }
+  for frame in frames(planned) {
+    if planned.stages[frame.stage].step is not :pull(_) | :rough_shape | :final_shape { continue }
+    (before, after) = (planned.stages[frame.stage - 1].pot, planned.stages[frame.stage].pot)
+    for level in planned.profile.wall_start..frame.pot.sections.size {
+      thickness = frame.pot.sections[level].thickness()
+      made = (thickness - before.sections[level].thickness()).abs()
+      left = (thickness - after.sections[level].thickness()).abs()
+
+      // Thicknesses are rounded to micrometers.
+      if level < frame.place.level { expect made + 1 >= left }
+      if level > frame.place.level { expect made <= left + 1 }
+    }
+  }
+}
+
 // Measures the wall square to its surface, in every frame of a pull.
 fn expect_within_share(plan: Plan, pull: Int) {
   stage = plan.stages.find_where(stage => stage.step == :pull(pull)) else panic("no pull {pull}")
@@ -70,7 +87,7 @@ test "where the wall leans under the fingers, it's still no thinner than the sha
   for pull in 1..=tube.pull_count() { expect_within_share(tube, pull) }
 }
 
-test "so is the wall of any drawing" (sketch: Sketch, pull: u16) {
-  planned = plan.make(sketch.drawing()) catch _ { return }
+test "so is the wall of any drawing" (design: Design, pull: u16) {
+  planned = plan.make(design.drawing()) catch _ { return }
   expect_within_share(planned, 1 + Int(pull) % planned.pull_count())
 }

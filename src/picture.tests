@@ -2,13 +2,13 @@
 import math { pi }
 import ./banding { Band }
 import ./drawing { Drawing }
-import ./motion { Frame }
+import ./motion { Frame, Place }
 import ./outline { Point }
 import ./overhang
 import ./plan { Step }
 import ./playback { Playback, attribute, played_bands, volume }
 import ./reader
-import ./ruler { Spot }
+import ./ruler { Sides, Spot }
 import ./samples { Design, Sample, Sketch }
 
 // A picture, with what it takes to measure it in millimeters and milliseconds.
@@ -223,6 +223,105 @@ test "the guides have the clay's scale, and each mark is beside its overhang" {
 test "so it is for any drawing" (design: Design) {
   set_time_limit(120s)
   expect_true_guides(plan.make(design.drawing()) catch _ { return })
+}
+
+// A fingertip's radius, or that of the tool's loop, and how closely the file gives its place.
+const tip_radius = 9.0
+const leeway = 2.0 * playback.rounding
+
+data PlayedHand { opacity: Playback, position: Playback }
+
+fn played_hand(picture: Str, name: Str) -> PlayedHand? {
+  markup = try picture.cut_text("<g class='{name}'").1
+  PlayedHand {
+    opacity: Playback.of(markup),
+    position: Playback.of(markup.cut_text("type='translate'").1 else panic("{name} never moves")),
+  }
+}
+
+// Returns where the middle of a hand's tip is, or none if it's not on show.
+fn tip_at(hand: PlayedHand?, ms: Int) -> Spot? {
+  shown = try hand
+  if shown.opacity.at_ms(ms) == [0.0] { none } else { playback.spots(shown.position.at_ms(ms))[0] }
+}
+
+// Returns the clay in pixels, the way up that it stands.
+fn on_the_wheel(frame: Frame, step: Step, zoom: F64) -> Sides {
+  sides = Sides.of(frame.pot, scale: zoom)
+  if not step.is_trimming() { return sides }
+  rim = sides.outside[sides.outside.size - 1].y
+  Sides {
+    inside: sides.inside.map(spot => Spot { ..spot, y: rim - spot.y }),
+    outside: sides.outside.map(spot => Spot { ..spot, y: rim - spot.y }),
+  }
+}
+
+fn height_at(surface: [Spot], place: Place) -> F64 {
+  (from, to) = (surface[place.level], surface[min(place.level + 1, surface.size - 1)])
+  from.y + (to.y - from.y) * place.beyond
+}
+
+fn expect_outside(tip: Spot, clay: Sides) {
+  expect tip.distance_to_lines(clay.outside).is_near(tip_radius, leeway)
+  expect not tip.is_within(clay.outside)
+}
+
+// A finger that's too wide for the hollow stays on the axis.
+fn expect_inside(tip: Spot, clay: Sides, wall_start: Int) {
+  (wall, rim) = (clay.inside[wall_start..], clay.inside[clay.inside.size - 1])
+  distance = tip.distance_to_lines(wall)
+  expect distance <= tip_radius + leeway and (tip.x == 0.0 or distance >= tip_radius - leeway)
+  expect tip.x >= 0.0 and tip.y >= wall[0].y + tip_radius - leeway
+  expect tip.x == 0.0 or tip.is_within(wall) or tip.y >= rim.y - leeway
+}
+
+fn expect_true_hands(planned: Plan) {
+  (picture, frames) = (draw(planned), motion.frames(planned))
+  (zoom, wall_start) = (zoom_to_fit(frames), planned.profile.wall_start)
+  hands = ["inner_finger", "outer_finger", "tool"].map(name => played_hand(picture, name))
+  for frame in frames {
+    step = planned.stages[frame.stage].step
+    clay = on_the_wheel(frame, step, zoom)
+    work = height_at(clay.outside, frame.place)
+    match (step, hands.map(hand => tip_at(hand, frame.ms))) {
+      (_, [none, none, none]) => expect step is :fire or not frame.is_touching
+      (:center | :open, [some(inner), some(outer), none]) => {
+        pressed = if step is :center { clay.inside.size - 1 } else { frame.place.level }
+        expect is_about_at(inner, Spot { x: 0.0, y: clay.inside[pressed].y + tip_radius })
+        expect_outside(outer, clay)
+      }
+      (:widen | :pull(_) | :rough_shape | :final_shape, [some(inner), some(outer), none]) => {
+        expect_inside(inner, clay, wall_start)
+        expect_outside(outer, clay)
+        expect outer.y >= tip_radius and outer.y.is_near(work, tip_radius + leeway)
+        expect inner.y.is_near(max(work, clay.inside[wall_start].y), tip_radius + leeway)
+      }
+      (:trim_side, [none, none, some(tool)]) => {
+        expect_outside(tool, clay)
+        expect tool.y.is_near(work, tip_radius + leeway)
+      }
+      // The tool rests on the floor's underside, and follows the side of the hollow outward.
+      (:trim_foot, [none, none, some(tool)]) => {
+        underside = planned.pot().sections.find_where(section => section.inner == 0)
+          else panic("a pot has a floor")
+        corner = clay.inside[underside - 1]
+        expect is_about_at(tool, Spot {
+          x: max(corner.x - tip_radius, 0.0),
+          y: corner.y + tip_radius,
+        })
+      }
+      else => panic("the wrong hands are on show at {frame.ms} ms")
+    }
+  }
+}
+
+test "in every frame, the hands touch the clay where it's being worked, and aren't buried in it" {
+  expect_true_hands(plan.make(each(Sample.all).drawing()))
+}
+
+test "so they do for any drawing" (design: Design) {
+  set_time_limit(120s)
+  expect_true_hands(plan.make(design.drawing()) catch _ { return })
 }
 
 test "a name can't add markup" {

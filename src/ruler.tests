@@ -28,6 +28,17 @@ pub fn Spot.distance_to_lines(self, corners: [Spot]) -> F64 {
   nearest
 }
 
+// Whether a level line from here, going away from the axis, meets the lines that join some corners.
+pub fn Spot.is_within(self, corners: [Spot]) -> Bool {
+  for i in 1..corners.size {
+    (from, to) = (corners[i - 1], corners[i])
+    if (from.y > @y) == (to.y > @y) { continue }
+    if @x < from.x + (to.x - from.x) * (@y - from.y) / (to.y - from.y) { return true }
+  }
+
+  false
+}
+
 // The two surfaces of a pot, or of part of one, each from the bottom up.
 pub data Sides { inside: List<Spot>, outside: List<Spot> }
 
