@@ -1,5 +1,6 @@
+import ./playback { Playback }
 import ./reader
-import ./samples { Sample }
+import ./samples { Design, Sample }
 
 // Reads the figure that's written after a label.
 fn figure(text: Str, label: Str) -> Int {
@@ -15,6 +16,34 @@ test "the figures on show always add up to the lump" {
   expect shown.all(text => figure(text, "In the pot") + figure(text, "Trimmings") == planned.lump)
   expect figure(shown[0], "Trimmings") == 0
   expect figure(shown[shown.size - 1], "Trimmings") == planned.pot().trimmings
+}
+
+test "in any pot, the bar and the figures on show are those of the frame" (design: Design) {
+  set_time_limit(120s)
+  planned = plan.make(design.drawing()) catch _ { return }
+  (frames, bands) = (motion.frames(planned), banding.bands(planned))
+  loop_ms = frames[frames.size - 1].ms + 1000
+  bar = clay_bar(planned, frames, bands, loop_ms).into_text()
+  parts = bar.split_text("<path").list()[1..].map(markup => Playback.of(markup))
+  accounts =
+    account(frames, loop_ms).map(figures => (Playback.of(figures.text()), "{figures.text()}"))
+  for frame in frames {
+    on_show = accounts.filter(((opacity, _)) => opacity.held_at_ms(frame.ms) == [1.0])
+    [(_, text)] = on_show else panic("{on_show.size} accounts are on show")
+    expect figure(text, "In the pot") == frame.pot.rings.sum()
+    expect figure(text, "Trimmings") == frame.pot.trimmings
+
+    edges = parts.map(played => played.at_ms(frame.ms)[0]) + [width]
+    pixels_per_unit = width / F64(planned.lump)
+    expect edges[0].is_near(F64(frame.pot.trimmings) * pixels_per_unit, playback.rounding)
+    for at, band in bands {
+      clay = frame.pot.rings[band.levels[0]..band.levels[band.levels.size - 1]].sum()
+      expect (edges[at + 1] - edges[at]).is_near(
+        F64(clay) * pixels_per_unit,
+        2.0 * playback.rounding,
+      )
+    }
+  }
 }
 
 test "overhangs that there's no room for are counted" {

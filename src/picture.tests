@@ -130,6 +130,33 @@ test "the clay in ridges that are too fine to see is still in the picture" {
   expect_true_bands(plan.make(reader.read(ridged + each("160 40", "170 50", "400 90"))))
 }
 
+// Measures the wall in the file, square to its surface. A band's outside comes before its inside.
+fn thinnest_shown(bands: [Playback], ms: Int) -> F64 {
+  var sides = Sides { inside: [], outside: [] }
+  for band in bands {
+    corners = playback.spots(band.at_ms(ms))
+    sides.outside.extend(corners[..corners.size / 2])
+    sides.inside.append(corners[corners.size / 2..].reversed())
+  }
+
+  sides.thinnest(1 + (sides.inside.find_last_where(spot => spot.x == 0.0) else panic("no floor")))
+}
+
+test "as the file plays, no pull thins the wall beyond the share, even between frames" {
+  set_time_limit(120s)
+  settings = "wall 6\nshrink 12\nfoot 0\nthinning {each(30, 90)}\n"
+  planned = plan.make(reader.read(settings + "0 45\n150 45"))
+  (frames, bands) = (motion.frames(planned), played_bands(draw(planned)))
+  for at, stage in planned.stages {
+    if stage.step is not :pull(_) { continue }
+    start = motion.start_of(frames, at)
+    least = thinnest_shown(bands, start) * F64(100 - planned.drawing.thinning) / 100.0
+    for ms in start..motion.start_of(frames, at + 1) by 20 {
+      expect thinnest_shown(bands, ms) >= least - 4.0 * playback.rounding
+    }
+  }
+}
+
 test "the pot at the end of the picture has the drawn outline" {
   planned = plan.make(each(Sample.all).drawing())
   (screening, outline) = (screen(planned), planned.drawing.outline)

@@ -1,3 +1,4 @@
+import ./playback
 import ./samples { Sample }
 
 fn pulls_with_stills(pull_count: Int) -> List<Int> {
@@ -13,4 +14,27 @@ test "there's one still of the trimmed pot, whether or not its foot is hollow" {
   planned = plan.make(each(Sample.mug, Sample.tube).drawing())
   stills = animated(planned, motion.frames(planned), banding.bands(planned), 0.001, loop_ms: 99_000)
   expect Html.join(stills).text().count(">Trimmed<") == 1
+}
+
+test "each still holds the clay of the stage that it's named for" {
+  planned = plan.make(each(Sample.all).drawing())
+  (bands, zoom) = (banding.bands(planned), 0.002)
+  for still in animated(planned, motion.frames(planned), bands, zoom, loop_ms: 99_000) {
+    markup = still.text()
+    var clay = F64(planned.lump)
+    if markup.contains(">Trimmed<") { clay = F64(planned.pot().clay()) }
+    if markup.contains(">Fired<") {
+      clay = F64(planned.pot().clay()) * (1.0 - F64(planned.drawing.shrinkage) / 1000.0).powi(3)
+    }
+
+    // The cut faces of the right half are drawn last.
+    paths = markup.split_text("<path").list()
+    faces = paths.last_items(bands.size).map(path => playback.value(playback.attribute(path, "d")))
+    expect faces
+      .sum(face => playback.volume(face))
+      .is_near(
+        clay * (1000.0 * zoom * reduction).powi(3),
+        faces.sum(face => playback.volume_rounding(face)),
+      )
+  }
 }
