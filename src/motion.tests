@@ -1,6 +1,6 @@
 import ./reader
 import ./ruler { Sides }
-import ./samples { Design, Sample, Sketch }
+import ./samples { Design, Sample }
 
 fn expect_to_follow(plan: Plan) {
   played = frames(plan)
@@ -28,8 +28,8 @@ test "the frames pass through every stage in order" {
   expect_to_follow(plan.make(each(Sample.all).drawing()))
 }
 
-test "so do those of any drawing" (sketch: Sketch) {
-  expect_to_follow(plan.make(sketch.drawing()) catch _ { return })
+test "so do those of any drawing" (design: Design) {
+  expect_to_follow(plan.make(design.drawing()) catch _ { return })
 }
 
 test "the pot stays as tall while it's being trimmed" {

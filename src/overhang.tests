@@ -1,5 +1,5 @@
 import ./reader
-import ./samples { Sketch }
+import ./samples { Design }
 
 // Returns each overhang's lowest and highest height in tenths of a mm, and its steepest lean.
 fn flags(limit: Int, points: Str) -> List<(Int, Int, Int)> {
@@ -21,8 +21,8 @@ test "neighboring lines are one overhang, unless they lean opposite ways" {
   expect flags(45, points) == [(100, 300, 635), (300, 400, -564), (500, 600, 502)]
 }
 
-test "a line is flagged just when it's outside the limit's slope" (sketch: Sketch) {
-  drawing = sketch.drawing()
+test "a line is flagged just when it's outside the limit's slope" (design: Design) {
+  drawing = design.drawing()
   (points, found) = (drawing.outline.points, find(drawing))
   for top in 1..points.size {
     (from, to) = (points[top - 1], points[top])

@@ -1,7 +1,7 @@
 import math { pi }
 import ./reader
 import ./ruler { Sides, Spot }
-import ./samples { Design, Sample, Sketch }
+import ./samples { Design, Sample }
 
 test "a straight tube takes the clay that a hand calculation gives" {
   plan = make(Sample.tube.drawing())
@@ -75,9 +75,9 @@ fn is_slight(drawing: Drawing) -> Bool {
 }
 
 test "any drawing gets a true plan, unless it's closed or too slight for its tolerance" (
-  sketch: Sketch,
+  design: Design,
 ) {
-  drawing = sketch.drawing()
+  drawing = design.drawing()
   plan = make(drawing) catch e {
     expect e is profile.Closed(_) or is_slight(drawing)
     return
