@@ -7,10 +7,14 @@
   shrinkage is the share of each length that's lost from wet to fired.
 - **Who states the allowed share and the tolerance?** The teacher may, and each has a default.
 - **Is a shoulder that leans in an overhang?** It hangs over the hollow, so it's flagged too.
+- **How near must the wall be to its drawn thickness?** The spec's tolerance is for the outline. The
+  wall is kept within a tenth, and no pot is refused for it.
 
 ## Rules that must always hold
 1. The clay in the pot plus the trimmings is always exactly the starting lump, in whole units.
-2. No pull thins any part of the wall by more than the share I allowed.
+   What's trimmed off never goes back.
+2. No pull thins any part of the wall by more than the share I allowed, at any moment, measured
+   square to the surface.
 3. If I ask for the same pot with a thinner wall, I never get fewer pulls.
 4. After shrinking, the pot's outline matches my drawing within the tolerance.
 5. Every part of my drawing that leans beyond my limit is flagged, and nothing else is.
@@ -19,9 +23,10 @@
 
 ## Other rules that a user would notice
 - The wall is an upright cylinder while it's pulled, and flares in two shaping passes afterward.
+- The wall swells outward under the fingers, but only by as much as it has yet to lose in that pull.
 - A pot gets the fewest pulls that the share allows, and they thin the wall about equally.
 - The last pull leaves the wall a little thick for shaping to stretch, but never by more than one
-  pull's share.
+  pull's share over the drawn thickness.
 - The lump includes a skirt around the lowest sixth of the wall, and the clay in the foot's hollow.
   Both become trimmings. Nothing is allowed for slurry.
 - The lump's weight in grams assumes 1.9 g/cm³.
@@ -32,6 +37,7 @@
 - A lean of exactly the limit isn't flagged. Leans are rounded up to a tenth of a degree, and the
   foot is judged like the rest. A flag's heights are the drawing's.
 - The picture lists four overhangs and counts the rest. It marks them all, as the printed plan does.
-- In a pot of over 800 slices, the picture leaves out ridges that are too fine to see. The plan and
-  its checks keep them.
+- In a pot of over 800 slices, the picture draws ridges that are too fine to see as a plain wall
+  with the same clay. The plan and its checks keep them.
+- A fingertip rests against the clay. In a hollow that's too narrow for it, it stays on the axis.
 - The picture replaces any file of its name, except the drawing. A refused drawing writes nothing.

@@ -38,6 +38,9 @@ Heights go up to 2000, and radii from 2 to 2000.
 | `tolerance` | How far the fired pot may be from the drawing | 0.1 to 2000 mm | 0.5 |
 | `name` | The title | the rest of its line | Untitled pot |
 
+The plan's Wall column is measured from the clay, where the wall is thinnest. The pot is built of
+straight slices, so on a curve that can be a little under the drawn figure.
+
 It exits with 0 when the pot is planned, even with overhangs, with 1 if the drawing has a mistake or
 can't be made, and with 2 for a wrong command line or a file that can't be read or written.
 
@@ -46,23 +49,44 @@ can't be made, and with 2 for a wrong command line or a file that can't be read 
 Clay is counted in whole units of 1 mm³, wet.
 
 **Proved**
-- At every stage of the plan and in every frame, the clay in the pot plus the trimmings is exactly
-  the lump, and neither is negative. From one stage to the next, only trimming changes how much
-  clay a slice of the pot has.
-- No pull leaves any level of the wall thinner by more than the allowed share.
+
+These are about the plan and the animation's frames as the program holds them. Printing them and
+writing them into the SVG are only tested. No proof says that a run ends without a crash.
+- At every stage and in every frame, the clay in the pot plus the trimmings is exactly the lump,
+  and neither is negative. The plan starts with no trimmings.
+- Only trimming changes how much clay a slice of the pot has. From one stage or frame to the next,
+  no slice gains any, and nothing comes back from the trimmings.
+- In every frame of a pull, and at its end, the wall has lost no more than the allowed share of the
+  thickness that it began that pull with, measured square to the surface or in any other direction.
 - With the same outline, shrinkage and share, a thinner wall never gets fewer pulls.
+- Heights follow from the clay. Each slice stands on the one below, and by the formula for a hollow
+  cone it holds its units to twelve digits, before the rounding as heights are added up.
 
-**Checked on every run**
-- The fired outline, worked out afresh from the clay, is within the tolerance of the drawing. If it
-  isn't, the pot is refused. The measure itself is only tested, against a slow and plain one.
+**Checked on every run, by a proved measure**
+- The fired outline is within the tolerance of the drawing, or the pot is refused. The measure is
+  proved never to say too little: every point of either outline, and not just each corner, is within
+  that distance of the other. The fired outline is worked out from the clay, and proved to be the
+  wet one after shrinking, to the nearest micrometer.
+- The proof takes the drawing as the short straight lines that stand for its curve. Making those is
+  only tested, and so is that a pot isn't refused unless it's closed or very slight.
 
-**Only tested**
-- Reading the drawing, the curve through its points, the wall's final thickness, and the geometry
-  that turns units of clay into heights.
-- That the overhang flags cover just the parts beyond the limit. Picking them out of a list of
-  angles is proved, but measuring the angles isn't.
-- The printed figures and the picture. The tests read the SVG of six pots back: its shapes hold the
-  stated clay to within 0.2% in every frame before the firing, and each band holds its own to within
-  3% between frames, until the trimming.
+**Only tested,** on generated drawings unless it says otherwise
+- Reading the drawing, and the curve through its points.
+- The fired wall and the foot's ring are within a tenth of the drawn thickness, and the floor and
+  the foot's hollow are at their drawn heights. Both allow for rounding to whole units, which only
+  shows in a very slight pot.
+- The printed heights, widths and walls agree with a slow, plain ruler.
+- The overhang flags cover just the parts beyond the limit. Picking them out of a list of angles is
+  proved, but measuring the angles isn't.
+- The SVG, which the tests read back and play:
+  - In every frame, each band holds its own clay, as nearly as positions in hundredths of a pixel
+    allow. Between frames it's within 3% more, except while the pot is being turned over.
+  - The clay bar and its figures are the frame's.
+  - The guides have the clay's scale, and each overhang's mark is beside its part of the outline.
+  - In every frame of a pull or a shaping, both fingertips touch the wall where it's changing, and
+    neither sinks in unless the hollow is narrower than a finger. The other stages' fingertips and
+    the tool are checked too. Their angles, and their paths between frames, aren't.
+  - The share holds between the frames of a pull, on one tube. The stills hold their clay, on six
+    pots.
 
 The plan is geometry. It doesn't know whether a given clay would slump.
