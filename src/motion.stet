@@ -259,9 +259,6 @@ pub fn frames(plan: Plan) -> List<Frame> {
   (along, bands) = (distances(plan), banding.bands(plan))
   var all = List<Frame>()
   for at, stage in plan.stages {
-    invariant keeps_to_plan(plan, all)
-    invariant if at == 0 { all.size == 0 } else { is_ready_for(plan, at - 1, all) }
-
     var start_ms = 0
     if all.last() is some(last) {
       is_turned_over = is_upside_down(stage.step) != is_upside_down(plan.stages[last.stage].step)

@@ -172,6 +172,7 @@ pub fn gap(one: Marked, other: Marked) -> Int {
 
   var widest = 0
   for line in 1..one.marks.size {
+    // The lines so far match, within this gap or any wider one that's found later.
     invariant widest >= 0 and every gap: Int {
       if gap >= widest { all_match(one, line, other, gap) }
     }
@@ -201,6 +202,8 @@ pub fn gap(one: Marked, other: Marked) -> Int {
 
   proof matching_is_mutual(one, other, widest)
   proof matching_outlines_stay_near(one, other, widest)
+
+  // The same argument holds with the outlines swapped.
   proof matching_outlines_stay_near(other, one, widest)
   widest
 }

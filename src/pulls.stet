@@ -30,7 +30,6 @@ fn descend(from: Int, to: Int, share: Share) -> List<Int> {
 
   var thicknesses: List<Int> = [from], thickness = from
   while thickness > to {
-    invariant thickness >= to and thicknesses[thicknesses.size - 1] == thickness
     invariant thicknesses.size + pulls_needed(thickness, to, share)
       == 1 + pulls_needed(from, to, share)
 

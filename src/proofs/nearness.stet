@@ -62,12 +62,6 @@ proof fn scaling_keeps_length(up: Int, out: Int, length: Int, scale: Int) {
   claim if scale != 0 and is_no_longer(up * scale, out * scale, length * scale) {
     is_no_longer(up, out, length)
   }
-
-  if is_no_longer(up, out, length) {
-    mul_monotonic(up * up + out * out, length * length, scale * scale)
-  } else {
-    mul_monotonic(length * length + 1, up * up + out * out, scale * scale)
-  }
 }
 
 proof fn wider_is_safe(a: Spot, b: Spot, gap: Int, wider: Int) {
@@ -75,7 +69,6 @@ proof fn wider_is_safe(a: Spot, b: Spot, gap: Int, wider: Int) {
   claim is_within(a, b, wider)
 
   square_grows(gap, wider)
-  mul_monotonic(gap * gap, wider * wider, (a.parts * b.parts) * (a.parts * b.parts))
 }
 
 proof fn within_is_mutual(a: Spot, b: Spot, gap: Int) {
@@ -99,9 +92,7 @@ proof fn lines_match_both_ways(one: Marked, line: Int, other: Marked, other_line
   claim lines_match(other, other_line, one, line, gap)
 
   first = max(one.marks[line - 1], other.marks[other_line - 1])
-  last = min(one.marks[line], other.marks[other_line])
   within_is_mutual(spot_at(one, line, first, false), spot_at(other, other_line, first, false), gap)
-  within_is_mutual(spot_at(one, line, last, true), spot_at(other, other_line, last, true), gap)
 }
 
 // A disc has no dents: what's between two of its points is in it too.
@@ -118,19 +109,6 @@ proof fn disc_is_convex(
     up * share.left + other_up * share.passed,
     out * share.left + other_out * share.passed,
     length * (share.left + share.passed),
-  )
-
-  dot = up * other_up + out * other_out
-  square_grows(0, (up - other_up).abs())
-  square_grows(0, (out - other_out).abs())
-  prove dot <= length * length
-  mul_nonnegative(share.left, share.passed)
-  mul_monotonic(dot, length * length, share.left * share.passed)
-  mul_monotonic(up * up + out * out, length * length, share.left * share.left)
-  mul_monotonic(
-    other_up * other_up + other_out * other_out,
-    length * length,
-    share.passed * share.passed,
   )
 }
 
@@ -167,7 +145,6 @@ proof fn blends_stay_within(a: Spot, next_a: Spot, b: Spot, next_b: Spot, share:
   )
 
   (one, other) = (blend(a, next_a, share), blend(b, next_b, share))
-  prove one.parts == a.parts * whole and other.parts == b.parts * whole
   is_within_by(
     one,
     other,
@@ -265,7 +242,6 @@ proof fn point_is_near_its_line(
   (low, high) = (one.marks[line - 1], one.marks[line])
   (other_low, other_high) = (other.marks[other_line - 1], other.marks[other_line])
   (first, last) = (max(low, other_low), min(high, other_high))
-  marks_overlap(low, high, other_low, other_high, split)
   share_leads_back(low, high, first, last, split)
 
   share = share_of(low, high, first, last, split)
@@ -292,23 +268,6 @@ proof fn point_is_near_its_line(
     along(other_from, other_to, nearby),
     gap,
   )
-  one_point_makes_it_near(along(from, to, split), other.corners, other_line, nearby, gap)
-}
-
-proof fn one_point_makes_it_near(spot: Spot, corners: [Point], line: Int, split: Split, gap: Int) {
-  require 1 <= line < corners.size, is_split(split)
-  require is_within(spot, along(corners[line - 1], corners[line], split), gap)
-  claim is_near(spot, corners, gap)
-}
-
-proof fn marks_overlap(low: Int, high: Int, other_low: Int, other_high: Int, split: Split) {
-  spec mark = low * split.left + high * split.passed
-  spec parts = split.left + split.passed
-
-  require low <= high, is_split(split), other_low * parts <= mark <= other_high * parts
-
-  claim max(low, other_low) <= min(high, other_high)
-  claim max(low, other_low) * parts <= mark <= min(high, other_high) * parts
 }
 
 proof fn point_is_near(one: Marked, line: Int, split: Split, other: Marked, gap: Int) {
@@ -320,9 +279,6 @@ proof fn point_is_near(one: Marked, line: Int, split: Split, other: Marked, gap:
   (low, high, top) = (one.marks[line - 1], one.marks[line], other.marks.size - 1)
   (mark, parts) = (low * split.left + high * split.passed, split.left + split.passed)
   mul_monotonic(other.marks[0], low, split.left)
-  mul_monotonic(other.marks[0], high, split.passed)
-  mul_monotonic(low, other.marks[top], split.left)
-  mul_monotonic(high, other.marks[top], split.passed)
   point_is_near_its_line(one, line, split, other, line_with(other.marks, mark, parts, top), gap)
 }
 
