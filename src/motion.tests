@@ -58,14 +58,17 @@ test "in any pull or shaping, the fingers are where the wall is halfway changed"
   for frame in frames(planned) {
     if planned.stages[frame.stage].step is not :pull(_) | :rough_shape | :final_shape { continue }
     (before, after) = (planned.stages[frame.stage - 1].pot, planned.stages[frame.stage].pot)
+
+    // Rounding can give a level's own place as all but the whole way up from the one below.
+    fingers = (F64(frame.place.level) + frame.place.beyond).round_to(9)
     for level in planned.profile.wall_start..frame.pot.sections.size {
       thickness = frame.pot.sections[level].thickness()
       made = (thickness - before.sections[level].thickness()).abs()
       left = (thickness - after.sections[level].thickness()).abs()
 
       // Thicknesses are rounded to micrometers.
-      if level < frame.place.level { expect made + 1 >= left }
-      if level > frame.place.level { expect made <= left + 1 }
+      if F64(level) < fingers { expect made + 1 >= left }
+      if F64(level) > fingers { expect made <= left + 1 }
     }
   }
 }
