@@ -91,6 +91,7 @@ proof fn lines_match_both_ways(one: Marked, line: Int, other: Marked, other_line
   require lines_match(one, line, other, other_line, gap)
   claim lines_match(other, other_line, one, line, gap)
 
+  // The lines share the same marks either way round.
   first = max(one.marks[line - 1], other.marks[other_line - 1])
   within_is_mutual(spot_at(one, line, first, false), spot_at(other, other_line, first, false), gap)
 }
@@ -278,6 +279,8 @@ proof fn point_is_near(one: Marked, line: Int, split: Split, other: Marked, gap:
 
   (low, high, top) = (one.marks[line - 1], one.marks[line], other.marks.size - 1)
   (mark, parts) = (low * split.left + high * split.passed, split.left + split.passed)
+
+  // The point's mark is between the first and the last, so some line of the other outline has it.
   mul_monotonic(other.marks[0], low, split.left)
   point_is_near_its_line(one, line, split, other, line_with(other.marks, mark, parts, top), gap)
 }
