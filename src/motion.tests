@@ -94,3 +94,23 @@ test "so is the wall of any drawing" (design: Design, pull: u16) {
   planned = plan.make(design.drawing()) catch _ { return }
   expect_within_share(planned, 1 + Int(pull) % planned.pull_count())
 }
+
+// Returns the thinnest that the wall gets in any frame of the shaping, as a share of its thickness
+// once it's shaped. The floor is left out, since it may be drawn thinner than the wall.
+fn thinnest_in_shaping(plan: Plan) -> F64 {
+  wall_start = plan.profile.wall_start
+  walls = frames(plan)
+    .filter(frame => plan.stages[frame.stage].step is :rough_shape | :final_shape)
+    .map(frame => {
+      sides = Sides.of(frame.pot)
+      ruler.distance_between(sides.inside[wall_start..], sides.outside[wall_start..])
+    })
+
+  shaped = min(walls[walls.size - 1], F64(plan.drawing.wet(plan.drawing.wall)))
+  (walls.min() else panic("every pot is shaped")) / shaped
+}
+
+test "shaping doesn't pinch the wall of a wide bottle or a waisted jar" {
+  points = each("0 118\n66 119\n110 17 corner\n167 20", "0 91\n26 26 corner\n93 59\n127 17")
+  expect thinnest_in_shaping(plan.make(reader.read("wall 4\nshrink 12\n{points}"))) >= 0.9
+}
