@@ -1,6 +1,6 @@
 import ./reader
 import ./ruler { Sides }
-import ./samples { Design, Sample }
+import ./samples { Design, Everyday, Sample }
 
 fn expect_to_follow(plan: Plan) {
   played = frames(plan)
@@ -113,4 +113,8 @@ fn thinnest_in_shaping(plan: Plan) -> F64 {
 test "shaping doesn't pinch the wall of a wide bottle or a waisted jar" {
   points = each("0 118\n66 119\n110 17 corner\n167 20", "0 91\n26 26 corner\n93 59\n127 17")
   expect thinnest_in_shaping(plan.make(reader.read("wall 4\nshrink 12\n{points}"))) >= 0.9
+}
+
+test "shaping keeps three quarters of the wall of any everyday pot" (pot: Everyday) {
+  expect thinnest_in_shaping(plan.make(pot.drawing())) >= 0.75
 }

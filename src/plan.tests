@@ -157,3 +157,15 @@ test "the wall keeps its thickness where its inside bends both ways in one slice
     make(reader.read("wall 5.8\nfloor 0.5\nfoot 0\nshrink 0\ntolerance 0.1\n{points}"))
   )
 }
+
+test "the rough shape of any drawing keeps half of its wall, however jagged" (design: Design) {
+  plan = make(design.drawing()) catch _ { return }
+  rough = plan.stages.find_where(stage => stage.step is :rough_shape) else panic("no shaping")
+  wall_start = plan.profile.wall_start
+  walls = [rough, rough + 1].map(stage => {
+    sides = Sides.of(plan.stages[stage].pot)
+    ruler.distance_between(sides.inside[wall_start..], sides.outside[wall_start..])
+  })
+
+  expect walls[0] >= min(walls[1], F64(plan.drawing.wet(plan.drawing.wall))) / 2.0
+}

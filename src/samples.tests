@@ -103,3 +103,21 @@ pub fn Design.drawing(self) -> Drawing {
     }
   }
 }
+
+// A pot of a size that a class might throw, in any shape. Lengths are in millimeters.
+pub data Everyday { wall: EverydayWall, foot_radius: EverydayRadius, spans: [Span; 4] }
+
+pub data Span { rise: EverydayRise, radius: EverydayRadius, is_corner: Bool }
+pub type EverydayWall = Int where 3 <= it <= 6
+pub type EverydayRadius = Int where 15 <= it <= 120
+pub type EverydayRise = Int where 8 <= it <= 70
+
+pub fn Everyday.drawing(self) -> Drawing {
+  var lines = "wall {@wall}\nshrink 12\n0 {@foot_radius}\n", height = 0
+  for span in @spans {
+    height += span.rise
+    lines += "{height} {span.radius} {if span.is_corner { "corner" } else { "" }}\n"
+  }
+
+  reader.read(lines)
+}
