@@ -76,3 +76,51 @@ pub fn thrown(drawing: Drawing, profile: Profile) -> List<Section> {
 
   sections
 }
+
+// The wall on its way from the pulled cylinder to the thrown pot. `done` says how far each level
+// has got, from 0 to 1. It's the same up to the wall's first level, and never rises above there.
+//
+// It's areas that move evenly, and not radii, since a ring of clay only reaches across so much
+// area before it gets thin. The wall above a ring is carried along with it for the same reason.
+pub fn partly_shaped(cylinder: [Section], thrown: [Section], done: [F64]) -> List<Section> {
+  claim result.size == done.size
+
+  // The wall's thinnest width is counted with the hollow, so that every level keeps that much.
+  core = min(narrowest(cylinder), narrowest(thrown))
+
+  var sections = List<Section>(), carried = 0.0, widening_below = 0.0
+  for level, share in done {
+    (from, to) = (Areas.of(cylinder[level], core), Areas.of(thrown[level], core))
+    widening = to.within - from.within
+    carried += (widening - widening_below) * share
+    widening_below = widening
+    areas = Areas {
+      within: from.within + carried,
+      beyond: from.beyond + (to.beyond - from.beyond) * share,
+    }
+
+    sections.push(areas.section(core))
+  }
+
+  sections
+}
+
+fn narrowest(sections: [Section]) -> Int {
+  sections.map(section => section.thickness()).min() else panic("a pot has sections")
+}
+
+// A section's area over π, in two parts: out to a depth of `core` in the clay, and the rest.
+data Areas { within: F64, beyond: F64 }
+
+fn Areas.of(section: Section, core: Int) -> Areas {
+  within = (section.inner + core).pow(2)
+  Areas { within: F64(within), beyond: F64(section.outer.pow(2) - within) }
+}
+
+fn Areas.section(self, core: Int) -> Section {
+  Section { inner: radius_of(@within) - core, outer: radius_of(@within + @beyond) }
+}
+
+fn radius_of(area: F64) -> Int {
+  area.sqrt().round().to_int() else panic("an area is positive")
+}

@@ -22,7 +22,7 @@ const cup_plan = """
   Pull 2 of 4            70.2   68.2  11.4    25.0%     167,176          0
   Pull 3 of 4            85.1   68.2   8.6    25.0%     167,176          0
   Pull 4 of 4           102.5   68.2   6.6    22.3%     167,176          0
-  Rough out the shape    95.1   80.7                    167,176          0
+  Rough out the shape    95.1   81.5                    167,176          0
   Finish the shape       90.9   90.9   5.7              167,176          0
   Trim the side          90.9   90.9   5.7              150,897     16,279
   Hollow the foot        90.9   90.9   5.7              136,490     30,686

@@ -42,7 +42,7 @@ fn pace(plan: Plan, stage: Int) -> Pace {
     :rough_shape | :final_shape => Pace {
       ms: 2000,
       frames: 12,
-      sweep: Sweep { from: 0, to: rim, spread: 0.7 },
+      sweep: Sweep { from: wall, to: rim, spread: 0.7 },
     }
     :trim_side => {
       (before, after) = (plan.stages[stage - 1].pot.sections, plan.stages[stage].pot.sections)
@@ -131,10 +131,14 @@ fn sections_during(
 
   (step, after) = (plan.stages[stage].step, plan.stages[stage].pot)
   before = plan.stages[max(stage - 1, 0)].pot
+  done = List.filled_by(after.sections.size, level => {
+    if sweep is some(wave) { wave.done_at(along, level, progress) } else { ease(progress) }
+  })
+
+  if step is :rough_shape | :final_shape { return plan.partly_shaped(stage, done) }
   List.filled_by(after.sections.size, level => {
-    done = if sweep is some(wave) { wave.done_at(along, level, progress) } else { ease(progress) }
     (from, to) = (before.sections[level], after.sections[level])
-    if step is :pull(_) { pulled(from, to, done) } else { from.toward(to, done) }
+    if step is :pull(_) { pulled(from, to, done[level]) } else { from.toward(to, done[level]) }
   })
 }
 

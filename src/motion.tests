@@ -53,10 +53,10 @@ test "in a pull, the fingers climb, with thinned wall below them and thick wall 
   expect start.pot.height() < halfway.pot.height() < end.pot.height()
 }
 
-test "in any pull or shaping, the fingers are where the wall is halfway changed" (design: Design) {
+test "in any pull, the fingers are where the wall is halfway changed" (design: Design) {
   planned = plan.make(design.drawing()) catch _ { return }
   for frame in frames(planned) {
-    if planned.stages[frame.stage].step is not :pull(_) | :rough_shape | :final_shape { continue }
+    if planned.stages[frame.stage].step is not :pull(_) { continue }
     (before, after) = (planned.stages[frame.stage - 1].pot, planned.stages[frame.stage].pot)
 
     // Rounding can give a level's own place as all but the whole way up from the one below.
@@ -69,6 +69,36 @@ test "in any pull or shaping, the fingers are where the wall is halfway changed"
       // Thicknesses are rounded to micrometers.
       if F64(level) < fingers { expect made + 1 >= left }
       if F64(level) > fingers { expect made <= left + 1 }
+    }
+  }
+}
+
+// Returns two areas over π: how far the wall flares from the level below, and how much clay the
+// level has beyond a depth of `core`.
+fn flare_and_bulk(pot: Pot, level: Int, core: Int) -> [Int; 2] {
+  (below, section) = (pot.sections[level - 1], pot.sections[level])
+  within = (section.inner + core).pow(2)
+  [within - (below.inner + core).pow(2), section.outer.pow(2) - within]
+}
+
+test "so they are in any shaping, going by areas" (design: Design) {
+  planned = plan.make(design.drawing()) catch _ { return }
+  rough = planned.stages.find_where(stage => stage.step is :rough_shape) else panic("no shaping")
+  ends = planned.stages[rough - 1].pot.sections + planned.stages[rough + 1].pot.sections
+  core = ends.map(section => section.thickness()).min() else panic("a pot has sections")
+  for frame in frames(planned).filter(frame => rough <= frame.stage <= rough + 1) {
+    pots = [planned.stages[frame.stage - 1].pot, frame.pot, planned.stages[frame.stage].pot]
+    fingers = (F64(frame.place.level) + frame.place.beyond).round_to(9)
+
+    // Eight radii go into a comparison, and each is rounded to micrometers.
+    rounding = 8 * (pots.map(pot => pot.widest_radius()).max() else panic("there are three"))
+    for level in planned.profile.wall_start..frame.pot.sections.size {
+      areas = pots.map(pot => flare_and_bulk(pot, level, core))
+      for at in 0..2 {
+        (made, left) = ((areas[1][at] - areas[0][at]).abs(), (areas[2][at] - areas[1][at]).abs())
+        if F64(level) < fingers { expect made + rounding >= left }
+        if F64(level) > fingers { expect made <= left + rounding }
+      }
     }
   }
 }

@@ -128,9 +128,23 @@ fn Plan.shape(edit self) {
   claim @pull_count() == (old self).pull_count()
 
   (cylinder, thrown) = (@pot().sections, forms.thrown(@drawing, @profile))
-  rough = List.filled_by(thrown.size, level => cylinder[level].toward(thrown[level], rough_shaping))
+  rough = forms.partly_shaped(cylinder, thrown, done: List.filled(thrown.size, rough_shaping))
   @reshape(:rough_shape, rough)
   @reshape(:final_shape, thrown)
+}
+
+// Returns the sections partway through a shaping stage, given how much of it each level has had.
+pub fn Plan.partly_shaped(self, stage: Int, done: [F64]) -> List<Section> {
+  claim result.size == done.size
+
+  (rough, from, to) = match @stages[stage].step {
+    :rough_shape => (stage, 0.0, rough_shaping)
+    :final_shape => (stage - 1, rough_shaping, 1.0)
+    else => panic("only two stages shape the pot")
+  }
+
+  (cylinder, thrown) = (@stages[rough - 1].pot.sections, @stages[rough + 1].pot.sections)
+  forms.partly_shaped(cylinder, thrown, done.map(share => from + (to - from) * share))
 }
 
 // Returns how far the fired pot is from the drawing at most, in micrometers.
