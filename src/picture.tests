@@ -351,6 +351,56 @@ test "so they do for any drawing" (design: Design) {
   expect_true_hands(plan.make(design.drawing()) catch _ { return })
 }
 
+// Returns how far a tip is from a surface, which is negative if it has gone through to the far
+// side.
+fn clearance(tip: Spot, surface: [Spot], comes_from_outside: Bool) -> F64 {
+  is_beside = surface[0].y < tip.y < surface[surface.size - 1].y
+    or surface[0].y > tip.y > surface[surface.size - 1].y
+  distance = tip.distance_to_lines(surface)
+  if is_beside and tip.is_within(surface) == comes_from_outside { -distance } else { distance }
+}
+
+fn moved(from: [Spot], to: [Spot], share: F64) -> List<Spot> {
+  List.filled_by(from.size, at => Spot {
+    x: from[at].x + (to[at].x - from[at].x) * share,
+    y: from[at].y + (to[at].y - from[at].y) * share,
+  })
+}
+
+// Plays the hands every few milliseconds, while the clay goes straight from frame to frame. A tip
+// may press a pixel into the clay, or lift a pixel off it.
+fn expect_hands_to_follow(planned: Plan, every_ms: Int) {
+  (picture, frames) = (draw(planned), motion.frames(planned))
+  (zoom, wall_start) = (zoom_to_fit(frames), planned.profile.wall_start)
+  [inner, outer, tool] = ["inner_finger", "outer_finger", "tool"].map(
+    name => played_hand(picture, name)
+  ) else panic("there are three hands")
+  for next in 1..frames.size {
+    (from, to) = (frames[next - 1], frames[next])
+    step = planned.stages[from.stage].step
+    if not from.is_touching or not to.is_touching or step is :trim_foot | :fire { continue }
+    (before, after) = (on_the_wheel(from, step, zoom), on_the_wheel(to, step, zoom))
+    for ms in from.ms..to.ms by every_ms {
+      share = F64(ms - from.ms) / F64(to.ms - from.ms)
+      outside = moved(before.outside, after.outside, share)
+      tip = tip_at(if step is :trim_side { tool } else { outer }, ms) else panic("it's at work")
+      expect clearance(tip, outside, comes_from_outside: true).is_near(tip_radius, 1.0)
+      if step is :center | :open | :trim_side { continue }
+
+      // A finger that's too wide for the hollow stays on the axis.
+      wall = moved(before.inside[wall_start..], after.inside[wall_start..], share)
+      finger = tip_at(inner, ms) else panic("it's at work")
+      room = clearance(finger, wall, comes_from_outside: false)
+      expect room <= tip_radius + 1.0 and (room >= tip_radius - 1.0 or finger.x <= 1.0)
+    }
+  }
+}
+
+test "between frames, the fingers go round a jar's shoulder and not through it" {
+  jar = reader.read("wall 5\nshrink 12\n0 50\n100 55 corner\n110 25 corner\n130 25")
+  expect_hands_to_follow(plan.make(jar), every_ms: 5)
+}
+
 test "a name can't add markup" {
   named = Drawing { ..Sample.mug.drawing(), name: "<script>&" }
   picture = draw(plan.make(named))
