@@ -9,7 +9,7 @@ import ./plan { Step }
 import ./playback { Playback, attribute, played_bands, volume }
 import ./reader
 import ./ruler { Sides, Spot }
-import ./samples { Design, Sample, Sketch }
+import ./samples { Design, Everyday, Sample, Sketch }
 
 // A picture, with what it takes to measure it in millimeters and milliseconds.
 data Screening { bands: List<Playback>, loop_ms: F64, pixels_per_mm: F64 }
@@ -399,6 +399,16 @@ fn expect_hands_to_follow(planned: Plan, every_ms: Int) {
 test "between frames, the fingers go round a jar's shoulder and not through it" {
   jar = reader.read("wall 5\nshrink 12\n0 50\n100 55 corner\n110 25 corner\n130 25")
   expect_hands_to_follow(plan.make(jar), every_ms: 5)
+}
+
+test "between frames, the hands stay against the clay of any everyday pot" (pot: Everyday) {
+  set_time_limit(120s)
+  expect_hands_to_follow(plan.make(pot.drawing()), every_ms: 7)
+}
+
+test "and against the clay of any drawing" (design: Design) {
+  set_time_limit(120s)
+  expect_hands_to_follow(plan.make(design.drawing()) catch _ { return }, every_ms: 23)
 }
 
 test "a name can't add markup" {
