@@ -1,7 +1,7 @@
 // Divides the clay into colored bands, which each stay with the same rings.
 import ./plan { Plan }
 import ./pot { Pot }
-import ./svg { Pixel }
+import ./svg { Pixel, moved }
 
 // A band's color on the cut face, and on the far wall at its middle and at its edge.
 pub table Color | cut: Str  | lit: Str  | shaded: Str {
@@ -103,13 +103,6 @@ pub fn figures(layers: [Band], pot: Pot) -> List<Figure> {
 // Returns the volume when every corner has gone a share of the way to its place in `next`.
 fn Figure.volume_toward(self, next: Figure, share: F64) -> F64 {
   swept(moved(@outside, next.outside, share)) - swept(moved(@inside, next.inside, share))
-}
-
-fn moved(from: [Pixel], to: [Pixel], share: F64) -> List<Pixel> {
-  List.filled_by(from.size, at => Pixel {
-    x: from[at].x + (to[at].x - from[at].x) * share,
-    y: from[at].y + (to[at].y - from[at].y) * share,
-  })
 }
 
 // Whether each band stays within 3% of its clay while a browser moves its corners in straight

@@ -28,6 +28,14 @@ pub fn View.of(plan: Plan, frame: Frame, zoom: F64) -> View {
   view
 }
 
+// Returns what a browser shows, a share of the way to the next frame.
+pub fn View.toward(self, next: View, share: F64) -> View {
+  View {
+    inside: svg.moved(@inside, next.inside, share),
+    outside: svg.moved(@outside, next.outside, share),
+  }
+}
+
 fn View.cut_face(self, band: Band) -> Value {
   svg.polygon(band.trace(@outside) + band.trace(@inside).reversed())
 }

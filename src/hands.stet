@@ -11,14 +11,21 @@ const tip_radius = 9.0
 
 const up = -90.0
 
+// A tip may go straight for this long, if it's within `leeway` pixels of its place halfway there.
+const longest_leap_ms = 20
+const leeway = 0.25
+
 type Hand = inner_finger | outer_finger | tool
 
-// The middle of a fingertip or of the tool's loop, and the way from there to the wrist.
-data Pose { tip: Pixel, angle: F64 }
+// What a tip rests against: a side of the wall, or the clay under it.
+type Rest = outside | inside | below
 
-// Returns the pose that touches a surface at a place, coming from `side`, which is the angle from
-// the surface's own direction to the open air. Only levels from `lowest` up are that surface.
-fn touching(surface: [Pixel], lowest: Int, place: Place, side: F64) -> Pose {
+// The middle of a fingertip or of the tool's loop, and the way from there to the wrist.
+data Pose { tip: Pixel, angle: F64, rest: Rest }
+
+// Returns the tip and angle that touch a surface at a place, coming from `side`, which is the angle
+// from the surface's own direction to the open air. Only levels from `lowest` up are that surface.
+fn touching(surface: [Pixel], lowest: Int, place: Place, side: F64) -> (Pixel, F64) {
   last = surface.size - 1
   level = max(place.level, lowest)
   (from, to) = (surface[level], surface[min(level + 1, last)])
@@ -32,7 +39,7 @@ fn touching(surface: [Pixel], lowest: Int, place: Place, side: F64) -> Pose {
     y: from.y + (to.y - from.y) * beyond + tip_radius * angle.to_radians().sin(),
   }
 
-  Pose { tip, angle }
+  (tip, angle)
 }
 
 // Moves a tip sideways to where it just touches a surface, so that clay above or below the place
@@ -58,29 +65,45 @@ fn resting_on(surface: [Pixel], tip: Pixel, side: F64) -> Pixel {
   if reach.is_finite() { Pixel { ..tip, x: side * reach } } else { tip }
 }
 
+// Returns where the tip has to be to rest against the clay. It stays on its own side of the axis.
+fn Pose.rested(self, view: View, wall_start: Int) -> Pose {
+  tip = match @rest {
+    :outside => resting_on(view.outside, @tip, side: 1.0)
+    :inside => resting_on(view.inside[wall_start..], @tip, side: -1.0)
+    :below => @tip
+  }
+
+  Pose { ..self, tip: Pixel { ..tip, x: max(tip.x, 0.0) } }
+}
+
 // The outer finger stays above the wheel head.
 fn outside(view: View, place: Place) -> Pose {
-  Pose { tip, angle } = touching(view.outside, 0, place, side: 90.0)
+  (tip, angle) = touching(view.outside, 0, place, side: 90.0)
   Pose {
-    tip: resting_on(view.outside, Pixel { ..tip, y: min(tip.y, -tip_radius) }, side: 1.0),
+    tip: Pixel { ..tip, y: min(tip.y, -tip_radius) },
     angle: min(angle - 30.0, -5.0),
+    rest: :outside,
   }
 }
 
-// The inner finger stays above the floor, and on its own side of the axis.
+// The inner finger stays above the floor.
 fn inside(view: View, place: Place, wall_start: Int) -> Pose {
-  Pose { tip, angle } = touching(view.inside, wall_start, place, side: -90.0)
-  raised = Pixel { ..tip, y: min(tip.y, view.inside[wall_start].y - tip_radius) }
-  rested = resting_on(view.inside[wall_start..], raised, side: -1.0)
-  Pose { tip: Pixel { ..rested, x: max(rested.x, 0.0) }, angle: (angle + 70.0).clamp(-130.0, up) }
+  (tip, angle) = touching(view.inside, wall_start, place, side: -90.0)
+  Pose {
+    tip: Pixel { ..tip, y: min(tip.y, view.inside[wall_start].y - tip_radius) },
+    angle: (angle + 70.0).clamp(-130.0, up),
+    rest: :inside,
+  }
 }
 
-fn pressing_down(x: F64, y: F64) -> Pose { Pose { tip: Pixel { x, y: y - tip_radius }, angle: up } }
+fn pressing_down(x: F64, y: F64) -> Pose {
+  Pose { tip: Pixel { x, y: y - tip_radius }, angle: up, rest: :below }
+}
 
 // Returns none if the hand has no part in this frame's stage.
 fn pose(plan: Plan, frame: Frame, view: View, hand: Hand) -> Pose? {
   (wall_start, rim) = (plan.profile.wall_start, view.outside.size - 1)
-  match (plan.stages[frame.stage].step, hand) {
+  aimed = match (plan.stages[frame.stage].step, hand) {
     (:center, :inner_finger) => pressing_down(0.0, view.outside[rim].y)
     (:open, :inner_finger) => pressing_down(0.0, view.inside[frame.place.level].y)
     (:center | :open, :outer_finger) => outside(view, Place { level: (2 * wall_start + rim) / 3 })
@@ -89,15 +112,37 @@ fn pose(plan: Plan, frame: Frame, view: View, hand: Hand) -> Pose? {
     (:widen | :pull(_) | :rough_shape | :final_shape, :outer_finger) => outside(view, frame.place)
     // The cut can undercut the skirt, so following the surface would swing the handle into the pot.
     (:trim_side, :tool) => {
-      tip = touching(view.outside, 0, frame.place, side: -90.0).tip
-      Pose { tip: resting_on(view.outside, tip, side: 1.0), angle: -25.0 }
+      (tip, _) = touching(view.outside, 0, frame.place, side: -90.0)
+      Pose { tip, angle: -25.0, rest: :outside }
     }
     (:trim_foot, :tool) => {
       underside = plan.profile.levels.partition_point(level => level.height < plan.drawing.foot)
       pressing_down(max(view.inside[0].x - tip_radius, 0.0), view.inside[underside].y)
     }
-    else => none
+    else => return none
   }
+
+  aimed.rested(view, wall_start)
+}
+
+// A hand and the clay at one time.
+data Shot { ms: Int, view: View, pose: Pose }
+
+// A browser moves a hand in a straight line between two shots, which could go through the clay. So
+// this adds the places that it has to pass on the way.
+fn add_detours(edit position: Track, from: Shot, to: Shot, wall_start: Int) {
+  if to.ms - from.ms < 2 { return }
+  ms = (from.ms + to.ms) / 2
+  share = F64(ms - from.ms) / F64(to.ms - from.ms)
+  (view, straight) = (from.view.toward(to.view, share), from.pose.tip.toward(to.pose.tip, share))
+  halfway = Shot { ms, view, pose: Pose { ..from.pose, tip: straight }.rested(view, wall_start) }
+  if to.ms - from.ms <= longest_leap_ms and halfway.pose.tip.x.is_near(straight.x, leeway) {
+    return
+  }
+
+  add_detours(edit position, from, halfway, wall_start)
+  position.add(ms, svg.pair(halfway.pose.tip))
+  add_detours(edit position, halfway, to, wall_start)
 }
 
 // Each is drawn with its tip at the origin, pointing left.
@@ -125,13 +170,21 @@ pub fn animated(plan: Plan, frames: [Frame], zoom: F64, loop_ms: Int) -> List<Ht
   var drawn = List<Html>()
   for hand in Hand.all {
     var opacity = Track(loop_ms), position = Track(loop_ms), angle = Track(loop_ms)
+    var working: Shot? = none
     for frame in frames {
-      held = pose(plan, frame, View.of(plan, frame, zoom), hand)
+      view = View.of(plan, frame, zoom)
+      held = pose(plan, frame, view, hand)
       opacity.add(
         frame.ms,
         svg.number(if held is not none and frame.is_touching { 1.0 } else { 0.0 }),
       )
       if held is some(now) {
+        shot = Shot { ms: frame.ms, view, pose: now }
+        if frame.is_touching and working is some(last) {
+          add_detours(edit position, last, shot, plan.profile.wall_start)
+        }
+
+        working = if frame.is_touching and now.rest is not :below { shot } else { none }
         position.add(frame.ms, svg.pair(now.tip))
         angle.add(frame.ms, svg.number(now.angle))
       }

@@ -7,6 +7,15 @@ pub type Value { pub readonly text: Text }
 // A position in pixels, with y going down.
 pub data Pixel { x: F64, y: F64 }
 
+// Returns the position that's a share of the way to another, as a browser would move it.
+pub fn Pixel.toward(self, goal: Pixel, share: F64) -> Pixel {
+  Pixel { x: @x + (goal.x - @x) * share, y: @y + (goal.y - @y) * share }
+}
+
+pub fn moved(from: [Pixel], to: [Pixel], share: F64) -> List<Pixel> {
+  List.filled_by(from.size, at => from[at].toward(to[at], share))
+}
+
 fn digits(number: F64, places: Int) -> Text {
   require number.is_finite()
 
