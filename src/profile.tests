@@ -34,3 +34,9 @@ test "a neck that the wall would close is refused" {
   expect of(reader.read(bottle + "wall 6")) fails Closed { height: 88_000..=90_000 }
   expect of(reader.read(bottle + "wall 5.9")).levels.last()?.section.inner == 100
 }
+
+test "so is one that's only closed between two cuts" {
+  expect of(reader.read("wall 6\nshrink 12\n0 40\n60 30\n90 6\n120 20")) fails Closed {
+    height: 90_000,
+  }
+}
