@@ -1,5 +1,7 @@
 import ./reader
-import ./samples { Sample }
+import ./drawing { Drawing }
+import ./ruler { Spot }
+import ./samples { Design, Sample }
 
 test "the foot is hollow, the floor is solid, and the wall is as thick as it was drawn" {
   profile = of(reader.read("wall 5\nshrink 10\nfoot 3\nfloor 7\n0 50\n100 50"))
@@ -39,4 +41,35 @@ test "so is one that's only closed between two cuts" {
   expect of(reader.read("wall 6\nshrink 12\n0 40\n60 30\n90 6\n120 20")) fails Closed {
     height: 90_000,
   }
+}
+
+type Clearance = Int where -2 <= it <= 2
+
+// Returns how near the outline comes to any part of the axis that's above the floor.
+fn room_on_the_axis(drawing: Drawing) -> F64 {
+  outside = drawing.outline.points.map(point => Spot { x: F64(point.radius), y: F64(point.height) })
+  axis =
+    [drawing.floor_top(), drawing.outline.height()].map(height => Spot { x: 0.0, y: F64(height) })
+  ruler.distance_between(axis, outside)
+}
+
+test "any pot is refused just when its wall reaches the axis" (
+  design: Design,
+  clearance: Clearance,
+) {
+  drawn = design.drawing()
+  room = room_on_the_axis(drawn)
+
+  // Few walls come close by chance, so this one is within a few tenths of a millimeter.
+  wall = 100 * ((room / 100.0).round().to_int_clamped(0, 20_000) - clearance).clamp(5, 20_000)
+  is_refused = {
+    _ = of(Drawing { ..drawn, wall })
+    false
+  } catch _ {
+    true
+  }
+
+  // A hollow of under a micrometer may go either way.
+  if F64(wall) >= room { expect is_refused }
+  if F64(wall) < room - 1.0 { expect not is_refused }
 }
