@@ -104,5 +104,10 @@ pub fn of(drawing: Drawing) -> Profile {
     levels.push(level(drawing, height, inner))
   }
 
+  // The narrowest place may be between two cuts.
+  for point in drawing.outline.points_between(drawing.floor_top(), drawing.outline.height()) {
+    if point.radius <= drawing.wall { fail Closed { height: point.height } }
+  }
+
   Profile { levels, wall_start }
 }
