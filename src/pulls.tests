@@ -1,3 +1,4 @@
+import ./reader
 import ./samples { Sample }
 
 test "a pull may take exactly its share, and no more" {
@@ -8,6 +9,20 @@ test "a pull may take exactly its share, and no more" {
 test "the work is spread evenly" {
   expect descend(20_000, 9000, 50) == [20_000, 10_000, 9000]
   expect schedule(20_000, 9000, 50) == [20_000, 13_400, 9000]
+}
+
+// Each pull takes its even share to within a fifth, apart from rounding to micrometers.
+fn expect_even(walls: [Int]) {
+  pulls = walls.size - 1
+  even_share = 1.0 - (F64(walls[pulls]) / F64(walls[0])).pow(1.0 / F64(pulls))
+  for pull in 1..=pulls {
+    even = even_share * F64(walls[pull - 1])
+    expect F64(walls[pull - 1] - walls[pull]).is_near(even, even / 5.0 + 3.0)
+  }
+}
+
+test "the last of many gentle pulls isn't a token one" {
+  expect_even(thicknesses(reader.read("wall 6\nshrink 12\nthinning 5\n0 45\n150 45")))
 }
 
 test "an everyday pot takes several pulls, and more if it's thinner or pulled more gently" {
