@@ -1,5 +1,5 @@
 import ./reader
-import ./samples { Sample }
+import ./samples { Design, Sample }
 
 test "a pull may take exactly its share, and no more" {
   expect schedule(16_000, 9000, 25) == [16_000, 12_000, 9000]
@@ -23,6 +23,10 @@ fn expect_even(walls: [Int]) {
 
 test "the last of many gentle pulls isn't a token one" {
   expect_even(thicknesses(reader.read("wall 6\nshrink 12\nthinning 5\n0 45\n150 45")))
+}
+
+test "the pulls of any drawing thin the wall about equally" (design: Design) {
+  expect_even(thicknesses(design.drawing()))
 }
 
 test "an everyday pot takes several pulls, and more if it's thinner or pulled more gently" {
