@@ -18,10 +18,10 @@ const cup_plan = """
   Center the lump        61.7   64.8                    167,176          0
   Open it                61.7   65.5                    167,176          0
   Widen the floor        51.8   68.2  20.3              167,176          0
-  Pull 1 of 4            59.4   68.2  15.2    25.0%     167,176          0
-  Pull 2 of 4            70.2   68.2  11.4    25.0%     167,176          0
-  Pull 3 of 4            85.1   68.2   8.6    25.0%     167,176          0
-  Pull 4 of 4           102.5   68.2   6.6    22.3%     167,176          0
+  Pull 1 of 4            59.1   68.2  15.3    24.3%     167,176          0
+  Pull 2 of 4            69.5   68.2  11.6    24.3%     167,176          0
+  Pull 3 of 4            83.6   68.2   8.8    24.3%     167,176          0
+  Pull 4 of 4           102.5   68.2   6.6    24.3%     167,176          0
   Rough out the shape    95.1   81.5                    167,176          0
   Finish the shape       90.9   90.9   5.7              167,176          0
   Trim the side          90.9   90.9   5.7              150,897     16,279

@@ -6,6 +6,9 @@ import ./outline { Outline }
 // Even a pull of 1% takes a whole micrometer off a wall this thick.
 const min_thickness = 100
 
+// A pull's effort is the part of the wall that it sets out to take, in billionths.
+const full_effort = 1_000_000_000
+
 // Whether going from one thickness to another loses no more than `share` percent of the first.
 pub spec fn is_allowed(before: Int, after: Int, share: Int) -> Bool {
   100 * (before - after) <= share * before
@@ -20,20 +23,23 @@ pub spec fn pulls_needed(from: Int, to: Int, share: Share) -> Int {
   1 + pulls_needed(from - from * share / 100, to, share)
 }
 
-// Lists the thicknesses from `from` down to `to`, if each pull takes all of `share` that it can.
-fn descend(from: Int, to: Int, share: Share) -> List<Int> {
+// Lists the thicknesses from `from` down to `to`, if each pull takes as much of `effort` as
+// `share` allows.
+fn descend(from: Int, to: Int, share: Share, effort: Int = full_effort) -> List<Int> {
   require min_thickness <= to <= from
-  claim result.size == 1 + pulls_needed(from, to, share)
+  claim if effort == full_effort { result.size == 1 + pulls_needed(from, to, share) }
   claim result[0] == from, result[result.size - 1] == to
   claim every i in 1..result.size { is_allowed(result[i - 1], result[i], share) }
   claim every i in 1..result.size { result[i] <= result[i - 1] }
 
   var thicknesses: List<Int> = [from], thickness = from
   while thickness > to {
-    invariant thicknesses.size + pulls_needed(thickness, to, share)
-      == 1 + pulls_needed(from, to, share)
+    invariant if effort == full_effort {
+      thicknesses.size + pulls_needed(thickness, to, share) == 1 + pulls_needed(from, to, share)
+    }
 
-    thickness = max(thickness - thickness * share / 100, to)
+    loss = (thickness * effort / full_effort).clamp(1, thickness * share / 100)
+    thickness = max(thickness - loss, to)
     thicknesses.push(thickness)
   }
 
@@ -49,13 +55,20 @@ fn schedule(from: Int, to: Int, share: Share) -> List<Int> {
   claim every i in 1..result.size { is_allowed(result[i - 1], result[i], share) }
   claim every i in 1..result.size { result[i] <= result[i - 1] }
 
-  hardest = descend(from, to, share)
-  for gentler in 1..share {
-    even = descend(from, to, gentler)
-    if even.size == hardest.size { return even }
+  // Find the least effort that takes no more pulls.
+  var evenest = descend(from, to, share), too_little = 0, enough = full_effort
+  while enough - too_little > 1 {
+    effort = (too_little + enough) / 2
+    gentler = descend(from, to, share, effort)
+    if gentler.size == evenest.size {
+      evenest = gentler
+      enough = effort
+    } else {
+      too_little = effort
+    }
   }
 
-  hardest
+  evenest
 }
 
 // The proportions of the cylinder, at the fired size. They depend on the outline alone, which is

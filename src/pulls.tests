@@ -8,7 +8,7 @@ test "a pull may take exactly its share, and no more" {
 
 test "the work is spread evenly" {
   expect descend(20_000, 9000, 50) == [20_000, 10_000, 9000]
-  expect schedule(20_000, 9000, 50) == [20_000, 13_400, 9000]
+  expect schedule(20_000, 9000, 50) == [20_000, 13_416, 9000]
 }
 
 // Each pull takes its even share to within a fifth, apart from rounding to micrometers.
