@@ -1,7 +1,7 @@
 // These tests read the saved SVG back, and play it as a browser would.
 import math { pi }
 import ./banding { Band }
-import ./drawing { Drawing }
+import ./drawing { Drawing, Share }
 import ./motion { Frame, Place }
 import ./outline { Point }
 import ./overhang
@@ -142,19 +142,30 @@ fn thinnest_shown(bands: [Playback], ms: Int) -> F64 {
   sides.thinnest(1 + (sides.inside.find_last_where(spot => spot.x == 0.0) else panic("no floor")))
 }
 
-test "as the file plays, no pull thins the wall beyond the share, even between frames" {
-  set_time_limit(120s)
-  settings = "wall 6\nshrink 12\nfoot 0\nthinning {each(30, 90)}\n"
-  planned = plan.make(reader.read(settings + "0 45\n150 45"))
+fn expect_share_as_played(planned: Plan, pulls: [Int]) {
   (frames, bands) = (motion.frames(planned), played_bands(draw(planned)))
   for at, stage in planned.stages {
-    if stage.step is not :pull(_) { continue }
+    :pull(pull) = stage.step else continue
+    if not pulls.has(pull) { continue }
     start = motion.start_of(frames, at)
     least = thinnest_shown(bands, start) * F64(100 - planned.drawing.thinning) / 100.0
     for ms in start..motion.start_of(frames, at + 1) by 20 {
       expect thinnest_shown(bands, ms) >= least - 4.0 * playback.rounding
     }
   }
+}
+
+test "as the file plays, no pull thins the wall beyond the share, even between frames" {
+  set_time_limit(120s)
+  settings = "wall 6\nshrink 12\nfoot 0\nthinning {each(30, 90)}\n"
+  planned = plan.make(reader.read(settings + "0 45\n150 45"))
+  expect_share_as_played(planned, List.filled_by(planned.pull_count(), pull => pull + 1))
+}
+
+test "nor does a pull of any everyday pot, at any share" (pot: Everyday, share: Share, pull: u16) {
+  set_time_limit(120s)
+  planned = plan.make(Drawing { ..pot.drawing(), thinning: share })
+  expect_share_as_played(planned, [1 + Int(pull) % planned.pull_count()])
 }
 
 test "the pot at the end of the picture has the drawn outline" {

@@ -1,5 +1,5 @@
 import ./playback
-import ./samples { Sample }
+import ./samples { Design, Sample }
 
 fn pulls_with_stills(pull_count: Int) -> List<Int> {
   List.filled_by(pull_count, i => i + 1).filter(pull => label(:pull(pull), pull_count) is not none)
@@ -16,8 +16,7 @@ test "there's one still of the trimmed pot, whether or not its foot is hollow" {
   expect Html.join(stills).text().count(">Trimmed<") == 1
 }
 
-test "each still holds the clay of the stage that it's named for" {
-  planned = plan.make(each(Sample.all).drawing())
+fn expect_true_stills(planned: Plan) {
   (bands, zoom) = (banding.bands(planned), 0.002)
   for still in animated(planned, motion.frames(planned), bands, zoom, loop_ms: 99_000) {
     markup = still.text()
@@ -37,4 +36,13 @@ test "each still holds the clay of the stage that it's named for" {
         faces.sum(face => playback.volume_rounding(face)),
       )
   }
+}
+
+test "each still holds the clay of the stage that it's named for" {
+  expect_true_stills(plan.make(each(Sample.all).drawing()))
+}
+
+test "so do those of any drawing" (design: Design) {
+  set_time_limit(120s)
+  expect_true_stills(plan.make(design.drawing()) catch _ { return })
 }
