@@ -58,6 +58,7 @@ writing them into the SVG are only tested. No proof says that a run ends without
   no slice gains any, and nothing comes back from the trimmings.
 - In every frame of a pull, and at its end, the wall has lost no more than the allowed share of the
   thickness that it began that pull with, measured square to the surface or in any other direction.
+  Opening and shaping aren't pulls, and aren't held to the share.
 - With the same outline, shrinkage and share, a thinner wall never gets fewer pulls.
 - Heights follow from the clay. Each slice stands on the one below, and by the formula for a hollow
   cone it holds its units to twelve digits, before the rounding as heights are added up.
@@ -68,13 +69,16 @@ writing them into the SVG are only tested. No proof says that a run ends without
   that distance of the other. The fired outline is worked out from the clay, and proved to be the
   wet one after shrinking, to the nearest micrometer.
 - The proof takes the drawing as the short straight lines that stand for its curve. Making those is
-  only tested, and so is that a pot isn't refused unless it's closed or very slight.
+  only tested, and so is that a closed pot is refused, and no other unless it's very slight.
 
 **Only tested,** on generated drawings unless it says otherwise
 - Reading the drawing, and the curve through its points.
 - The fired wall and the foot's ring are within a tenth of the drawn thickness, and the floor and
   the foot's hollow are at their drawn heights. Both allow for rounding to whole units, which only
   shows in a very slight pot.
+- The pulls thin the wall about equally.
+- Shaping never leaves an everyday pot's wall under three quarters of its shaped thickness, in any
+  frame. For any other drawing, it's only tested that the rough shape keeps half.
 - The printed heights, widths and walls agree with a slow, plain ruler.
 - The overhang flags cover just the parts beyond the limit. Picking them out of a list of angles is
   proved, but measuring the angles isn't.
@@ -86,8 +90,8 @@ writing them into the SVG are only tested. No proof says that a run ends without
   - The guides have the clay's scale, and each overhang's mark is beside its part of the outline.
   - In every frame of a pull or a shaping, both fingertips touch the wall where it's changing, and
     neither sinks in unless the hollow is narrower than a finger. The other stages' fingertips and
-    the tool are checked too. Their angles, and their paths between frames, aren't.
-  - The share holds between the frames of a pull, on one tube. The stills hold their clay, on six
-    pots.
+    the tool are checked too. Between frames, a tip that's working the wall stays within a pixel of
+    it. The hands' angles aren't checked, nor are the paths that open the lump and hollow the foot.
+  - The share holds between the frames of a pull, on everyday pots. The stills hold their clay.
 
 The plan is geometry. It doesn't know whether a given clay would slump.
