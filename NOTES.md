@@ -11,17 +11,18 @@
   wall is kept within a tenth, and no pot is refused for it. Whole units can take a little more from
   a very slight one, so a 0.5 mm wall may print as 0.4.
 - **Does the allowed share apply to shaping?** Here it's only for pulls. A flat dish's wall thickens
-  as it's roughed out, and then loses 40% in one pass. A wall with folds finer than its own thickness
-  can be pinched to a third or less for a moment. Otherwise, shaping could take more passes.
-- **Should the floor be opened to its final thickness?** Here it keeps its clay, so it's thin under a
-  wide cylinder and thickens in shaping. A wide bowl's, on a small foot, starts at about a third.
+  as it's roughed out, and then loses 40% in one pass. A wall with folds finer than its own
+  thickness can be pinched to a third or less for a moment. Otherwise, shaping could take more
+  passes.
+- **Should the floor be opened to its final thickness?** Here it keeps its clay, so it's thin under
+  a wide cylinder and thickens in shaping. A wide bowl's, on a small foot, starts at about a third.
   Otherwise, clay would have to pass between the floor and the wall.
 - **Must the whole finger clear the clay?** The spec only asks for fingertips. Under a shoulder or a
   wide flare, the rest of a finger may be drawn across the wall. Otherwise, it could be cut short.
-- **May the pot look flattened as it's turned over?** For 0.8 s each way it's seen foreshortened, down
-  to a line, though its clay is the same. Otherwise, it could fade out and in, or stay upright.
-- **Should a very detailed drawing be refused?** None is. The worst, which has 20,000 deep ridges and
-  pulls of 1%, takes about half a minute and 7 GB, and its picture is 76 MB.
+- **May the pot look flattened as it's turned over?** For 0.8 s each way it's seen foreshortened,
+  down to a line, though its clay is the same. Otherwise, it could fade out and in, or stay upright.
+- **Should a very detailed drawing be refused?** None is. The worst, which has 20,000 deep ridges
+  and pulls of 1%, takes about half a minute and 7 GB, and its picture is 76 MB.
 
 ## Rules that must always hold
 1. The clay in the pot plus the trimmings is always exactly the starting lump, in whole units.
