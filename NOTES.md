@@ -1,28 +1,7 @@
 # Notes
 
 ## Open questions about the spec
-- **How does the teacher draw?** The spec doesn't say. Here a drawing is a text file of points, as
-  read off graph paper. Pictures aren't traced.
-- **Are the measurements wet or fired?** They're taken to be the fired pot's, the wall included, and
-  shrinkage is the share of each length that's lost from wet to fired.
-- **Who states the allowed share and the tolerance?** The teacher may, and each has a default.
-- **Is a shoulder that leans in an overhang?** It hangs over the hollow, so it's flagged too.
-- **How near must the wall be to its drawn thickness?** The spec's tolerance is for the outline. The
-  wall is kept within a tenth, and no pot is refused for it. Whole units can take a little more from
-  a very slight one, so a 0.5 mm wall may print as 0.4.
-- **Does the allowed share apply to shaping?** Here it's only for pulls. A flat dish's wall thickens
-  as it's roughed out, and then loses 40% in one pass. A wall with folds finer than its own
-  thickness can be pinched to a third or less for a moment. Otherwise, shaping could take more
-  passes.
-- **Should the floor be opened to its final thickness?** Here it keeps its clay, so it's thin under
-  a wide cylinder and thickens in shaping. A wide bowl's, on a small foot, starts at about a third.
-  Otherwise, clay would have to pass between the floor and the wall.
-- **Must the whole finger clear the clay?** The spec only asks for fingertips. Under a shoulder or a
-  wide flare, the rest of a finger may be drawn across the wall. Otherwise, it could be cut short.
-- **May the pot look flattened as it's turned over?** For 0.8 s each way it's seen foreshortened,
-  down to a line, though its clay is the same. Otherwise, it could fade out and in, or stay upright.
-- **Should a very detailed drawing be refused?** None is. The worst, which has 20,000 deep ridges
-  and pulls of 1%, takes about half a minute and 7 GB, and its picture is 76 MB.
+None.
 
 ## Rules that must always hold
 1. The clay in the pot plus the trimmings is always exactly the starting lump, in whole units.
@@ -34,8 +13,19 @@
 5. Every part of my drawing that leans beyond my limit is flagged, and nothing else is.
 6. The picture doesn't cheat: what it shows holds as much clay as the numbers say, and each colored
    band keeps its own clay until it's trimmed.
+7. The thickness that I'm told to leave shrinks to my drawing's floor plus its foot.
+8. Whenever I can see the pot, it holds the clay that the numbers say.
+9. Hands reach the clay from the open air.
 
 ## Other rules that a user would notice
+- A drawing is a list of points, with the fired pot's measurements. Pictures aren't traced.
+- The share and the tolerance are settings with defaults.
+- A shoulder that leans in is flagged, like a wall that leans out.
+- No pot is refused for its wall's accuracy. The tolerance is for the outline, and whole units can
+  take a little from a very slight wall, so one of 0.5 mm may print as 0.4.
+- No pot is refused for its detail.
+- The share binds pulls only. A flat dish's wall thickens as it's roughed out, and then loses 40% in
+  one pass.
 - The wall is an upright cylinder while it's pulled, and flares in two shaping passes afterward.
 - In shaping, the wall above the fingers is carried in or out with the part that they're moving.
 - The wall swells outward under the fingers, but only by as much as it has yet to lose in that pull.

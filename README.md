@@ -94,4 +94,10 @@ writing them into the SVG are only tested. No proof says that a run ends without
     it. The hands' angles aren't checked, nor are the paths that open the lump and hollow the foot.
   - The share holds between the frames of a pull, on everyday pots. The stills hold their clay.
 
-The plan is geometry. It doesn't know whether a given clay would slump.
+## Limits
+
+- The plan is geometry. It doesn't know whether a given clay would slump.
+- A wall with folds finer than its own thickness can be pinched to a third of it, or less, for a
+  moment while it's shaped.
+- The most detailed drawing, which has 20,000 deep ridges and pulls of 1%, takes up to a minute and
+  about 7 GB of memory, and its picture is 76 MB.
