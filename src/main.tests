@@ -1,5 +1,6 @@
 // These tests run the real main on a simulated machine.
 import server/scenarios { CommandResult, read_file, run_command, write_file }
+import ./samples { Lesson }
 
 const cup = "name Cup\nwall 5\nshrink 12\n0 30\n80 40\n"
 
@@ -86,5 +87,216 @@ test "the drawing is never overwritten" with scenarios {
     expect run_command("cup.txt ./cup.txt")
       == CommandResult { exit_code: 2, stderr: "wheel: the picture would overwrite the drawing\n" }
     expect read_file("cup.txt") == cup
+  })
+}
+
+fn printed_plan(lesson: Lesson) -> Str {
+  match lesson {
+    :wide_bowl => """
+      Wide bowl
+      90.0 mm tall and 300.0 mm wide, with a 5.0 mm wall, after shrinking by 12%
+
+      Start with 959,678 units of clay, about 1,823 g. A unit is 1 mm³, wet.
+      Lengths are in mm. No pull thins the wall by more than 30%.
+      Leave the floor 15.9 mm thick when you open it. The picture spreads it to 9.3 mm until shaping.
+
+      Stage                Height  Width  Wall  Thinned  In the pot  Trimmings
+      Center the lump        76.9  139.0                    959,678          0
+      Open it                76.9  140.0                    959,678          0
+      Widen the floor        53.5  177.2  37.8              959,678          0
+      Pull 1 of 5            67.1  177.2  26.7    29.2%     959,678          0
+      Pull 2 of 5            87.0  177.2  18.9    29.2%     959,678          0
+      Pull 3 of 5           115.4  177.2  13.4    29.2%     959,678          0
+      Pull 4 of 5           155.7  177.2   9.5    29.2%     959,678          0
+      Pull 5 of 5           212.9  177.2   6.7    29.2%     959,678          0
+      Rough out the shape   123.8  279.4                    959,678          0
+      Finish the shape      102.3  340.9   5.7              959,678          0
+      Trim the side         102.3  340.9   5.6              708,408    251,270
+      Hollow the foot       102.3  340.9   5.6              682,475    277,203
+      Dry and fire           90.0  300.0   5.0              682,475    277,203
+
+      Fired, it's within 0.09 mm of the drawing. The tolerance is 0.5 mm.
+      Warning: 1 overhang beyond the limit of 45°.
+        14.0 to 50.7 mm: leans out up to 87.7°
+
+      """
+    :seed_pot => """
+      Seed pot
+      60.0 mm tall and 140.0 mm wide, with a 5.0 mm wall, after shrinking by 12%
+
+      Start with 353,661 units of clay, about 672 g. A unit is 1 mm³, wet.
+      Lengths are in mm. No pull thins the wall by more than 30%.
+      Leave the floor 11.4 mm thick when you open it.
+
+      Stage                Height  Width  Wall  Thinned  In the pot  Trimmings
+      Center the lump        55.2   99.7                    353,661          0
+      Open it                55.2  100.5                    353,661          0
+      Widen the floor        44.3  113.6  25.1              353,661          0
+      Pull 1 of 4            53.6  113.6  17.7    29.5%     353,661          0
+      Pull 2 of 4            67.3  113.6  12.5    29.5%     353,661          0
+      Pull 3 of 4            86.9  113.6   8.8    29.5%     353,661          0
+      Pull 4 of 4           115.0  113.6   6.2    29.5%     353,661          0
+      Rough out the shape    79.0  140.5                    353,661          0
+      Finish the shape       68.2  159.1   5.7              353,661          0
+      Trim the side          68.2  159.1   5.7              330,775     22,886
+      Hollow the foot        68.2  159.1   5.7              284,097     69,564
+      Dry and fire           60.0  140.0   5.0              284,097     69,564
+
+      Fired, it's within 0.01 mm of the drawing. The tolerance is 0.5 mm.
+      Warning: 1 overhang beyond the limit of 45°.
+        50.0 to 60.0 mm: leans in up to 77.5°
+
+      """
+    :jar => """
+      Jar
+      130.0 mm tall and 110.0 mm wide, with a 5.0 mm wall, after shrinking by 12%
+
+      Start with 433,535 units of clay, about 824 g. A unit is 1 mm³, wet.
+      Lengths are in mm. No pull thins the wall by more than 30%.
+      Leave the floor 11.4 mm thick when you open it.
+
+      Stage                Height  Width  Wall  Thinned  In the pot  Trimmings
+      Center the lump        59.0  106.7                    433,535          0
+      Open it                59.0  107.9                    433,535          0
+      Widen the floor        52.5  113.6  28.4              433,535          0
+      Pull 1 of 5            62.8  113.6  20.6    27.5%     433,535          0
+      Pull 2 of 5            77.6  113.6  14.9    27.5%     433,535          0
+      Pull 3 of 5            98.5  113.6  10.8    27.5%     433,535          0
+      Pull 4 of 5           127.4  113.6   7.8    27.5%     433,535          0
+      Pull 5 of 5           167.6  113.6   5.7    27.5%     433,535          0
+      Rough out the shape   149.1  120.0                    433,535          0
+      Finish the shape      147.7  125.0   5.6              433,535          0
+      Trim the side         147.7  125.0   5.6              397,421     36,114
+      Hollow the foot       147.7  125.0   5.6              350,743     82,792
+      Dry and fire          130.0  110.0   5.0              350,743     82,792
+
+      Fired, it's within 0.01 mm of the drawing. The tolerance is 0.5 mm.
+      Warning: 1 overhang beyond the limit of 45°.
+        100.0 to 110.0 mm: leans in up to 71.6°
+
+      """
+    :bottle => """
+      Bottle
+      250.0 mm tall and 140.0 mm wide, with a 5.0 mm wall, after shrinking by 12%
+
+      Start with 666,104 units of clay, about 1,266 g. A unit is 1 mm³, wet.
+      Lengths are in mm. No pull thins the wall by more than 30%.
+      Leave the floor 11.4 mm thick when you open it.
+
+      Stage                Height  Width  Wall  Thinned  In the pot  Trimmings
+      Center the lump       138.4   86.4                    666,104          0
+      Open it               138.4   88.5                    666,104          0
+      Widen the floor       124.5   90.9  24.8              666,104          0
+      Pull 1 of 4           151.8   90.9  17.8    28.2%     666,104          0
+      Pull 2 of 4           192.1   90.9  12.8    28.2%     666,104          0
+      Pull 3 of 4           249.4   90.9   9.2    28.2%     666,104          0
+      Pull 4 of 4           329.9   90.9   6.6    28.2%     666,104          0
+      Rough out the shape   265.1  132.8                    666,104          0
+      Finish the shape      284.1  159.1   5.5              666,104          0
+      Trim the side         284.1  159.1   5.5              625,821     40,283
+      Hollow the foot       284.1  159.1   5.5              597,584     68,520
+      Dry and fire          250.0  140.0   4.9              597,584     68,520
+
+      Fired, it's within 0.18 mm of the drawing. The tolerance is 0.5 mm.
+      Warning: 2 overhangs beyond the limit of 45°.
+        0.0 to 2.4 mm: leans out up to 46.4°
+        144.0 to 167.9 mm: leans in up to 53°
+
+      """
+    :salad_bowl => """
+      Salad bowl
+      110.0 mm tall and 300.0 mm wide, with a 6.0 mm wall, after shrinking by 12%
+
+      Start with 1,178,487 units of clay, about 2,239 g. A unit is 1 mm³, wet.
+      Lengths are in mm. No pull thins the wall by more than 30%.
+      Leave the floor 13.6 mm thick when you open it. The picture spreads it to 7.8 mm until shaping.
+
+      Stage                Height  Width  Wall  Thinned  In the pot  Trimmings
+      Center the lump        82.4  148.9                  1,178,487          0
+      Open it                82.4  149.9                  1,178,487          0
+      Widen the floor        56.1  198.3  38.7            1,178,487          0
+      Pull 1 of 5            69.9  198.3  28.3    27.0%   1,178,487          0
+      Pull 2 of 5            89.2  198.3  20.7    27.0%   1,178,487          0
+      Pull 3 of 5           115.8  198.3  15.1    27.0%   1,178,487          0
+      Pull 4 of 5           152.5  198.3  11.0    27.0%   1,178,487          0
+      Pull 5 of 5           202.8  198.3   8.0    27.0%   1,178,487          0
+      Rough out the shape   144.9  285.7                  1,178,487          0
+      Finish the shape      125.0  340.9   6.8            1,178,487          0
+      Trim the side         125.0  340.9   6.8              969,915    208,572
+      Hollow the foot       125.0  340.9   6.8              927,843    250,644
+      Dry and fire          110.0  300.0   6.0              927,843    250,644
+
+      Fired, it's within 0.03 mm of the drawing. The tolerance is 0.5 mm.
+      Warning: 1 overhang beyond the limit of 45°.
+        10.0 to 47.6 mm: leans out up to 75.3°
+
+      """
+    :cylinder => """
+      Cyl
+      150.0 mm tall and 90.0 mm wide, with a 6.0 mm wall, after shrinking by 12%
+
+      Start with 429,631 units of clay, about 816 g. A unit is 1 mm³, wet.
+      Lengths are in mm. No pull thins the wall by more than 30%.
+      Leave the floor 6.8 mm thick when you open it.
+
+      Stage                Height  Width  Wall  Thinned  In the pot  Trimmings
+      Center the lump        70.5   97.2                    429,631          0
+      Open it                70.5   99.4                    429,631          0
+      Widen the floor        64.5  102.3  27.3              429,631          0
+      Pull 1 of 4            80.0  102.3  19.3    29.3%     429,631          0
+      Pull 2 of 4           103.2  102.3  13.6    29.3%     429,631          0
+      Pull 3 of 4           136.6  102.3   9.6    29.3%     429,631          0
+      Pull 4 of 4           184.3  102.3   6.8    29.3%     429,631          0
+      Rough out the shape   175.3  110.0                    429,631          0
+      Finish the shape      170.5  115.9   6.8              429,631          0
+      Trim the side         170.5  102.3   6.8              390,585     39,046
+      Dry and fire          150.0   90.0   6.0              390,585     39,046
+
+      Fired, it's within 0.01 mm of the drawing. The tolerance is 0.5 mm.
+      No overhang beyond the limit of 45°.
+
+      """
+    :cone => """
+      Cone
+      70.0 mm tall and 180.0 mm wide, with a 4.0 mm wall, after shrinking by 0%
+
+      Start with 152,586 units of clay, about 290 g. A unit is 1 mm³, wet.
+      Lengths are in mm. No pull thins the wall by more than 30%.
+      Leave the floor 7.0 mm thick when you open it. The picture spreads it to 3.1 mm until shaping.
+
+      Stage                Height  Width  Wall  Thinned  In the pot  Trimmings
+      Center the lump        41.7   75.3                    152,586          0
+      Open it                41.7   78.3                    152,586          0
+      Widen the floor        29.0   97.8  20.6              152,586          0
+      Pull 1 of 5            35.6   97.8  15.4    25.6%     152,586          0
+      Pull 2 of 5            44.8   97.8  11.4    25.6%     152,586          0
+      Pull 3 of 5            57.2   97.8   8.5    25.6%     152,586          0
+      Pull 4 of 5            74.1   97.8   6.3    25.6%     152,586          0
+      Pull 5 of 5            96.8   97.8   4.7    25.6%     152,586          0
+      Rough out the shape    76.4  148.7                    152,586          0
+      Finish the shape       70.0  180.0   4.0              152,586          0
+      Trim the side          70.0  180.0   4.0              142,983      9,603
+      Dry and fire           70.0  180.0   4.0              142,983      9,603
+
+      Fired, it's within 0.01 mm of the drawing. The tolerance is 0.5 mm.
+      No overhang beyond the limit of 45°.
+
+      """
+  }
+}
+
+test "each lesson's plan says how thick to leave the floor" with scenarios {
+  lesson = each(Lesson.all)
+  with_tool(() => {
+    write_file("pot.txt", lesson.file())
+    expect run_command("pot.txt pot.svg") == CommandResult { stdout: printed_plan(lesson) }
+  })
+}
+
+test "a neck that's closed gets no plan, and so no floor" with scenarios {
+  with_tool(() => {
+    write_file("pot.txt", "wall 6\nshrink 12\n0 40\n60 30\n90 6\n120 20\n")
+    outcome = run_command("pot.txt pot.svg")
+    expect outcome.exit_code == 1 and outcome.stdout == "" and outcome.stderr.contains("closes")
   })
 }

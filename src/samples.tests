@@ -20,6 +20,23 @@ pub fn Sample.drawing(self) -> Drawing {
   })
 }
 
+// The pots that the teacher has tried in class, and their drawing files.
+pub type Lesson = wide_bowl | seed_pot | jar | bottle | salad_bowl | cylinder | cone
+
+pub fn Lesson.file(self) -> Str {
+  match self {
+    :wide_bowl => "name Wide bowl\nwall 5\nshrink 12\nfoot 9\n0 30\n14 30 corner\n40 110\n90 150\n"
+    :seed_pot => "name Seed pot\nwall 5\nshrink 12\n0 50\n50 70 corner\n60 25\n"
+    :jar => "name Jar\nwall 5\nshrink 12\n0 50\n100 55 corner\n110 25 corner\n130 25\n"
+    :bottle => "name Bottle\nwall 5\nshrink 12\n0 40\n60 70\n130 65\n180 20\n240 12\n250 16\n"
+    :salad_bowl => "name Salad bowl\nwall 6\nshrink 12\n0 45\n10 45 corner\n40 105\n110 150\n"
+    :cylinder => "name Cyl\nwall 6\nshrink 12\nfoot 0\n0 45\n150 45\n"
+    :cone => "name Cone\nwall 4\nshrink 0\nfloor 7\nfoot 0\n0 25\n70 90\n"
+  }
+}
+
+pub fn Lesson.drawing(self) -> Drawing { reader.read(@file()) }
+
 // Any drawing that the reader might accept, with lengths in tenths of a millimeter.
 pub data Sketch {
   foot_radius: Radius,
