@@ -1,6 +1,6 @@
 import ./playback { Playback }
 import ./reader
-import ./samples { Design, Sample }
+import ./samples { Design, Lesson, Sample }
 
 // Reads the figure that's written after a label.
 fn figure(text: Str, label: Str) -> Int {
@@ -51,4 +51,21 @@ test "overhangs that there's no room for are counted" {
   for ridge in 0..=7 { ridges += "{ridge * 5} {40 + ridge % 2 * 10} corner\n" }
   text = overhangs(plan.make(reader.read(ridges))).into_text()
   expect text.contains("7 overhangs beyond the limit of 45°") and text.contains("and 3 more")
+}
+
+test "the captions give the floor to leave while the lump is opened, and only then" {
+  planned = plan.make(Lesson.wide_bowl.drawing())
+  for at, stage in planned.stages {
+    markup = caption(planned, at).into_text()
+    floor = markup.cut_text(">Leave a floor of</text>").1.map(rest => "{rest.cut('>').1 else ""}")
+    if stage.step is :open | :widen {
+      expect (floor else "").starts_with("15.9 mm<")
+    } else {
+      expect floor is none
+    }
+
+    // No row is written over another.
+    rows = markup.split_text("<text x=").list()[1..].map(row => playback.attribute(row, "y"))
+    expect Set.of(rows).size == rows.size
+  }
 }

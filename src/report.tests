@@ -1,6 +1,6 @@
 import ./reader
 import ./ruler { Sides }
-import ./samples { Design }
+import ./samples { Design, Everyday }
 
 test "every printed length is what a plain ruler finds in the clay" (design: Design, pull: u16) {
   planned = plan.make(design.drawing()) catch _ { return }
@@ -28,4 +28,37 @@ test "a wall that comes out thinner than it was drawn is printed as it is" {
   planned =
     plan.make(reader.read("wall 20\nshrink 0\ntolerance 5\n0 100\n300 400\n500 100\n900 300"))
   expect readings(planned, planned.stages.size - 1).wall == "19.6"
+}
+
+// Returns the figure that comes after some words in the printed plan.
+fn figure_after(printed: Str, words: Str) -> Text? {
+  "{(try printed.cut_text("{words} ").1).cut(' ').0}"
+}
+
+fn floor_top(sides: Sides) -> F64 {
+  (sides.inside.last_where(spot => spot.x == 0.0) else panic("a pot has a floor")).y
+}
+
+fn expect_true_floor(planned: Plan) {
+  (drawing, printed) = (planned.drawing, text(planned))
+  told = figure_after(printed, "Leave the floor") else panic("the plan gives no floor")
+  needed = F64(drawing.floor + drawing.foot) / F64(1000 - drawing.shrinkage)
+  expect is_rounded(told, needed)
+
+  widened = planned.stages.first_where(stage => stage.step is :widen) else panic("it's not opened")
+  shown = floor_top(Sides.of(widened.pot, scale: 0.001))
+  match figure_after(printed, "The picture spreads it to") {
+    some(spread) => expect shown < 0.9 * needed and is_rounded(spread, shown)
+    none => expect shown >= 0.9 * needed
+  }
+}
+
+test "the floor to leave shrinks to the floor plus the foot, and a thinner one is owned up to" (
+  design: Design,
+) {
+  expect_true_floor(plan.make(design.drawing()) catch _ { return })
+}
+
+test "so does the floor of any everyday pot" (pot: Everyday) {
+  expect_true_floor(plan.make(pot.drawing()))
 }
