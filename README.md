@@ -41,6 +41,10 @@ Heights go up to 2000, and radii from 2 to 2000.
 The plan's Wall column is measured from the clay, where the wall is thinnest. The pot is built of
 straight slices, so on a curve that can be a little under the drawn figure.
 
+The plan says how thick to leave the floor when the lump is opened: the drawn floor plus the foot,
+at their wet size. The picture's floor spreads under a wide cylinder, and thickens again in shaping.
+If it gets under nine tenths of that figure, the plan says so.
+
 It exits with 0 when the pot is planned, even with overhangs, with 1 if the drawing has a mistake or
 can't be made, and with 2 for a wrong command line or a file that can't be read or written.
 
@@ -60,6 +64,7 @@ writing them into the SVG are only tested. No proof says that a run ends without
   thickness that it began that pull with, measured square to the surface or in any other direction.
   Opening and shaping aren't pulls, and aren't held to the share.
 - With the same outline, shrinkage and share, a thinner wall never gets fewer pulls.
+- The floor to leave shrinks to the drawn floor plus the foot, before it's rounded for printing.
 - Heights follow from the clay. Each slice stands on the one below, and by the formula for a hollow
   cone it holds its units to twelve digits, before the rounding as heights are added up.
 
@@ -79,7 +84,7 @@ writing them into the SVG are only tested. No proof says that a run ends without
 - The pulls thin the wall about equally.
 - Shaping never leaves an everyday pot's wall under three quarters of its shaped thickness, in any
   frame. For any other drawing, it's only tested that the rough shape keeps half.
-- The printed heights, widths and walls agree with a slow, plain ruler.
+- The printed heights, widths, walls and floors agree with a slow, plain ruler.
 - The overhang flags cover just the parts beyond the limit. Picking them out of a list of angles is
   proved, but measuring the angles isn't.
 - The SVG, which the tests read back and play:

@@ -31,5 +31,15 @@ pub fn Drawing.fired_scale(self) -> F64 { F64(1000 - @shrinkage) / 1000.0 }
 // Returns the height of the floor's upper side.
 pub fn Drawing.floor_top(self) -> Int { @foot + @floor }
 
+// Returns how thick the floor has to be left while it's wet. The foot is cut out of it later.
+pub fn Drawing.floor_to_leave(self) -> F64 {
+  // It shrinks to the floor plus the foot, to well within a micrometer. No pot is over 2 m tall.
+  claim if @floor >= 0 and @foot >= 0 and @floor + @foot <= 2_000_000 {
+    (result * F64(1000 - @shrinkage) / 1000.0 - F64(@floor + @foot)).abs() <= 0.001
+  }
+
+  F64(1000 * @floor_top()) / F64(1000 - @shrinkage)
+}
+
 // Writes micrometers as millimeters, to the nearest tenth.
 pub fn millimeters(length: F64) -> Text { (length / 1000.0).to_fixed(1) }

@@ -14,6 +14,7 @@ const cup_plan = """
 
   Start with 167,176 units of clay, about 318 g. A unit is 1 mm³, wet.
   Lengths are in mm. No pull thins the wall by more than 30%.
+  Leave the floor 11.4 mm thick when you open it.
 
   Stage                Height  Width  Wall  Thinned  In the pot  Trimmings
   Center the lump        61.7   64.8                    167,176          0

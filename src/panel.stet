@@ -35,15 +35,17 @@ fn row(y: Int, label: Str, value: Str) -> Html {
 
 fn caption(plan: Plan, stage: Int) -> Html {
   (step, measured) = (plan.stages[stage].step, report.readings(plan, stage))
-  var rows: List<Html> = [
-    row(58, "Aim for a height of", "{measured.height} mm"),
-    row(80, "Width", "{measured.width} mm"),
+  var figures: List<(Str, Text)> = [
+    ("Aim for a height of", "{measured.height} mm"),
+    ("Width", "{measured.width} mm"),
   ]
-  if measured.wall is some(wall) { rows.push(row(102, "Wall", "{wall} mm")) }
+  if measured.wall is some(wall) { figures.push(("Wall", "{wall} mm")) }
+  if measured.floor is some(floor) { figures.push(("Leave a floor of", "{floor} mm")) }
   if measured.thinned is some(share) {
-    rows.push(row(124, "Thinned by", "{share} (limit {plan.drawing.thinning}%)"))
+    figures.push(("Thinned by", "{share} (limit {plan.drawing.thinning}%)"))
   }
 
+  rows = List.filled_by(figures.size, at => row(58 + 22 * at, figures[at].0, figures[at].1))
   "<text font-size='21' font-weight='700'>{report.title(plan, step)}</text><text y='24' font-style='italic'>{advice(step)}</text>{rows}"
 }
 

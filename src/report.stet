@@ -47,7 +47,8 @@ fn wall(plan: Plan, stage: Int) -> F64? {
 }
 
 // What a ruler would show after a stage, in millimeters, and how much a pull thinned the wall.
-pub data Readings { height: Text, width: Text, wall: Text?, thinned: Text? }
+// `floor` is the thickness to leave, in the stages that open the lump.
+pub data Readings { height: Text, width: Text, wall: Text?, thinned: Text?, floor: Text? }
 
 pub fn readings(plan: Plan, stage: Int) -> Readings {
   (step, pot) = (plan.stages[stage].step, plan.stages[stage].pot)
@@ -63,7 +64,18 @@ pub fn readings(plan: Plan, stage: Int) -> Readings {
     width: millimeters(F64(2 * pot.widest_radius()) * plan.scale_at(step)),
     wall: wall(plan, stage).map(thickness => millimeters(thickness)),
     thinned,
+    floor: if step is :open | :widen { millimeters(plan.drawing.floor_to_leave()) } else { none },
   }
+}
+
+// The picture's floor keeps its own clay, so it can be too thin to copy under a wide cylinder.
+fn describe_floor(plan: Plan) -> Text {
+  widened = plan.stages.first_where(stage => stage.step is :widen) else panic("every pot is opened")
+  (needed, shown) =
+    (plan.drawing.floor_to_leave(), widened.pot.heights()[plan.profile.wall_start - 1])
+  advice = "Leave the floor {millimeters(needed)} mm thick when you open it."
+  if shown >= 0.9 * needed { return advice }
+  "{advice} The picture spreads it to {millimeters(shown)} mm until shaping."
 }
 
 pub fn describe_fit(plan: Plan) -> Text {
@@ -119,6 +131,7 @@ pub fn text(plan: Plan) -> Text {
 
     Start with {plan.lump.with_commas()} units of clay, {weight(plan.lump)}. A unit is 1 mm³, wet.
     Lengths are in mm. No pull thins the wall by more than {plan.drawing.thinning}%.
+    {describe_floor(plan)}
 
     {stage_table(plan)}
     {describe_fit(plan)}
