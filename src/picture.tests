@@ -9,7 +9,7 @@ import ./plan { Step }
 import ./playback { Playback, attribute, played_bands, volume }
 import ./reader
 import ./ruler { Sides, Spot }
-import ./samples { Design, Everyday, Sample, Sketch }
+import ./samples { Design, Everyday, Lesson, Sample, Sketch }
 
 // A picture, with what it takes to measure it in millimeters and milliseconds.
 data Screening { bands: List<Playback>, loop_ms: F64, pixels_per_mm: F64 }
@@ -57,6 +57,19 @@ test "each band keeps its own clay until the trimming, even between frames" {
     for band, clay in screening.clay_at(ms) {
       expect is_about(clay, in_the_lump[band], percent: 3.0)
     }
+  }
+}
+
+// Returns the pot's opacity, or none if it never fades.
+fn pot_opacity(picture: Str) -> Playback? { Playback.of(try picture.cut_text("<g class='pot'").1) }
+
+test "a bottle doesn't collapse as it's turned over" {
+  planned = plan.make(Lesson.bottle.drawing())
+  (screening, opacity) = (screen(planned), pot_opacity(draw(planned)))
+  frames = motion.frames(planned)
+  for ms in 0..=motion.start_of(frames, planned.stages.size - 1) by 50 {
+    if opacity?.at_ms(ms) == [0.0] { continue }
+    expect screening.clay_at(ms).sum() >= 0.97 * F64(planned.pot().clay())
   }
 }
 
