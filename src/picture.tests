@@ -77,12 +77,23 @@ fn clay_in(band: Band, frame: Frame) -> Int {
   frame.pot.rings[band.levels[0]..band.levels[band.levels.size - 1]].sum()
 }
 
+// At every millisecond of a turn, the pot is out of sight, or just as it is before it or after.
+fn expect_true_turn(played: [Playback], opacity: Playback?, from_ms: Int, to_ms: Int) {
+  for ms in from_ms..to_ms {
+    if opacity?.at_ms(ms) == [0.0] { continue }
+    end = if ms - from_ms < to_ms - ms { from_ms } else { to_ms }
+    for band in played { expect band.at_ms(ms) == band.at_ms(end) }
+  }
+}
+
 // Compares each band in the file with its own rings, in every frame and on the way to the next.
 fn expect_true_bands(planned: Plan) {
-  (frames, played) = (motion.frames(planned), played_bands(draw(planned)))
+  picture = draw(planned)
+  (frames, played, opacity) = (motion.frames(planned), played_bands(picture), pot_opacity(picture))
   (bands, pixels_per_mm) = (banding.bands(planned), 1000.0 * zoom_to_fit(frames))
   expect played.size == bands.size
   for frame in frames {
+    expect (opacity?.at_ms(frame.ms) else [1.0]) == [1.0]
     var counted = 0
     for at, band in bands {
       clay = clay_in(band, frame)
@@ -97,9 +108,11 @@ fn expect_true_bands(planned: Plan) {
   for next in 1..frames.size {
     (from, to) = (frames[next - 1], frames[next])
     steps = [from, to].map(frame => planned.stages[frame.stage].step)
+    if steps[0].is_trimming() != steps[1].is_trimming() {
+      expect_true_turn(played, opacity, from.ms, to.ms)
+      continue
+    }
 
-    // While the pot is turned over, it's seen foreshortened.
-    if steps[0].is_trimming() != steps[1].is_trimming() { continue }
     for fifth in 1..5 {
       share = F64((to.ms - from.ms) * fifth / 5) / F64(to.ms - from.ms)
       unit = (pixels_per_mm * (from.scale + (to.scale - from.scale) * share)).powi(3)
