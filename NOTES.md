@@ -35,6 +35,7 @@ None.
 - The lump includes a skirt around the lowest sixth of the wall, and the clay in the foot's hollow.
   Both become trimmings. Nothing is allowed for slurry.
 - The lump's weight in grams assumes 1.9 g/cm³.
+- The pot is trimmed upside down. It fades out and in as it's turned over, and as it's turned back.
 - The rim is cut level, so a wall that flares widely ends in a sharp edge.
 - A foot that's too narrow for a hollow is left solid.
 - A pot is refused if its wall would close it anywhere above the floor. For a solid stem, make the

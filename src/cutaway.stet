@@ -61,14 +61,35 @@ pub fn still(view: View, layers: [Band]) -> Html {
   "{walls}<g transform='scale(-1 1)'>{walls}{faces}</g>{faces}"
 }
 
+// A browser would flatten the pot on the way from upright to upside down. So it fades out, is
+// turned over in the middle of this many milliseconds, and fades in again.
+const unseen_ms = 100
+
+// The outlines of each band's far wall and cut face, as the picture plays.
+type Outlines = List<(Track, Track)>
+
+fn add_view(edit tracks: Outlines, ms: Int, view: View, layers: [Band]) {
+  for at, band in layers {
+    tracks[at].0.add(ms, view.far_wall(band))
+    tracks[at].1.add(ms, view.cut_face(band))
+  }
+}
+
 pub fn animated(plan: Plan, frames: [Frame], layers: [Band], zoom: F64, loop_ms: Int) -> Html {
-  var tracks = List.filled(layers.size, (Track(loop_ms), Track(loop_ms)))
-  for frame in frames {
+  var tracks = List.filled(layers.size, (Track(loop_ms), Track(loop_ms))), opacity = Track(loop_ms)
+  for at, frame in frames {
     view = View.of(plan, frame, zoom)
-    for at, band in layers {
-      tracks[at].0.add(frame.ms, view.far_wall(band))
-      tracks[at].1.add(frame.ms, view.cut_face(band))
+    last = frames[max(at - 1, 0)]
+    if motion.is_turned_over(plan, last.stage, frame.stage) {
+      middle = (last.ms + frame.ms) / 2
+      opacity.add(middle - unseen_ms / 2, svg.number(0.0))
+      add_view(edit tracks, middle - unseen_ms / 4, View.of(plan, last, zoom), layers)
+      add_view(edit tracks, middle + unseen_ms / 4, view, layers)
+      opacity.add(middle + unseen_ms / 2, svg.number(0.0))
     }
+
+    add_view(edit tracks, frame.ms, view, layers)
+    opacity.add(frame.ms, svg.number(1.0))
   }
 
   var walls = List<Html>(), faces = List<Html>()
@@ -83,10 +104,12 @@ pub fn animated(plan: Plan, frames: [Frame], layers: [Band], zoom: F64, loop_ms:
   }
 
   """
+    <g class='pot'>{opacity.play(:opacity)}
     <g id='far'>{walls}</g>
     <use href='#far' transform='scale(-1 1)'/>
     <g stroke='#3b2a20' stroke-width='2' stroke-linejoin='round'><use href='#cut'/><use href='#cut' transform='scale(-1 1)'/></g>
     <g id='cut'>{faces}</g>
     <use href='#cut' transform='scale(-1 1)'/>
+    </g>
     """
 }

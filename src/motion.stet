@@ -252,6 +252,10 @@ pub fn start_of(frames: [Frame], stage: Int) -> Int {
 // The pot is trimmed upside down, as it is on a real wheel.
 pub fn is_upside_down(step: Step) -> Bool { step.is_trimming() }
 
+pub fn is_turned_over(plan: Plan, from_stage: Int, to_stage: Int) -> Bool {
+  is_upside_down(plan.stages[from_stage].step) != is_upside_down(plan.stages[to_stage].step)
+}
+
 pub fn frames(plan: Plan) -> List<Frame> {
   // In every frame, the clay in the pot plus the trimmings is the starting lump.
   claim every frame in result { frame.pot.lump == plan.lump }
@@ -262,11 +266,10 @@ pub fn frames(plan: Plan) -> List<Frame> {
 
   (along, bands) = (distances(plan), banding.bands(plan))
   var all = List<Frame>()
-  for at, stage in plan.stages {
+  for at in 0..plan.stages.size {
     var start_ms = 0
     if all.last() is some(last) {
-      is_turned_over = is_upside_down(stage.step) != is_upside_down(plan.stages[last.stage].step)
-      start_ms = last.ms + if is_turned_over { 800 } else { 20 }
+      start_ms = last.ms + if is_turned_over(plan, last.stage, at) { 800 } else { 20 }
     }
 
     add_stage(edit all, plan, at, start_ms, along, bands)

@@ -60,15 +60,16 @@ test "each band keeps its own clay until the trimming, even between frames" {
   }
 }
 
-// Returns the pot's opacity, or none if it never fades.
-fn pot_opacity(picture: Str) -> Playback? { Playback.of(try picture.cut_text("<g class='pot'").1) }
+fn pot_opacity(picture: Str) -> Playback {
+  Playback.of(picture.cut_text("<g class='pot'").1 else panic("no pot"))
+}
 
 test "a bottle doesn't collapse as it's turned over" {
   planned = plan.make(Lesson.bottle.drawing())
   (screening, opacity) = (screen(planned), pot_opacity(draw(planned)))
   frames = motion.frames(planned)
   for ms in 0..=motion.start_of(frames, planned.stages.size - 1) by 50 {
-    if opacity?.at_ms(ms) == [0.0] { continue }
+    if opacity.at_ms(ms) == [0.0] { continue }
     expect screening.clay_at(ms).sum() >= 0.97 * F64(planned.pot().clay())
   }
 }
@@ -78,9 +79,9 @@ fn clay_in(band: Band, frame: Frame) -> Int {
 }
 
 // At every millisecond of a turn, the pot is out of sight, or just as it is before it or after.
-fn expect_true_turn(played: [Playback], opacity: Playback?, from_ms: Int, to_ms: Int) {
+fn expect_true_turn(played: [Playback], opacity: Playback, from_ms: Int, to_ms: Int) {
   for ms in from_ms..to_ms {
-    if opacity?.at_ms(ms) == [0.0] { continue }
+    if opacity.at_ms(ms) == [0.0] { continue }
     end = if ms - from_ms < to_ms - ms { from_ms } else { to_ms }
     for band in played { expect band.at_ms(ms) == band.at_ms(end) }
   }
@@ -93,7 +94,7 @@ fn expect_true_bands(planned: Plan) {
   (bands, pixels_per_mm) = (banding.bands(planned), 1000.0 * zoom_to_fit(frames))
   expect played.size == bands.size
   for frame in frames {
-    expect (opacity?.at_ms(frame.ms) else [1.0]) == [1.0]
+    expect opacity.at_ms(frame.ms) == [1.0]
     var counted = 0
     for at, band in bands {
       clay = clay_in(band, frame)
