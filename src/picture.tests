@@ -74,6 +74,18 @@ test "a bottle doesn't collapse as it's turned over" {
   }
 }
 
+test "as a wide bowl is trimmed, the figure on show keeps up with the picture" {
+  planned = plan.make(Lesson.wide_bowl.drawing())
+  (screening, frames) = (screen(planned), motion.frames(planned))
+  for next in 1..frames.size {
+    (from, to) = (frames[next - 1], frames[next])
+    if from.pot.clay() == to.pot.clay() { continue }
+
+    // A frame's figure stays until the next frame.
+    expect is_about(screening.clay_at(to.ms - 1).sum(), F64(from.pot.clay()), percent: 3.0)
+  }
+}
+
 fn clay_in(band: Band, frame: Frame) -> Int {
   frame.pot.rings[band.levels[0]..band.levels[band.levels.size - 1]].sum()
 }
