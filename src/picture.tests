@@ -136,6 +136,11 @@ fn expect_true_bands(planned: Plan) {
         expect shown >= 0.97 * F64(clay_in(band, to)) * unit - rounding
       }
     }
+
+    // A frame's figure stays on show until the next frame.
+    shapes = played.map(band => band.at_ms(to.ms - 1))
+    expect shapes.sum(shape => volume(shape) + playback.volume_rounding(shape))
+      >= 0.97 * F64(from.pot.clay()) * (pixels_per_mm * to.scale).powi(3)
   }
 }
 
