@@ -91,7 +91,7 @@ writing them into the SVG are only tested. No proof says that a run ends without
   - In every frame, each band holds its own clay, as nearly as positions in hundredths of a pixel
     allow. At the milliseconds in between, it may be out by another 3%. The pot is only turned
     over while it has faded out of sight.
-  - The clay bar and its figures are the frame's.
+  - The clay bar and its figures are the frame's. Between frames, the pot stays within 3% of them.
   - The guides have the clay's scale, and each overhang's mark is beside its part of the outline.
   - In every frame of a pull or a shaping, both fingertips touch the wall where it's changing, and
     neither sinks in unless the hollow is narrower than a finger. The other stages' fingertips and

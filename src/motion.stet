@@ -219,10 +219,17 @@ fn add_stage(
     pot = pot_during(plan, stage, last, timing.sweep, along, cue.progress)
 
     // A browser goes straight from one frame to the next. Where clay moves so far that this would
-    // swell a band or shrink it, another frame goes in between.
-    if cue.progress > shown.progress and not step.is_trimming() {
+    // swell a band or shrink it, another frame goes in between. So it does where so much is cut
+    // that the last frame's figures, which are still on show, would be wrong.
+    if cue.progress > shown.progress {
       next = banding.figures(bands, pot)
-      if cue.ms > shown.ms + 1 and not banding.keeps_clay_between(figures, next) {
+      is_small_change = if step.is_trimming() {
+        F64(pot.clay()) >= 0.975 * F64(last.clay())
+      } else {
+        banding.keeps_clay_between(figures, next)
+      }
+
+      if cue.ms > shown.ms + 1 and not is_small_change {
         pending.extend([cue, shown.halfway_to(cue)])
         continue
       }

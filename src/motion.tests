@@ -34,8 +34,11 @@ test "so do those of any drawing" (design: Design) {
 
 test "the pot stays as tall while it's being trimmed" {
   planned = plan.make(each(Sample.all).drawing())
+
+  // Clay is cut in whole units, and in the goblet's stem one of those is 27 micrometers tall.
+  unit = 1000.0 / (planned.pot().sections.map(ruler.area).min() else panic("a pot has sections"))
   for frame in frames(planned).filter(frame => planned.stages[frame.stage].step.is_trimming()) {
-    expect frame.pot.height().is_near(planned.pot().height(), 10.0)
+    expect frame.pot.height().is_near(planned.pot().height(), max(10.0, unit))
   }
 }
 
