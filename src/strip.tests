@@ -1,5 +1,5 @@
-import ./playback
-import ./samples { Design, Sample }
+import ./playback { Playback }
+import ./samples { Design, Lesson, Sample }
 
 fn pulls_with_stills(pull_count: Int) -> List<Int> {
   List.filled_by(pull_count, i => i + 1).filter(pull => label(:pull(pull), pull_count) is not none)
@@ -45,4 +45,15 @@ test "each still holds the clay of the stage that it's named for" {
 test "so do those of any drawing" (design: Design) {
   set_time_limit(120s)
   expect_true_stills(plan.make(design.drawing()) catch _ { return })
+}
+
+fn name_of(still: Str) -> Str {
+  (still.cut_text("font-size='12'>").1 else panic("a still has a name")).cut('<').0
+}
+
+test "a still that stands for two pulls names them both" {
+  planned = plan.make(Lesson.salad_bowl.drawing())
+  stills = animated(planned, motion.frames(planned), banding.bands(planned), 0.001, loop_ms: 99_000)
+  expect stills.map(still => "{name_of(still.text())}")
+    == ["Lump", "Opened", "Pulls 1–2", "Pull 3", "Pull 4", "Pull 5", "Shaped", "Trimmed", "Fired"]
 }
