@@ -1,4 +1,5 @@
 import ./playback { Playback }
+import ./ruler { Sides }
 import ./samples { Design, Lesson, Sample }
 
 fn pulls_with_stills(pull_count: Int) -> List<Int> {
@@ -56,4 +57,46 @@ test "a still that stands for two pulls names them both" {
   stills = animated(planned, motion.frames(planned), banding.bands(planned), 0.001, loop_ms: 99_000)
   expect stills.map(still => "{name_of(still.text())}")
     == ["Lump", "Opened", "Pulls 1–2", "Pull 3", "Pull 4", "Pull 5", "Shaped", "Trimmed", "Fired"]
+}
+
+// Returns what a still should be called, if it's lit from one step to another.
+fn name_for(first: Step, last: Step) -> Text {
+  match (first, last) {
+    (:center, :center) => "Lump"
+    (:open, :widen) => "Opened"
+    (:pull(from), :pull(to)) => if from == to { "Pull {to}" } else { "Pulls {from}–{to}" }
+    (:rough_shape, :final_shape) => "Shaped"
+    (:trim_side | :trim_foot, :trim_side | :trim_foot) => "Trimmed"
+    (:fire, :fire) => "Fired"
+    else => panic("no still stands for {first} to {last}")
+  }
+}
+
+test "one still is lit at a time, which is named for what plays and shows how that ends" (
+  design: Design,
+) {
+  set_time_limit(120s)
+  planned = plan.make(design.drawing()) catch _ { return }
+  (frames, bands, zoom) = (motion.frames(planned), banding.bands(planned), 0.002)
+  var next = 0
+  for still in animated(planned, frames, bands, zoom, frames[frames.size - 1].ms + 1000) {
+    (markup, first) = (still.text(), next)
+    light = Playback.of(markup)
+    while next < frames.size and light.held_at_ms(frames[next].ms) == [1.0] { next += 1 }
+    expect frames.count(frame => light.held_at_ms(frame.ms) == [1.0]) == next - first
+
+    (start, end) = (planned.stages[frames[first].stage], planned.stages[frames[next - 1].stage])
+    expect name_of(markup) == name_for(start.step, end.step)
+
+    corners = markup.split_text("<path")
+      .list()[1..]
+      .flat_map(path => playback.spots(playback.value(playback.attribute(path, "d"))))
+    sides = Sides.of(end.pot, scale: zoom * reduction * planned.scale_at(end.step))
+    expect (corners.map(spot => spot.y).max() else panic("a still has corners")).is_near(
+      sides.outside[sides.outside.size - 1].y,
+      playback.rounding,
+    )
+  }
+
+  expect next == frames.size
 }
