@@ -44,6 +44,8 @@ None.
   on an everyday pot.
 - A lean of exactly the limit isn't flagged. Leans are rounded up to a tenth of a degree, and the
   foot is judged like the rest. A flag's heights are the drawing's.
+- The pulls have four stills at most. One that stands for several names the first and the last, as
+  in "Pulls 1–2", and shows the last.
 - The picture lists four overhangs and counts the rest. It marks them all, as the printed plan does.
 - In a pot of over 800 slices, the picture draws ridges that are too fine to see as a plain wall
   with the same clay. The plan and its checks keep them.

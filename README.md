@@ -97,7 +97,8 @@ writing them into the SVG are only tested. No proof says that a run ends without
     neither sinks in unless the hollow is narrower than a finger. The other stages' fingertips and
     the tool are checked too. Between frames, a tip that's working the wall stays within a pixel of
     it. The hands' angles aren't checked, nor are the paths that open the lump and hollow the foot.
-  - The share holds between the frames of a pull, on everyday pots. The stills hold their clay.
+  - The share holds between the frames of a pull, on everyday pots.
+  - The stills hold their clay, and the one that's lit is named for what's playing.
 
 ## Limits
 

@@ -16,13 +16,23 @@ const reduction = 0.19
 // If there are more pulls than this, the stills are spread among them, ending with the last.
 const max_pulls = 4
 
+fn has_still(pull: Int, pull_count: Int) -> Bool {
+  pull * max_pulls / pull_count > (pull - 1) * max_pulls / pull_count
+}
+
+// A pull's still also stands for the pulls since the still before.
+fn name_pulls(last: Int, pull_count: Int) -> Text {
+  var first = last
+  while first > 1 and not has_still(first - 1, pull_count) { first -= 1 }
+  if first == last { "Pull {last}" } else { "Pulls {first}–{last}" }
+}
+
 // Returns none for a stage that has no still.
 fn label(step: Step, pull_count: Int, is_last_cut: Bool = false) -> Text? {
   match step {
     :center => "Lump"
     :widen => "Opened"
-    :pull(pull) if pull * max_pulls / pull_count > (pull - 1) * max_pulls / pull_count =>
-      "Pull {pull}"
+    :pull(pull) if has_still(pull, pull_count) => name_pulls(pull, pull_count)
     :final_shape => "Shaped"
     :trim_side | :trim_foot if is_last_cut => "Trimmed"
     :fire => "Fired"
