@@ -6,7 +6,7 @@ import ./motion { Frame, Place }
 import ./outline { Point }
 import ./overhang
 import ./plan { Step }
-import ./playback { Playback, attribute, played_bands, volume }
+import ./playback { Playback, PlayedHand, attribute, played_bands, played_hand, volume }
 import ./reader
 import ./ruler { Sides, Spot }
 import ./samples { Design, Everyday, Lesson, Sample, Sketch }
@@ -310,16 +310,6 @@ test "so it is for any drawing" (design: Design) {
 // A fingertip's radius, or that of the tool's loop, and how closely the file gives its place.
 const tip_radius = 9.0
 const leeway = 2.0 * playback.rounding
-
-data PlayedHand { opacity: Playback, position: Playback }
-
-fn played_hand(picture: Str, name: Str) -> PlayedHand? {
-  markup = try picture.cut_text("<g class='{name}'").1
-  PlayedHand {
-    opacity: Playback.of(markup),
-    position: Playback.of(markup.cut_text("type='translate'").1 else panic("{name} never moves")),
-  }
-}
 
 // Returns where the middle of a hand's tip is, or none if it's not on show.
 fn tip_at(hand: PlayedHand?, ms: Int) -> Spot? {

@@ -34,6 +34,22 @@ pub fn played_bands(picture: Str) -> List<Playback> {
   picture.lines().filter(line => line.contains("class='band'")).map(line => Playback.of(line))
 }
 
+pub data PlayedHand { opacity: Playback, position: Playback, angle: Playback }
+
+fn transform(markup: Str, kind: Str) -> Playback {
+  Playback.of(markup.cut_text("type='{kind}'").1 else panic("nothing plays a {kind}"))
+}
+
+// Returns none if the picture has no use for this hand.
+pub fn played_hand(picture: Str, name: Str) -> PlayedHand? {
+  markup = try picture.cut_text("<g class='{name}'").1
+  PlayedHand {
+    opacity: Playback.of(markup),
+    position: transform(markup, "translate"),
+    angle: transform(markup, "rotate"),
+  }
+}
+
 pub fn Playback.shape_at(self, time: F64) -> List<F64> {
   next = @times.partition_point(key => key <= time)
   share = (time - @times[next - 1]) / (@times[next] - @times[next - 1])

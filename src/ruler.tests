@@ -71,6 +71,27 @@ pub fn distance_between(one: [Spot], other: [Spot]) -> F64 {
   shortest
 }
 
+// Whether a spot is on the left of the line from one spot through another.
+fn Spot.is_left_of(self, from: Spot, to: Spot) -> Bool {
+  (to.x - from.x) * (@y - from.y) > (to.y - from.y) * (@x - from.x)
+}
+
+// Returns the distance from a straight line to a filled shape, or 0 if any of it is in the shape.
+// The shape's last corner is its first.
+pub fn distance_to_shape(start: Spot, end: Spot, corners: [Spot]) -> F64 {
+  var is_inside = false
+  for i in 1..corners.size {
+    (from, to) = (corners[i - 1], corners[i])
+    if start.is_within([from, to]) { is_inside = not is_inside }
+    if start.is_left_of(from, to) != end.is_left_of(from, to)
+        and from.is_left_of(start, end) != to.is_left_of(start, end) {
+      return 0.0
+    }
+  }
+
+  if is_inside { 0.0 } else { distance_between([start, end], corners) }
+}
+
 // Returns the shortest way through the wall, in any direction. Its inside begins at `wall_start`.
 pub fn Sides.thinnest(self, wall_start: Int) -> F64 {
   distance_between(@inside[wall_start..], @outside)

@@ -1,0 +1,67 @@
+// These tests play the whole of each hand in the saved SVG, against the cut clay that's in it.
+import ./picture
+import ./plan { Plan }
+import ./playback { Playback, PlayedHand }
+import ./ruler { Spot }
+import ./samples { Lesson }
+
+// A hand is taken to cover all that's within this many pixels of the line from its tip to its end.
+const radius = 9.0
+
+table Hand     | length: F64 {
+  inner_finger | 58.0
+  outer_finger | 58.0
+  tool         | 68.0
+}
+
+// A hand as it's seen at one time.
+data Sighting { tip: Spot, end: Spot }
+
+// Returns none if the hand isn't on show.
+fn sight(played: PlayedHand, hand: Hand, ms: Int) -> Sighting? {
+  if played.opacity.at_ms(ms) == [0.0] { return none }
+  (tip, angle) =
+    (playback.spots(played.position.at_ms(ms))[0], played.angle.at_ms(ms)[0].to_radians())
+  Sighting {
+    tip,
+    end: Spot { x: tip.x + hand.length * angle.cos(), y: tip.y - hand.length * angle.sin() },
+  }
+}
+
+// Returns the cut face of each band on the right of the axis, ending at its first corner.
+fn cut_faces(bands: [Playback], ms: Int) -> List<List<Spot>> {
+  bands.map(band => {
+    corners = playback.spots(band.at_ms(ms))
+    corners + [corners[0]]
+  })
+}
+
+// Returns how far a straight line is from the cut clay, on either side of the axis. It may give any
+// larger figure for one that's well clear.
+fn distance_to_clay(start: Spot, end: Spot, faces: [List<Spot>]) -> F64 {
+  (low, high) = (min(start.y, end.y) - 2.0 * radius, max(start.y, end.y) + 2.0 * radius)
+  var nearest = F64.infinity()
+  for face in faces {
+    if face.all(spot => spot.y < low) or face.all(spot => spot.y > high) { continue }
+    nearest = min(nearest, ruler.distance_to_shape(start, end, face))
+    if min(start.x, end.x) < 0.0 {
+      mirrored = [start, end].map(spot => Spot { ..spot, x: -spot.x })
+      nearest = min(nearest, ruler.distance_to_shape(mirrored[0], mirrored[1], face))
+    }
+  }
+
+  nearest
+}
+
+fn expect_clear_at(planned: Plan, hand: Hand, ms: Int) {
+  saved = picture.draw(planned)
+  played = playback.played_hand(saved, hand.name) else panic("there's no {hand}")
+  seen = sight(played, hand, ms) else panic("it's at work")
+  expect distance_to_clay(seen.tip, seen.end, cut_faces(playback.played_bands(saved), ms))
+    >= radius - 1.0
+}
+
+test "the inner finger doesn't lie across a seed pot's shoulder, or the thick wall of a jar" {
+  (lesson, ms) = each((Lesson.seed_pot, 18_100), (Lesson.jar, 6300))
+  expect_clear_at(plan.make(lesson.drawing()), :inner_finger, ms)
+}
