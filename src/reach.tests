@@ -1,9 +1,10 @@
 // These tests play the whole of each hand in the saved SVG, against the cut clay that's in it.
+import ./motion
 import ./picture
-import ./plan { Plan }
+import ./plan { Plan, Step }
 import ./playback { Playback, PlayedHand }
 import ./ruler { Spot }
-import ./samples { Lesson }
+import ./samples { Everyday, Lesson, Sample }
 
 // A hand is taken to cover all that's within this many pixels of the line from its tip to its end.
 const radius = 9.0
@@ -64,4 +65,54 @@ fn expect_clear_at(planned: Plan, hand: Hand, ms: Int) {
 test "the inner finger doesn't lie across a seed pot's shoulder, or the thick wall of a jar" {
   (lesson, ms) = each((Lesson.seed_pot, 18_100), (Lesson.jar, 6300))
   expect_clear_at(plan.make(lesson.drawing()), :inner_finger, ms)
+}
+
+// Returns the radius of the hole that opening leaves. A band's outside comes before its inside.
+fn opened_hole(planned: Plan, bands: [Playback]) -> F64 {
+  widen = planned.stages.find_where(stage => stage.step is :widen) else panic("it's not opened")
+  rim = playback.spots(bands[bands.size - 1].at_ms(motion.start_of(motion.frames(planned), widen)))
+  rim[rim.size / 2].x
+}
+
+// Whether the inner finger stands on the axis, in a hollow that's narrower than its tip. The hole
+// that opens the lump always narrows to a point, so it's judged by its full width.
+fn is_squeezed(seen: Sighting, step: Step, hole: F64, faces: [List<Spot>]) -> Bool {
+  if seen.tip.x > 1.0 or seen.end.x.abs() > 1.0 { return false }
+  if step is :center | :open { return step is :open and hole <= radius }
+  distance_to_clay(Spot { ..seen.tip, x: 0.0 }, Spot { ..seen.tip, x: 0.0 }, faces) < radius
+}
+
+// Plays the hands every few milliseconds. None may be more than a pixel over the cut clay.
+fn expect_clear_hands(planned: Plan, every_ms: Int) {
+  (saved, frames) = (picture.draw(planned), motion.frames(planned))
+  bands = playback.played_bands(saved)
+  hole = opened_hole(planned, bands)
+  for hand in Hand.all {
+    played = playback.played_hand(saved, hand.name) else continue
+    for next in 1..frames.size {
+      step = planned.stages[frames[next - 1].stage].step
+      if step is :trim_foot { continue }
+      for ms in frames[next - 1].ms..frames[next].ms by every_ms {
+        seen = sight(played, hand, ms) else continue
+        faces = cut_faces(bands, ms)
+        if hand is :inner_finger and is_squeezed(seen, step, hole, faces) { continue }
+        expect distance_to_clay(seen.tip, seen.end, faces) >= radius - 1.0
+      }
+    }
+  }
+}
+
+test "no hand is drawn over the clay of a lesson's pot" {
+  set_time_limit(120s)
+  expect_clear_hands(plan.make(each(Lesson.all).drawing()), every_ms: 5)
+}
+
+test "nor of a sample" {
+  set_time_limit(120s)
+  expect_clear_hands(plan.make(each(Sample.all).drawing()), every_ms: 5)
+}
+
+test "nor of any everyday pot" (pot: Everyday) {
+  set_time_limit(120s)
+  expect_clear_hands(plan.make(pot.drawing()), every_ms: 13)
 }
