@@ -49,5 +49,8 @@ None.
 - The picture lists four overhangs and counts the rest. It marks them all, as the printed plan does.
 - In a pot of over 800 slices, the picture draws ridges that are too fine to see as a plain wall
   with the same clay. The plan and its checks keep them.
-- A fingertip rests against the clay. In a hollow that's too narrow for it, it stays on the axis.
+- A fingertip rests against the clay. In a hollow that's too narrow for it, the finger stays upright
+  on the axis, and covers the clay.
+- Elsewhere, a finger or the tool is turned just far enough to clear the clay. If the inner finger
+  then meets the far wall, it ends there.
 - The picture replaces any file of its name, except the drawing. A refused drawing writes nothing.

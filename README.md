@@ -96,13 +96,20 @@ writing them into the SVG are only tested. No proof says that a run ends without
   - In every frame of a pull or a shaping, both fingertips touch the wall where it's changing, and
     neither sinks in unless the hollow is narrower than a finger. The other stages' fingertips and
     the tool are checked too. Between frames, a tip that's working the wall stays within a pixel of
-    it. The hands' angles aren't checked, nor are the paths that open the lump and hollow the foot.
+    it. The path that hollows the foot isn't checked.
+  - On everyday pots, no finger or tool is more than a pixel over the cut clay, in any stage or
+    between frames. A finger only ends early where it meets the clay.
   - The share holds between the frames of a pull, on everyday pots.
   - The stills hold their clay, and the one that's lit is named for what's playing.
 
 ## Limits
 
 - The plan is geometry. It doesn't know whether a given clay would slump.
+- The hands keep clear of everyday pots. Those that are tested have a wall of 3 to 6 mm, radii of 15
+  to 120 mm and five points, each 8 to 70 mm above the last. A hand's places are a millisecond apart
+  at the closest, so it may clip a far sharper ledge as it passes, or a ridge too fine to draw.
+- A fingertip is 18 pixels wide, whatever the pot's size. In a narrower hollow, such as a thin neck
+  or the first hole in a tall pot's lump, the inner finger is drawn over the clay.
 - A wall with folds finer than its own thickness can be pinched to a third of it, or less, for a
   moment while it's shaped.
 - The most detailed drawing, which has 20,000 deep ridges and pulls of 1%, takes up to a minute and

@@ -1,27 +1,45 @@
 // Shows where the fingertips and the trimming tool meet the clay. Angles are in degrees, clockwise
 // from pointing right, as SVG has them.
 import markup
+import ./clearance
 import ./cutaway { View }
 import ./motion { Frame, Place }
 import ./plan { Plan }
 import ./svg { Pixel, Track }
 
-// In pixels.
+// In pixels. No part of a hand is wider than its tip.
 const tip_radius = 9.0
 
-const up = -90.0
+// A hand that rests against one surface has to be able to slide along it, despite rounding.
+const sliding_radius = tip_radius - 0.001
 
-// A tip may go straight for this long, if it's within `leeway` pixels of its place halfway there.
+const left = -180.0
+const up = -90.0
+const right = 0.0
+const down = 90.0
+
+// A hand may go straight for this long, if both its ends are within `leeway` pixels of their places
+// halfway there.
 const longest_leap_ms = 20
 const leeway = 0.25
 
-type Hand = inner_finger | outer_finger | tool
+// `length` is from the middle of the tip, in pixels.
+table Hand     | length: F64 {
+  inner_finger | 58.0
+  outer_finger | 58.0
+  tool         | 68.0
+}
 
-// What a tip rests against: a side of the wall, or the clay under it.
-type Rest = outside | inside | below
+// What a tip rests against: a side of the wall, or the clay under it. It's loose if it has to go
+// where it doesn't fit.
+type Rest = outside | inside | below | loose
 
-// The middle of a fingertip or of the tool's loop, and the way from there to the wrist.
+// The middle of a fingertip or of the tool's loop, and the way from there to the wrist, if the clay
+// allows it.
 data Pose { tip: Pixel, angle: F64, rest: Rest }
+
+// The rest of the finger or the tool, as it's drawn.
+data Shaft { angle: F64, length: F64 }
 
 // Returns the tip and angle that touch a surface at a place, coming from `side`, which is the angle
 // from the surface's own direction to the open air. Only levels from `lowest` up are that surface.
@@ -34,46 +52,61 @@ fn touching(surface: [Pixel], lowest: Int, place: Place, side: F64) -> (Pixel, F
   // Looking a little way to each side keeps the hand steady over short rings.
   (behind, ahead) = (surface[max(level - 1, lowest)], surface[min(level + 2, last)])
   angle = (ahead.y - behind.y).atan2(ahead.x - behind.x).to_degrees() + side
-  tip = Pixel {
-    x: from.x + (to.x - from.x) * beyond + tip_radius * angle.to_radians().cos(),
-    y: from.y + (to.y - from.y) * beyond + tip_radius * angle.to_radians().sin(),
-  }
-
-  (tip, angle)
+  (from.toward(to, beyond).step(angle, tip_radius), angle)
 }
 
-// Moves a tip sideways to where it just touches a surface, so that clay above or below the place
-// can't bury it. `side` is 1 if it comes from outside the pot, and -1 if from the axis.
-fn resting_on(surface: [Pixel], tip: Pixel, side: F64) -> Pixel {
-  var reach = -F64.infinity()
-  for top in 1..surface.size {
-    (from, to) = (surface[top - 1], surface[top])
-    if min(from.y, to.y) > tip.y + tip_radius or max(from.y, to.y) < tip.y - tip_radius { continue }
-
-    // The tip meets a line at one of its ends, or where the line is square to the tip's radius.
-    (dx, dy) = (to.x - from.x, to.y - from.y)
-    square_y = tip.y + side * tip_radius * dx / dx.hypot(dy).copysign(dy)
-    square = if dy == 0.0 { 0.0 } else { ((square_y - from.y) / dy).clamp(0.0, 1.0) }
-    for share in [0.0, square, 1.0] {
-      room = tip_radius.powi(2) - (from.y + share * dy - tip.y).powi(2)
-      if room >= 0.0 {
-        reach = max(reach, side * (from.x + share * dx) + room.sqrt())
-      }
-    }
-  }
-
-  if reach.is_finite() { Pixel { ..tip, x: side * reach } } else { tip }
-}
-
-// Returns where the tip has to be to rest against the clay. It stays on its own side of the axis.
+// Returns where the tip has to be to rest against the clay. It comes in sideways or from above, so
+// that no clay near its place can bury it. It stays on its own side of the axis.
 fn Pose.rested(self, view: View, wall_start: Int) -> Pose {
   tip = match @rest {
-    :outside => resting_on(view.outside, @tip, side: 1.0)
-    :inside => resting_on(view.inside[wall_start..], @tip, side: -1.0)
-    :below => @tip
+    :outside => clearance.approach(view.outside, @tip, left, tip_radius)
+    :inside => clearance.approach(view.inside[wall_start..], @tip, right, tip_radius)
+    :below => clearance.approach(view.inside, @tip, down, sliding_radius)
+    :loose => @tip
   }
 
   Pose { ..self, tip: Pixel { ..tip, x: max(tip.x, 0.0) } }
+}
+
+// Whether a shaft clears a surface for its whole length, or as far as the axis.
+fn Shaft.clears(self, surface: [Pixel], tip: Pixel) -> Bool {
+  room = clearance.room(surface, tip, @angle, sliding_radius)
+  room >= @length or tip.step(@angle, room).x < 0.0
+}
+
+// Turns a shaft just far enough to clear a surface. It's sure to at the angle `level`, since that's
+// the way that its tip came in.
+fn Shaft.turned(self, surface: [Pixel], tip: Pixel, level: F64) -> Shaft {
+  if @clears(surface, tip) { return self }
+  var blocked = @angle, clear = level
+  while not clear.is_near(blocked, 0.05) {
+    angle = (blocked + clear) / 2.0
+    if Shaft { ..self, angle }.clears(surface, tip) { clear = angle } else { blocked = angle }
+  }
+
+  Shaft { ..self, angle: clear }
+}
+
+// Returns a shaft that keeps out of the clay, on both sides of the axis.
+fn Pose.shaft(self, view: View, wall_start: Int, length: F64) -> Shaft {
+  (top, bottom) = (@tip.y - length - tip_radius, @tip.y + tip_radius)
+  match @rest {
+    :outside => Shaft { angle: @angle, length }.turned(
+      clearance.between(view.outside, top, bottom),
+      @tip,
+      level: right,
+    )
+    :inside if @tip.x > 0.0 => {
+      // It only leans across the axis to get under the clay, and then ends at the far wall.
+      wall = clearance.between(view.inside[wall_start..], top, bottom)
+      to_the_axis = up - min(@tip.x / length, 1.0).asin().to_degrees()
+      angle =
+        Shaft { angle: max(@angle, to_the_axis), length }.turned(wall, @tip, level: left).angle
+      room = clearance.room(wall, Pixel { ..@tip, x: -@tip.x }, left - angle, sliding_radius)
+      Shaft { angle, length: min(length, room) }
+    }
+    :inside | :below | :loose => Shaft { angle: up, length }
+  }
 }
 
 // The outer finger stays above the wheel head.
@@ -81,7 +114,7 @@ fn outside(view: View, place: Place) -> Pose {
   (tip, angle) = touching(view.outside, 0, place, side: 90.0)
   Pose {
     tip: Pixel { ..tip, y: min(tip.y, -tip_radius) },
-    angle: min(angle - 30.0, -5.0),
+    angle: (angle - 30.0).clamp(up, -5.0),
     rest: :outside,
   }
 }
@@ -96,16 +129,20 @@ fn inside(view: View, place: Place, wall_start: Int) -> Pose {
   }
 }
 
-fn pressing_down(x: F64, y: F64) -> Pose {
-  Pose { tip: Pixel { x, y: y - tip_radius }, angle: up, rest: :below }
+fn pressing_down(x: F64, y: F64, rest: Rest = :below) -> Pose {
+  Pose { tip: Pixel { x, y: y - tip_radius }, angle: up, rest }
 }
 
-// Returns none if the hand has no part in this frame's stage.
-fn pose(plan: Plan, frame: Frame, view: View, hand: Hand) -> Pose? {
+// Returns none if the hand has no part in this frame's stage. `zoom` is the view's.
+fn pose(plan: Plan, frame: Frame, view: View, zoom: F64, hand: Hand) -> Pose? {
   (wall_start, rim) = (plan.profile.wall_start, view.outside.size - 1)
   aimed = match (plan.stages[frame.stage].step, hand) {
     (:center, :inner_finger) => pressing_down(0.0, view.outside[rim].y)
-    (:open, :inner_finger) => pressing_down(0.0, view.inside[frame.place.level].y)
+    (:open, :inner_finger) => {
+      hole = F64(plan.stages[frame.stage].pot.sections[rim].inner) * zoom
+      rest = if hole < tip_radius { Rest.loose } else { Rest.below }
+      pressing_down(0.0, view.inside[frame.place.level].y, rest)
+    }
     (:center | :open, :outer_finger) => outside(view, Place { level: (2 * wall_start + rim) / 3 })
     (:widen | :pull(_) | :rough_shape | :final_shape, :inner_finger) =>
       inside(view, frame.place, wall_start)
@@ -117,7 +154,7 @@ fn pose(plan: Plan, frame: Frame, view: View, hand: Hand) -> Pose? {
     }
     (:trim_foot, :tool) => {
       underside = plan.profile.levels.partition_point(level => level.height < plan.drawing.foot)
-      pressing_down(max(view.inside[0].x - tip_radius, 0.0), view.inside[underside].y)
+      pressing_down(max(view.inside[0].x - tip_radius, 0.0), view.inside[underside].y, :loose)
     }
     else => return none
   }
@@ -126,36 +163,62 @@ fn pose(plan: Plan, frame: Frame, view: View, hand: Hand) -> Pose? {
 }
 
 // A hand and the clay at one time.
-data Shot { ms: Int, view: View, pose: Pose }
+data Shot { ms: Int, hand: Hand, view: View, pose: Pose, shaft: Shaft }
 
-// A browser moves a hand in a straight line between two shots, which could go through the clay. So
-// this adds the places that it has to pass on the way.
-fn add_detours(edit position: Track, from: Shot, to: Shot, wall_start: Int) {
+fn Shot.of(ms: Int, hand: Hand, take view: View, pose: Pose, wall_start: Int) -> Shot {
+  shaft = pose.shaft(view, wall_start, hand.length)
+  Shot { ms, hand, view, pose, shaft }
+}
+
+// Where a hand's tip is as the picture plays, which way its shaft points, and how much of it shows.
+data Route { position: Track, angle: Track, stretch: Track }
+
+fn Route.add(edit self, shot: Shot) {
+  @position.add(shot.ms, svg.pair(shot.pose.tip))
+  @angle.add(shot.ms, svg.number(shot.shaft.angle))
+  @stretch.add(shot.ms, svg.pair(Pixel { x: shot.shaft.length / shot.hand.length, y: 1.0 }))
+}
+
+// A browser moves and turns a hand evenly between two shots, which could take it through the clay.
+// So this adds the shots that it has to pass on the way.
+fn Route.add_detours(edit self, from: Shot, to: Shot, wall_start: Int) {
   if to.ms - from.ms < 2 { return }
   ms = (from.ms + to.ms) / 2
   share = F64(ms - from.ms) / F64(to.ms - from.ms)
-  (view, straight) = (from.view.toward(to.view, share), from.pose.tip.toward(to.pose.tip, share))
-  halfway = Shot { ms, view, pose: Pose { ..from.pose, tip: straight }.rested(view, wall_start) }
-  if to.ms - from.ms <= longest_leap_ms and halfway.pose.tip.x.is_near(straight.x, leeway) {
+  (view, tip) = (from.view.toward(to.view, share), from.pose.tip.toward(to.pose.tip, share))
+  aimed = Pose { ..from.pose, tip, angle: svg.toward(from.pose.angle, to.pose.angle, share) }
+  rested = aimed.rested(view, wall_start)
+  halfway = Shot.of(ms, from.hand, view, rested, wall_start)
+  end = tip.step(
+    svg.toward(from.shaft.angle, to.shaft.angle, share),
+    svg.toward(from.shaft.length, to.shaft.length, share),
+  )
+
+  if to.ms - from.ms <= longest_leap_ms
+      and tip.distance_to(rested.tip) <= leeway
+      and end.distance_to(rested.tip.step(halfway.shaft.angle, halfway.shaft.length)) <= leeway {
     return
   }
 
-  add_detours(edit position, from, halfway, wall_start)
-  position.add(ms, svg.pair(halfway.pose.tip))
-  add_detours(edit position, halfway, to, wall_start)
+  @add_detours(from, halfway, wall_start)
+  @add(halfway)
+  @add_detours(halfway, to, wall_start)
 }
 
-// Each is drawn with its tip at the origin, pointing left.
-fn Hand.sketch(self) -> Html {
+// Each is drawn with its tip at the origin, pointing left. With its outline, it's no wider than
+// `tip_radius` allows, and no longer than its `length`. `shorten` animates all but the tip.
+fn Hand.sketch(self, shorten: Html) -> Html {
   match self {
     :inner_finger | :outer_finger => """
-      <path d='M58 -11.5L0 -9a9 9 0 0 0 0 18L58 11.5' fill='url(#skin)' stroke='url(#skin-edge)' stroke-width='1.3'/>
+      <g>{shorten}<path d='M0 -8.3H58V8.3H0' fill='url(#skin)' stroke='url(#skin-edge)' stroke-width='1.3'/>
+      <path d='M19 -5q2 5 0 10M23 -4q1.6 4 0 8' fill='none' stroke='#c48d6c' stroke-width='0.8'/></g>
+      <circle r='7.7' fill='#e9b896'/><path d='M0 -8.3a8.3 8.3 0 0 0 0 16.6' fill='#e9b896' stroke='#94603f' stroke-width='1.3'/>
       <rect x='-5.5' y='-5' width='13' height='10' rx='4.5' fill='#fbe6da' stroke='#c48d6c' stroke-width='0.8'/>
-      <path d='M19 -5q2 5 0 10M23 -4q1.6 4 0 8' fill='none' stroke='#c48d6c' stroke-width='0.8'/>
       """
     :tool => """
-      <path d='M22 -2L3 -7.6a8.2 8.2 0 1 0 0 15.2L22 2' fill='none' stroke='#55606a' stroke-width='2'/>
-      <rect x='20' y='-4.5' width='48' height='9' rx='4' fill='#c49a5e' stroke='#6f5027'/>
+      <path d='M3 -7.4a8 8 0 1 0 0 14.8' fill='none' stroke='#55606a' stroke-width='2'/>
+      <g>{shorten}<path d='M22 -2L3 -7.4M22 2L3 7.4' stroke='#55606a' stroke-width='2' stroke-linecap='round'/>
+      <rect x='20' y='-4.5' width='48' height='9' rx='4' fill='#c49a5e' stroke='#6f5027'/></g>
       """
   }
 }
@@ -169,32 +232,31 @@ pub const shading: Html = """
 pub fn animated(plan: Plan, frames: [Frame], zoom: F64, loop_ms: Int) -> List<Html> {
   var drawn = List<Html>()
   for hand in Hand.all {
-    var opacity = Track(loop_ms), position = Track(loop_ms), angle = Track(loop_ms)
-    var working: Shot? = none
+    var route = Route { position: Track(loop_ms), angle: Track(loop_ms), stretch: Track(loop_ms) }
+    var opacity = Track(loop_ms), working: Shot? = none
     for frame in frames {
       view = View.of(plan, frame, zoom)
-      held = pose(plan, frame, view, hand)
+      held = pose(plan, frame, view, zoom, hand)
       opacity.add(
         frame.ms,
         svg.number(if held is not none and frame.is_touching { 1.0 } else { 0.0 }),
       )
       if held is some(now) {
-        shot = Shot { ms: frame.ms, view, pose: now }
+        shot = Shot.of(frame.ms, hand, view, now, plan.profile.wall_start)
         if frame.is_touching and working is some(last) {
-          add_detours(edit position, last, shot, plan.profile.wall_start)
+          route.add_detours(last, shot, plan.profile.wall_start)
         }
 
-        working = if frame.is_touching and now.rest is not :below { shot } else { none }
-        position.add(frame.ms, svg.pair(now.tip))
-        angle.add(frame.ms, svg.number(now.angle))
+        route.add(shot)
+        working = if frame.is_touching { shot } else { none }
       }
     }
 
     // A pot with nothing to trim has no use for the tool.
-    if position.is_empty() { continue }
-    turning: Html = "<g>{angle.play(:turn)}{hand.sketch()}</g>"
+    if route.position.is_empty() { continue }
+    turning: Html = "<g>{route.angle.play(:turn)}{hand.sketch(route.stretch.play(:grow))}</g>"
     drawn.push(
-      "<g class='{hand.name}' opacity='0'>{opacity.play(:opacity)}{position.play(:move)}{turning}</g>\n"
+      "<g class='{hand.name}' opacity='0'>{opacity.play(:opacity)}{route.position.play(:move)}{turning}</g>\n"
     )
   }
 

@@ -4,15 +4,15 @@ test "in a pull, the fingertips are on the two sides of the wall" {
   tube = plan.make(Sample.tube.drawing())
   for frame in motion.frames(tube).filter(frame => tube.stages[frame.stage].step is :pull(_)) {
     view = View.of(tube, frame, zoom: 0.002)
-    inner = pose(tube, frame, view, :inner_finger) else panic("a pull takes two fingers")
-    outer = pose(tube, frame, view, :outer_finger) else panic("a pull takes two fingers")
-    (left, right) = (view.inside[frame.place.level], view.outside[frame.place.level])
-    expect inner.tip.x < left.x and right.x < outer.tip.x
-    expect (outer.tip.x - right.x).hypot(outer.tip.y - right.y) < 2.0 * tip_radius
+    inner = pose(tube, frame, view, 0.002, :inner_finger) else panic("a pull takes two fingers")
+    outer = pose(tube, frame, view, 0.002, :outer_finger) else panic("a pull takes two fingers")
+    (within, beyond) = (view.inside[frame.place.level], view.outside[frame.place.level])
+    expect inner.tip.x < within.x and beyond.x < outer.tip.x
+    expect (outer.tip.x - beyond.x).hypot(outer.tip.y - beyond.y) < 2.0 * tip_radius
 
     // The thick wall just above can hold the inner finger off, by as much as it juts out.
-    jut = left.x - view.inside[view.inside.size - 1].x
-    expect max(left.x - inner.tip.x - jut, 0.0).hypot(inner.tip.y - left.y) < 2.0 * tip_radius
+    jut = within.x - view.inside[view.inside.size - 1].x
+    expect max(within.x - inner.tip.x - jut, 0.0).hypot(inner.tip.y - within.y) < 2.0 * tip_radius
   }
 }
 
@@ -29,6 +29,6 @@ test "fingers throw, the tool trims, and nothing touches the pot in the kiln" {
       [:inner_finger, :outer_finger]
     }
 
-    expect Hand.all.filter(hand => pose(planned, frame, view, hand) is not none) == expected
+    expect Hand.all.filter(hand => pose(planned, frame, view, 0.001, hand) is not none) == expected
   }
 }

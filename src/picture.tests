@@ -358,8 +358,15 @@ fn expect_true_hands(planned: Plan) {
     match (step, hands.map(hand => tip_at(hand, frame.ms))) {
       (_, [none, none, none]) => expect step is :fire or not frame.is_touching
       (:center | :open, [some(inner), some(outer), none]) => {
-        pressed = if step is :center { clay.inside.size - 1 } else { frame.place.level }
-        expect is_about_at(inner, Spot { x: 0.0, y: clay.inside[pressed].y + tip_radius })
+        hole = F64(planned.stages[frame.stage].pot.sections[clay.inside.size - 1].inner) * zoom
+        if hole >= tip_radius {
+          // It rests in the bottom of the hole, as far as that's open.
+          expect inner.x == 0.0 and inner.distance_to_lines(clay.inside).is_near(tip_radius, leeway)
+        } else {
+          pressed = if step is :center { clay.inside.size - 1 } else { frame.place.level }
+          expect is_about_at(inner, Spot { x: 0.0, y: clay.inside[pressed].y + tip_radius })
+        }
+
         expect_outside(outer, clay)
       }
       (:widen | :pull(_) | :rough_shape | :final_shape, [some(inner), some(outer), none]) => {

@@ -34,7 +34,7 @@ pub fn played_bands(picture: Str) -> List<Playback> {
   picture.lines().filter(line => line.contains("class='band'")).map(line => Playback.of(line))
 }
 
-pub data PlayedHand { opacity: Playback, position: Playback, angle: Playback }
+pub data PlayedHand { opacity: Playback, position: Playback, angle: Playback, stretch: Playback }
 
 fn transform(markup: Str, kind: Str) -> Playback {
   Playback.of(markup.cut_text("type='{kind}'").1 else panic("nothing plays a {kind}"))
@@ -47,6 +47,7 @@ pub fn played_hand(picture: Str, name: Str) -> PlayedHand? {
     opacity: Playback.of(markup),
     position: transform(markup, "translate"),
     angle: transform(markup, "rotate"),
+    stretch: transform(markup, "scale"),
   }
 }
 

@@ -23,10 +23,10 @@ fn sight(played: PlayedHand, hand: Hand, ms: Int) -> Sighting? {
   if played.opacity.at_ms(ms) == [0.0] { return none }
   (tip, angle) =
     (playback.spots(played.position.at_ms(ms))[0], played.angle.at_ms(ms)[0].to_radians())
-  Sighting {
-    tip,
-    end: Spot { x: tip.x + hand.length * angle.cos(), y: tip.y - hand.length * angle.sin() },
-  }
+  scale = played.stretch.at_ms(ms)
+  expect scale[1] == 1.0
+  length = hand.length * scale[0]
+  Sighting { tip, end: Spot { x: tip.x + length * angle.cos(), y: tip.y - length * angle.sin() } }
 }
 
 // Returns the cut face of each band on the right of the axis, ending at its first corner.
@@ -97,6 +97,10 @@ fn expect_clear_hands(planned: Plan, every_ms: Int) {
         faces = cut_faces(bands, ms)
         if hand is :inner_finger and is_squeezed(seen, step, hole, faces) { continue }
         expect distance_to_clay(seen.tip, seen.end, faces) >= radius - 1.0
+
+        // It only ends early where it meets the clay.
+        expect seen.tip.distance_to(seen.end).is_near(hand.length, 1.0)
+          or distance_to_clay(seen.end, seen.end, faces) <= radius + 1.0
       }
     }
   }

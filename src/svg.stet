@@ -7,10 +7,20 @@ pub type Value { pub readonly text: Text }
 // A position in pixels, with y going down.
 pub data Pixel { x: F64, y: F64 }
 
+// Returns the number that's a share of the way to another, as a browser would change it.
+pub fn toward(from: F64, to: F64, share: F64) -> F64 { from + (to - from) * share }
+
 // Returns the position that's a share of the way to another, as a browser would move it.
 pub fn Pixel.toward(self, goal: Pixel, share: F64) -> Pixel {
-  Pixel { x: @x + (goal.x - @x) * share, y: @y + (goal.y - @y) * share }
+  Pixel { x: toward(@x, goal.x, share), y: toward(@y, goal.y, share) }
 }
+
+// Returns the position that's a distance away, at an angle in degrees clockwise from the right.
+pub fn Pixel.step(self, angle: F64, distance: F64) -> Pixel {
+  Pixel { x: @x + distance * angle.to_radians().cos(), y: @y + distance * angle.to_radians().sin() }
+}
+
+pub fn Pixel.distance_to(self, other: Pixel) -> F64 { (other.x - @x).hypot(other.y - @y) }
 
 pub fn moved(from: [Pixel], to: [Pixel], share: F64) -> List<Pixel> {
   List.filled_by(from.size, at => from[at].toward(to[at], share))
