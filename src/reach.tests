@@ -120,3 +120,11 @@ test "nor of any everyday pot" (pot: Everyday) {
   set_time_limit(120s)
   expect_clear_hands(plan.make(pot.drawing()), every_ms: 13)
 }
+
+test "the tool starts on the surface of a jar's solid foot" {
+  planned = plan.make(Lesson.jar.drawing())
+  start = motion.frames(planned)
+      .first_where(frame => frame.is_touching and planned.stages[frame.stage].step is :trim_foot)
+    else panic("the jar has a foot")
+  expect_clear_at(planned, :tool, start.ms)
+}
