@@ -347,6 +347,19 @@ fn expect_inside(tip: Spot, clay: Sides, wall_start: Int) {
   expect tip.x == 0.0 or tip.is_within(wall) or tip.y >= rim.y - leeway
 }
 
+// The tool rests on the foot until the hollow is wide enough for it. Then it's down on the floor's
+// underside, against the hollow's side. The pot is upside down.
+fn expect_in_the_foot(tool: Spot, inside: [Spot], within: F64) {
+  (mouth, underside) = (inside[0], inside.find_where(spot => spot.x == 0.0) else panic("no floor"))
+  expect tool.distance_to_lines(inside).is_near(tip_radius, within)
+  expect tool.x.is_near(max(mouth.x - tip_radius, 0.0), within)
+  if mouth.x < tip_radius - within { expect tool.y >= mouth.y - within }
+  if mouth.x > tip_radius + within {
+    expect inside[underside].y <= tool.y - tip_radius + within
+    expect tool.y - tip_radius - within <= inside[underside - 1].y
+  }
+}
+
 fn expect_true_hands(planned: Plan) {
   (picture, frames) = (draw(planned), motion.frames(planned))
   (zoom, wall_start) = (zoom_to_fit(frames), planned.profile.wall_start)
@@ -379,16 +392,7 @@ fn expect_true_hands(planned: Plan) {
         expect_outside(tool, clay)
         expect tool.y.is_near(work, tip_radius + leeway)
       }
-      // The tool rests on the floor's underside, and follows the side of the hollow outward.
-      (:trim_foot, [none, none, some(tool)]) => {
-        underside = planned.pot().sections.find_where(section => section.inner == 0)
-          else panic("a pot has a floor")
-        corner = clay.inside[underside - 1]
-        expect is_about_at(tool, Spot {
-          x: max(corner.x - tip_radius, 0.0),
-          y: corner.y + tip_radius,
-        })
-      }
+      (:trim_foot, [none, none, some(tool)]) => expect_in_the_foot(tool, clay.inside, leeway)
       else => panic("the wrong hands are on show at {frame.ms} ms")
     }
   }
@@ -430,10 +434,16 @@ fn expect_hands_to_follow(planned: Plan, every_ms: Int) {
   for next in 1..frames.size {
     (from, to) = (frames[next - 1], frames[next])
     step = planned.stages[from.stage].step
-    if not from.is_touching or not to.is_touching or step is :trim_foot | :fire { continue }
+    if not from.is_touching or not to.is_touching or step is :fire { continue }
     (before, after) = (on_the_wheel(from, step, zoom), on_the_wheel(to, step, zoom))
     for ms in from.ms..to.ms by every_ms {
       share = F64(ms - from.ms) / F64(to.ms - from.ms)
+      if step is :trim_foot {
+        cutter = tip_at(tool, ms) else panic("it's at work")
+        expect_in_the_foot(cutter, moved(before.inside, after.inside, share), within: 1.0)
+        continue
+      }
+
       outside = moved(before.outside, after.outside, share)
       tip = tip_at(if step is :trim_side { tool } else { outer }, ms) else panic("it's at work")
       expect clearance(tip, outside, comes_from_outside: true).is_near(tip_radius, 1.0)

@@ -91,7 +91,6 @@ fn expect_clear_hands(planned: Plan, every_ms: Int) {
     played = playback.played_hand(saved, hand.name) else continue
     for next in 1..frames.size {
       step = planned.stages[frames[next - 1].stage].step
-      if step is :trim_foot { continue }
       for ms in frames[next - 1].ms..frames[next].ms by every_ms {
         seen = sight(played, hand, ms) else continue
         faces = cut_faces(bands, ms)
