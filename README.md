@@ -96,7 +96,7 @@ writing them into the SVG are only tested. No proof says that a run ends without
   - In every frame of a pull or a shaping, both fingertips touch the wall where it's changing, and
     neither sinks in unless the hollow is narrower than a finger. The other stages' fingertips and
     the tool are checked too. Between frames, a tip that's working the wall stays within a pixel of
-    it. The path that hollows the foot isn't checked.
+    it. The tool starts on the foot's surface, and stays against what it has cut.
   - On everyday pots, no finger or tool is more than a pixel over the cut clay, in any stage or
     between frames. A finger only ends early where it meets the clay.
   - The share holds between the frames of a pull, on everyday pots.

@@ -30,9 +30,9 @@ table Hand     | length: F64 {
   tool         | 68.0
 }
 
-// What a tip rests against: a side of the wall, or the clay under it. It's loose if it has to go
-// where it doesn't fit.
-type Rest = outside | inside | below | loose
+// What a tip rests against: a side of the wall, the clay under it, or that and the side of the
+// foot's hollow. It's loose if it has to go where it doesn't fit.
+type Rest = outside | inside | below | foot | loose
 
 // The middle of a fingertip or of the tool's loop, and the way from there to the wrist, if the clay
 // allows it.
@@ -62,6 +62,10 @@ fn Pose.rested(self, view: View, wall_start: Int) -> Pose {
     :outside => clearance.approach(view.outside, @tip, left, tip_radius)
     :inside => clearance.approach(view.inside[wall_start..], @tip, right, tip_radius)
     :below => clearance.approach(view.inside, @tip, down, sliding_radius)
+    :foot => {
+      x = max(view.inside[0].x - tip_radius, 0.0)
+      clearance.approach(view.inside, Pixel { ..@tip, x }, down, sliding_radius)
+    }
     :loose => @tip
   }
 
@@ -105,7 +109,7 @@ fn Pose.shaft(self, view: View, wall_start: Int, length: F64) -> Shaft {
       room = clearance.room(wall, Pixel { ..@tip, x: -@tip.x }, left - angle, sliding_radius)
       Shaft { angle, length: min(length, room) }
     }
-    :inside | :below | :loose => Shaft { angle: up, length }
+    :inside | :below | :foot | :loose => Shaft { angle: up, length }
   }
 }
 
@@ -152,10 +156,7 @@ fn pose(plan: Plan, frame: Frame, view: View, zoom: F64, hand: Hand) -> Pose? {
       (tip, _) = touching(view.outside, 0, frame.place, side: -90.0)
       Pose { tip, angle: -25.0, rest: :outside }
     }
-    (:trim_foot, :tool) => {
-      underside = plan.profile.levels.partition_point(level => level.height < plan.drawing.foot)
-      pressing_down(max(view.inside[0].x - tip_radius, 0.0), view.inside[underside].y, :loose)
-    }
+    (:trim_foot, :tool) => pressing_down(0.0, view.inside[0].y, :foot)
     else => return none
   }
 
