@@ -36,7 +36,16 @@ type Rest = outside | inside | below | foot | loose
 
 // The middle of a fingertip or of the tool's loop, and the way from there to the wrist, if the clay
 // allows it.
-data Pose { tip: Pixel, angle: F64, rest: Rest }
+data Pose { tip: Pixel, angle: F64, rest: Rest } where is_open_air(angle, rest)
+
+// Hands reach the clay from the open air: from above, or from the side that the tip rests against.
+fn is_open_air(angle: F64, rest: Rest) -> Bool {
+  match rest {
+    :outside => up <= angle <= right
+    :inside => left <= angle <= up
+    :below | :foot | :loose => angle == up
+  }
+}
 
 // The rest of the finger or the tool, as it's drawn.
 data Shaft { angle: F64, length: F64 }

@@ -82,6 +82,14 @@ fn is_squeezed(seen: Sighting, step: Step, hole: F64, faces: [List<Spot>]) -> Bo
   distance_to_clay(Spot { ..seen.tip, x: 0.0 }, Spot { ..seen.tip, x: 0.0 }, faces) < radius
 }
 
+// No hand comes from below. The inner finger comes from the axis's side, and the others from
+// outside.
+fn expect_from_open_air(seen: Sighting, hand: Hand) {
+  expect seen.end.y >= seen.tip.y - playback.rounding
+  outward = seen.end.x - seen.tip.x
+  expect (if hand is :inner_finger { -outward } else { outward }) >= -playback.rounding
+}
+
 // Plays the hands every few milliseconds. None may be more than a pixel over the cut clay.
 fn expect_clear_hands(planned: Plan, every_ms: Int) {
   (saved, frames) = (picture.draw(planned), motion.frames(planned))
@@ -93,6 +101,7 @@ fn expect_clear_hands(planned: Plan, every_ms: Int) {
       step = planned.stages[frames[next - 1].stage].step
       for ms in frames[next - 1].ms..frames[next].ms by every_ms {
         seen = sight(played, hand, ms) else continue
+        expect_from_open_air(seen, hand)
         faces = cut_faces(bands, ms)
         if hand is :inner_finger and is_squeezed(seen, step, hole, faces) { continue }
         expect distance_to_clay(seen.tip, seen.end, faces) >= radius - 1.0
@@ -126,4 +135,24 @@ test "the tool starts on the surface of a jar's solid foot" {
       .first_where(frame => frame.is_touching and planned.stages[frame.stage].step is :trim_foot)
     else panic("the jar has a foot")
   expect_clear_at(planned, :tool, start.ms)
+}
+
+// Turning a hand clear of the clay could hide one that's aimed into it, by laying it along the
+// wall.
+test "at a jar's plain wall, the hands stand off it at their full length" {
+  planned = plan.make(Lesson.jar.drawing())
+  (step, hand) = each(
+    (Step.widen, Hand.inner_finger),
+    (Step.widen, Hand.outer_finger),
+    (Step.trim_side, Hand.tool),
+  )
+  last = motion.frames(planned)
+      .last_where(frame => frame.is_touching and planned.stages[frame.stage].step == step)
+    else panic("the jar has that stage")
+  saved = picture.draw(planned)
+  played = playback.played_hand(saved, hand.name) else panic("there's no {hand}")
+  seen = sight(played, hand, last.ms) else panic("it's at work")
+  expect seen.tip.distance_to(seen.end).is_near(hand.length, playback.rounding)
+  expect distance_to_clay(seen.end, seen.end, cut_faces(playback.played_bands(saved), last.ms))
+    >= 2.0 * radius
 }
