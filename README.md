@@ -110,7 +110,8 @@ writing them into the SVG are only tested. No proof says that a run ends without
   to 120 mm and five points, each 8 to 70 mm above the last. A hand's places are a millisecond apart
   at the closest, so it may clip a far sharper ledge as it passes, or a ridge too fine to draw.
 - A fingertip is 18 pixels wide, whatever the pot's size. In a narrower hollow, such as a thin neck
-  or the first hole in a tall pot's lump, the inner finger is drawn over the clay.
+  or the first hole in a tall pot's lump, the inner finger is drawn over the clay. Just below such a
+  place, only its tip may show.
 - A wall with folds finer than its own thickness can be pinched to a third of it, or less, for a
   moment while it's shaped.
 - The most detailed drawing, which has 20,000 deep ridges and pulls of 1%, takes up to a minute and

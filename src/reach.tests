@@ -3,6 +3,7 @@ import ./motion
 import ./picture
 import ./plan { Plan, Step }
 import ./playback { Playback, PlayedHand }
+import ./reader
 import ./ruler { Spot }
 import ./samples { Everyday, Lesson, Sample }
 
@@ -135,6 +136,16 @@ test "the tool starts on the surface of a jar's solid foot" {
       .first_where(frame => frame.is_touching and planned.stages[frame.stage].step is :trim_foot)
     else panic("the jar has a foot")
   expect_clear_at(planned, :tool, start.ms)
+}
+
+test "in a narrow pot, the inner finger ends at the far wall, or under a hollow that's too tight" {
+  set_time_limit(120s)
+  narrow = each(
+    "wall 5\n0 20\n40 60\n80 50\n110 15 corner\n180 15",
+    "wall 6\n0 16\n70 15\n140 30\n210 15 corner\n280 15",
+  )
+
+  expect_clear_hands(plan.make(reader.read("shrink 12\n{narrow}")), every_ms: 5)
 }
 
 // Turning a hand clear of the clay could hide one that's aimed into it, by laying it along the
