@@ -99,7 +99,8 @@ writing them into the SVG are only tested. No proof says that a run ends without
     it. The tool starts on the foot's surface, and stays against what it has cut.
   - On everyday pots, no finger or tool is more than a pixel over the cut clay, in any stage or
     between frames. A finger only ends early where it meets the clay. Each hand comes from the
-    open air: from above, or from its own side of the wall.
+    open air: from above, or from its own side of the wall. These tests take a hand to be as wide as
+    its tip all along, and don't read its drawn outline.
   - The share holds between the frames of a pull, on everyday pots.
   - The stills hold their clay, and the one that's lit is named for what's playing.
 
