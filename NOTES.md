@@ -16,6 +16,9 @@ None.
 7. The thickness that I'm told to leave shrinks to my drawing's floor plus its foot.
 8. Whenever I can see the pot, it holds the clay that the numbers say.
 9. Hands reach the clay from the open air.
+10. A sized pot never needs more clay than my ball, or holds less than I asked.
+11. The fired pot never holds less than the plan says.
+12. Drawing the printed points, without `ball` or `holds`, gives the same stages and flags.
 
 ## Other rules that a user would notice
 - A drawing is a list of points, with the fired pot's measurements. Pictures aren't traced.
@@ -36,6 +39,14 @@ None.
   Both become trimmings. Nothing is allowed for slurry.
 - The lump's weight in grams assumes 1.9 g/cm³.
 - The pot is trimmed upside down. It fades out and in as it's turned over, and as it's turned back.
+- A pot whose drawn rim is under half its width is trimmed in a chuck, which its still shows too.
+  The chuck is a collar under the shoulder, and stops short of the tool. Where the tool works too
+  near the wheel for a collar, the chuck is a post that goes through the mouth to the floor.
+- The capacity, and the rim and depth for a gauge, are measured from the planned clay. The foot's
+  hollow isn't counted.
+- A size is skipped for any reason that a drawing is refused, including a closed neck and a missed
+  tolerance. So the pot may hold much more than was asked, or leave much of the ball.
+- With both `ball` and `holds`, if no size holds enough, it's the capacity that wasn't met.
 - The rim is cut level, so a wall that flares widely ends in a sharp edge.
 - A foot that's too narrow for a hollow is left solid.
 - A pot is refused if its wall would close it anywhere above the floor. For a solid stem, make the
@@ -46,7 +57,12 @@ None.
   foot is judged like the rest. A flag's heights are the drawing's.
 - The pulls have four stills at most. One that stands for several names the first and the last, as
   in "Pulls 1–2", and shows the last.
-- The picture lists four overhangs and counts the rest. It marks them all, as the printed plan does.
+- The picture lists four overhangs and counts the rest. It marks them all, as the printed plan does,
+  in shaping and in firing.
+- No text in the picture overlaps. An overhang's number moves left to clear an earlier one, and is
+  left out if there's no room for it nearby.
+- Once the pot has shrunk, a line marks the level below the headroom, with its ml beside the pot.
+  With no headroom it's at the rim, and for 0 ml there's no line.
 - In a pot of over 800 slices, the picture draws ridges that are too fine to see as a plain wall
   with the same clay. The plan and its checks keep them.
 - A fingertip rests against the clay. In a hollow that's too narrow for it, the finger stays upright
