@@ -36,10 +36,14 @@ Heights go up to 2000, and radii from 2 to 2000.
 | `thinning` | The most that one pull may thin the wall | 1 to 90%, whole | 30 |
 | `overhang` | The most that the outline may lean from upright | 0 to 90°, whole | 45 |
 | `tolerance` | How far the fired pot may be from the drawing | 0.1 to 2000 mm | 0.5 |
+| `headroom` | How much is left unfilled below the rim | 0 to 2000 mm | 0 |
 | `name` | The title | the rest of its line | Untitled pot |
 
 The plan's Wall column is measured from the clay, where the wall is thinnest. The pot is built of
 straight slices, so on a curve that can be a little under the drawn figure.
+
+The plan says what the fired pot holds, rounded down to whole ml: to the rim, and also to the
+headroom if there is one.
 
 The plan says how thick to leave the floor when the lump is opened: the drawn floor plus the foot,
 at their wet size. The picture's floor spreads under a wide cylinder, and thickens again in shaping.

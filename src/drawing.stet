@@ -20,6 +20,7 @@ pub data Drawing {
   thinning: Share,
   overhang: Int,  // The most that the wall may lean, in degrees from upright.
   tolerance: Int,
+  headroom: Int,  // How far below the rim the pot is filled to.
 }
 
 // Returns how long something has to be while it's wet, to have this length once it's fired.

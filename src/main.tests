@@ -11,6 +11,7 @@ fn with_tool(scene: fn()) {
 const cup_plan = """
   Cup
   80.0 mm tall and 80.0 mm wide, with a 5.0 mm wall, after shrinking by 12%
+  It holds 207 ml to the rim.
 
   Start with 167,176 units of clay, about 318 g. A unit is 1 mm³, wet.
   Lengths are in mm. No pull thins the wall by more than 30%.
@@ -96,6 +97,7 @@ fn printed_plan(lesson: Lesson) -> Str {
     :wide_bowl => """
       Wide bowl
       90.0 mm tall and 300.0 mm wide, with a 5.0 mm wall, after shrinking by 12%
+      It holds 2,974 ml to the rim.
 
       Start with 959,678 units of clay, about 1,823 g. A unit is 1 mm³, wet.
       Lengths are in mm. No pull thins the wall by more than 30%.
@@ -124,6 +126,7 @@ fn printed_plan(lesson: Lesson) -> Str {
     :seed_pot => """
       Seed pot
       60.0 mm tall and 140.0 mm wide, with a 5.0 mm wall, after shrinking by 12%
+      It holds 421 ml to the rim.
 
       Start with 353,661 units of clay, about 672 g. A unit is 1 mm³, wet.
       Lengths are in mm. No pull thins the wall by more than 30%.
@@ -151,6 +154,7 @@ fn printed_plan(lesson: Lesson) -> Str {
     :jar => """
       Jar
       130.0 mm tall and 110.0 mm wide, with a 5.0 mm wall, after shrinking by 12%
+      It holds 687 ml to the rim.
 
       Start with 433,535 units of clay, about 824 g. A unit is 1 mm³, wet.
       Lengths are in mm. No pull thins the wall by more than 30%.
@@ -179,6 +183,7 @@ fn printed_plan(lesson: Lesson) -> Str {
     :bottle => """
       Bottle
       250.0 mm tall and 140.0 mm wide, with a 5.0 mm wall, after shrinking by 12%
+      It holds 1,676 ml to the rim.
 
       Start with 666,104 units of clay, about 1,266 g. A unit is 1 mm³, wet.
       Lengths are in mm. No pull thins the wall by more than 30%.
@@ -207,6 +212,7 @@ fn printed_plan(lesson: Lesson) -> Str {
     :salad_bowl => """
       Salad bowl
       110.0 mm tall and 300.0 mm wide, with a 6.0 mm wall, after shrinking by 12%
+      It holds 3,919 ml to the rim.
 
       Start with 1,178,487 units of clay, about 2,239 g. A unit is 1 mm³, wet.
       Lengths are in mm. No pull thins the wall by more than 30%.
@@ -235,6 +241,7 @@ fn printed_plan(lesson: Lesson) -> Str {
     :cylinder => """
       Cyl
       150.0 mm tall and 90.0 mm wide, with a 6.0 mm wall, after shrinking by 12%
+      It holds 688 ml to the rim.
 
       Start with 429,631 units of clay, about 816 g. A unit is 1 mm³, wet.
       Lengths are in mm. No pull thins the wall by more than 30%.
@@ -260,6 +267,7 @@ fn printed_plan(lesson: Lesson) -> Str {
     :cone => """
       Cone
       70.0 mm tall and 180.0 mm wide, with a 4.0 mm wall, after shrinking by 0%
+      It holds 661 ml to the rim.
 
       Start with 152,586 units of clay, about 290 g. A unit is 1 mm³, wet.
       Lengths are in mm. No pull thins the wall by more than 30%.

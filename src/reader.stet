@@ -24,11 +24,22 @@ table Measure | low: Number | high: Number | unit: Str | is_whole: Bool {
   thinning    | 1           | 90           | "percent" | true
   overhang    | 0           | 90           | "degrees" | true
   tolerance   | 0.1         | 2000         | "mm"      | false
+  headroom    | 0           | 2000         | "mm"      | false
   height      | 0           | 2000         | "mm"      | false
   radius      | 2           | 2000         | "mm"      | false
 }
 
-const settings: List<Measure> = [:wall, :shrink, :floor, :foot, :thinning, :overhang, :tolerance]
+const settings: List<Measure> = [
+  :wall,
+  :shrink,
+  :floor,
+  :foot,
+  :thinning,
+  :overhang,
+  :tolerance,
+  :headroom,
+]
+
 const default_thinning: Number = 30
 const default_overhang: Number = 45
 const default_tolerance: Number = 0.5
@@ -109,6 +120,7 @@ fn Draft.finish(self) -> Drawing {
     thinning: (@settings.get(:thinning) else default_thinning).units / 10,
     overhang: (@settings.get(:overhang) else default_overhang).units / 10,
     tolerance: micrometers(@settings.get(:tolerance) else default_tolerance),
+    headroom: micrometers(@settings.get(:headroom) else 0),
   }
 
   if drawing.floor_top() >= drawing.outline.height() {

@@ -21,13 +21,14 @@ test "what's left out takes its default" {
     thinning: 30,
     overhang: 45,
     tolerance: 500,
+    headroom: 0,
   }
 }
 
 test "every setting is read, around comments, tabs and blank lines" {
   settings =
     " name Cup #2 \r\n\n# mm\nfloor\t7 # thick\nfoot 0\nthinning 20\noverhang 60\ntolerance 0.2"
-  expect read(cup + settings) == Drawing {
+  expect read(cup + settings + "\nheadroom 7.5") == Drawing {
     ..read(cup),
     name: "Cup #2",
     floor: 7000,
@@ -35,6 +36,7 @@ test "every setting is read, around comments, tabs and blank lines" {
     thinning: 20,
     overhang: 60,
     tolerance: 200,
+    headroom: 7500,
   }
 }
 
@@ -53,11 +55,13 @@ test "a mistake in a line is reported with that line" {
   expect mistake("name") == "1: name needs some text after it"
   expect mistake("wall 5 mm") == "1: wall needs one number after it, with no unit"
   expect mistake("height 5")
-    == "1: the settings are name, wall, shrink, floor, foot, thinning, overhang, tolerance"
+    == "1: the settings are name, wall, shrink, floor, foot, thinning, overhang, tolerance, headroom"
   expect mistake("wall " + each("0.4", "2000.1", "5.25", "-5", "thin", "99999999999999999999"))
     == "1: wall must be a number from 0.5 to 2000 mm, with one decimal at most"
   expect mistake("thinning " + each("0", "91", "12.5"))
     == "1: thinning must be a number from 1 to 90 percent, with no decimals"
+  expect mistake("headroom " + each("-1", "2000.1", "0.25"))
+    == "1: headroom must be a number from 0 to 2000 mm, with one decimal at most"
   expect mistake("0 1") == "1: radius must be a number from 2 to 2000 mm, with one decimal at most"
   expect mistake(each("0", "0 30 round"))
     == "1: a point is a height and a radius, as in \"40 62.5\" or \"40 62.5 corner\""

@@ -1,5 +1,6 @@
 // The plan in words, for standard output and for the picture's captions.
 import unicode
+import ./capacity
 import ./drawing { Drawing, millimeters }
 import ./gauge
 import ./overhang { Overhang }
@@ -14,6 +15,15 @@ pub fn describe(drawing: Drawing) -> Text {
   wall = millimeters(F64(drawing.wall))
   shrinkage = F64(drawing.shrinkage) / 10.0
   "{height} mm tall and {width} mm wide, with a {wall} mm wall, after shrinking by {shrinkage}%"
+}
+
+pub fn volume(milliliters: Int) -> Text { "{milliliters.with_commas()} ml" }
+
+pub fn describe_capacity(plan: Plan) -> Text {
+  brimful = "It holds {volume(capacity.to_the_rim(plan))} to the rim"
+  if plan.drawing.headroom == 0 { return "{brimful}." }
+  headroom = millimeters(F64(plan.drawing.headroom))
+  "{brimful}, and {volume(capacity.below_headroom(plan))} to {headroom} mm below it."
 }
 
 pub fn weight(clay: Int) -> Text {
@@ -128,6 +138,7 @@ pub fn text(plan: Plan) -> Text {
   """
     {plan.drawing.name}
     {describe(plan.drawing)}
+    {describe_capacity(plan)}
 
     Start with {plan.lump.with_commas()} units of clay, {weight(plan.lump)}. A unit is 1 mm³, wet.
     Lengths are in mm. No pull thins the wall by more than {plan.drawing.thinning}%.

@@ -97,6 +97,21 @@ pub fn Sides.thinnest(self, wall_start: Int) -> F64 {
   distance_between(@inside[wall_start..], @outside)
 }
 
+// Returns the volume of the hollow above the floor, up to a height. Simpson's rule is exact again.
+pub fn Sides.volume_below(self, height: F64) -> F64 {
+  floor = @inside.find_last_where(spot => spot.x == 0.0) else panic("a pot has a floor")
+  var volume = 0.0
+  for top in floor + 1..@inside.size {
+    (from, to) = (@inside[top - 1], @inside[top])
+    depth = min(to.y, height) - from.y
+    if depth <= 0.0 { continue }
+    radii = [0.0, depth / 2.0, depth].map(up => from.x + (to.x - from.x) * up / (to.y - from.y))
+    volume += depth * pi * (radii[0].powi(2) + 4.0 * radii[1].powi(2) + radii[2].powi(2)) / 6.0
+  }
+
+  volume
+}
+
 test "a leaning wall is thinner than a level cut through it" {
   sections = [Section { inner: 45_000, outer: 50_000 }, Section { inner: 85_000, outer: 90_000 }]
   sides = Sides.of(Pot.filling(sections, [0.0, 30_000.0]))
