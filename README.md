@@ -47,7 +47,8 @@ headroom if there is one.
 
 The plan says how thick to leave the floor when the lump is opened: the drawn floor plus the foot,
 at their wet size. The picture's floor spreads under a wide cylinder, and thickens again in shaping.
-If it gets under nine tenths of that figure, the plan says so.
+If it gets under nine tenths of that figure, the plan says so. It also gives the wet sizes for a
+gauge: the rim's outside width, and the depth from the rim to the floor.
 
 It exits with 0 when the pot is planned, even with overhangs, with 1 if the drawing has a mistake or
 can't be made, and with 2 for a wrong command line or a file that can't be read or written.

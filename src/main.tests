@@ -16,6 +16,7 @@ const cup_plan = """
   Start with 167,176 units of clay, about 318 g. A unit is 1 mm³, wet.
   Lengths are in mm. No pull thins the wall by more than 30%.
   Leave the floor 11.4 mm thick when you open it.
+  Throw the rim 90.9 mm wide, and the inside 79.5 mm deep.
 
   Stage                Height  Width  Wall  Thinned  In the pot  Trimmings
   Center the lump        61.7   64.8                    167,176          0
@@ -102,6 +103,7 @@ fn printed_plan(lesson: Lesson) -> Str {
       Start with 959,678 units of clay, about 1,823 g. A unit is 1 mm³, wet.
       Lengths are in mm. No pull thins the wall by more than 30%.
       Leave the floor 15.9 mm thick when you open it. The picture spreads it to 9.3 mm until shaping.
+      Throw the rim 340.9 mm wide, and the inside 86.4 mm deep.
 
       Stage                Height  Width  Wall  Thinned  In the pot  Trimmings
       Center the lump        76.9  139.0                    959,678          0
@@ -131,6 +133,7 @@ fn printed_plan(lesson: Lesson) -> Str {
       Start with 353,661 units of clay, about 672 g. A unit is 1 mm³, wet.
       Lengths are in mm. No pull thins the wall by more than 30%.
       Leave the floor 11.4 mm thick when you open it.
+      Throw the rim 56.8 mm wide, and the inside 56.8 mm deep.
 
       Stage                Height  Width  Wall  Thinned  In the pot  Trimmings
       Center the lump        55.2   99.7                    353,661          0
@@ -159,6 +162,7 @@ fn printed_plan(lesson: Lesson) -> Str {
       Start with 433,535 units of clay, about 824 g. A unit is 1 mm³, wet.
       Lengths are in mm. No pull thins the wall by more than 30%.
       Leave the floor 11.4 mm thick when you open it.
+      Throw the rim 56.8 mm wide, and the inside 136.4 mm deep.
 
       Stage                Height  Width  Wall  Thinned  In the pot  Trimmings
       Center the lump        59.0  106.7                    433,535          0
@@ -188,6 +192,7 @@ fn printed_plan(lesson: Lesson) -> Str {
       Start with 666,104 units of clay, about 1,266 g. A unit is 1 mm³, wet.
       Lengths are in mm. No pull thins the wall by more than 30%.
       Leave the floor 11.4 mm thick when you open it.
+      Throw the rim 36.4 mm wide, and the inside 272.7 mm deep.
 
       Stage                Height  Width  Wall  Thinned  In the pot  Trimmings
       Center the lump       138.4   86.4                    666,104          0
@@ -217,6 +222,7 @@ fn printed_plan(lesson: Lesson) -> Str {
       Start with 1,178,487 units of clay, about 2,239 g. A unit is 1 mm³, wet.
       Lengths are in mm. No pull thins the wall by more than 30%.
       Leave the floor 13.6 mm thick when you open it. The picture spreads it to 7.8 mm until shaping.
+      Throw the rim 340.9 mm wide, and the inside 111.4 mm deep.
 
       Stage                Height  Width  Wall  Thinned  In the pot  Trimmings
       Center the lump        82.4  148.9                  1,178,487          0
@@ -246,6 +252,7 @@ fn printed_plan(lesson: Lesson) -> Str {
       Start with 429,631 units of clay, about 816 g. A unit is 1 mm³, wet.
       Lengths are in mm. No pull thins the wall by more than 30%.
       Leave the floor 6.8 mm thick when you open it.
+      Throw the rim 102.3 mm wide, and the inside 163.6 mm deep.
 
       Stage                Height  Width  Wall  Thinned  In the pot  Trimmings
       Center the lump        70.5   97.2                    429,631          0
@@ -272,6 +279,7 @@ fn printed_plan(lesson: Lesson) -> Str {
       Start with 152,586 units of clay, about 290 g. A unit is 1 mm³, wet.
       Lengths are in mm. No pull thins the wall by more than 30%.
       Leave the floor 7.0 mm thick when you open it. The picture spreads it to 3.1 mm until shaping.
+      Throw the rim 180.0 mm wide, and the inside 63.0 mm deep.
 
       Stage                Height  Width  Wall  Thinned  In the pot  Trimmings
       Center the lump        41.7   75.3                    152,586          0

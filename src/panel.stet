@@ -41,11 +41,16 @@ fn caption(plan: Plan, stage: Int) -> Html {
   ]
   if measured.wall is some(wall) { figures.push(("Wall", "{wall} mm")) }
   if measured.floor is some(floor) { figures.push(("Leave a floor of", "{floor} mm")) }
+  if step is :final_shape {
+    opening = report.opening(plan)
+    figures.extend([("Rim", "{opening.rim} mm"), ("Depth inside", "{opening.depth} mm")])
+  }
+
   if measured.thinned is some(share) {
     figures.push(("Thinned by", "{share} (limit {plan.drawing.thinning}%)"))
   }
 
-  rows = List.filled_by(figures.size, at => row(58 + 22 * at, figures[at].0, figures[at].1))
+  rows = List.filled_by(figures.size, at => row(52 + 21 * at, figures[at].0, figures[at].1))
   "<text font-size='21' font-weight='700'>{report.title(plan, step)}</text><text y='24' font-style='italic'>{advice(step)}</text>{rows}"
 }
 

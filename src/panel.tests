@@ -69,3 +69,18 @@ test "the captions give the floor to leave while the lump is opened, and only th
     expect Set.of(rows).size == rows.size
   }
 }
+
+test "the caption of the finished shape gives the rim and the depth, and no other does" {
+  planned = plan.make(Lesson.bottle.drawing())
+  for at, stage in planned.stages {
+    markup = caption(planned, at).into_text()
+    for (label, length) in [("Rim", "36.4 mm<"), ("Depth inside", "272.7 mm<")] {
+      shown = markup.cut_text(">{label}</text>").1.map(rest => "{rest.cut('>').1 else ""}")
+      if stage.step is :final_shape {
+        expect (shown else "").starts_with(length)
+      } else {
+        expect shown is none
+      }
+    }
+  }
+}

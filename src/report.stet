@@ -88,6 +88,24 @@ fn describe_floor(plan: Plan) -> Text {
   "{advice} The picture spreads it to {millimeters(shown)} mm until shaping."
 }
 
+// The wet sizes to set a gauge to, in millimeters: the rim's outside width, and the inside's depth.
+pub data Opening { rim: Text, depth: Text }
+
+pub fn opening(plan: Plan) -> Opening {
+  thrown =
+    plan.stages.first_where(stage => stage.step is :final_shape) else panic("every pot is shaped")
+  (heights, rim) = (thrown.pot.heights(), thrown.pot.rings.size)
+  Opening {
+    rim: millimeters(F64(2 * thrown.pot.sections[rim].outer)),
+    depth: millimeters(heights[rim] - heights[plan.profile.wall_start]),
+  }
+}
+
+fn describe_opening(plan: Plan) -> Text {
+  Opening { rim, depth } = opening(plan)
+  "Throw the rim {rim} mm wide, and the inside {depth} mm deep."
+}
+
 pub fn describe_fit(plan: Plan) -> Text {
   gap = (F64(plan.gap().round_up(10)) / 1000.0).to_fixed(2)
   tolerance = millimeters(F64(plan.drawing.tolerance))
@@ -143,6 +161,7 @@ pub fn text(plan: Plan) -> Text {
     Start with {plan.lump.with_commas()} units of clay, {weight(plan.lump)}. A unit is 1 mm³, wet.
     Lengths are in mm. No pull thins the wall by more than {plan.drawing.thinning}%.
     {describe_floor(plan)}
+    {describe_opening(plan)}
 
     {stage_table(plan)}
     {describe_fit(plan)}

@@ -62,3 +62,23 @@ test "the floor to leave shrinks to the floor plus the foot, and a thinner one i
 test "so does the floor of any everyday pot" (pot: Everyday) {
   expect_true_floor(plan.make(pot.drawing()))
 }
+
+test "the rim to throw shrinks to the drawing's, and the depth is the thrown pot's" (
+  design: Design,
+) {
+  planned = plan.make(design.drawing()) catch _ { return }
+  (drawing, printed) = (planned.drawing, text(planned))
+  rim = drawing.outline.points[drawing.outline.points.size - 1]
+  told = figure_after(printed, "Throw the rim") else panic("the plan gives no rim")
+
+  // A wet radius is rounded up to a micrometer.
+  wet_width = F64(2 * rim.radius) / F64(1000 - drawing.shrinkage)
+  expect is_rounded(told, wet_width) or is_rounded(told, wet_width + 0.002)
+
+  thrown =
+    planned.stages.first_where(stage => stage.step is :final_shape) else panic("it's not shaped")
+  inside = Sides.of(thrown.pot, scale: 0.001).inside
+  floor = inside.find_last_where(spot => spot.x == 0.0) else panic("a pot has a floor")
+  depth = figure_after(printed, "and the inside") else panic("the plan gives no depth")
+  expect is_rounded(depth, inside[inside.size - 1].y - inside[floor + 1].y)
+}
