@@ -1,7 +1,7 @@
 // Reads a drawing file, whose format is in README.md.
 import printf
 import ./curve { Mark }
-import ./drawing { Drawing }
+import ./drawing { Drawing, millimeters }
 import ./outline { Point }
 
 type Number = Decimal(1)
@@ -56,7 +56,7 @@ fn Measure.read(self, word: Str) -> Number {
   fail refuse("{@name} must be a number from {low} to {high} {@unit}, with {places}")
 }
 
-fn micrometers(millimeters: Number) -> Int { millimeters.units * 100 }
+fn micrometers(length: Number) -> Int { length.units * 100 }
 
 // What the lines so far have said.
 type Draft { name: Text? = none, settings: Map<Measure, Number> = Map(), marks: List<Mark> = [] }
@@ -112,6 +112,7 @@ fn Draft.finish(self) -> Drawing {
 
   drawing = Drawing {
     name: @name else "Untitled pot",
+    marks: @marks,
     outline: curve.through(@marks),
     wall: micrometers(wall),
     floor: micrometers(@settings.get(:floor) else wall),
@@ -123,11 +124,14 @@ fn Draft.finish(self) -> Drawing {
     headroom: micrometers(@settings.get(:headroom) else 0),
   }
 
+  check_room_for_a_wall(drawing)
+  drawing
+}
+
+fn check_room_for_a_wall(drawing: Drawing) {
   if drawing.floor_top() >= drawing.outline.height() {
     fail refuse("the foot and the floor reach the rim, so there's no wall to pull")
   }
-
-  drawing
 }
 
 pub fn read(text: Str) -> Drawing {
@@ -137,4 +141,17 @@ pub fn read(text: Str) -> Drawing {
   }
 
   draft.finish()
+}
+
+// Gives a drawing other points, and refuses them as it would if they were written in its file.
+pub fn redraw(drawing: Drawing, marks: [Mark]) -> Drawing {
+  var draft = Draft {}
+  for mark in marks {
+    (height, radius) = (millimeters(F64(mark.point.height)), millimeters(F64(mark.point.radius)))
+    draft.add_mark(height, radius, mark.is_corner)
+  }
+
+  redrawn = Drawing { ..drawing, marks: draft.marks, outline: curve.through(draft.marks) }
+  check_room_for_a_wall(redrawn)
+  redrawn
 }

@@ -8,12 +8,14 @@ fn mistake(text: Str) -> Text {
 }
 
 test "what's left out takes its default" {
+  points: List<Point> = [
+    Point { height: 0, radius: 30_000 },
+    Point { height: 80_000, radius: 40_500 },
+  ]
   expect read(cup) == Drawing {
     name: "Untitled pot",
-    outline: Outline([
-      Point { height: 0, radius: 30_000 },
-      Point { height: 80_000, radius: 40_500 },
-    ]),
+    marks: points.map(point => Mark { point, is_corner: false }),
+    outline: Outline(points),
     wall: 5000,
     floor: 5000,
     foot: 5000,
