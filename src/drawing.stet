@@ -23,6 +23,8 @@ pub data Drawing {
   overhang: Int,  // The most that the wall may lean, in degrees from upright.
   tolerance: Int,
   headroom: Int,  // How far below the rim the pot is filled to.
+  ball: Int?,     // The grams of clay to size the pot to.
+  holds: Int?,    // The milliliters to size it to, below the headroom.
 }
 
 // Returns how long something has to be while it's wet, to have this length once it's fired.

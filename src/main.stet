@@ -7,6 +7,7 @@ import ./plan
 import ./profile
 import ./reader
 import ./report
+import ./sizing
 
 // Plans how to throw a drawn pot from a lump of clay.
 data Options {
@@ -22,9 +23,9 @@ fn run(options: Options) {
   (source, target) = (options.drawing.path(), options.picture.path())
   if io.is_same_file(source, target) { fail WouldOverwrite {} }
 
-  planned = plan.make(reader.read(io.read_text(source)))
-  io.save(target, picture.draw(planned))
-  io.write_stdout(report.text(planned))
+  sized = sizing.choose(reader.read(io.read_text(source)))
+  io.save(target, picture.draw(sized.plan))
+  io.write_stdout(report.text(sized.plan, sized.percent))
 }
 
 fn complain(exit_code: u8, message: Str) -> u8 {
@@ -38,6 +39,7 @@ fn main() -> u8 {
       reader.Mistake(mistake) => complain(1, "{mistake}")
       profile.Closed(closed) => complain(1, "{closed}")
       plan.OutOfTolerance(miss) => complain(1, "{miss}")
+      sizing.Unmet(unmet) => complain(1, "{unmet}")
       WouldOverwrite(_) => complain(2, "the picture would overwrite the drawing")
       io.Error(error) => complain(2, "{error}")
     }

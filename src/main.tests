@@ -317,3 +317,277 @@ test "a neck that's closed gets no plan, and so no floor" with scenarios {
     expect outcome.exit_code == 1 and outcome.stdout == "" and outcome.stderr.contains("closes")
   })
 }
+
+fn expect_plan(file: Str, printed: Str) {
+  with_tool(() => {
+    write_file("pot.txt", file)
+    expect run_command("pot.txt pot.svg") == CommandResult { stdout: printed }
+    expect read_file("pot.svg") is not none
+  })
+}
+
+fn expect_refusal(file: Str, message: Str) {
+  with_tool(() => {
+    write_file("pot.txt", file)
+    expect run_command("pot.txt pot.svg")
+      == CommandResult { exit_code: 1, stderr: "wheel: {message}\n" }
+    expect read_file("pot.svg") is none
+  })
+}
+
+const mug = "name Porcelain mug\nwall 3\nshrink 15\nfloor 5\nfoot 3\nthinning 25\noverhang 60\n"
+  + "0 35\n3 35 corner\n10 41\n35 43\n75 39\n95 41\n"
+
+const beaker = "name Beaker\nwall 6\nshrink 12\nfoot 0\n0 45\n150 45\n"
+
+test "a mug is sized to what it must hold below a headroom" with scenarios {
+  expect_plan(mug + "holds 250\nheadroom 10", """
+    Porcelain mug
+    86.5 mm tall and 78.2 mm wide, with a 3.0 mm wall, after shrinking by 15%
+    It holds 291 ml to the rim, and 256 ml to 10.0 mm below it.
+    Sized to 91% of the drawing.
+
+    Start with 139,209 units of clay, about 264 g. A unit is 1 mm³, wet.
+    Lengths are in mm. No pull thins the wall by more than 25%.
+    Leave the floor 9.4 mm thick when you open it.
+    Throw the rim 87.8 mm wide, and the inside 92.4 mm deep.
+
+    Stage                Height  Width  Wall  Thinned  In the pot  Trimmings
+    Center the lump        42.4   71.3                    139,209          0
+    Open it                42.4   72.7                    139,209          0
+    Widen the floor        37.7   75.1  19.1              139,209          0
+    Pull 1 of 6            42.9   75.1  14.8    22.6%     139,209          0
+    Pull 2 of 6            49.9   75.1  11.4    22.6%     139,209          0
+    Pull 3 of 6            59.1   75.1   8.8    22.6%     139,209          0
+    Pull 4 of 6            71.1   75.1   6.8    22.6%     139,209          0
+    Pull 5 of 6            86.8   75.1   5.3    22.6%     139,209          0
+    Pull 6 of 6           107.1   75.1   4.1    22.6%     139,209          0
+    Rough out the shape   103.7   84.8                    139,209          0
+    Finish the shape      101.8   92.0   3.5              139,209          0
+    Trim the side         101.8   92.0   3.5              134,266      4,943
+    Hollow the foot       101.8   92.0   3.5              121,449     17,760
+    Dry and fire           86.5   78.2   3.0              121,449     17,760
+
+    Fired, it's within 0.04 mm of the drawing. The tolerance is 0.5 mm.
+    No overhang beyond the limit of 60°.
+
+    The points at this size:
+      0.0 31.9
+      2.7 31.9 corner
+      9.1 37.3
+      31.9 39.1
+      68.3 35.5
+      86.5 37.3
+
+    """)
+}
+
+test "a mug is sized to a ball" with scenarios {
+  expect_plan(mug + "ball 500", """
+    Porcelain mug
+    117.8 mm tall and 106.6 mm wide, with a 3.0 mm wall, after shrinking by 15%
+    It holds 791 ml to the rim.
+    Sized to 124% of the drawing, which leaves 5 g of the ball.
+
+    Start with 260,665 units of clay, about 495 g. A unit is 1 mm³, wet.
+    Lengths are in mm. No pull thins the wall by more than 25%.
+    Leave the floor 9.4 mm thick when you open it.
+    Throw the rim 119.5 mm wide, and the inside 129.2 mm deep.
+
+    Stage                Height  Width  Wall  Thinned  In the pot  Trimmings
+    Center the lump        49.8   90.0                    260,665          0
+    Open it                49.8   91.6                    260,665          0
+    Widen the floor        39.4  102.1  24.6              260,665          0
+    Pull 1 of 7            45.2  102.1  19.0    22.5%     260,665          0
+    Pull 2 of 7            52.9  102.1  14.8    22.5%     260,665          0
+    Pull 3 of 7            63.0  102.1  11.4    22.5%     260,665          0
+    Pull 4 of 7            76.2  102.1   8.9    22.5%     260,665          0
+    Pull 5 of 7            93.2  102.1   6.9    22.5%     260,665          0
+    Pull 6 of 7           115.3  102.1   5.3    22.5%     260,665          0
+    Pull 7 of 7           143.9  102.1   4.1    22.5%     260,665          0
+    Rough out the shape   140.3  115.5                    260,665          0
+    Finish the shape      138.6  125.4   3.5              260,665          0
+    Trim the side         138.6  125.4   3.5              251,423      9,242
+    Hollow the foot       138.6  125.4   3.5              226,374     34,291
+    Dry and fire          117.8  106.6   3.0              226,374     34,291
+
+    Fired, it's within 0.06 mm of the drawing. The tolerance is 0.5 mm.
+    No overhang beyond the limit of 60°.
+
+    The points at this size:
+      0.0 43.4
+      3.7 43.4 corner
+      12.4 50.8
+      43.4 53.3
+      93.0 48.4
+      117.8 50.8
+
+    """)
+}
+
+test "a sized bowl's flags are those of its new points" with scenarios {
+  expect_plan(Lesson.salad_bowl.file() + "ball 1000\nheadroom 15", """
+    Salad bowl
+    74.8 mm tall and 204.0 mm wide, with a 6.0 mm wall, after shrinking by 12%
+    It holds 1,142 ml to the rim, and 737 ml to 15.0 mm below it.
+    Sized to 68% of the drawing, which leaves 16 g of the ball.
+
+    Start with 517,797 units of clay, about 984 g. A unit is 1 mm³, wet.
+    Lengths are in mm. No pull thins the wall by more than 30%.
+    Leave the floor 13.6 mm thick when you open it. The picture spreads it to 9.1 mm until shaping.
+    Throw the rim 231.8 mm wide, and the inside 71.4 mm deep.
+
+    Stage                Height  Width  Wall  Thinned  In the pot  Trimmings
+    Center the lump        62.6  113.2                    517,797          0
+    Open it                62.6  114.6                    517,797          0
+    Widen the floor        49.4  134.8  28.9              517,797          0
+    Pull 1 of 4            60.7  134.8  21.0    27.4%     517,797          0
+    Pull 2 of 4            76.8  134.8  15.3    27.4%     517,797          0
+    Pull 3 of 4            99.1  134.8  11.1    27.4%     517,797          0
+    Pull 4 of 4           130.1  134.8   8.0    27.4%     517,797          0
+    Rough out the shape    96.9  194.3                    517,797          0
+    Finish the shape       85.0  231.8   6.8              517,797          0
+    Trim the side          85.0  231.8   6.8              436,593     81,204
+    Hollow the foot        85.0  231.8   6.8              419,854     97,943
+    Dry and fire           74.8  204.0   6.0              419,854     97,943
+
+    Fired, it's within 0.03 mm of the drawing. The tolerance is 0.5 mm.
+    Warning: 1 overhang beyond the limit of 45°.
+      6.8 to 32.5 mm: leans out up to 75.2°
+
+    The points at this size:
+      0.0 30.6
+      6.8 30.6 corner
+      27.2 71.4
+      74.8 102.0
+
+    """)
+}
+
+test "with a ball too, the capacity chooses the size" with scenarios {
+  expect_plan(beaker + "holds 500\nball 700", """
+    Beaker
+    136.5 mm tall and 82.0 mm wide, with a 6.0 mm wall, after shrinking by 12%
+    It holds 502 ml to the rim.
+    Sized to 91% of the drawing, which leaves 28 g of the ball.
+
+    Start with 353,875 units of clay, about 672 g. A unit is 1 mm³, wet.
+    Lengths are in mm. No pull thins the wall by more than 30%.
+    Leave the floor 6.8 mm thick when you open it.
+    Throw the rim 93.2 mm wide, and the inside 148.3 mm deep.
+
+    Stage                Height  Width  Wall  Thinned  In the pot  Trimmings
+    Center the lump        70.0   88.5                    353,875          0
+    Open it                70.0   90.8                    353,875          0
+    Widen the floor        63.1   93.2  25.5              353,875          0
+    Pull 1 of 4            77.1   93.2  18.3    28.1%     353,875          0
+    Pull 2 of 4            97.6   93.2  13.2    28.1%     353,875          0
+    Pull 3 of 4           126.9   93.2   9.5    28.1%     353,875          0
+    Pull 4 of 4           167.9   93.2   6.8    28.1%     353,875          0
+    Rough out the shape   159.6  100.9                    353,875          0
+    Finish the shape      155.1  106.8   6.8              353,875          0
+    Trim the side         155.1   93.2   6.8              320,822     33,053
+    Dry and fire          136.5   82.0   6.0              320,822     33,053
+
+    Fired, it's within 0.01 mm of the drawing. The tolerance is 0.5 mm.
+    No overhang beyond the limit of 45°.
+
+    The points at this size:
+      0.0 41.0
+      136.5 41.0
+
+    """)
+}
+
+test "the sizes at which a neck is closed are skipped" with scenarios {
+  expect_plan(
+    "name Bud vase\nwall 6\nshrink 12\nholds 20\n0 40\n60 30\n90 6\n120 20\n",
+    """
+      Bud vase
+      121.2 mm tall and 80.8 mm wide, with a 6.0 mm wall, after shrinking by 12%
+      It holds 158 ml to the rim.
+      Sized to 101% of the drawing.
+
+      Start with 257,436 units of clay, about 489 g. A unit is 1 mm³, wet.
+      Lengths are in mm. No pull thins the wall by more than 30%.
+      Leave the floor 13.6 mm thick when you open it.
+      Throw the rim 45.9 mm wide, and the inside 124.1 mm deep.
+
+      Stage                Height  Width  Wall  Thinned  In the pot  Trimmings
+      Center the lump        52.4   87.2                    257,436          0
+      Open it                52.4   88.1                    257,436          0
+      Widen the floor        44.5   91.8  25.2              257,436          0
+      Pull 1 of 4            51.6   91.8  18.2    27.9%     257,436          0
+      Pull 2 of 4            62.0   91.8  13.1    27.9%     257,436          0
+      Pull 3 of 4            76.6   91.8   9.5    27.9%     257,436          0
+      Pull 4 of 4            97.2   91.8   6.8    27.9%     257,436          0
+      Rough out the shape   100.3   99.6                    257,436          0
+      Finish the shape      137.7  105.5   6.8              257,436          0
+      Trim the side         137.7   91.8   6.8              226,840     30,596
+      Hollow the foot       137.7   91.8   6.8              194,267     63,169
+      Dry and fire          121.2   80.8   6.0              194,267     63,169
+
+      Fired, it's within 0.05 mm of the drawing. The tolerance is 0.5 mm.
+      Warning: 1 overhang beyond the limit of 45°.
+        68.5 to 80.2 mm: leans in up to 49.2°
+
+      The points at this size:
+        0.0 40.4
+        60.6 30.3
+        90.9 6.1
+        121.2 20.2
+
+      """,
+  )
+}
+
+test "a headroom that reaches the floor gives 0 ml" with scenarios {
+  expect_plan(
+    "name Dish\nwall 5\nshrink 10\nheadroom 12\n0 50\n22 60\n",
+    """
+      Dish
+      22.0 mm tall and 120.0 mm wide, with a 5.0 mm wall, after shrinking by 10%
+      It holds 101 ml to the rim, and 0 ml to 12.0 mm below it.
+
+      Start with 162,629 units of clay, about 309 g. A unit is 1 mm³, wet.
+      Lengths are in mm. No pull thins the wall by more than 30%.
+      Leave the floor 11.1 mm thick when you open it.
+      Throw the rim 133.3 mm wide, and the inside 13.3 mm deep.
+
+      Stage                Height  Width  Wall  Thinned  In the pot  Trimmings
+      Center the lump        42.6   76.9                    162,629          0
+      Open it                42.6   76.9                    162,629          0
+      Widen the floor        22.9  111.1  10.6              162,629          0
+      Pull 1 of 2            25.5  111.1   8.1    23.9%     162,629          0
+      Pull 2 of 2            29.0  111.1   6.2    23.9%     162,629          0
+      Rough out the shape    26.2  123.8                    162,629          0
+      Finish the shape       24.4  133.3   5.6              162,629          0
+      Trim the side          24.4  133.3   5.6              148,798     13,831
+      Hollow the foot        24.4  133.3   5.6              105,165     57,464
+      Dry and fire           22.0  120.0   5.0              105,165     57,464
+
+      Fired, it's within 0.01 mm of the drawing. The tolerance is 0.5 mm.
+      No overhang beyond the limit of 45°.
+
+      """,
+  )
+}
+
+test "a ball that's too light for the capacity is refused, with the ball that it takes"
+    with scenarios {
+  expect_refusal(
+    beaker + "holds 500\nball {each(400, 672)}",
+    "the pot holds enough at 91%, and there it needs a ball of 673 g",
+  )
+}
+
+test "if no size suits, the refusal says what wasn't met" with scenarios {
+  expect_refusal(
+    beaker + "ball 10",
+    "no size from 25% to 400% suits the ball: none makes a pot from 10 g",
+  )
+  expect_refusal(
+    beaker + "holds 1000000\n" + each("", "ball 10"),
+    "no size from 25% to 400% has the capacity: none makes a pot that holds 1,000,000 ml",
+  )
+}

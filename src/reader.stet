@@ -24,6 +24,8 @@ table Measure | low: Number | high: Number | unit: Str | is_whole: Bool {
   thinning    | 1           | 90           | "percent" | true
   overhang    | 0           | 90           | "degrees" | true
   tolerance   | 0.1         | 2000         | "mm"      | false
+  ball        | 1           | 1_000_000    | "grams"   | true
+  holds       | 1           | 1_000_000    | "ml"      | true
   headroom    | 0           | 2000         | "mm"      | false
   height      | 0           | 2000         | "mm"      | false
   radius      | 2           | 2000         | "mm"      | false
@@ -37,6 +39,8 @@ const settings: List<Measure> = [
   :thinning,
   :overhang,
   :tolerance,
+  :ball,
+  :holds,
   :headroom,
 ]
 
@@ -122,9 +126,12 @@ fn Draft.finish(self) -> Drawing {
     overhang: (@settings.get(:overhang) else default_overhang).units / 10,
     tolerance: micrometers(@settings.get(:tolerance) else default_tolerance),
     headroom: micrometers(@settings.get(:headroom) else 0),
+    ball: @settings.get(:ball).map(grams => grams.units / 10),
+    holds: @settings.get(:holds).map(milliliters => milliliters.units / 10),
   }
 
-  check_room_for_a_wall(drawing)
+  // Points that will be sized needn't make a pot as they're written.
+  if drawing.ball is none and drawing.holds is none { check_room_for_a_wall(drawing) }
   drawing
 }
 

@@ -24,13 +24,15 @@ test "what's left out takes its default" {
     overhang: 45,
     tolerance: 500,
     headroom: 0,
+    ball: none,
+    holds: none,
   }
 }
 
 test "every setting is read, around comments, tabs and blank lines" {
   settings =
     " name Cup #2 \r\n\n# mm\nfloor\t7 # thick\nfoot 0\nthinning 20\noverhang 60\ntolerance 0.2"
-  expect read(cup + settings + "\nheadroom 7.5") == Drawing {
+  expect read(cup + settings + "\nheadroom 7.5\nball 1000000\nholds 1") == Drawing {
     ..read(cup),
     name: "Cup #2",
     floor: 7000,
@@ -39,6 +41,8 @@ test "every setting is read, around comments, tabs and blank lines" {
     overhang: 60,
     tolerance: 200,
     headroom: 7500,
+    ball: 1_000_000,
+    holds: 1,
   }
 }
 
@@ -57,11 +61,16 @@ test "a mistake in a line is reported with that line" {
   expect mistake("name") == "1: name needs some text after it"
   expect mistake("wall 5 mm") == "1: wall needs one number after it, with no unit"
   expect mistake("height 5")
-    == "1: the settings are name, wall, shrink, floor, foot, thinning, overhang, tolerance, headroom"
+    == "1: the settings are name, wall, shrink, floor, foot, thinning, overhang, tolerance, "
+      + "ball, holds, headroom"
   expect mistake("wall " + each("0.4", "2000.1", "5.25", "-5", "thin", "99999999999999999999"))
     == "1: wall must be a number from 0.5 to 2000 mm, with one decimal at most"
   expect mistake("thinning " + each("0", "91", "12.5"))
     == "1: thinning must be a number from 1 to 90 percent, with no decimals"
+  expect mistake("ball " + each("0", "1000001", "2.5"))
+    == "1: ball must be a number from 1 to 1000000 grams, with no decimals"
+  expect mistake("holds " + each("0", "1000001", "2.5"))
+    == "1: holds must be a number from 1 to 1000000 ml, with no decimals"
   expect mistake("headroom " + each("-1", "2000.1", "0.25"))
     == "1: headroom must be a number from 0 to 2000 mm, with one decimal at most"
   expect mistake("0 1") == "1: radius must be a number from 2 to 2000 mm, with one decimal at most"
@@ -77,6 +86,13 @@ test "a drawing has to be complete" {
   expect mistake("wall 5\nshrink 0\n0 30") == "0: the outline needs two points or more"
   expect mistake(cup + "floor 75")
     == "0: the foot and the floor reach the rim, so there's no wall to pull"
+}
+
+test "points that will be sized have to follow the format, but may leave no room for a wall" {
+  goal = each("ball 500", "holds 250")
+  expect mistake("{cup}floor 75\n{goal}") == "no mistake"
+  expect mistake("{cup}80 50\n{goal}") == "5: each point must be higher than the one before"
+  expect mistake("wall 5\nshrink 0\n0 30\n{goal}") == "0: the outline needs two points or more"
 }
 
 test "a damaged file is read or refused, and never crashes the reader" (at: u16, insert: Text) {

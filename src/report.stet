@@ -5,9 +5,8 @@ import ./drawing { Drawing, millimeters }
 import ./gauge
 import ./overhang { Overhang }
 import ./plan { Plan, Step }
-
-// A typical throwing clay, in grams for each cubic centimeter.
-const density = 1.9
+import ./sizing { Percent }
+import ./weighing
 
 pub fn describe(drawing: Drawing) -> Text {
   height = millimeters(F64(drawing.outline.height()))
@@ -19,16 +18,27 @@ pub fn describe(drawing: Drawing) -> Text {
 
 pub fn volume(milliliters: Int) -> Text { "{milliliters.with_commas()} ml" }
 
-pub fn describe_capacity(plan: Plan) -> Text {
+fn describe_capacity(plan: Plan) -> Text {
   brimful = "It holds {volume(capacity.to_the_rim(plan))} to the rim"
   if plan.drawing.headroom == 0 { return "{brimful}." }
   headroom = millimeters(F64(plan.drawing.headroom))
   "{brimful}, and {volume(capacity.below_headroom(plan))} to {headroom} mm below it."
 }
 
-pub fn weight(clay: Int) -> Text {
-  "about {(F64(clay) * density / 1000.0).to_fixed(0).with_commas()} g"
+fn describe_size(plan: Plan, percent: Percent) -> Text {
+  sized = "Sized to {percent}% of the drawing"
+  ball = plan.drawing.ball else return "{sized}."
+  "{sized}, which leaves {(ball - weighing.nearest_grams(plan.lump)).with_commas()} g of the ball."
 }
+
+// Returns the lines that follow the pot's measurements: its capacity, and any size.
+pub fn summary(plan: Plan, size: Percent?) -> List<Text> {
+  var lines: List<Text> = [describe_capacity(plan)]
+  if size is some(percent) { lines.push(describe_size(plan, percent)) }
+  lines
+}
+
+pub fn weight(clay: Int) -> Text { "about {weighing.nearest_grams(clay).with_commas()} g" }
 
 pub fn title(plan: Plan, step: Step) -> Text {
   match step {
@@ -152,11 +162,22 @@ fn stage_table(plan: Plan) -> Text {
   unicode.format_table(rows, [:left, :right, :right, :right, :right, :right, :right])
 }
 
-pub fn text(plan: Plan) -> Text {
+// These are written as a drawing has them.
+fn point_list(drawing: Drawing) -> Text {
+  lines = drawing.marks.map(mark => {
+    (height, radius) = (millimeters(F64(mark.point.height)), millimeters(F64(mark.point.radius)))
+    "  {height} {radius}{if mark.is_corner { " corner" } else { "" }}\n"
+  })
+
+  "\nThe points at this size:\n{lines.join("")}"
+}
+
+pub fn text(plan: Plan, size: Percent? = none) -> Text {
+  points = if size is none { "" } else { point_list(plan.drawing) }
   """
     {plan.drawing.name}
     {describe(plan.drawing)}
-    {describe_capacity(plan)}
+    {summary(plan, size).join("\n")}
 
     Start with {plan.lump.with_commas()} units of clay, {weight(plan.lump)}. A unit is 1 mm³, wet.
     Lengths are in mm. No pull thins the wall by more than {plan.drawing.thinning}%.
@@ -166,6 +187,6 @@ pub fn text(plan: Plan) -> Text {
     {stage_table(plan)}
     {describe_fit(plan)}
     {overhang_list(plan.drawing)}
-
+    {points}
     """
 }

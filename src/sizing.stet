@@ -1,9 +1,14 @@
-// Makes a drawing larger or smaller. Only its points change, and its settings stay as they are.
+// Sizes a drawing to a ball of clay, or to what it must hold. Only its points change.
+//
+// The sizes are tried one by one. A search by halves could miss the right one, since any size may
+// be refused, and rounding the points can make a larger size the lighter one.
+import ./capacity
 import ./curve { Mark }
 import ./drawing { Drawing }
 import ./outline { Point }
 import ./plan { Plan }
 import ./reader
+import ./weighing
 
 const smallest = 25
 const largest = 400
@@ -29,4 +34,50 @@ fn plan_at(drawing: Drawing, percent: Percent) -> Plan? {
   })
 
   plan.make(reader.redraw(drawing, marks)) catch _ { return none }
+}
+
+// `percent` is none if the drawing asks for no sizing.
+pub data Sized { plan: Plan, percent: Percent? }
+
+// The figures are in grams, and in milliliters.
+pub type Unmet = ball(Int) | capacity(Int) | too_heavy(percent: Percent, needed: Int)
+
+pub Unmet is Shown {
+  fn text(self) -> Text {
+    no_size = "no size from {smallest}% to {largest}%"
+    match self {
+      :ball(grams) => "{no_size} suits the ball: none makes a pot from {grams.with_commas()} g"
+      :capacity(milliliters) =>
+        "{no_size} has the capacity: none makes a pot that holds {milliliters.with_commas()} ml"
+      :too_heavy(percent, needed) =>
+        "the pot holds enough at {percent}%, and there it needs a ball of {needed.with_commas()} g"
+    }
+  }
+}
+
+fn largest_from(drawing: Drawing, ball: Int) -> Sized {
+  for percent in reverse smallest..largest + 1 {
+    plan = plan_at(drawing, percent) else continue
+    if weighing.ball_for(plan.lump) <= ball { return Sized { plan, percent } }
+  }
+
+  fail Unmet.ball(ball)
+}
+
+fn smallest_holding(drawing: Drawing, milliliters: Int) -> Sized {
+  for percent in smallest..largest + 1 {
+    plan = plan_at(drawing, percent) else continue
+    if capacity.below_headroom(plan) < milliliters { continue }
+    needed = weighing.ball_for(plan.lump)
+    if drawing.ball is some(ball) and needed > ball { fail Unmet.too_heavy(percent, needed) }
+    return Sized { plan, percent }
+  }
+
+  fail Unmet.capacity(milliliters)
+}
+
+pub fn choose(drawing: Drawing) -> Sized {
+  if drawing.holds is some(milliliters) { return smallest_holding(drawing, milliliters) }
+  if drawing.ball is some(ball) { return largest_from(drawing, ball) }
+  Sized { plan: plan.make(drawing), percent: none }
 }
