@@ -1,3 +1,7 @@
+import ./report
+import ./ruler { Sides }
+import ./samples { Design, Everyday }
+
 const settings = "name Cup\nwall 4\nshrink 12\nfloor 6\nfoot 3\nthinning 20\nheadroom 5\n"
 
 test "a size changes the points, with halves rounded up, and leaves corners and settings alone" {
@@ -20,4 +24,142 @@ test "a size is skipped for anything that a drawing is refused for" {
 
   drawing = reader.read("shrink 0\n{file}")
   expect plan_at(drawing, made) is not none and plan_at(drawing, refused) is none
+}
+
+// A slow, plain model: it writes the drawing out at every size, as a teacher would by trial.
+fn by_trial(drawing: Drawing) -> List<(Int, Plan)> {
+  var made = List<(Int, Plan)>()
+  for percent in 25..=400 {
+    points = drawing.marks.map(mark => {
+      tenths = [mark.point.height, mark.point.radius].map(
+        length => (F64(length / 100 * percent) / 100.0).round()
+      )
+      "{tenths[0] / 10.0} {tenths[1] / 10.0} {if mark.is_corner { "corner" } else { "" }}\n"
+    })
+
+    planned = plan.make(reader.read(settings_of(drawing) + points.join(""))) catch _ { continue }
+    made.push((percent, planned))
+  }
+
+  made
+}
+
+// Writes every setting but `ball` and `holds`.
+fn settings_of(drawing: Drawing) -> Text {
+  """
+    name {drawing.name}
+    wall {F64(drawing.wall) / 1000.0}
+    floor {F64(drawing.floor) / 1000.0}
+    foot {F64(drawing.foot) / 1000.0}
+    shrink {F64(drawing.shrinkage) / 10.0}
+    thinning {drawing.thinning}
+    overhang {drawing.overhang}
+    tolerance {F64(drawing.tolerance) / 1000.0}
+    headroom {F64(drawing.headroom) / 1000.0}
+
+    """
+}
+
+fn grams(planned: Plan) -> F64 { F64(planned.lump * 19) / 10_000.0 }
+
+// Measures the fired pot below its headroom. The ruler is in centimeters.
+fn measured_milliliters(planned: Plan) -> F64 {
+  fired = Sides.of(planned.pot(), scale: F64(1000 - planned.drawing.shrinkage) / 1e7)
+  fired.volume_below(fired.inside[fired.inside.size - 1].y - F64(planned.drawing.headroom) / 1e4)
+}
+
+// Checks the size or the refusal against the model, and draws the printed points afresh.
+fn expect_as_by_trial(drawing: Drawing, made: [(Int, Plan)]) {
+  ball = drawing.ball else 0
+  found = if drawing.holds is some(asked) {
+    made.first_where(((_, planned)) => capacity.below_headroom(planned) >= asked)
+  } else {
+    made.last_where(((_, planned)) => grams(planned) <= F64(ball))
+  }
+
+  (percent, expected) = found else {
+    unmet = drawing.holds.map(asked => Unmet.capacity(asked)) else Unmet.ball(ball)
+    _ = choose(drawing) catch e {
+      expect e is Unmet(reason) and reason == unmet
+      return
+    }
+
+    panic("no size should suit")
+  }
+
+  if drawing.ball is not none and grams(expected) > F64(ball) {
+    _ = choose(drawing) catch e {
+      expect e is Unmet(:too_heavy(at, needed))
+        and at == percent
+        and F64(needed) == grams(expected).ceil()
+      return
+    }
+
+    panic("the ball should be too light")
+  }
+
+  sized = choose(drawing)
+  expect sized.percent == percent and sized.plan.stages == expected.stages
+  if drawing.holds is some(asked) {
+    expect measured_milliliters(sized.plan) * (1.0 + 1e-11) >= F64(asked)
+  }
+
+  (printed, some(points)) = report.text(sized.plan, sized.percent)
+      .cut_text("\nThe points at this size:\n")
+    else panic("the plan gives no points")
+  redrawn = plan.make(reader.read(settings_of(drawing) + points))
+  expect redrawn.stages == sized.plan.stages
+  expect report.text(redrawn).lines()
+    == printed.lines().filter(line => not line.starts_with("Sized to "))
+}
+
+// A goal is put at what some size needs or gives, or one off it, since that's where the choice
+// turns.
+data Goal { near: u16, ball_off_by: Offset, holds_off_by: Offset, headroom: Millimeters }
+
+type Offset = Int where -1 <= it <= 1
+type Millimeters = Int where 0 <= it <= 30
+
+fn expect_true_sizes(drawn: Drawing, goal: Goal) {
+  drawing = Drawing { ..drawn, headroom: 1000 * goal.headroom }
+  made = by_trial(drawing)
+  var ball = 1, holds = 1
+  if not made.is_empty() {
+    aim = made[Int(goal.near) % made.size].1
+    ball = (grams(aim).ceil() + F64(goal.ball_off_by)).to_int_clamped(1, 1_000_000)
+    holds = (capacity.below_headroom(aim) + goal.holds_off_by).clamp(1, 1_000_000)
+  }
+
+  expect_as_by_trial(Drawing { ..drawing, ball }, made)
+  expect_as_by_trial(Drawing { ..drawing, holds }, made)
+  expect_as_by_trial(Drawing { ..drawing, ball, holds }, made)
+}
+
+test "an everyday pot gets the size that trial finds, and its printed points give its plan" (
+  pot: Everyday,
+  goal: Goal,
+) {
+  set_time_limit(120s)
+  expect_true_sizes(pot.drawing(), goal)
+}
+
+test "so does any drawing" (design: Design, goal: Goal) {
+  set_time_limit(120s)
+  expect_true_sizes(design.drawing(), goal)
+}
+
+test "a pot that has no wall as it's written is sized to one that has" {
+  sized = choose(reader.read("wall 5\nshrink 12\nholds 1\n0 40\n10 40"))
+  expect sized.percent == 103
+}
+
+test "a drawing that's a pot at no size is refused for its goal" {
+  closed = "wall 20\nshrink 12\n0 4\n90 4\n"
+  expect choose(reader.read(closed + "ball 1000000")) fails Unmet.ball(1_000_000)
+  expect choose(reader.read(closed + "holds 1")) fails Unmet.capacity(1)
+}
+
+test "the sizes end at 25% and 400%" {
+  expect choose(reader.read(settings + "holds 1\n0 100\n200 100")).percent == 25
+  expect choose(reader.read(settings + "ball 1000000\n0 100\n200 100")).percent == 400
 }
