@@ -25,6 +25,15 @@ fn scaled(length: Int, percent: Percent) -> Int {
 
 // Returns none if the points at this size would be refused as a drawing.
 fn plan_at(drawing: Drawing, percent: Percent) -> Plan? {
+  // The settings stay as they were given.
+  claim if result is some(made) {
+    identical(made.drawing, Drawing {
+      ..drawing,
+      marks: made.drawing.marks,
+      outline: made.drawing.outline,
+    })
+  }
+
   marks = drawing.marks.map(mark => Mark {
     ..mark,
     point: Point {
@@ -55,8 +64,27 @@ pub Unmet is Shown {
   }
 }
 
+// Whether a lump is no heavier than a ball, at 1.9 g/cm³.
+spec fn is_within(lump: Int, ball: Int) -> Bool { 19 * lump <= 10_000 * ball }
+
 fn largest_from(drawing: Drawing, ball: Int) -> Sized {
+  claim if succeeds { is_within(result.plan.lump, ball) }
+  claim if succeeds {
+    result.percent is some(chosen) and identical(plan_at(drawing, chosen), result.plan)
+  }
+
+  // No larger size would do, and it only fails if none would.
+  claim every percent in 25..401 {
+    if plan_at(drawing, percent) returns some(other) and is_within(other.lump, ball) {
+      succeeds and result.percent is some(chosen) and percent <= chosen
+    }
+  }
+
   for percent in reverse smallest..largest + 1 {
+    invariant every larger in percent..largest + 1 {
+      if plan_at(drawing, larger) returns some(other) { not is_within(other.lump, ball) }
+    }
+
     plan = plan_at(drawing, percent) else continue
     if weighing.ball_for(plan.lump) <= ball { return Sized { plan, percent } }
   }
@@ -65,7 +93,33 @@ fn largest_from(drawing: Drawing, ball: Int) -> Sized {
 }
 
 fn smallest_holding(drawing: Drawing, milliliters: Int) -> Sized {
+  claim if succeeds { capacity.below_headroom(result.plan) >= milliliters }
+  claim if succeeds and drawing.ball is some(ball) { is_within(result.plan.lump, ball) }
+  claim if succeeds {
+    result.percent is some(chosen) and identical(plan_at(drawing, chosen), result.plan)
+  }
+
+  // No smaller size would do. If any would, it only fails for the ball.
+  claim every percent in 25..401 {
+    if plan_at(drawing, percent) returns some(other)
+        and capacity.below_headroom(other) returns held
+        and held >= milliliters {
+      if succeeds {
+        result.percent is some(chosen) and chosen <= percent
+      } else {
+        drawing.ball is not none
+      }
+    }
+  }
+
   for percent in smallest..largest + 1 {
+    invariant every smaller in smallest..percent {
+      if plan_at(drawing, smaller) returns some(other)
+          and capacity.below_headroom(other) returns held {
+        held < milliliters
+      }
+    }
+
     plan = plan_at(drawing, percent) else continue
     if capacity.below_headroom(plan) < milliliters { continue }
     needed = weighing.ball_for(plan.lump)
@@ -77,6 +131,15 @@ fn smallest_holding(drawing: Drawing, milliliters: Int) -> Sized {
 }
 
 pub fn choose(drawing: Drawing) -> Sized {
+  // The pot never needs more clay than the ball, or holds less than was asked.
+  claim if succeeds and drawing.ball is some(ball) { is_within(result.plan.lump, ball) }
+  claim if succeeds and drawing.holds is some(asked) {
+    capacity.below_headroom(result.plan) >= asked
+  }
+
+  // It's filled to the headroom that was asked for.
+  claim if succeeds { result.plan.drawing.headroom == drawing.headroom }
+
   if drawing.holds is some(milliliters) { return smallest_holding(drawing, milliliters) }
   if drawing.ball is some(ball) { return largest_from(drawing, ball) }
   Sized { plan: plan.make(drawing), percent: none }
