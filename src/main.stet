@@ -24,7 +24,7 @@ fn run(options: Options) {
   if io.is_same_file(source, target) { fail WouldOverwrite {} }
 
   sized = sizing.choose(reader.read(io.read_text(source)))
-  io.save(target, picture.draw(sized.plan))
+  io.save(target, picture.draw(sized.plan, sized.percent))
   io.write_stdout(report.text(sized.plan, sized.percent))
 }
 

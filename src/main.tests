@@ -591,3 +591,17 @@ test "if no size suits, the refusal says what wasn't met" with scenarios {
     "no size from 25% to 400% has the capacity: none makes a pot that holds 1,000,000 ml",
   )
 }
+
+test "the picture's heading gives the capacity, and any size" with scenarios {
+  with_tool(() => {
+    expect run_command("cup.txt cup.svg").exit_code == 0
+    plain = read_file("cup.svg") else ""
+    expect plain.contains(">It holds 207 ml to the rim.<") and not plain.contains("Sized")
+
+    write_file("pot.txt", Lesson.salad_bowl.file() + "ball 1000\nheadroom 15")
+    expect run_command("pot.txt pot.svg").exit_code == 0
+    sized = read_file("pot.svg") else ""
+    expect sized.contains(">It holds 1,142 ml to the rim, and 737 ml to 15.0 mm below it.<")
+    expect sized.contains(">Sized to 68% of the drawing, which leaves 16 g of the ball.<")
+  })
+}

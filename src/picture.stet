@@ -8,6 +8,7 @@ import ./motion { Frame }
 import ./panel
 import ./plan { Plan }
 import ./report
+import ./sizing { Percent }
 import ./strip
 
 // The room for the pot, in pixels above the wheel head and to each side of its axis.
@@ -35,7 +36,15 @@ fn wheel(radius: F64) -> Html {
     """
 }
 
-pub fn draw(plan: Plan) -> Text {
+fn heading(plan: Plan, size: Percent?) -> List<Html> {
+  lines = [report.describe(plan.drawing)] + report.summary(plan, size) + [report.describe_fit(plan)]
+  List.filled_by(
+    lines.size,
+    at => "<text x='28' y='{68 + 20 * at}' fill='#76655a'>{lines[at]}</text>\n",
+  )
+}
+
+pub fn draw(plan: Plan, size: Percent? = none) -> Text {
   frames = motion.frames(plan)
   loop_ms = frames[frames.size - 1].ms + closing_ms
   zoom = zoom_to_fit(frames)
@@ -43,22 +52,21 @@ pub fn draw(plan: Plan) -> Text {
   widest = frames.map(frame => frame.pot.widest_radius()).max() else panic("a plan has frames")
 
   page: Html = """
-    <svg xmlns='http://www.w3.org/2000/svg' viewBox='0 0 960 740' font-family='system-ui, sans-serif' font-size='14' fill='#3b2a20'>
+    <svg xmlns='http://www.w3.org/2000/svg' viewBox='0 0 960 780' font-family='system-ui, sans-serif' font-size='14' fill='#3b2a20'>
     <title>{plan.drawing.name}, from the lump to the fired pot</title>
     <defs>{cutaway.shading()}{hands.shading}</defs>
-    <rect width='960' height='740' fill='#faf5ec'/>
+    <rect width='960' height='780' fill='#faf5ec'/>
     <text x='28' y='44' font-size='26' font-weight='700'>{plan.drawing.name}</text>
-    <text x='28' y='68' fill='#76655a'>{report.describe(plan.drawing)}</text>
-    <text x='28' y='88' fill='#76655a'>{report.describe_fit(plan)}</text>
-    <g id='wheel' transform='translate(311 555)'>
+    {heading(plan, size)}
+    <g id='wheel' transform='translate(311 595)'>
     {wheel((F64(widest) * zoom).round() + 60.0)}
     {cutaway.animated(plan, frames, bands, zoom, loop_ms)}
     {guide.animated(plan, frames, zoom, loop_ms)}
     {hands.animated(plan, frames, zoom, loop_ms)}
     </g>
-    <rect x='622' y='86' width='322' height='520' rx='10' fill='#fffdf8' stroke='#e3d8c8'/>
-    <g transform='translate(638 118)'>{panel.animated(plan, frames, bands, loop_ms)}</g>
-    <g transform='translate(480 706)'>{strip.animated(plan, frames, bands, zoom, loop_ms)}</g>
+    <rect x='622' y='126' width='322' height='520' rx='10' fill='#fffdf8' stroke='#e3d8c8'/>
+    <g transform='translate(638 158)'>{panel.animated(plan, frames, bands, loop_ms)}</g>
+    <g transform='translate(480 746)'>{strip.animated(plan, frames, bands, zoom, loop_ms)}</g>
     </svg>
 
     """
