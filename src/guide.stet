@@ -37,23 +37,31 @@ fn mark(number: Int, flag: Overhang, zoom: F64) -> Html {
     """
 }
 
+fn marks(plan: Plan, zoom: F64) -> Html {
+  flags = overhang.find(plan.drawing)
+  Html.join(List.filled_by(flags.size, at => mark(at + 1, flags[at], zoom)))
+}
+
 fn drawn_outline(plan: Plan, zoom: F64) -> Html {
   side = svg.line(on_the_left(plan.drawing.outline.points, zoom)).text
-  flags = overhang.find(plan.drawing)
-  marks = List.filled_by(flags.size, at => mark(at + 1, flags[at], zoom))
   """
-    <g fill='none' stroke='#5d4c41' stroke-width='1.2' stroke-dasharray='5 4'><path d='{side}'/><path d='{side}' transform='scale(-1 1)'/></g>{marks}
+    <g fill='none' stroke='#5d4c41' stroke-width='1.2' stroke-dasharray='5 4'><path d='{side}'/><path d='{side}' transform='scale(-1 1)'/></g>
     """
 }
 
-// The guide is at its wet size while the pot is thrown. It comes back at its true size for the
-// firing, and the pot shrinks into it.
+// The guide is at its wet size while the pot is thrown, and its marks wait for the shaping. It
+// comes back at its true size for the firing, and the pot shrinks into it.
 pub fn animated(plan: Plan, frames: [Frame], zoom: F64, loop_ms: Int) -> List<Html> {
+  shaping = frames.first_where(frame => plan.stages[frame.stage].step is :rough_shape)
+    else panic("every pot is shaped")
   thrown = frames.last_where(frame => plan.stages[frame.stage].step is :final_shape)
     else panic("every pot is shaped")
   firing_ms = motion.start_of(frames, plan.stages.size - 1)
+  wet_zoom = zoom / plan.drawing.fired_scale()
   [
-    svg.during(0, thrown.ms, loop_ms, drawn_outline(plan, zoom / plan.drawing.fired_scale())),
+    svg.during(0, thrown.ms, loop_ms, drawn_outline(plan, wet_zoom)),
+    svg.during(shaping.ms, thrown.ms, loop_ms, marks(plan, wet_zoom)),
     svg.during(firing_ms, loop_ms, loop_ms, drawn_outline(plan, zoom)),
+    svg.during(firing_ms, loop_ms, loop_ms, marks(plan, zoom)),
   ]
 }

@@ -230,11 +230,20 @@ test "each overhang is marked on the wet guide and on the fired one" {
   expect draw(plan.make(Drawing { ..vase, overhang: 60 })).count("class='overhang'") == 0
 }
 
-// Returns each guide's markup: the wet one, and then the fired one.
-fn guides(picture: Str) -> List<Text> {
-  picture.split_text("<g opacity=")
-    .filter(group => group.contains("stroke-dasharray='5 4'"))
-    .map(group => "{group}")
+// The markup of a dashed outline, and of the marks that come after it.
+data Guide { outline: Text, marks: Text }
+
+// Returns the wet guide, and then the fired one.
+fn guides(picture: Str) -> List<Guide> {
+  groups = picture.split_text("<g opacity=").list()
+  var found = List<Guide>()
+  for at, group in groups {
+    if group.contains("stroke-dasharray='5 4'") {
+      found.push(Guide { outline: group, marks: groups[at + 1] })
+    }
+  }
+
+  found
 }
 
 fn on_the_left(points: [Point], scale: F64) -> List<Spot> {
@@ -269,22 +278,27 @@ fn expect_mark(mark: Str, number: Int, flagged: [Spot]) {
 fn expect_true_guides(planned: Plan) {
   (drawing, frames) = (planned.drawing, motion.frames(planned))
   [wet, fired] = guides(draw(planned)) else panic("there are two guides")
-  for (markup, step, scale) in [
+  for (shown, step, scale) in [
     (wet, Step.final_shape, zoom_to_fit(frames) * 1000.0 / F64(1000 - drawing.shrinkage)),
     (fired, Step.fire, zoom_to_fit(frames)),
   ] {
     // Each is on show as the pot comes to its size, and not while the pot is upside down.
-    opacity = Playback.of(markup)
+    (opacity, marks_opacity) = (Playback.of(shown.outline), Playback.of(shown.marks))
     for frame in frames.filter(frame => frame.is_touching) {
       now = planned.stages[frame.stage].step
       if now == step or now.is_trimming() {
         expect opacity.held_at_ms(frame.ms) == [if now == step { 1.0 } else { 0.0 }]
       }
+
+      // The marks are never over the lump or the cylinder.
+      is_marked = now == step or step is :final_shape and now is :rough_shape
+      expect marks_opacity.held_at_ms(frame.ms) == [if is_marked { 1.0 } else { 0.0 }]
     }
 
-    pieces = markup.split_text("<path class='overhang'").list()
+    expect not shown.outline.contains("class='overhang'")
+    pieces = shown.marks.split_text("<path class='overhang'").list()
     (dashed, drawn) = (
-      playback.spots(playback.value(attribute(pieces[0], "d"))),
+      playback.spots(playback.value(attribute(shown.outline, "d"))),
       on_the_left(drawing.outline.points, scale),
     )
     expect dashed.size == drawn.size
