@@ -53,3 +53,8 @@ pub fn below_headroom(plan: Plan) -> Int {
   if drawing.headroom >= drawing.outline.height() - drawing.floor_top() { return 0 }
   milliliters(wetted(plan, drawing.headroom))
 }
+
+// Returns the edge of the liquid, in a pot that holds some below its headroom.
+pub fn shore(plan: Plan) -> Shore {
+  wetted(plan, plan.drawing.headroom).last() else panic("the pot holds something")
+}

@@ -10,6 +10,7 @@ import ./plan { Plan }
 import ./report
 import ./sizing { Percent }
 import ./strip
+import ./waterline
 
 // The room for the pot, in pixels above the wheel head and to each side of its axis.
 const headroom = 405.0
@@ -58,13 +59,14 @@ pub fn draw(plan: Plan, size: Percent? = none) -> Text {
     <rect width='960' height='780' fill='#faf5ec'/>
     <text x='28' y='44' font-size='26' font-weight='700'>{plan.drawing.name}</text>
     {heading(plan, size)}
+    <rect x='622' y='126' width='322' height='520' rx='10' fill='#fffdf8' stroke='#e3d8c8'/>
     <g id='wheel' transform='translate(311 595)'>
     {wheel((F64(widest) * zoom).round() + 60.0)}
     {cutaway.animated(plan, frames, bands, zoom, loop_ms)}
     {guide.animated(plan, frames, zoom, loop_ms)}
+    {waterline.animated(plan, frames, zoom, loop_ms)}
     {hands.animated(plan, frames, zoom, loop_ms)}
     </g>
-    <rect x='622' y='126' width='322' height='520' rx='10' fill='#fffdf8' stroke='#e3d8c8'/>
     <g transform='translate(638 158)'>{panel.animated(plan, frames, bands, loop_ms)}</g>
     <g transform='translate(480 746)'>{strip.animated(plan, frames, bands, zoom, loop_ms)}</g>
     </svg>

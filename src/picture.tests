@@ -267,9 +267,7 @@ fn expect_mark(mark: Str, number: Int, flagged: [Spot]) {
     })
   }
 
-  badge = playback.spots(
-    playback.value(attribute(mark, "transform").trim_prefix("translate(").trim_suffix(")"))
-  )[0]
+  badge = playback.translation(mark)
   middle = Spot { x: (low.x + high.x) / 2.0, y: (low.y + high.y) / 2.0 }
   expect badge.x <= middle.x + playback.rounding and badge.distance_to(middle) <= 26.01
   expect mark.contains("fill='#fff'>{number}</text>")

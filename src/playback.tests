@@ -13,6 +13,11 @@ pub fn numbers(text: Str, separator: u8) -> List<F64> {
 // Reads a path, a position or a single number.
 pub fn value(text: Str) -> List<F64> { numbers(text.trim_prefix("M").trim_suffix("Z"), ' ') }
 
+// Reads the first translation in some markup.
+pub fn translation(markup: Str) -> Spot {
+  spots(value(attribute(markup, "transform").trim_prefix("translate(").trim_suffix(")")))[0]
+}
+
 // Pairs up x, y, x, y and so on. Heights are above the wheel head, where SVG's go down.
 pub fn spots(shape: [F64]) -> List<Spot> {
   List.filled_by(shape.size / 2, i => Spot { x: shape[2 * i], y: -shape[2 * i + 1] })
@@ -32,6 +37,14 @@ pub fn Playback.of(markup: Str) -> Playback {
 
 pub fn played_bands(picture: Str) -> List<Playback> {
   picture.lines().filter(line => line.contains("class='band'")).map(line => Playback.of(line))
+}
+
+// Returns the cut face of each band on the right of the axis, ending at its first corner.
+pub fn cut_faces(bands: [Playback], ms: Int) -> List<List<Spot>> {
+  bands.map(band => {
+    corners = spots(band.at_ms(ms))
+    corners + [corners[0]]
+  })
 }
 
 pub data PlayedHand { opacity: Playback, position: Playback, angle: Playback, stretch: Playback }

@@ -2,7 +2,7 @@
 import ./motion
 import ./picture
 import ./plan { Plan, Step }
-import ./playback { Playback, PlayedHand }
+import ./playback { Playback, PlayedHand, cut_faces }
 import ./reader
 import ./ruler { Spot }
 import ./samples { Everyday, Lesson, Sample }
@@ -28,14 +28,6 @@ fn sight(played: PlayedHand, hand: Hand, ms: Int) -> Sighting? {
   expect scale[1] == 1.0
   length = hand.length * scale[0]
   Sighting { tip, end: Spot { x: tip.x + length * angle.cos(), y: tip.y - length * angle.sin() } }
-}
-
-// Returns the cut face of each band on the right of the axis, ending at its first corner.
-fn cut_faces(bands: [Playback], ms: Int) -> List<List<Spot>> {
-  bands.map(band => {
-    corners = playback.spots(band.at_ms(ms))
-    corners + [corners[0]]
-  })
 }
 
 // Returns how far a straight line is from the cut clay, on either side of the axis. It may give any
