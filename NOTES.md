@@ -59,8 +59,8 @@ None.
   in "Pulls 1–2", and shows the last.
 - The picture lists four overhangs and counts the rest. It marks them all, as the printed plan does,
   in shaping and in firing.
-- No text in the picture overlaps. An overhang's number moves left to clear an earlier one, and is
-  left out if there's no room for it nearby.
+- No text in the picture overlaps. A listed overhang's number moves left to clear an earlier one.
+  Any other is left out if its place is taken, and its mark stays.
 - Once the pot has shrunk, a line marks the level below the headroom, with its ml beside the pot.
   With no headroom it's at the rim, and for 0 ml there's no line.
 - In a pot of over 800 slices, the picture draws ridges that are too fine to see as a plain wall

@@ -8,10 +8,15 @@ import ./svg { Pixel }
 
 pub const warning_color = "#d01f2e"
 
+// The panel has room for this many overhangs. The printed plan lists them all.
+pub const listed_overhangs = 4
+
+const badge_radius = 9.0
+
 // An overhang's number, to match its mark with its description.
 pub fn badge(number: Int, at: Pixel) -> Html {
   """
-    <g transform='translate({svg.pair(at).text})'><circle r='9' fill='{warning_color}'/><text y='4' text-anchor='middle' font-size='11' font-weight='700' fill='#fff'>{number}</text></g>
+    <g transform='translate({svg.pair(at).text})'><circle r='{badge_radius}' fill='{warning_color}'/><text y='4' text-anchor='middle' font-size='11' font-weight='700' fill='#fff'>{number}</text></g>
     """
 }
 
@@ -20,8 +25,28 @@ fn on_the_left(points: [Point], zoom: F64) -> List<Pixel> {
   points.map(point => Pixel { x: -F64(point.radius) * zoom, y: -F64(point.height) * zoom })
 }
 
+// The room that a badge takes. A long number reaches past its circle.
+data Berth { middle: Pixel, half_width: F64 }
+
+fn Berth.overlaps(self, other: Berth) -> Bool {
+  (@middle.x - other.middle.x).abs() < @half_width + other.half_width
+    and (@middle.y - other.middle.y).abs() < 2.0 * badge_radius
+}
+
+// A number that the panel lists moves left until it's clear of the others. The rest have no
+// description to match, so they're left out if their place is taken.
+fn find_berth(number: Int, wanted: Pixel, taken: [Berth]) -> Berth? {
+  var berth = Berth { middle: wanted, half_width: max(badge_radius, 4.0 * F64("{number}".size)) }
+  while taken.first_where(other => other.overlaps(berth)) is some(other) {
+    if number > listed_overhangs { return none }
+    berth.middle.x = other.middle.x - other.half_width - berth.half_width - 1.0
+  }
+
+  berth
+}
+
 // The mark runs just outside the outline, so that it doesn't hide the wall.
-fn mark(number: Int, flag: Overhang, zoom: F64) -> Html {
+fn mark(number: Int, flag: Overhang, zoom: F64, edit taken: List<Berth>) -> Html {
   line = on_the_left(flag.points, zoom)
   (first, last) = (line[0], line[line.size - 1])
   length = (last.x - first.x).hypot(last.y - first.y)
@@ -32,14 +57,21 @@ fn mark(number: Int, flag: Overhang, zoom: F64) -> Html {
     y: min((first.y + last.y) / 2.0 + 24.0 * away.y, -10.0),
   }
 
+  var numbered: Html = ""
+  if find_berth(number, label, taken) is some(berth) {
+    numbered = badge(number, berth.middle)
+    taken.push(berth)
+  }
+
   """
-    <path class='overhang' d='{svg.line(shifted).text}' fill='none' stroke='{warning_color}' stroke-width='3.5' stroke-linecap='round' stroke-linejoin='round'/>{badge(number, label)}
+    <path class='overhang' d='{svg.line(shifted).text}' fill='none' stroke='{warning_color}' stroke-width='3.5' stroke-linecap='round' stroke-linejoin='round'/>{numbered}
     """
 }
 
 fn marks(plan: Plan, zoom: F64) -> Html {
-  flags = overhang.find(plan.drawing)
-  Html.join(List.filled_by(flags.size, at => mark(at + 1, flags[at], zoom)))
+  var drawn = List<Html>(), taken = List<Berth>()
+  for at, flag in overhang.find(plan.drawing) { drawn.push(mark(at + 1, flag, zoom, edit taken)) }
+  Html.join(drawn)
 }
 
 fn drawn_outline(plan: Plan, zoom: F64) -> Html {

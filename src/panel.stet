@@ -2,7 +2,7 @@
 // its top left.
 import markup
 import ./banding { Band }
-import ./guide
+import ./guide { listed_overhangs }
 import ./motion { Frame }
 import ./overhang
 import ./plan { Plan, Step }
@@ -11,9 +11,6 @@ import ./svg { Pixel, Track }
 
 const width = 290.0
 const trimmings_color = "#a39a90"
-
-// There's room for this many overhangs. The printed plan lists them all.
-const listed_overhangs = 4
 
 fn advice(step: Step) -> Str {
   match step {

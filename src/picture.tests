@@ -254,8 +254,17 @@ fn is_about_at(shown: Spot, spot: Spot) -> Bool {
   shown.distance_to(spot) <= 2.0 * playback.rounding
 }
 
-// A mark follows its own part of the outline, 5 pixels clear of it, and has its number beside it.
-fn expect_mark(mark: Str, number: Int, flagged: [Spot]) {
+// A number as it's written on the guide. A bold digit is under 8 pixels wide, and 14 tall.
+data Numeral { middle: Spot, digits: Int }
+
+fn Numeral.is_within(self, margin: F64, other: Numeral) -> Bool {
+  (@middle.x - other.middle.x).abs() < 3.9 * F64(@digits + other.digits) + margin
+    and (@middle.y - other.middle.y).abs() < 14.0 + margin
+}
+
+// A mark follows its own part of the outline, 5 pixels clear of it, and has its number beside it,
+// unless one of the `earlier` numbers is in the way.
+fn expect_mark(mark: Str, number: Int, flagged: [Spot], edit earlier: List<Numeral>) {
   line = playback.spots(playback.value(attribute(mark, "d")))
   (low, high) = (flagged[0], flagged[flagged.size - 1])
   outward = (high.y - low.y).atan2(high.x - low.x) + pi / 2.0
@@ -267,10 +276,34 @@ fn expect_mark(mark: Str, number: Int, flagged: [Spot]) {
     })
   }
 
-  badge = playback.translation(mark)
   middle = Spot { x: (low.x + high.x) / 2.0, y: (low.y + high.y) / 2.0 }
-  expect badge.x <= middle.x + playback.rounding and badge.distance_to(middle) <= 26.01
-  expect mark.contains("fill='#fff'>{number}</text>")
+  beside = Numeral {
+    middle: Spot {
+      x: middle.x + 24.0 * outward.cos(),
+      y: max(middle.y + 24.0 * outward.sin(), 10.0),
+    },
+    digits: "{number}".size,
+  }
+
+  is_crowded = earlier.any(other => other.is_within(10.5, beside))
+  if not mark.contains("fill='#fff'>{number}</text>") {
+    expect is_crowded and number > 4 and not mark.contains("<text")
+    return
+  }
+
+  badge = Numeral { ..beside, middle: playback.translation(mark) }
+  expect badge.middle.x <= middle.x + playback.rounding
+  if is_crowded {
+    expect is_about_at(Spot { ..badge.middle, x: beside.middle.x }, beside.middle)
+    expect badge.middle.x >= beside.middle.x - 3.0 * 37.0
+  } else {
+    expect badge.middle.distance_to(middle) <= 26.01
+  }
+
+  // It's in the picture, under the heading, and clear of the other numbers.
+  expect badge.middle.x >= -307.0 and badge.middle.y <= 440.0
+  expect not earlier.any(other => other.is_within(0.0, badge))
+  earlier.push(badge)
 }
 
 fn expect_true_guides(planned: Plan) {
@@ -304,8 +337,9 @@ fn expect_true_guides(planned: Plan) {
 
     flags = overhang.find(drawing)
     expect pieces.size == 1 + flags.size
+    var numerals = List<Numeral>()
     for at, flag in flags {
-      expect_mark(pieces[at + 1], at + 1, on_the_left(flag.points, scale))
+      expect_mark(pieces[at + 1], at + 1, on_the_left(flag.points, scale), edit numerals)
     }
   }
 }
@@ -314,7 +348,13 @@ test "the guides have the clay's scale, and each mark is beside its overhang" {
   expect_true_guides(plan.make(each(Sample.all).drawing()))
 }
 
-test "so it is for any drawing" (design: Design) {
+test "the numbers of overhangs that are close together don't overlap" {
+  var ridged = "wall 2\nshrink 10\n0 40\n"
+  for ridge in 0..=each(2, 7, 150) { ridged += "{50 + ridge} {40 - ridge % 2 * 3} corner\n" }
+  expect_true_guides(plan.make(reader.read(ridged + "250 40")))
+}
+
+test "any drawing has true guides" (design: Design) {
   set_time_limit(120s)
   expect_true_guides(plan.make(design.drawing()) catch _ { return })
 }
