@@ -75,7 +75,15 @@ fn add_view(edit tracks: Outlines, ms: Int, view: View, layers: [Band]) {
   }
 }
 
-pub fn animated(plan: Plan, frames: [Frame], layers: [Band], zoom: F64, loop_ms: Int) -> Html {
+// `support` fades with the pot. It's drawn in front of the far wall, and behind the cut clay.
+pub fn animated(
+  plan: Plan,
+  frames: [Frame],
+  layers: [Band],
+  zoom: F64,
+  loop_ms: Int,
+  support: Html,
+) -> Html {
   var tracks = List.filled(layers.size, (Track(loop_ms), Track(loop_ms))), opacity = Track(loop_ms)
   for at, frame in frames {
     view = View.of(plan, frame, zoom)
@@ -106,7 +114,7 @@ pub fn animated(plan: Plan, frames: [Frame], layers: [Band], zoom: F64, loop_ms:
   """
     <g class='pot'>{opacity.play(:opacity)}
     <g id='far'>{walls}</g>
-    <use href='#far' transform='scale(-1 1)'/>
+    <use href='#far' transform='scale(-1 1)'/>{support}
     <g stroke='#3b2a20' stroke-width='2' stroke-linejoin='round'><use href='#cut'/><use href='#cut' transform='scale(-1 1)'/></g>
     <g id='cut'>{faces}</g>
     <use href='#cut' transform='scale(-1 1)'/>

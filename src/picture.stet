@@ -1,6 +1,7 @@
 // Lays out the animated SVG.
 import markup
 import ./banding
+import ./chuck
 import ./cutaway
 import ./guide
 import ./hands
@@ -51,6 +52,8 @@ pub fn draw(plan: Plan, size: Percent? = none) -> Text {
   zoom = zoom_to_fit(frames)
   bands = banding.bands(plan)
   widest = frames.map(frame => frame.pot.widest_radius()).max() else panic("a plan has frames")
+  holder = chuck.under(plan, frames, bands, zoom)
+  support: Html = holder?.animated(plan, frames, loop_ms) else ""
 
   page: Html = """
     <svg xmlns='http://www.w3.org/2000/svg' viewBox='0 0 960 780' font-family='system-ui, sans-serif' font-size='14' fill='#3b2a20'>
@@ -62,7 +65,7 @@ pub fn draw(plan: Plan, size: Percent? = none) -> Text {
     <rect x='622' y='126' width='322' height='520' rx='10' fill='#fffdf8' stroke='#e3d8c8'/>
     <g id='wheel' transform='translate(311 595)'>
     {wheel((F64(widest) * zoom).round() + 60.0)}
-    {cutaway.animated(plan, frames, bands, zoom, loop_ms)}
+    {cutaway.animated(plan, frames, bands, zoom, loop_ms, support)}
     {guide.animated(plan, frames, zoom, loop_ms)}
     {waterline.animated(plan, frames, zoom, loop_ms)}
     {hands.animated(plan, frames, zoom, loop_ms)}

@@ -1,0 +1,100 @@
+// Draws the chuck that holds a narrow-mouthed pot while it's trimmed upside down. It's cut in half
+// like the pot, and positions are from the middle of the wheel head.
+import markup
+import ./banding { Band }
+import ./cutaway { View }
+import ./drawing { Drawing }
+import ./hands
+import ./motion { Frame }
+import ./plan { Plan }
+import ./svg { Pixel }
+
+// A collar reaches under this share of the pot's width, if the tool allows it.
+const reach = 0.75
+
+// The rest are in pixels.
+const thickness = 12.0
+const seat_height = 14.0
+const lowest_collar = 6.0
+const tool_gap = 3.0
+
+// The corners of the chuck's cut face, and of what shows of its far side, on the right of the axis.
+pub data Chuck { face: List<Pixel>, far_side: List<Pixel> }
+
+fn is_needed(drawing: Drawing) -> Bool {
+  points = drawing.outline.points
+  2 * points[points.size - 1].radius < drawing.outline.widest_radius()
+}
+
+// Returns the part of a rising surface that's below `top`.
+fn below(surface: [Pixel], top: F64) -> List<Pixel> {
+  above =
+    surface.find_where(corner => corner.y < top) else panic("the pot is taller than its chuck")
+  (from, to) = (surface[above - 1], surface[above])
+  surface[..above] + [from.toward(to, (top - from.y) / (to.y - from.y))]
+}
+
+// A ring whose top follows the pot. Below that seat it's upright, unless the pot is in the way.
+fn collar(outside: [Pixel], top: F64) -> Chuck {
+  held = below(outside, top)
+  seat = below(outside, min(top + seat_height, 0.0))
+  bore = min(seat[seat.size - 1].x, held[held.size - 1].x)
+  inner = held.map(corner => Pixel { ..corner, x: max(corner.x, bore) })
+  outer = thickness + (inner.map(corner => corner.x).max() else panic("a collar has corners"))
+  Chuck {
+    face: inner + [Pixel { x: outer, y: top }, Pixel { x: outer + thickness / 2.0, y: 0.0 }],
+    far_side: held + inner.reversed(),
+  }
+}
+
+// A post that fills the neck, and reaches up to the floor.
+fn post(inside: [Pixel]) -> Chuck {
+  (x, y) = (inside.map(corner => corner.x).min() else panic("a wall has levels"), inside[0].y)
+  corners = [(0.0, 0.0), (x, 0.0), (x, y), (0.0, y)]
+  Chuck {
+    face: List.filled_by(4, at => Pixel { x: corners[at].0, y: corners[at].1 }),
+    far_side: [],
+  }
+}
+
+// Returns none if the pot can stand on its rim.
+pub fn under(plan: Plan, frames: [Frame], bands: [Band], zoom: F64) -> Chuck? {
+  if not is_needed(plan.drawing) { return none }
+  untrimmed = frames.first_where(frame => plan.stages[frame.stage].step.is_trimming())
+    else panic("every pot is trimmed")
+  view = View.of(plan, untrimmed, zoom)
+
+  // This is the outside as it's drawn, from the wheel up. No clay below the tool is cut, so a
+  // collar that stays below it fits all through the trimming.
+  outside = bands.flat_map(band => band.trace(view.outside)).reversed()
+  limit = hands.lowest_reach_of_tool(plan, frames, zoom) + tool_gap
+  if limit > -lowest_collar { return post(view.inside[plan.profile.wall_start..]) }
+
+  widest = outside.map(corner => corner.x).max() else panic("a pot has corners")
+  shoulder = outside.first_where(corner => corner.x >= reach * widest) else panic("one is widest")
+  collar(outside, top: max(min(shoulder.y, -seat_height), limit))
+}
+
+// Draws it at a share of its size.
+pub fn Chuck.still(self, scale: F64 = 1.0) -> Html {
+  var half = List<Html>()
+  for (corners, color) in [(@far_side, "#cfd3d6"), (@face, "#7d868e")] {
+    if corners.is_empty() { continue }
+    outline = svg.polygon(corners.map(corner => Pixel { x: corner.x * scale, y: corner.y * scale }))
+    half.push("<path fill='{color}' d='{outline.text}'/>")
+  }
+
+  "<g class='chuck'>{half}<g transform='scale(-1 1)'>{half}</g></g>"
+}
+
+// It comes and goes while the pot is out of sight, being turned over.
+pub fn Chuck.animated(self, plan: Plan, frames: [Frame], loop_ms: Int) -> Html {
+  var turns_ms = List<Int>()
+  for next in 1..frames.size {
+    (from, to) = (frames[next - 1], frames[next])
+    if motion.is_turned_over(plan, from.stage, to.stage) { turns_ms.push((from.ms + to.ms) / 2) }
+  }
+
+  [over_ms, back_ms] = turns_ms else panic("a pot is turned over, and back")
+  svg.during(over_ms, back_ms, loop_ms, @still())
+}

@@ -1,0 +1,133 @@
+// These tests read the chuck back from the saved SVG, and play the clay and the tool against it.
+import ./picture
+import ./playback { Playback }
+import ./reader
+import ./ruler { Spot }
+import ./samples { Design, Everyday, Lesson }
+
+// The chuck's cut face on the right of the axis, ending at its first corner.
+data PlayedChuck { opacity: Playback, face: List<Spot> }
+
+fn played_chuck(saved: Str) -> PlayedChuck? {
+  wheel = saved.cut_text("<g id='cut'>").0
+  markup = try wheel.split_text("<g opacity=").first_where(group => group.contains("class='chuck'"))
+  face = markup.cut_text("<path fill='#7d868e'").1 else panic("a chuck has a face")
+  corners = playback.spots(playback.value(playback.attribute(face, "d")))
+  PlayedChuck { opacity: Playback.of(markup), face: corners + [corners[0]] }
+}
+
+test "only a rim that's under half the pot's width gets a chuck" {
+  (rim, is_chucked) = each(("39.9", true), ("40", false), ("80", false))
+  pot = reader.read("wall 5\nshrink 13\n0 40\n60 80\n120 {rim}")
+  expect (played_chuck(picture.draw(plan.make(pot))) is not none) == is_chucked
+}
+
+// Returns how deep a spot is in a shape, or 0 if it's outside.
+fn depth_in(spot: Spot, shape: [Spot]) -> F64 {
+  if ruler.distance_to_shape(spot, spot, shape) > 0.0 { 0.0 } else { spot.distance_to_lines(shape) }
+}
+
+// Returns a shape's corners, and spots along its edges that are 2 pixels apart at most.
+fn edge_spots(shape: [Spot]) -> List<Spot> {
+  var spots = List<Spot>()
+  for next in 1..shape.size {
+    (from, to) = (shape[next - 1], shape[next])
+    count = 1 + (from.distance_to(to) / 2.0).to_int_clamped(0, 1000)
+    for step in 0..count {
+      share = F64(step) / F64(count)
+      spots.push(Spot { x: from.x + (to.x - from.x) * share, y: from.y + (to.y - from.y) * share })
+    }
+  }
+
+  spots
+}
+
+const leeway = 3.0 * playback.rounding
+
+// It stands on the wheel, touches the clay at its own top, and neither is in the other.
+fn expect_support(chuck: [Spot], faces: [List<Spot>]) {
+  top = chuck.map(spot => spot.y).max() else panic("a chuck has corners")
+  expect chuck.map(spot => spot.y).min() == 0.0
+  expect chuck.any(
+    spot => spot.y == top and faces.any(face => spot.distance_to_lines(face) <= leeway)
+  )
+  edge = edge_spots(chuck)
+  for face in faces {
+    if face.all(spot => spot.y > top) { continue }
+    expect edge.all(spot => depth_in(spot, face) <= leeway)
+    expect face.all(spot => depth_in(spot, chuck) <= leeway)
+  }
+}
+
+fn expect_true_chuck(planned: Plan) {
+  (saved, frames) = (picture.draw(planned), motion.frames(planned))
+  radii = planned.drawing.marks.map(mark => mark.point.radius)
+  is_narrow = radii.any(radius => radius > 2 * radii[radii.size - 1])
+  chuck = played_chuck(saved) else {
+    expect not is_narrow
+    return
+  }
+
+  expect is_narrow
+  bands = playback.played_bands(saved)
+  pot_opacity = Playback.of(saved.cut_text("<g class='pot'").1 else panic("no pot"))
+  tool = playback.played_hand(saved, "tool") else panic("every pot is trimmed")
+  for next in 1..frames.size {
+    (from, to) = (frames[next - 1], frames[next])
+    [was_trimming, is_trimming] = [from, to].map(
+      frame => planned.stages[frame.stage].step.is_trimming()
+    ) else panic("there are two")
+    if is_trimming { expect_support(chuck.face, playback.cut_faces(bands, to.ms)) }
+    for ms in from.ms..to.ms by if was_trimming or is_trimming { 3 } else { 1000 } {
+      // It's there whenever the pot is seen upside down, and never when it's seen upright.
+      is_upside_down = if ms - from.ms < to.ms - ms { was_trimming } else { is_trimming }
+      if pot_opacity.at_ms(ms) != [0.0] {
+        expect chuck.opacity.held_at_ms(ms) == [if is_upside_down { 1.0 } else { 0.0 }]
+      }
+
+      // The tool covers all that's within 9 pixels of a line that's 68 long.
+      if tool.opacity.at_ms(ms) == [0.0] { continue }
+      (tip, angle) =
+        (playback.spots(tool.position.at_ms(ms))[0], tool.angle.at_ms(ms)[0].to_radians())
+      end = Spot { x: tip.x + 68.0 * angle.cos(), y: tip.y - 68.0 * angle.sin() }
+      expect ruler.distance_to_shape(tip, end, chuck.face) >= 9.0
+    }
+  }
+}
+
+test "the chuck supports a lesson's pot, and keeps clear of its clay and of the tool" {
+  expect_true_chuck(plan.make(each(Lesson.all).drawing()))
+}
+
+test "so it does if the shoulder is flat, or in the skirt, or the pot is too low for a collar" {
+  points = each(
+    "0 50\n60 70 corner\n60.1 20",
+    "0 100\n20 100 corner\n25 15 corner\n270 15\n280 25",
+    "0 120\n60 15",
+    "0 200\n14 200 corner\n20 30",
+    "floor 90\n0 60\n100 20",
+  )
+
+  expect_true_chuck(plan.make(reader.read("wall 4\nshrink 12\n{points}")))
+}
+
+test "a bottle rests on its shoulder, in a collar that has over half its width" {
+  planned = plan.make(Lesson.bottle.drawing())
+  saved = picture.draw(planned)
+  chuck = played_chuck(saved) else panic("a bottle needs one")
+  trimmed_ms = motion.frames(planned)
+      .last_where(frame => frame.stage == planned.stages.size - 2)?.ms
+    else panic("it's trimmed")
+  clay = playback.cut_faces(playback.played_bands(saved), trimmed_ms).flat_map(face => face)
+  expect chuck.face.all(corner => clay.all(spot => corner.x >= 0.5 * spot.x))
+}
+
+test "the chuck is true for any everyday pot" (pot: Everyday) {
+  set_time_limit(120s)
+  expect_true_chuck(plan.make(pot.drawing()))
+}
+
+test "and for any drawing" (design: Design) {
+  set_time_limit(120s)
+  expect_true_chuck(plan.make(design.drawing()) catch _ { return })
+}
