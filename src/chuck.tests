@@ -122,6 +122,21 @@ test "a bottle rests on its shoulder, in a collar that has over half its width" 
   expect chuck.face.all(corner => clay.all(spot => corner.x >= 0.5 * spot.x))
 }
 
+test "the still of a trimmed bottle has the same chuck, and no other still has one" {
+  saved = picture.draw(plan.make(Lesson.bottle.drawing()))
+  [still] = saved.lines()
+      .filter(line => line.contains("class='chuck'") and line.contains("font-size='12'"))
+    else panic("one still has it")
+  expect still.contains(">Trimmed<")
+
+  markup = still.cut_text("<path fill='#7d868e'").1 else panic("a chuck has a face")
+  chuck = played_chuck(saved) else panic("a bottle needs one")
+  for at, corner in playback.spots(playback.value(playback.attribute(markup, "d"))) {
+    expect corner.distance_to(Spot { x: 0.19 * chuck.face[at].x, y: 0.19 * chuck.face[at].y })
+      <= leeway
+  }
+}
+
 test "the chuck is true for any everyday pot" (pot: Everyday) {
   set_time_limit(120s)
   expect_true_chuck(plan.make(pot.drawing()))

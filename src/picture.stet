@@ -71,7 +71,7 @@ pub fn draw(plan: Plan, size: Percent? = none) -> Text {
     {hands.animated(plan, frames, zoom, loop_ms)}
     </g>
     <g transform='translate(638 158)'>{panel.animated(plan, frames, bands, loop_ms)}</g>
-    <g transform='translate(480 746)'>{strip.animated(plan, frames, bands, zoom, loop_ms)}</g>
+    <g transform='translate(480 746)'>{strip.animated(plan, frames, bands, zoom, loop_ms, holder)}</g>
     </svg>
 
     """

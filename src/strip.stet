@@ -2,6 +2,7 @@
 // Positions are from the middle of the line that they stand on.
 import markup
 import ./banding { Band }
+import ./chuck { Chuck }
 import ./cutaway { View }
 import ./motion { Frame }
 import ./plan { Plan, Step }
@@ -41,7 +42,14 @@ fn label(step: Step, pull_count: Int, is_last_cut: Bool = false) -> Text? {
 }
 
 // Each still lights up while the animation is on its way there.
-pub fn animated(plan: Plan, frames: [Frame], bands: [Band], zoom: F64, loop_ms: Int) -> List<Html> {
+pub fn animated(
+  plan: Plan,
+  frames: [Frame],
+  bands: [Band],
+  zoom: F64,
+  loop_ms: Int,
+  holder: Chuck? = none,
+) -> List<Html> {
   pull_count = plan.pull_count()
   var labels = List<(Int, Text)>()
   for at, stage in plan.stages {
@@ -56,8 +64,13 @@ pub fn animated(plan: Plan, frames: [Frame], bands: [Band], zoom: F64, loop_ms: 
     light: Html =
       "<rect x='-49' y='-88' width='98' height='114' rx='8' fill='#fffdf8' stroke='#c9b79e'/>"
     x = spacing * (F64(at) - F64(labels.size - 1) / 2.0)
+    var support: Html = ""
+    if plan.stages[stage].step.is_trimming() and holder is some(held) {
+      support = held.still(reduction)
+    }
+
     stills.push("""
-      <g transform='translate({x} 0)'>{svg.during(since_ms, until_ms, loop_ms, light)}{cutaway.still(View.of(plan, frames[last], zoom * reduction), bands)}<text y='18' text-anchor='middle' font-size='12'>{name}</text></g>
+      <g transform='translate({x} 0)'>{svg.during(since_ms, until_ms, loop_ms, light)}{cutaway.still(View.of(plan, frames[last], zoom * reduction), bands)}{support}<text y='18' text-anchor='middle' font-size='12'>{name}</text></g>
       """)
     since_ms = until_ms
   }
