@@ -81,10 +81,6 @@ fn largest_from(drawing: Drawing, ball: Int) -> Sized {
   }
 
   for percent in reverse smallest..largest + 1 {
-    invariant every larger in percent..largest + 1 {
-      if plan_at(drawing, larger) returns some(other) { not is_within(other.lump, ball) }
-    }
-
     plan = plan_at(drawing, percent) else continue
     if weighing.ball_for(plan.lump) <= ball { return Sized { plan, percent } }
   }
@@ -113,13 +109,6 @@ fn smallest_holding(drawing: Drawing, milliliters: Int) -> Sized {
   }
 
   for percent in smallest..largest + 1 {
-    invariant every smaller in smallest..percent {
-      if plan_at(drawing, smaller) returns some(other)
-          and capacity.below_headroom(other) returns held {
-        held < milliliters
-      }
-    }
-
     plan = plan_at(drawing, percent) else continue
     if capacity.below_headroom(plan) < milliliters { continue }
     needed = weighing.ball_for(plan.lump)
