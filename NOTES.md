@@ -69,6 +69,7 @@ None.
   on the axis, and covers the clay.
 - Elsewhere, a finger or the tool is turned just far enough to clear the clay. If the inner finger
   then meets the far wall, it ends there.
+- The tool stays above the wheel head, however flat the pot.
 - The foot's hollow is cut to its full depth from the axis outward. The tool rests in its mouth
   until it's wide enough, and stays there if it never is.
 - The picture replaces any file of its name, except the drawing. A refused drawing writes nothing.

@@ -111,6 +111,11 @@ test "so it does if the shoulder is flat, or in the skirt, or the pot is too low
   expect_true_chuck(plan.make(reader.read("wall 4\nshrink 12\n{points}")))
 }
 
+test "the tool doesn't go under a pot that's all but flat, and so meet its post" {
+  settings = "wall 0.5\nfloor 2.5\nfoot 0\nshrink 0\nthinning 1\ntolerance 0.1\n"
+  expect_true_chuck(plan.make(reader.read(settings + "0 2.1\n0.1 453.8\n0.4 2\n2.6 2")))
+}
+
 test "a bottle rests on its shoulder, in a collar that has over half its width" {
   planned = plan.make(Lesson.bottle.drawing())
   saved = picture.draw(planned)

@@ -163,7 +163,9 @@ fn pose(plan: Plan, frame: Frame, view: View, zoom: F64, hand: Hand) -> Pose? {
     // The cut can undercut the skirt, so following the surface would swing the handle into the pot.
     (:trim_side, :tool) => {
       (tip, _) = touching(view.outside, 0, frame.place, side: -90.0)
-      Pose { tip, angle: -25.0, rest: :outside }
+
+      // It stays above the wheel head, or it could come at a chuck from underneath.
+      Pose { tip: Pixel { ..tip, y: min(tip.y, -tip_radius) }, angle: -25.0, rest: :outside }
     }
     (:trim_foot, :tool) => pressing_down(0.0, view.inside[0].y, :foot)
     else => return none
