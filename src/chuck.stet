@@ -47,29 +47,31 @@ fn collar(outside: [Pixel], top: F64) -> Chuck {
   }
 }
 
-// A post that fills the neck, and reaches up to the floor.
-fn post(inside: [Pixel]) -> Chuck {
-  (x, y) = (inside.map(corner => corner.x).min() else panic("a wall has levels"), inside[0].y)
-  corners = [(0.0, 0.0), (x, 0.0), (x, y), (0.0, y)]
-  Chuck {
-    face: List.filled_by(4, at => Pixel { x: corners[at].0, y: corners[at].1 }),
-    far_side: [],
+// A post that fills the neck, and reaches up to the floor. Cutting whole units can move the floor
+// of a very slight pot, so it stops where that's lowest.
+fn post(plan: Plan, trimming: [Frame], zoom: F64) -> Chuck {
+  var x = F64.infinity(), y = -F64.infinity()
+  for frame in trimming {
+    view = View.of(plan, frame, zoom)
+    y = max(y, view.inside[plan.profile.wall_start].y)
+    for corner in view.inside[plan.profile.wall_start..] { x = min(x, corner.x) }
   }
+
+  face = [(0.0, 0.0), (x, 0.0), (x, y), (0.0, y)].map(corner => Pixel { x: corner.0, y: corner.1 })
+  Chuck { face, far_side: [] }
 }
 
 // Returns none if the pot can stand on its rim.
 pub fn under(plan: Plan, frames: [Frame], bands: [Band], zoom: F64) -> Chuck? {
   if not is_needed(plan.drawing) { return none }
-  untrimmed = frames.first_where(frame => plan.stages[frame.stage].step.is_trimming())
-    else panic("every pot is trimmed")
-  view = View.of(plan, untrimmed, zoom)
+  trimming = frames.filter(frame => plan.stages[frame.stage].step.is_trimming())
+  limit = hands.lowest_reach_of_tool(plan, trimming, zoom) + tool_gap
+  if limit > -lowest_collar { return post(plan, trimming, zoom) }
 
   // This is the outside as it's drawn, from the wheel up. No clay below the tool is cut, so a
   // collar that stays below it fits all through the trimming.
+  view = View.of(plan, trimming[0], zoom)
   outside = bands.flat_map(band => band.trace(view.outside)).reversed()
-  limit = hands.lowest_reach_of_tool(plan, frames, zoom) + tool_gap
-  if limit > -lowest_collar { return post(view.inside[plan.profile.wall_start..]) }
-
   widest = outside.map(corner => corner.x).max() else panic("a pot has corners")
   shoulder = outside.first_where(corner => corner.x >= reach * widest) else panic("one is widest")
   collar(outside, top: max(min(shoulder.y, -seat_height), limit))

@@ -44,13 +44,13 @@ fn edge_spots(shape: [Spot]) -> List<Spot> {
 
 const leeway = 3.0 * playback.rounding
 
-// It stands on the wheel, touches the clay at its own top, and neither is in the other.
-fn expect_support(chuck: [Spot], faces: [List<Spot>]) {
+// It stands on the wheel, touches the clay at its own top, and neither is in the other. A post
+// holds up clay that's being cut, which whole units can lift off it by `play` pixels.
+fn expect_support(chuck: [Spot], faces: [List<Spot>], play: F64) {
+  gap = if chuck[0].x == 0.0 { leeway + play } else { leeway }
   top = chuck.map(spot => spot.y).max() else panic("a chuck has corners")
   expect chuck.map(spot => spot.y).min() == 0.0
-  expect chuck.any(
-    spot => spot.y == top and faces.any(face => spot.distance_to_lines(face) <= leeway)
-  )
+  expect chuck.any(spot => spot.y == top and faces.any(face => spot.distance_to_lines(face) <= gap))
   edge = edge_spots(chuck)
   for face in faces {
     if face.all(spot => spot.y > top) { continue }
@@ -72,12 +72,22 @@ fn expect_true_chuck(planned: Plan) {
   bands = playback.played_bands(saved)
   pot_opacity = Playback.of(saved.cut_text("<g class='pot'").1 else panic("no pot"))
   tool = playback.played_hand(saved, "tool") else panic("every pot is trimmed")
+
+  // The floor and the rim are each within half a unit of their heights, in any one frame.
+  fired = playback.cut_faces(bands, frames[frames.size - 1].ms).flat_map(face => face)
+  pixels_per_mm = (fired.map(spot => spot.y).max() else panic("a pot has corners")) * 1000.0
+    / (planned.pot().height() * planned.drawing.fired_scale())
+  play = 2.0 * pixels_per_mm
+    / (planned.pot().sections.map(ruler.area).min() else panic("a pot has sections"))
   for next in 1..frames.size {
     (from, to) = (frames[next - 1], frames[next])
     [was_trimming, is_trimming] = [from, to].map(
       frame => planned.stages[frame.stage].step.is_trimming()
     ) else panic("there are two")
-    if is_trimming { expect_support(chuck.face, playback.cut_faces(bands, to.ms)) }
+    if is_trimming {
+      expect_support(chuck.face, playback.cut_faces(bands, to.ms), play)
+    }
+
     for ms in from.ms..to.ms by if was_trimming or is_trimming { 3 } else { 1000 } {
       // It's there whenever the pot is seen upside down, and never when it's seen upright.
       is_upside_down = if ms - from.ms < to.ms - ms { was_trimming } else { is_trimming }
@@ -114,6 +124,11 @@ test "so it does if the shoulder is flat, or in the skirt, or the pot is too low
 test "the tool doesn't go under a pot that's all but flat, and so meet its post" {
   settings = "wall 0.5\nfloor 2.5\nfoot 0\nshrink 0\nthinning 1\ntolerance 0.1\n"
   expect_true_chuck(plan.make(reader.read(settings + "0 2.1\n0.1 453.8\n0.4 2\n2.6 2")))
+}
+
+test "a post keeps out of a thimble's floor, which moves as whole units are cut" {
+  thimble = "wall 0.5\nfloor 4.9\nfoot 0\nshrink 0\nthinning 1\ntolerance 0.1\n0 4.1\n5 2"
+  expect_true_chuck(plan.make(reader.read(thimble)))
 }
 
 test "a bottle rests on its shoulder, in a collar that has over half its width" {

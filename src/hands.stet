@@ -177,11 +177,8 @@ fn pose(plan: Plan, frame: Frame, view: View, zoom: F64, hand: Hand) -> Pose? {
 // Returns the `y` of the lowest part of the tool in any frame. It goes no lower in between, since
 // it only gives way sideways there, or rests on the foot.
 pub fn lowest_reach_of_tool(plan: Plan, frames: [Frame], zoom: F64) -> F64 {
-  tips = frames.filter_map(frame => {
-    if not plan.stages[frame.stage].step.is_trimming() { return none }
-    pose(plan, frame, View.of(plan, frame, zoom), zoom, :tool)?.tip.y
-  })
-
+  tips =
+    frames.filter_map(frame => pose(plan, frame, View.of(plan, frame, zoom), zoom, :tool)?.tip.y)
   tip_radius + (tips.max() else panic("every pot is trimmed"))
 }
 
