@@ -3,7 +3,8 @@
 Give it the side outline of a finished pot, its wall thickness and how much the clay shrinks. It
 weighs the starting lump, and plans opening it, pulling up the wall, shaping it and trimming the
 foot. It prints the plan, flags overhangs, and saves an animated SVG cutaway that shows the
-fingertips, with colored bands that follow the clay.
+fingertips, with colored bands that follow the clay. It can also size the pot to a ball of clay, or
+to what it must hold.
 
     stet build -o out/wheel
     out/wheel examples/vase.txt vase.svg
@@ -36,6 +37,8 @@ Heights go up to 2000, and radii from 2 to 2000.
 | `thinning` | The most that one pull may thin the wall | 1 to 90%, whole | 30 |
 | `overhang` | The most that the outline may lean from upright | 0 to 90°, whole | 45 |
 | `tolerance` | How far the fired pot may be from the drawing | 0.1 to 2000 mm | 0.5 |
+| `ball` | The clay to size the pot to | 1 to 1000000 g, whole | none |
+| `holds` | What to size the pot to hold, below the headroom | 1 to 1000000 ml, whole | none |
 | `headroom` | How much is left unfilled below the rim | 0 to 2000 mm | 0 |
 | `name` | The title | the rest of its line | Untitled pot |
 
@@ -51,7 +54,20 @@ If it gets under nine tenths of that figure, the plan says so. It also gives the
 gauge: the rim's outside width, and the depth from the rim to the floor.
 
 It exits with 0 when the pot is planned, even with overhangs, with 1 if the drawing has a mistake or
-can't be made, and with 2 for a wrong command line or a file that can't be read or written.
+can't be made or sized, and with 2 for a wrong command line or a file that can't be read or written.
+
+## Sizing
+
+With `ball` or `holds`, the points are multiplied by a whole percentage from 25 to 400, and rounded
+to 0.1 mm. The wall, the floor, the foot and the other settings stay as given. A size is skipped if
+its points would be refused as a drawing, so the written points needn't make a pot at 100%.
+
+- `ball` alone takes the largest size whose lump is no heavier than the ball.
+- `holds` takes the smallest size that holds that much below the headroom.
+- With both, `holds` chooses. If the ball is too light, the refusal says what ball it needs.
+
+The plan gives the size and what's left of the ball, and ends with the points at that size. All the
+rest is the plan of those points.
 
 ## What you can rely on
 
@@ -72,6 +88,11 @@ writing them into the SVG are only tested. No proof says that a run ends without
 - The floor to leave shrinks to the drawn floor plus the foot, before it's rounded for printing.
 - Heights follow from the clay. Each slice stands on the one below, and by the formula for a hollow
   cone it holds its units to twelve digits, before the rounding as heights are added up.
+- A sized pot's lump is never heavier than the ball, at 1.9 g/cm³, and the capacity that its plan
+  gives below the headroom is never less than was asked. Measuring that capacity is only tested.
+- Of the sizes that aren't skipped, `ball` alone gets the largest that's light enough, and `holds`
+  the smallest whose capacity is enough. With only one of the two, a pot is only refused if no such
+  size suits. Which sizes are skipped, and the refusal for a ball that's too light, are only tested.
 
 **Checked on every run, by a proved measure**
 - The fired outline is within the tolerance of the drawing, or the pot is refused. The measure is
@@ -90,6 +111,9 @@ writing them into the SVG are only tested. No proof says that a run ends without
 - Shaping never leaves an everyday pot's wall under three quarters of its shaped thickness, in any
   frame. For any other drawing, it's only tested that the rough shape keeps half.
 - The printed heights, widths, walls and floors agree with a slow, plain ruler.
+- The fired pot holds what the plan says and less than 1 ml more, by that ruler, to eleven digits.
+- The size or the refusal is what trying each size as its own drawing gives. The printed points,
+  drawn without `ball` or `holds`, give the same stages and flags.
 - The overhang flags cover just the parts beyond the limit. Picking them out of a list of angles is
   proved, but measuring the angles isn't.
 - The SVG, which the tests read back and play:
@@ -98,6 +122,13 @@ writing them into the SVG are only tested. No proof says that a run ends without
     over while it has faded out of sight.
   - The clay bar and its figures are the frame's. Between frames, the pot stays within 3% of them.
   - The guides have the clay's scale, and each overhang's mark is beside its part of the outline.
+    The marks wait for the shaping, and their numbers don't overlap. The other text was only
+    checked for overlaps by hand, in a browser.
+  - Once the pot has shrunk, the level's line goes from wall to wall at the headroom, and its label
+    starts clear of the clay.
+  - A pot has a chuck just when its rim is under half its width. In every frame of trimming, the
+    chuck covers no cut clay, and touches the clay as nearly as whole units allow. The tool never
+    meets it.
   - In every frame of a pull or a shaping, both fingertips touch the wall where it's changing, and
     neither sinks in unless the hollow is narrower than a finger. The other stages' fingertips and
     the tool are checked too. Between frames, a tip that's working the wall stays within a pixel of
@@ -121,4 +152,8 @@ writing them into the SVG are only tested. No proof says that a run ends without
 - A wall with folds finer than its own thickness can be pinched to a third of it, or less, for a
   moment while it's shaped.
 - The most detailed drawing, which has 20,000 deep ridges and pulls of 1%, takes up to a minute and
-  about 7 GB of memory, and its picture is 76 MB.
+  about 7 GB of memory, and its picture is 70 MB.
+- Sizing plans the pot at each size in turn, up to 376 times, and draws it once. An everyday drawing
+  takes about 0.3 seconds or less. One with 5,000 points and pulls of 1% takes about 15 seconds if
+  it's smooth, and two or three minutes if every point is a deep ridge. A thick wall over such
+  ridges costs the most: about 4 minutes at 20 mm, and half an hour at 200 mm.
