@@ -1,7 +1,9 @@
 # Notes
 
 ## Open questions about the spec
-None.
+- Is `ball` the clay before any is lost as slurry? The slurry ticket doesn't mention it. It's taken
+  to be, or the plan could say to weigh out more than the ball, against rule 10. So with `slurry`, a
+  ball may make a smaller pot, or be refused as too light.
 
 ## Rules that must always hold
 1. The clay in the pot plus the trimmings is always exactly the starting lump, in whole units.
@@ -16,9 +18,13 @@ None.
 7. The thickness that I'm told to leave shrinks to my drawing's floor plus its foot.
 8. Whenever I can see the pot, it holds the clay that the numbers say.
 9. Hands reach the clay from the open air.
-10. A sized pot never needs more clay than my ball, or holds less than I asked.
+10. A sized pot never needs more clay than my ball, counting its slurry, or holds less than I asked.
 11. The fired pot never holds less than the plan says.
 12. Drawing the printed points, without `ball` or `holds`, gives the same stages and flags.
+13. What I'm told to weigh out, less its slurry, is never lighter than the lump, and one gram less
+    would be.
+14. With no `slurry`, or with 0, nothing is allowed for it, and the plan and the picture don't
+    mention it.
 
 ## Other rules that a user would notice
 - A drawing is a list of points, with the fired pot's measurements. Pictures aren't traced.
@@ -36,7 +42,11 @@ None.
 - The last pull leaves the wall a little thick for shaping to stretch, but never by more than one
   pull's share over the drawn thickness.
 - The lump includes a skirt around the lowest sixth of the wall, and the clay in the foot's hollow.
-  Both become trimmings. Nothing is allowed for slurry.
+  Both become trimmings.
+- All the slurry is gone before the lump is centered. It's no part of the lump or the trimmings, and
+  isn't drawn. The picture only gives the grams to weigh out, in the caption of "Center the lump".
+- What's left of a ball is the ball less the grams to weigh out. With no slurry, it's the ball less
+  the lump's printed weight.
 - The lump's weight in grams assumes 1.9 g/cm³.
 - The pot is trimmed upside down. It fades out and in as it's turned over, and as it's turned back.
 - A pot whose drawn rim is under half its width is trimmed in a chuck, which its still shows too.
