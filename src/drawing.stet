@@ -8,6 +8,9 @@ pub type Shrinkage = Int where 0 <= it <= 500
 // The share of its thickness that the wall may lose in one pull, in percent.
 pub type Share = Int where 1 <= it <= 90
 
+// The share of the weighed clay that's washed away, in percent.
+pub type Slurry = Int where 0 <= it <= 50
+
 // From half a millimeter to two meters.
 pub type Wall = Int where 500 <= it <= 2_000_000
 
@@ -25,6 +28,7 @@ pub data Drawing {
   headroom: Int,  // How far below the rim the pot is filled to.
   ball: Int?,     // The grams of clay to size the pot to.
   holds: Int?,    // The milliliters to size it to, below the headroom.
+  slurry: Slurry,
 }
 
 // Returns how long something has to be while it's wet, to have this length once it's fired.

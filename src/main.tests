@@ -605,3 +605,225 @@ test "the picture's heading gives the capacity, and any size" with scenarios {
     expect sized.contains(">Sized to 68% of the drawing, which leaves 16 g of the ball.<")
   })
 }
+
+test "the plan says how much to weigh out, allowing for slurry" with scenarios {
+  expect_plan(mug + "slurry 10", """
+    Porcelain mug
+    95.0 mm tall and 86.0 mm wide, with a 3.0 mm wall, after shrinking by 15%
+    It holds 396 ml to the rim.
+
+    Start with 168,391 units of clay, about 320 g. A unit is 1 mm³, wet.
+    Weigh out 356 g, to allow 10% for slurry.
+    Lengths are in mm. No pull thins the wall by more than 25%.
+    Leave the floor 9.4 mm thick when you open it.
+    Throw the rim 96.5 mm wide, and the inside 102.4 mm deep.
+
+    Stage                Height  Width  Wall  Thinned  In the pot  Trimmings
+    Center the lump        43.1   77.8                    168,391          0
+    Open it                43.1   79.5                    168,391          0
+    Widen the floor        38.3   82.4  20.6              168,391          0
+    Pull 1 of 6            43.9   82.4  15.8    23.5%     168,391          0
+    Pull 2 of 6            51.6   82.4  12.1    23.5%     168,391          0
+    Pull 3 of 6            61.9   82.4   9.2    23.5%     168,391          0
+    Pull 4 of 6            75.4   82.4   7.1    23.5%     168,391          0
+    Pull 5 of 6            93.3   82.4   5.4    23.5%     168,391          0
+    Pull 6 of 6           116.6   82.4   4.1    23.5%     168,391          0
+    Rough out the shape   113.4   93.2                    168,391          0
+    Finish the shape      111.8  101.2   3.5              168,391          0
+    Trim the side         111.8  101.2   3.5              162,480      5,911
+    Hollow the foot       111.8  101.2   3.5              146,764     21,627
+    Dry and fire           95.0   86.0   3.0              146,764     21,627
+
+    Fired, it's within 0.05 mm of the drawing. The tolerance is 0.5 mm.
+    No overhang beyond the limit of 60°.
+
+    """)
+}
+
+test "the grams to weigh out have commas" with scenarios {
+  expect_plan(Lesson.salad_bowl.file() + "slurry 15", """
+    Salad bowl
+    110.0 mm tall and 300.0 mm wide, with a 6.0 mm wall, after shrinking by 12%
+    It holds 3,919 ml to the rim.
+
+    Start with 1,178,487 units of clay, about 2,239 g. A unit is 1 mm³, wet.
+    Weigh out 2,635 g, to allow 15% for slurry.
+    Lengths are in mm. No pull thins the wall by more than 30%.
+    Leave the floor 13.6 mm thick when you open it. The picture spreads it to 7.8 mm until shaping.
+    Throw the rim 340.9 mm wide, and the inside 111.4 mm deep.
+
+    Stage                Height  Width  Wall  Thinned  In the pot  Trimmings
+    Center the lump        82.4  148.9                  1,178,487          0
+    Open it                82.4  149.9                  1,178,487          0
+    Widen the floor        56.1  198.3  38.7            1,178,487          0
+    Pull 1 of 5            69.9  198.3  28.3    27.0%   1,178,487          0
+    Pull 2 of 5            89.2  198.3  20.7    27.0%   1,178,487          0
+    Pull 3 of 5           115.8  198.3  15.1    27.0%   1,178,487          0
+    Pull 4 of 5           152.5  198.3  11.0    27.0%   1,178,487          0
+    Pull 5 of 5           202.8  198.3   8.0    27.0%   1,178,487          0
+    Rough out the shape   144.9  285.7                  1,178,487          0
+    Finish the shape      125.0  340.9   6.8            1,178,487          0
+    Trim the side         125.0  340.9   6.8              969,915    208,572
+    Hollow the foot       125.0  340.9   6.8              927,843    250,644
+    Dry and fire          110.0  300.0   6.0              927,843    250,644
+
+    Fired, it's within 0.03 mm of the drawing. The tolerance is 0.5 mm.
+    Warning: 1 overhang beyond the limit of 45°.
+      10.0 to 47.6 mm: leans out up to 75.3°
+
+    """)
+}
+
+test "grams that leave exactly the lump are enough" with scenarios {
+  expect_plan(
+    "name Beaker\nwall 5\nshrink 12\nslurry 5\n0 40\n108 40\n",
+    """
+      Beaker
+      108.0 mm tall and 80.0 mm wide, with a 5.0 mm wall, after shrinking by 12%
+      It holds 377 ml to the rim.
+
+      Start with 268,500 units of clay, about 510 g. A unit is 1 mm³, wet.
+      Weigh out 537 g, to allow 5% for slurry.
+      Lengths are in mm. No pull thins the wall by more than 30%.
+      Leave the floor 11.4 mm thick when you open it.
+      Throw the rim 90.9 mm wide, and the inside 111.4 mm deep.
+
+      Stage                Height  Width  Wall  Thinned  In the pot  Trimmings
+      Center the lump        55.8   86.4                    268,500          0
+      Open it                55.8   88.1                    268,500          0
+      Widen the floor        49.4   90.9  23.9              268,500          0
+      Pull 1 of 5            57.4   90.9  17.9    24.9%     268,500          0
+      Pull 2 of 5            68.5   90.9  13.4    24.9%     268,500          0
+      Pull 3 of 5            83.7   90.9  10.1    25.0%     268,500          0
+      Pull 4 of 5           104.1   90.9   7.6    25.0%     268,500          0
+      Pull 5 of 5           131.5   90.9   5.7    25.0%     268,500          0
+      Rough out the shape   126.0   97.3                    268,500          0
+      Finish the shape      122.7  102.3   5.7              268,500          0
+      Trim the side         122.7   90.9   5.7              243,186     25,314
+      Hollow the foot       122.7   90.9   5.7              214,949     53,551
+      Dry and fire          108.0   80.0   5.0              214,949     53,551
+
+      Fired, it's within 0.01 mm of the drawing. The tolerance is 0.5 mm.
+      No overhang beyond the limit of 45°.
+
+      """,
+  )
+}
+
+test "half of the clay may be slurry" with scenarios {
+  expect_plan(
+    "name Tea bowl\nwall 4\nshrink 12\nslurry 50\n0 25\n6 25 corner\n30 52\n70 60\n",
+    """
+      Tea bowl
+      70.0 mm tall and 120.0 mm wide, with a 4.0 mm wall, after shrinking by 12%
+      It holds 457 ml to the rim.
+
+      Start with 185,055 units of clay, about 352 g. A unit is 1 mm³, wet.
+      Weigh out 704 g, to allow 50% for slurry.
+      Lengths are in mm. No pull thins the wall by more than 30%.
+      Leave the floor 9.1 mm thick when you open it. The picture spreads it to 6.4 mm until shaping.
+      Throw the rim 136.4 mm wide, and the inside 70.5 mm deep.
+
+      Stage                Height  Width  Wall  Thinned  In the pot  Trimmings
+      Center the lump        44.5   80.3                    185,055          0
+      Open it                44.4   82.9                    185,055          0
+      Widen the floor        36.7   91.7  21.3              185,055          0
+      Pull 1 of 4            45.8   91.7  15.1    29.1%     185,055          0
+      Pull 2 of 4            58.9   91.7  10.7    29.1%     185,055          0
+      Pull 3 of 4            77.8   91.7   7.6    29.1%     185,055          0
+      Pull 4 of 4           104.5   91.7   5.4    29.1%     185,055          0
+      Rough out the shape    86.8  118.4                    185,055          0
+      Finish the shape       79.5  136.4   4.5              185,055          0
+      Trim the side          79.5  136.4   4.5              156,222     28,833
+      Hollow the foot        79.5  136.4   4.5              148,090     36,965
+      Dry and fire           70.0  120.0   4.0              148,090     36,965
+
+      Fired, it's within 0.02 mm of the drawing. The tolerance is 0.5 mm.
+      Warning: 1 overhang beyond the limit of 45°.
+        6.0 to 18.6 mm: leans out up to 64.5°
+
+      """,
+  )
+}
+
+test "slurry doesn't change the size that holds enough" with scenarios {
+  expect_plan(mug + "holds 250\nheadroom 10\nslurry 8", """
+    Porcelain mug
+    86.5 mm tall and 78.2 mm wide, with a 3.0 mm wall, after shrinking by 15%
+    It holds 291 ml to the rim, and 256 ml to 10.0 mm below it.
+    Sized to 91% of the drawing.
+
+    Start with 139,209 units of clay, about 264 g. A unit is 1 mm³, wet.
+    Weigh out 288 g, to allow 8% for slurry.
+    Lengths are in mm. No pull thins the wall by more than 25%.
+    Leave the floor 9.4 mm thick when you open it.
+    Throw the rim 87.8 mm wide, and the inside 92.4 mm deep.
+
+    Stage                Height  Width  Wall  Thinned  In the pot  Trimmings
+    Center the lump        42.4   71.3                    139,209          0
+    Open it                42.4   72.7                    139,209          0
+    Widen the floor        37.7   75.1  19.1              139,209          0
+    Pull 1 of 6            42.9   75.1  14.8    22.6%     139,209          0
+    Pull 2 of 6            49.9   75.1  11.4    22.6%     139,209          0
+    Pull 3 of 6            59.1   75.1   8.8    22.6%     139,209          0
+    Pull 4 of 6            71.1   75.1   6.8    22.6%     139,209          0
+    Pull 5 of 6            86.8   75.1   5.3    22.6%     139,209          0
+    Pull 6 of 6           107.1   75.1   4.1    22.6%     139,209          0
+    Rough out the shape   103.7   84.8                    139,209          0
+    Finish the shape      101.8   92.0   3.5              139,209          0
+    Trim the side         101.8   92.0   3.5              134,266      4,943
+    Hollow the foot       101.8   92.0   3.5              121,449     17,760
+    Dry and fire           86.5   78.2   3.0              121,449     17,760
+
+    Fired, it's within 0.04 mm of the drawing. The tolerance is 0.5 mm.
+    No overhang beyond the limit of 60°.
+
+    The points at this size:
+      0.0 31.9
+      2.7 31.9 corner
+      9.1 37.3
+      31.9 39.1
+      68.3 35.5
+      86.5 37.3
+
+    """)
+}
+
+test "a slurry of 0 isn't mentioned" with scenarios {
+  expect_plan(
+    "name Dish\nwall 5\nshrink 10\nslurry 0\n0 50\n22 60\n",
+    """
+      Dish
+      22.0 mm tall and 120.0 mm wide, with a 5.0 mm wall, after shrinking by 10%
+      It holds 101 ml to the rim.
+
+      Start with 162,629 units of clay, about 309 g. A unit is 1 mm³, wet.
+      Lengths are in mm. No pull thins the wall by more than 30%.
+      Leave the floor 11.1 mm thick when you open it.
+      Throw the rim 133.3 mm wide, and the inside 13.3 mm deep.
+
+      Stage                Height  Width  Wall  Thinned  In the pot  Trimmings
+      Center the lump        42.6   76.9                    162,629          0
+      Open it                42.6   76.9                    162,629          0
+      Widen the floor        22.9  111.1  10.6              162,629          0
+      Pull 1 of 2            25.5  111.1   8.1    23.9%     162,629          0
+      Pull 2 of 2            29.0  111.1   6.2    23.9%     162,629          0
+      Rough out the shape    26.2  123.8                    162,629          0
+      Finish the shape       24.4  133.3   5.6              162,629          0
+      Trim the side          24.4  133.3   5.6              148,798     13,831
+      Hollow the foot        24.4  133.3   5.6              105,165     57,464
+      Dry and fire           22.0  120.0   5.0              105,165     57,464
+
+      Fired, it's within 0.01 mm of the drawing. The tolerance is 0.5 mm.
+      No overhang beyond the limit of 45°.
+
+      """,
+  )
+}
+
+test "a slurry that's over half, or isn't whole, is refused" with scenarios {
+  expect_refusal(
+    "name Tea bowl\nwall 4\nshrink 12\nslurry {each("51", "7.5")}\n0 25\n6 25 corner\n30 52\n70 60\n",
+    "line 4: slurry must be a number from 0 to 50 percent, with no decimals",
+  )
+}

@@ -5,6 +5,7 @@ import ./forms
 import ./pot { Pot, Section, gains_no_clay }
 import ./profile { Profile }
 import ./pulls { is_allowed }
+import ./weighing { is_enough }
 
 // How far the first of the two shaping passes takes the wall.
 const rough_shaping = 0.55
@@ -71,6 +72,15 @@ pub type Plan {
 pub fn Plan.pot(self) -> read Pot { @stages[@stages.size - 1].pot }
 
 pub fn Plan.pull_count(self) -> Int { @stages.count(stage => stage.step is :pull(_)) }
+
+// The slurry is gone before the lump is centered, so it's in none of the stages.
+pub fn Plan.grams_to_weigh(self) -> Int {
+  // Less its slurry, it's never lighter than the lump, and one gram less would be.
+  claim is_enough(result, @drawing.slurry, @lump)
+  claim not is_enough(result - 1, @drawing.slurry, @lump)
+
+  weighing.ball_for(@lump, @drawing.slurry)
+}
 
 // Returns what a stage's wet lengths are multiplied by, to get its real ones.
 pub fn Plan.scale_at(self, step: Step) -> F64 {

@@ -27,6 +27,7 @@ table Measure | low: Number | high: Number | unit: Str | is_whole: Bool {
   ball        | 1           | 1_000_000    | "grams"   | true
   holds       | 1           | 1_000_000    | "ml"      | true
   headroom    | 0           | 2000         | "mm"      | false
+  slurry      | 0           | 50           | "percent" | true
   height      | 0           | 2000         | "mm"      | false
   radius      | 2           | 2000         | "mm"      | false
 }
@@ -42,6 +43,7 @@ const settings: List<Measure> = [
   :ball,
   :holds,
   :headroom,
+  :slurry,
 ]
 
 const default_thinning: Number = 30
@@ -128,6 +130,7 @@ fn Draft.finish(self) -> Drawing {
     headroom: micrometers(@settings.get(:headroom) else 0),
     ball: @settings.get(:ball).map(grams => grams.units / 10),
     holds: @settings.get(:holds).map(milliliters => milliliters.units / 10),
+    slurry: (@settings.get(:slurry) else 0).units / 10,
   }
 
   // Points that will be sized needn't make a pot as they're written.

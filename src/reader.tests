@@ -26,13 +26,14 @@ test "what's left out takes its default" {
     headroom: 0,
     ball: none,
     holds: none,
+    slurry: 0,
   }
 }
 
 test "every setting is read, around comments, tabs and blank lines" {
   settings =
     " name Cup #2 \r\n\n# mm\nfloor\t7 # thick\nfoot 0\nthinning 20\noverhang 60\ntolerance 0.2"
-  expect read(cup + settings + "\nheadroom 7.5\nball 1000000\nholds 1") == Drawing {
+  expect read(cup + settings + "\nheadroom 7.5\nball 1000000\nholds 1\nslurry 50") == Drawing {
     ..read(cup),
     name: "Cup #2",
     floor: 7000,
@@ -43,6 +44,7 @@ test "every setting is read, around comments, tabs and blank lines" {
     headroom: 7500,
     ball: 1_000_000,
     holds: 1,
+    slurry: 50,
   }
 }
 
@@ -62,7 +64,7 @@ test "a mistake in a line is reported with that line" {
   expect mistake("wall 5 mm") == "1: wall needs one number after it, with no unit"
   expect mistake("height 5")
     == "1: the settings are name, wall, shrink, floor, foot, thinning, overhang, tolerance, "
-      + "ball, holds, headroom"
+      + "ball, holds, headroom, slurry"
   expect mistake("wall " + each("0.4", "2000.1", "5.25", "-5", "thin", "99999999999999999999"))
     == "1: wall must be a number from 0.5 to 2000 mm, with one decimal at most"
   expect mistake("thinning " + each("0", "91", "12.5"))
@@ -73,6 +75,8 @@ test "a mistake in a line is reported with that line" {
     == "1: holds must be a number from 1 to 1000000 ml, with no decimals"
   expect mistake("headroom " + each("-1", "2000.1", "0.25"))
     == "1: headroom must be a number from 0 to 2000 mm, with one decimal at most"
+  expect mistake("slurry " + each("-1", "51", "7.5", "10%"))
+    == "1: slurry must be a number from 0 to 50 percent, with no decimals"
   expect mistake("0 1") == "1: radius must be a number from 2 to 2000 mm, with one decimal at most"
   expect mistake(each("0", "0 30 round"))
     == "1: a point is a height and a radius, as in \"40 62.5\" or \"40 62.5 corner\""

@@ -40,6 +40,19 @@ pub fn summary(plan: Plan, size: Percent?) -> List<Text> {
 
 pub fn weight(clay: Int) -> Text { "about {weighing.nearest_grams(clay).with_commas()} g" }
 
+// Returns none if there's no slurry to allow for.
+pub fn weight_with_slurry(plan: Plan) -> Text? {
+  if plan.drawing.slurry == 0 { return none }
+  "{plan.grams_to_weigh().with_commas()} g"
+}
+
+fn describe_lump(plan: Plan) -> Text {
+  start =
+    "Start with {plan.lump.with_commas()} units of clay, {weight(plan.lump)}. A unit is 1 mm³, wet."
+  weighed = weight_with_slurry(plan) else return start
+  "{start}\nWeigh out {weighed}, to allow {plan.drawing.slurry}% for slurry."
+}
+
 pub fn title(plan: Plan, step: Step) -> Text {
   match step {
     :center => "Center the lump"
@@ -179,7 +192,7 @@ pub fn text(plan: Plan, size: Percent? = none) -> Text {
     {describe(plan.drawing)}
     {summary(plan, size).join("\n")}
 
-    Start with {plan.lump.with_commas()} units of clay, {weight(plan.lump)}. A unit is 1 mm³, wet.
+    {describe_lump(plan)}
     Lengths are in mm. No pull thins the wall by more than {plan.drawing.thinning}%.
     {describe_floor(plan)}
     {describe_opening(plan)}

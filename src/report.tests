@@ -1,3 +1,4 @@
+import ./drawing { Slurry }
 import ./reader
 import ./ruler { Sides }
 import ./samples { Design, Everyday }
@@ -81,4 +82,27 @@ test "the rim to throw shrinks to the drawing's, and the depth is the thrown pot
   floor = inside.find_last_where(spot => spot.x == 0.0) else panic("a pot has a floor")
   depth = figure_after(printed, "and the inside") else panic("the plan gives no depth")
   expect is_rounded(depth, inside[inside.size - 1].y - inside[floor + 1].y)
+}
+
+test "slurry only adds a line, with the fewest grams that leave the lump" (
+  design: Design,
+  slurry: Slurry,
+) {
+  planned = plan.make(design.drawing()) catch _ { return }
+  printed = text(plan.make(Drawing { ..planned.drawing, slurry }))
+  var expected = text(planned)
+  if slurry > 0 {
+    told = figure_after(printed, "Weigh out") else panic("the plan gives nothing to weigh out")
+    grams = told.replace(",", "").to_int() else panic("{told} isn't a number")
+
+    // These are in micrograms.
+    (lump, kept_of_a_gram) = (1900 * planned.lump, 1_000_000 - 10_000 * slurry)
+    expect (grams - 1) * kept_of_a_gram < lump <= grams * kept_of_a_gram
+    expected = expected.replace(
+      "wet.\n",
+      "wet.\nWeigh out {grams.with_commas()} g, to allow {slurry}% for slurry.\n",
+    )
+  }
+
+  expect printed == expected
 }

@@ -82,7 +82,7 @@ fn largest_from(drawing: Drawing, ball: Int) -> Sized {
 
   for percent in reverse smallest..largest + 1 {
     plan = plan_at(drawing, percent) else continue
-    if weighing.ball_for(plan.lump) <= ball { return Sized { plan, percent } }
+    if weighing.ball_for(plan.lump, slurry: 0) <= ball { return Sized { plan, percent } }
   }
 
   fail Unmet.ball(ball)
@@ -111,7 +111,7 @@ fn smallest_holding(drawing: Drawing, milliliters: Int) -> Sized {
   for percent in smallest..largest + 1 {
     plan = plan_at(drawing, percent) else continue
     if capacity.below_headroom(plan) < milliliters { continue }
-    needed = weighing.ball_for(plan.lump)
+    needed = weighing.ball_for(plan.lump, slurry: 0)
     if drawing.ball is some(ball) and needed > ball { fail Unmet.too_heavy(percent, needed) }
     return Sized { plan, percent }
   }
