@@ -827,3 +827,34 @@ test "a slurry that's over half, or isn't whole, is refused" with scenarios {
     "line 4: slurry must be a number from 0 to 50 percent, with no decimals",
   )
 }
+
+fn expect_lines(file: Str, lines: [Str]) {
+  with_tool(() => {
+    write_file("pot.txt", file)
+    outcome = run_command("pot.txt pot.svg")
+    expect outcome.exit_code == 0
+    for line in lines { expect outcome.stdout.lines().has(line) }
+  })
+}
+
+test "a ball has to cover the slurry, so it makes a smaller pot" with scenarios {
+  // With no slurry it makes 124%, for which 551 g would have to be weighed out.
+  expect_lines(mug + "ball 500\nslurry 10", [
+    "Sized to 118% of the drawing, which leaves 2 g of the ball.",
+    "Weigh out 498 g, to allow 10% for slurry.",
+  ])
+}
+
+test "a ball that holds the lump, but not its slurry too, is refused" with scenarios {
+  expect_refusal(
+    beaker + "holds 500\nslurry 10\nball {each(700, 747)}",
+    "the pot holds enough at 91%, and there it needs a ball of 748 g",
+  )
+}
+
+test "the ball that a refusal asks for is just enough" with scenarios {
+  expect_lines(beaker + "holds 500\nslurry 10\nball 748", [
+    "Sized to 91% of the drawing, which leaves 0 g of the ball.",
+    "Weigh out 748 g, to allow 10% for slurry.",
+  ])
+}

@@ -28,7 +28,15 @@ fn describe_capacity(plan: Plan) -> Text {
 fn describe_size(plan: Plan, percent: Percent) -> Text {
   sized = "Sized to {percent}% of the drawing"
   ball = plan.drawing.ball else return "{sized}."
-  "{sized}, which leaves {(ball - weighing.nearest_grams(plan.lump)).with_commas()} g of the ball."
+
+  // This is the figure that the plan tells the potter to take from the ball.
+  taken = if plan.drawing.slurry == 0 {
+    weighing.nearest_grams(plan.lump)
+  } else {
+    plan.grams_to_weigh()
+  }
+
+  "{sized}, which leaves {(ball - taken).with_commas()} g of the ball."
 }
 
 // Returns the lines that follow the pot's measurements: its capacity, and any size.

@@ -8,7 +8,7 @@ import ./drawing { Drawing }
 import ./outline { Point }
 import ./plan { Plan }
 import ./reader
-import ./weighing
+import ./weighing { is_enough }
 
 const smallest = 25
 const largest = 400
@@ -64,25 +64,23 @@ pub Unmet is Shown {
   }
 }
 
-// Whether a lump is no heavier than a ball, at 1.9 g/cm³.
-spec fn is_within(lump: Int, ball: Int) -> Bool { 19 * lump <= 10_000 * ball }
-
 fn largest_from(drawing: Drawing, ball: Int) -> Sized {
-  claim if succeeds { is_within(result.plan.lump, ball) }
+  claim if succeeds { is_enough(ball, drawing.slurry, result.plan.lump) }
   claim if succeeds {
     result.percent is some(chosen) and identical(plan_at(drawing, chosen), result.plan)
   }
 
   // No larger size would do, and it only fails if none would.
   claim every percent in 25..401 {
-    if plan_at(drawing, percent) returns some(other) and is_within(other.lump, ball) {
+    if plan_at(drawing, percent) returns some(other)
+        and is_enough(ball, drawing.slurry, other.lump) {
       succeeds and result.percent is some(chosen) and percent <= chosen
     }
   }
 
   for percent in reverse smallest..largest + 1 {
     plan = plan_at(drawing, percent) else continue
-    if weighing.ball_for(plan.lump, slurry: 0) <= ball { return Sized { plan, percent } }
+    if plan.grams_to_weigh() <= ball { return Sized { plan, percent } }
   }
 
   fail Unmet.ball(ball)
@@ -90,7 +88,10 @@ fn largest_from(drawing: Drawing, ball: Int) -> Sized {
 
 fn smallest_holding(drawing: Drawing, milliliters: Int) -> Sized {
   claim if succeeds { capacity.below_headroom(result.plan) >= milliliters }
-  claim if succeeds and drawing.ball is some(ball) { is_within(result.plan.lump, ball) }
+  claim if succeeds and drawing.ball is some(ball) {
+    is_enough(ball, drawing.slurry, result.plan.lump)
+  }
+
   claim if succeeds {
     result.percent is some(chosen) and identical(plan_at(drawing, chosen), result.plan)
   }
@@ -111,7 +112,7 @@ fn smallest_holding(drawing: Drawing, milliliters: Int) -> Sized {
   for percent in smallest..largest + 1 {
     plan = plan_at(drawing, percent) else continue
     if capacity.below_headroom(plan) < milliliters { continue }
-    needed = weighing.ball_for(plan.lump, slurry: 0)
+    needed = plan.grams_to_weigh()
     if drawing.ball is some(ball) and needed > ball { fail Unmet.too_heavy(percent, needed) }
     return Sized { plan, percent }
   }
@@ -121,13 +122,20 @@ fn smallest_holding(drawing: Drawing, milliliters: Int) -> Sized {
 
 pub fn choose(drawing: Drawing) -> Sized {
   // The pot never needs more clay than the ball, or holds less than was asked.
-  claim if succeeds and drawing.ball is some(ball) { is_within(result.plan.lump, ball) }
+  claim if succeeds and drawing.ball is some(ball) {
+    is_enough(ball, drawing.slurry, result.plan.lump)
+  }
+
   claim if succeeds and drawing.holds is some(asked) {
     capacity.below_headroom(result.plan) >= asked
   }
 
-  // It's filled to the headroom that was asked for.
+  // Nobody is told to weigh out more than the ball.
+  claim if succeeds and drawing.ball is some(ball) { result.plan.grams_to_weigh() <= ball }
+
+  // It's filled to the headroom that was asked for, and allows for the slurry that was given.
   claim if succeeds { result.plan.drawing.headroom == drawing.headroom }
+  claim if succeeds { result.plan.drawing.slurry == drawing.slurry }
 
   if drawing.holds is some(milliliters) { return smallest_holding(drawing, milliliters) }
   if drawing.ball is some(ball) { return largest_from(drawing, ball) }

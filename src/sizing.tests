@@ -1,3 +1,4 @@
+import ./drawing { Slurry }
 import ./report
 import ./ruler { Sides }
 import ./samples { Design, Everyday }
@@ -56,11 +57,15 @@ fn settings_of(drawing: Drawing) -> Text {
     overhang {drawing.overhang}
     tolerance {F64(drawing.tolerance) / 1000.0}
     headroom {F64(drawing.headroom) / 1000.0}
+    slurry {drawing.slurry}
 
     """
 }
 
-fn grams(planned: Plan) -> F64 { F64(planned.lump * 19) / 10_000.0 }
+// Returns the clay that a pot takes, with its slurry.
+fn grams(planned: Plan) -> F64 {
+  F64(planned.lump * 19) / F64(10_000 - 100 * planned.drawing.slurry)
+}
 
 // Measures the fired pot below its headroom. The ruler is in centimeters.
 fn measured_milliliters(planned: Plan) -> F64 {
@@ -104,6 +109,14 @@ fn expect_as_by_trial(drawing: Drawing, made: [(Int, Plan)]) {
     expect measured_milliliters(sized.plan) * (1.0 + 1e-11) >= F64(asked)
   }
 
+  if drawing.ball is not none {
+    taken = if drawing.slurry == 0 { grams(expected).round() } else { grams(expected).ceil() }
+    left = ball - (taken.to_int() else panic("a lump has a weight"))
+    expect left >= 0
+    expect report.summary(sized.plan, sized.percent)[1]
+      == "Sized to {percent}% of the drawing, which leaves {left.with_commas()} g of the ball."
+  }
+
   (printed, some(points)) = report.text(sized.plan, sized.percent)
       .cut_text("\nThe points at this size:\n")
     else panic("the plan gives no points")
@@ -115,13 +128,19 @@ fn expect_as_by_trial(drawing: Drawing, made: [(Int, Plan)]) {
 
 // A goal is put at what some size needs or gives, or one off it, since that's where the choice
 // turns.
-data Goal { near: u16, ball_off_by: Offset, holds_off_by: Offset, headroom: Millimeters }
+data Goal {
+  near: u16,
+  ball_off_by: Offset,
+  holds_off_by: Offset,
+  headroom: Millimeters,
+  slurry: Slurry,
+}
 
 type Offset = Int where -1 <= it <= 1
 type Millimeters = Int where 0 <= it <= 30
 
 fn expect_true_sizes(drawn: Drawing, goal: Goal) {
-  drawing = Drawing { ..drawn, headroom: 1000 * goal.headroom }
+  drawing = Drawing { ..drawn, headroom: 1000 * goal.headroom, slurry: each(0, goal.slurry) }
   made = by_trial(drawing)
   var ball = 1, holds = 1
   if not made.is_empty() {
