@@ -36,6 +36,10 @@ fn caption(plan: Plan, stage: Int) -> Html {
     ("Aim for a height of", "{measured.height} mm"),
     ("Width", "{measured.width} mm"),
   ]
+  if step is :center and report.weight_with_slurry(plan) is some(weighed) {
+    figures.push(("Weigh out", weighed))
+  }
+
   if measured.wall is some(wall) { figures.push(("Wall", "{wall} mm")) }
   if measured.floor is some(floor) { figures.push(("Leave a floor of", "{floor} mm")) }
   if step is :final_shape {

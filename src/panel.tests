@@ -84,3 +84,17 @@ test "the caption of the finished shape gives the rim and the depth, and no othe
     }
   }
 }
+
+test "with slurry, the caption of centering gives the grams to weigh out, and no other does" {
+  slurry = each(0, 15)
+  planned = plan.make(reader.read("{Lesson.salad_bowl.file()}slurry {slurry}"))
+  for at, stage in planned.stages {
+    markup = caption(planned, at).into_text()
+    shown = markup.cut_text(">Weigh out</text>").1.map(rest => "{rest.cut('>').1 else ""}")
+    if stage.step is :center and slurry > 0 {
+      expect (shown else "").starts_with("2,635 g<")
+    } else {
+      expect shown is none
+    }
+  }
+}

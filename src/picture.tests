@@ -547,3 +547,12 @@ test "any pot that can be planned can be drawn, and stays in its part of the pic
     }
   }
 }
+
+test "slurry adds one row to the picture, and changes nothing else in it" {
+  drawing = each(Sample.all).drawing()
+  planned = plan.make(Drawing { ..drawing, slurry: each(1, 50) })
+  row = "<text y='94' fill='#76655a'>Weigh out</text>"
+    + "<text x='290' y='94' text-anchor='end'>{planned.grams_to_weigh().with_commas()} g</text>"
+  (before, some(after)) = draw(planned).cut_text(row) else panic("the picture has no such row")
+  expect "{before}{after}" == draw(plan.make(drawing))
+}
