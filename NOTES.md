@@ -23,8 +23,6 @@
 12. Drawing the printed points, without `ball` or `holds`, gives the same stages and flags.
 13. What I'm told to weigh out, less its slurry, is never lighter than the lump, and one gram less
     would be.
-14. With no `slurry`, or with 0, nothing is allowed for it, and the plan and the picture don't
-    mention it.
 
 ## Other rules that a user would notice
 - A drawing is a list of points, with the fired pot's measurements. Pictures aren't traced.

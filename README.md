@@ -40,6 +40,7 @@ Heights go up to 2000, and radii from 2 to 2000.
 | `ball` | The clay to size the pot to | 1 to 1000000 g, whole | none |
 | `holds` | What to size the pot to hold, below the headroom | 1 to 1000000 ml, whole | none |
 | `headroom` | How much is left unfilled below the rim | 0 to 2000 mm | 0 |
+| `slurry` | Share of the weighed clay that's washed away | 0 to 50%, whole | 0 |
 | `name` | The title | the rest of its line | Untitled pot |
 
 The plan's Wall column is measured from the clay, where the wall is thinnest. The pot is built of
@@ -47,6 +48,9 @@ straight slices, so on a curve that can be a little under the drawn figure.
 
 The plan says what the fired pot holds, rounded down to whole ml: to the rim, and also to the
 headroom if there is one.
+
+With a `slurry` above 0, the plan and the picture say how much to weigh out: the fewest whole grams
+that still leave the lump once that share of them is lost.
 
 The plan says how thick to leave the floor when the lump is opened: the drawn floor plus the foot,
 at their wet size. The picture's floor spreads under a wide cylinder, and thickens again in shaping.
@@ -62,9 +66,10 @@ With `ball` or `holds`, the points are multiplied by a whole percentage from 25 
 to 0.1 mm. The wall, the floor, the foot and the other settings stay as given. A size is skipped if
 its points would be refused as a drawing, so the written points needn't make a pot at 100%.
 
-- `ball` alone takes the largest size whose lump is no heavier than the ball.
+- `ball` alone takes the largest size whose lump is no heavier than the ball, less any slurry.
 - `holds` takes the smallest size that holds that much below the headroom.
-- With both, `holds` chooses. If the ball is too light, the refusal says what ball it needs.
+- With both, `holds` chooses. If the ball is too light, the refusal says what ball it needs,
+  slurry included.
 
 The plan gives the size and what's left of the ball, and ends with the points at that size. All the
 rest is the plan of those points.
@@ -88,8 +93,11 @@ writing them into the SVG are only tested. No proof says that a run ends without
 - The floor to leave shrinks to the drawn floor plus the foot, before it's rounded for printing.
 - Heights follow from the clay. Each slice stands on the one below, and by the formula for a hollow
   cone it holds its units to twelve digits, before the rounding as heights are added up.
-- A sized pot's lump is never heavier than the ball, at 1.9 g/cm³, and the capacity that its plan
-  gives below the headroom is never less than was asked. Measuring that capacity is only tested.
+- The grams to weigh out, less their slurry, are never lighter than the lump, at 1.9 g/cm³, and one
+  gram less would be.
+- A sized pot's lump is never heavier than the ball less its slurry, and the grams to weigh out are
+  never more than the ball. The capacity that its plan gives below the headroom is never less than
+  was asked. Measuring that capacity is only tested.
 - Of the sizes that aren't skipped, `ball` alone gets the largest that's light enough, and `holds`
   the smallest whose capacity is enough. With only one of the two, a pot is only refused if no such
   size suits. Which sizes are skipped, and the refusal for a ball that's too light, are only tested.
@@ -112,8 +120,10 @@ writing them into the SVG are only tested. No proof says that a run ends without
   frame. For any other drawing, it's only tested that the rough shape keeps half.
 - The printed heights, widths, walls and floors agree with a slow, plain ruler.
 - The fired pot holds what the plan says and less than 1 ml more, by that ruler, to eleven digits.
-- The size or the refusal is what trying each size as its own drawing gives. The printed points,
-  drawn without `ball` or `holds`, give the same stages and flags.
+- The size or the refusal is what trying each size as its own drawing gives, and so is what's left
+  of the ball. The printed points, drawn without `ball` or `holds`, give the same stages and flags.
+- For a pot that isn't sized, slurry adds one line to the plan and changes nothing else. On six
+  sample pots, it adds one row to the picture and changes nothing else.
 - The overhang flags cover just the parts beyond the limit. Picking them out of a list of angles is
   proved, but measuring the angles isn't.
 - The SVG, which the tests read back and play:
