@@ -80,38 +80,42 @@ Clay is counted in whole units of 1 mm³, wet.
 
 **Proved**
 
-These are about the plan and the animation's frames as the program holds them. Printing them and
-writing them into the SVG are only tested. No proof says that a run ends without a crash.
+These are about the plan and the animation's frames as the program holds them. Reading the drawing,
+printing the plan and writing the SVG are only tested. No proof says that a run ends without a crash.
 - At every stage and in every frame, the clay in the pot plus the trimmings is exactly the lump,
   and neither is negative. The plan starts with no trimmings.
-- Only trimming changes how much clay a slice of the pot has. From one stage or frame to the next,
-  no slice gains any, and nothing comes back from the trimmings.
+- The pot is a stack of level slices, and only trimming changes how much clay a slice has. No slice
+  ever gains any, and nothing comes back from the trimmings.
+- Heights follow from the clay: each slice is as tall as its clay and its radii make it, to twelve
+  digits, and stands on the one below.
 - In every frame of a pull, and at its end, the wall has lost no more than the allowed share of the
-  thickness that it began that pull with, measured square to the surface or in any other direction.
-  Opening and shaping aren't pulls, and aren't held to the share.
-- With the same outline, shrinkage and share, a thinner wall never gets fewer pulls.
-- The floor to leave shrinks to the drawn floor plus the foot, before it's rounded for printing.
-- Heights follow from the clay. Each slice stands on the one below, and by the formula for a hollow
-  cone it holds its units to twelve digits, before the rounding as heights are added up.
+  thickness that it began that pull with, in whichever direction it's measured. Opening, widening
+  and shaping aren't pulls, and can thin it by much more.
+- With the same outline, shrinkage and share, a thinner wall never gets fewer pulls. With `ball` or
+  `holds`, a thinner wall may get another size, and then it can get fewer.
+- The floor that you're told to leave shrinks to the drawn floor plus the foot, before that figure
+  is rounded for printing. The picture's floor can differ from that until it's shaped.
 - The grams to weigh out, less their slurry, are never lighter than the lump, at 1.9 g/cm³, and one
   gram less would be.
-- A sized pot's lump is never heavier than the ball less its slurry, and the grams to weigh out are
-  never more than the ball. The capacity that its plan gives below the headroom is never less than
-  was asked. Measuring that capacity is only tested.
-- Of the sizes that aren't skipped, `ball` alone gets the largest that's light enough, and `holds`
-  the smallest whose capacity is enough. With only one of the two, a pot is only refused if no such
-  size suits. Which sizes are skipped, and the refusal for a ball that's too light, are only tested.
+- A sized pot never needs more clay than the ball, counting its slurry.
+- A sized pot's stated capacity below the headroom is never less than `holds`. Measuring that
+  capacity is only tested.
+- Of the sizes that aren't skipped, the search for `ball` finds the largest that's light enough, and
+  the search for `holds` finds the smallest that holds enough. With only one of the two settings, it
+  finds a size if any suits. The rest of sizing is only tested: giving the search your figure,
+  scaling the points, which sizes are skipped, and the ball that a refusal asks for.
 
 **Checked on every run, by a proved measure**
-- The fired outline is within the tolerance of the drawing, or the pot is refused. The measure is
-  proved never to say too little: every point of either outline, and not just each corner, is within
-  that distance of the other. The fired outline is worked out from the clay, and proved to be the
-  wet one after shrinking, to the nearest micrometer.
-- The proof takes the drawing as the short straight lines that stand for its curve. Making those is
-  only tested, and so is that a closed pot is refused, and no other unless it's very slight.
+- The fired pot's outside is within the tolerance of the drawing, or the pot is refused. A sized pot
+  is compared with its points at that size. The inside isn't part of this check.
+- The measure is proved never to give too small a gap, anywhere along either outline. The outline
+  that it measures is proved to be the wet clay's after shrinking, to the nearest micrometer.
+- The drawing's curve is taken as a chain of short straight lines. Making those is only tested.
 
 **Only tested,** on generated drawings unless it says otherwise
 - Reading the drawing, and the curve through its points.
+- A pot is refused if its wall would close it. An open pot only misses the tolerance if it's too
+  slight to make in whole units.
 - The fired wall and the foot's ring are within a tenth of the drawn thickness, and the floor and
   the foot's hollow are at their drawn heights. Both allow for rounding to whole units, which only
   shows in a very slight pot.
@@ -124,8 +128,9 @@ writing them into the SVG are only tested. No proof says that a run ends without
   of the ball. The printed points, drawn without `ball` or `holds`, give the same stages and flags.
 - For a pot that isn't sized, slurry adds one line to the plan and changes nothing else. On six
   sample pots, it adds one row to the picture and changes nothing else.
-- The overhang flags cover just the parts beyond the limit. Picking them out of a list of angles is
-  proved, but measuring the angles isn't.
+- The overhang flags cover just the short lines that lean beyond the limit. Picking them out of a
+  list of angles is proved, but measuring the angles isn't. The curve itself can be about a degree
+  steeper than its lines, and go unflagged.
 - The SVG, which the tests read back and play:
   - In every frame, each band holds its own clay, as nearly as positions in hundredths of a pixel
     allow. At the milliseconds in between, it may be out by another 3%. The pot is only turned
