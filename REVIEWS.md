@@ -43,3 +43,49 @@ One small bug, and six things for the owner to decide. In the drawings below, `/
 5. **Rounding close points to 0.1 mm makes overhangs.** A smooth vase with a point every 0.4 mm has
    no flag as drawn. Sized to 70% by `ball`, it has 48, such as "0.6 to 0.7 mm: leans out up to 48.9°".
 6. **A long name is cut off** at the picture's right edge, after about 60 characters.
+
+## 2027-01-09, at 2a1501a
+
+A second look at the same code, where the review above didn't look. One small bug, and two more
+things for the owner to decide. The findings above still stand.
+
+**Tried**
+- The floor as the SVG shows it after opening and after widening, in 400 everyday pots, half of them
+  slender. The wall through shaping, in 16 pots, some with ribs, flanges and flat shoulders.
+- 1,410 straight-sided pots against a ruler of my own, which works from the drawing and not from the
+  planned clay. The finished clay agreed to about 0.1%. So did the capacity, but for its rounding.
+- 12,000 drawings of extreme proportions: miniatures, needles, discs with a tiny mouth, very thick
+  walls, and a floor 0.1 mm below the rim. None crashed. Each of the five that missed its tolerance
+  was planned at the figure that its refusal gave. In 1,460 of the SVGs, all the timing was valid.
+- Text in Chromium, in 287 pictures at 60 moments each. None overlapped, and only the long name that
+  I put in as a check left the picture.
+- Odd paths (a hard link, a dangling link, a 255-byte name, names that aren't UTF-8), 16 runs saving
+  one picture at once, the plan and the picture read back as drawings, and other encodings.
+- README.md's costliest cases, which kept to its times. The most detailed drawing took 49 seconds,
+  and Chromium opened its 70 MB picture. Sizing deep ridges took 4.5 minutes with a 20 mm wall, and
+  25 minutes with 200 mm. Smooth traced outlines of up to 6,001 points were sized within a second.
+
+**Bug (small): a slender pot is shown opened too deep, and the plan doesn't say so**
+- Input: `wall 5 / shrink 12 / foot 10 / floor 3 / 0 20 / 300 20`, a bud vase.
+- Right answer: a floor of at least 13.3 mm in the picture, or a warning. The floor to leave is
+  14.8 mm, and README.md says of the picture's floor, "If it gets under nine tenths of that figure,
+  the plan says so."
+- It printed only "Leave the floor 14.8 mm thick when you open it." But in "Open it", the finger goes
+  down to a floor of 10.8 mm. The foot is later hollowed 11.4 mm deep, so a pupil who opens it as
+  shown, and keeps that floor, cuts through. The picture's floor grows to 22.1 mm in "Widen the floor".
+- It happens with the default foot and floor too, though less deep than the foot's hollow:
+  `wall 6 / shrink 12 / 0 16 / 48 26 / 84 18 / 154 29 / 200 24` is opened to 9.1 mm, for 13.6.
+  39 of my 400 pots were opened 12% or more too thin, with no warning. None was over 60 mm wide.
+- The floor's ticket (71b7b10) asked for the warning only after "Widen the floor", and the program
+  keeps to that. But the ticket's fault was a pupil who copies the opening and cuts through.
+
+**For the owner to decide,** worst first. Both follow from README.md or NOTES.md.
+1. **A pupil who leaves the floor as told can't reach the pulls' heights.** They're worked out for the
+   picture's floor. examples/bowl.txt says to leave 14.9 mm, and to aim for a height of 139.5 mm in
+   the last pull, at a width of 136.4 and a wall of 6.1. With that floor, the lump only reaches about
+   116 mm, and going on to 139.5 thins the wall to about 4.9 mm, under the 5.2 that the shaped bowl
+   needs. The plan says that the picture's floor is 10.0 mm, but not that the heights depend on it.
+2. **A foot can be left solid without a word.** The goblet
+   `wall 5 / shrink 12 / floor 70 / 0 40 / 3 38 corner / 5 5 corner / 60 5 / 85 30 / 150 38` stands on
+   a foot 80 mm wide, but gets no hollow, since the stem begins at the foot's depth. The only sign is
+   that "Hollow the foot" is missing. Should the plan say that it didn't make the foot as asked?
