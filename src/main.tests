@@ -93,6 +93,22 @@ test "the drawing is never overwritten" with scenarios {
   })
 }
 
+const noodle_bowl = "name Noodle bowl\nwall 4.5\nshrink 13\nfoot 7\nfloor 6\noverhang 55\n"
+  + "0 34\n8 35 corner\n20 56\n45 80\n70 91\n88 97\n"
+
+test "another drawing is never overwritten" with scenarios {
+  with_tool(() => {
+    write_file("mug.txt", mug)
+    write_file("bowl.txt", noodle_bowl)
+    expect run_command("mug.txt bowl.txt") == CommandResult {
+      exit_code: 2,
+      stderr: "wheel: bowl.txt is not a picture, so it was left alone\n",
+    }
+
+    expect read_file("bowl.txt") == noodle_bowl
+  })
+}
+
 fn printed_plan(lesson: Lesson) -> Str {
   match lesson {
     :wide_bowl => """
