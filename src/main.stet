@@ -19,6 +19,23 @@ Options is cli.Cli { drawing as "DRAWING", picture as "SVG" }
 
 data WouldOverwrite {}
 
+// A save to one of these adds to the stream, even if the shell has sent that to a file.
+const output_streams: List<Text> = ["/dev/stdout", "/dev/stderr", "/dev/fd/1", "/dev/fd/2"]
+
+// No ordinary file is replaced, unless it was found to be empty or a picture.
+claim never uses files except [files.read, io.save]
+claim before io.save(_, _, _) { io.save never called }
+
+claim before io.save(target, _, _) {
+  output_streams.has(target.display())
+    or last io.stat(target) returned found
+      and if found is some(file) and file.kind is :file and file.size > 0 {
+        every contents: List<u8> {
+          if io.holds(target.display(), contents) { contents.starts_with("<svg") }
+        }
+      }
+}
+
 fn run(options: Options) {
   (source, target) = (options.drawing.path(), options.picture.path())
   if io.is_same_file(source, target) { fail WouldOverwrite {} }

@@ -1,5 +1,5 @@
 // These tests run the real main on a simulated machine.
-import server/scenarios { CommandResult, read_file, run_command, write_file }
+import server/scenarios { CommandResult, read_file, read_file_bytes, run_command, write_file }
 import ./samples { Lesson }
 
 const cup = "name Cup\nwall 5\nshrink 12\n0 30\n80 40\n"
@@ -107,6 +107,45 @@ test "another drawing is never overwritten" with scenarios {
 
     expect read_file("bowl.txt") == noodle_bowl
   })
+}
+
+type Drawn = sound | mistaken | missing
+
+// Whatever is in the way, it's judged before the drawing is, and by its contents alone.
+fn expect_only_a_picture_to_go(name: Str, contents: [u8], drawn: Drawn) {
+  with_tool(() => {
+    write_file(name, contents)
+    if drawn is not :missing {
+      write_file("pot.txt", if drawn is :sound { cup } else { "wall" })
+    }
+
+    outcome = run_command("pot.txt {name}")
+    is_spared = not contents.is_empty() and not contents.starts_with("<svg")
+    expect is_spared
+      == (outcome == CommandResult {
+        exit_code: 2,
+        stderr: "wheel: {name} is not a picture, so it was left alone\n",
+      })
+
+    if is_spared or drawn is not :sound {
+      expect read_file_bytes(name) == copy contents
+    } else {
+      expect outcome == CommandResult { stdout: cup_plan }
+      expect (read_file(name) else "").contains("<title>Cup, ")
+    }
+  })
+}
+
+test "a file is replaced just if it's empty or begins as a picture does" with scenarios {
+  expect_only_a_picture_to_go(
+    each("old.svg", "notes"),
+    each("", "<svg", "<svg/>\n", "<sv", "\n", " <svg/>", "<SVG/>", "<?xml version='1.0'?><svg/>"),
+    each(Drawn.all),
+  )
+}
+
+test "so is a file of any bytes" (start: u8, rest: List<u8>, drawn: Drawn) with scenarios {
+  expect_only_a_picture_to_go("old.svg", concat(["<svg"[..Int(start) % 5], rest]), drawn)
 }
 
 fn printed_plan(lesson: Lesson) -> Str {
