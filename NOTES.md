@@ -23,6 +23,7 @@
 12. Drawing the printed points, without `ball` or `holds`, gives the same stages and flags.
 13. What I'm told to weigh out, less its slurry, is never lighter than the lump, and one gram less
     would be.
+14. No file is replaced, unless it's empty or a picture.
 
 ## Other rules that a user would notice
 - A drawing is a list of points, with the fired pot's measurements. Pictures aren't traced.
@@ -80,4 +81,9 @@
 - The tool stays above the wheel head, however flat the pot.
 - The foot's hollow is cut to its full depth from the axis outward. The tool rests in its mouth
   until it's wide enough, and stays there if it never is.
-- The picture replaces any file of its name, except the drawing. A refused drawing writes nothing.
+- A refused drawing writes nothing.
+- A file that's in the picture's way is judged before the drawing is read, and again just before
+  the save. A link is judged by the file that it leads to. A file that can't be read is left alone,
+  unless it's empty.
+- /dev/stdout, /dev/stderr, /dev/fd/1 and /dev/fd/2 count as devices, even if the shell has sent
+  them to a file. The picture is added to it.

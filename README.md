@@ -12,6 +12,9 @@ to what it must hold.
 Open vase.svg in a browser. It loops, and a viewer that can't animate shows the fired pot above a
 row of stills. examples/ also has a bowl and a mug.
 
+The picture only replaces a file that's empty or begins with `<svg`, whatever its name. Any other
+is left alone, and no plan is printed.
+
 ## The drawing
 
     name Tea bowl
@@ -58,7 +61,8 @@ If it gets under nine tenths of that figure, the plan says so. It also gives the
 gauge: the rim's outside width, and the depth from the rim to the floor.
 
 It exits with 0 when the pot is planned, even with overhangs, with 1 if the drawing has a mistake or
-can't be made or sized, and with 2 for a wrong command line or a file that can't be read or written.
+can't be made or sized, and with 2 for a wrong command line, a file that can't be read or written,
+or one that was left alone.
 
 ## Sizing
 
@@ -80,8 +84,12 @@ Clay is counted in whole units of 1 mm³, wet.
 
 **Proved**
 
-These are about the plan and the animation's frames as the program holds them. Reading the drawing,
-printing the plan and writing the SVG are only tested. No proof says that a run ends without a crash.
+All but the first are about the plan and the animation's frames as the program holds them. Reading
+the drawing, printing the plan and writing the SVG are only tested. No proof says that a run ends
+without a crash.
+- An ordinary file is only saved over if it was found to be empty or to begin with `<svg`, and no
+  file is changed in any other way. That assumes that nothing else writes it meanwhile. Standard
+  output and standard error go wherever the shell sends them.
 - At every stage and in every frame, the clay in the pot plus the trimmings is exactly the lump,
   and neither is negative. The plan starts with no trimmings.
 - The pot is a stack of level slices, and only trimming changes how much clay a slice has. No slice

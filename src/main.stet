@@ -18,14 +18,16 @@ data Options {
 Options is cli.Cli { drawing as "DRAWING", picture as "SVG" }
 
 data WouldOverwrite {}
+data NotAPicture {}
 
 // A save to one of these adds to the stream, even if the shell has sent that to a file.
 const output_streams: List<Text> = ["/dev/stdout", "/dev/stderr", "/dev/fd/1", "/dev/fd/2"]
 
-// No ordinary file is replaced, unless it was found to be empty or a picture.
+// One save is all that a run does to any file.
 claim never uses files except [files.read, io.save]
 claim before io.save(_, _, _) { io.save never called }
 
+// No ordinary file is replaced, unless it was found to be empty or a picture.
 claim before io.save(target, _, _) {
   output_streams.has(target.display())
     or last io.stat(target) returned found
@@ -36,12 +38,24 @@ claim before io.save(target, _, _) {
       }
 }
 
+fn check_replaceable(target: Path) {
+  if output_streams.has(target.display()) { return }
+  file = io.stat(target) else return
+  if file.kind is not :file or file.size == 0 { return }
+  if io.open(target).read_exact(0, 4) != "<svg".bytes { fail NotAPicture {} }
+}
+
 fn run(options: Options) {
   (source, target) = (options.drawing.path(), options.picture.path())
   if io.is_same_file(source, target) { fail WouldOverwrite {} }
+  check_replaceable(target)
 
   sized = sizing.choose(reader.read(io.read_text(source)))
-  io.save(target, picture.draw(sized.plan, sized.percent))
+  drawn = picture.draw(sized.plan, sized.percent)
+
+  // Planning can take minutes, and the name may have been given to something else meanwhile.
+  check_replaceable(target)
+  io.save(target, drawn)
   io.write_stdout(report.text(sized.plan, sized.percent))
 }
 
@@ -58,6 +72,8 @@ fn main() -> u8 {
       plan.OutOfTolerance(miss) => complain(1, "{miss}")
       sizing.Unmet(unmet) => complain(1, "{unmet}")
       WouldOverwrite(_) => complain(2, "the picture would overwrite the drawing")
+      NotAPicture(_) =>
+        complain(2, "{options.picture.path()} is not a picture, so it was left alone")
       io.Error(error) => complain(2, "{error}")
     }
   }

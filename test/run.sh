@@ -42,6 +42,32 @@ expect_exit 1 "$PROGRAM" wrong.txt wrong.svg
 expect_text err 'line 1: wall must be a number'
 [ ! -e wrong.svg ]
 
+# A file that isn't a picture is spared, even by way of a link or a descriptor.
+echo notes > notes
+ln -s notes link
+for name in notes link /dev/fd/3; do
+  expect_exit 2 "$PROGRAM" cup.txt "$name" 3>> notes
+  expect_text err "$name is not a picture, so it was left alone"
+  [ "$(cat notes)" = notes ]
+done
+
+# So is one that turns up during the run. The drawing comes through a pipe, to hold the run up.
+mkfifo pipe
+timeout 20 sh -c '{ echo notes > late; cat cup.txt; } > pipe' &
+expect_exit 2 "$PROGRAM" pipe late
+wait
+[ "$(cat late)" = notes ]
+
+# Devices and streams still take the picture, and a named pipe is refused without being read.
+expect_exit 0 "$PROGRAM" cup.txt /dev/null
+"$PROGRAM" cup.txt /dev/stdout | cat > piped
+expect_text piped '</svg>'
+"$PROGRAM" cup.txt /dev/stdout >> notes
+expect_text notes '</svg>'
+[ "$(head -n 1 notes)" = notes ]
+expect_exit 2 timeout 20 "$PROGRAM" cup.txt pipe
+expect_text err "it's a pipe"
+
 expect_exit 2 "$PROGRAM" cup.txt no-folder/cup.svg
 
 expect_exit 2 "$PROGRAM" missing cup.svg
