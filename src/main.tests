@@ -158,6 +158,7 @@ fn printed_plan(lesson: Lesson) -> Str {
       Start with 959,678 units of clay, about 1,823 g. A unit is 1 mm³, wet.
       Lengths are in mm. No pull thins the wall by more than 30%.
       Leave the floor 15.9 mm thick when you open it. The picture spreads it to 9.3 mm until shaping.
+      With the full floor, the last pull only reaches 174.0 mm.
       Throw the rim 340.9 mm wide, and the inside 86.4 mm deep.
 
       Stage                Height  Width  Wall  Thinned  In the pot  Trimmings
@@ -277,6 +278,7 @@ fn printed_plan(lesson: Lesson) -> Str {
       Start with 1,178,487 units of clay, about 2,239 g. A unit is 1 mm³, wet.
       Lengths are in mm. No pull thins the wall by more than 30%.
       Leave the floor 13.6 mm thick when you open it. The picture spreads it to 7.8 mm until shaping.
+      With the full floor, the last pull only reaches 171.1 mm.
       Throw the rim 340.9 mm wide, and the inside 111.4 mm deep.
 
       Stage                Height  Width  Wall  Thinned  In the pot  Trimmings
@@ -334,6 +336,7 @@ fn printed_plan(lesson: Lesson) -> Str {
       Start with 152,586 units of clay, about 290 g. A unit is 1 mm³, wet.
       Lengths are in mm. No pull thins the wall by more than 30%.
       Leave the floor 7.0 mm thick when you open it. The picture spreads it to 3.1 mm until shaping.
+      With the full floor, the last pull only reaches 79.5 mm.
       Throw the rim 180.0 mm wide, and the inside 63.0 mm deep.
 
       Stage                Height  Width  Wall  Thinned  In the pot  Trimmings
@@ -490,6 +493,7 @@ test "a sized bowl's flags are those of its new points" with scenarios {
     Start with 517,797 units of clay, about 984 g. A unit is 1 mm³, wet.
     Lengths are in mm. No pull thins the wall by more than 30%.
     Leave the floor 13.6 mm thick when you open it. The picture spreads it to 9.1 mm until shaping.
+    With the full floor, the last pull only reaches 114.4 mm.
     Throw the rim 231.8 mm wide, and the inside 71.4 mm deep.
 
     Stage                Height  Width  Wall  Thinned  In the pot  Trimmings
@@ -705,6 +709,7 @@ test "the grams to weigh out have commas" with scenarios {
     Weigh out 2,635 g, to allow 15% for slurry.
     Lengths are in mm. No pull thins the wall by more than 30%.
     Leave the floor 13.6 mm thick when you open it. The picture spreads it to 7.8 mm until shaping.
+    With the full floor, the last pull only reaches 171.1 mm.
     Throw the rim 340.9 mm wide, and the inside 111.4 mm deep.
 
     Stage                Height  Width  Wall  Thinned  In the pot  Trimmings
@@ -777,6 +782,7 @@ test "half of the clay may be slurry" with scenarios {
       Weigh out 704 g, to allow 50% for slurry.
       Lengths are in mm. No pull thins the wall by more than 30%.
       Leave the floor 9.1 mm thick when you open it. The picture spreads it to 6.4 mm until shaping.
+      With the full floor, the last pull only reaches 95.1 mm.
       Throw the rim 136.4 mm wide, and the inside 70.5 mm deep.
 
       Stage                Height  Width  Wall  Thinned  In the pot  Trimmings
@@ -912,4 +918,83 @@ test "the ball that a refusal asks for is just enough" with scenarios {
     "Sized to 91% of the drawing, which leaves 0 g of the ball.",
     "Weigh out 748 g, to allow 10% for slurry.",
   ])
+}
+
+test "the plan says how high the last pull reaches with the full floor" with scenarios {
+  with_tool(() => {
+    write_file("bowl.txt", noodle_bowl)
+    write_file("old.svg", "<svg xmlns='http://www.w3.org/2000/svg'/>\n")
+    expect run_command("bowl.txt old.svg") == CommandResult { stdout: noodle_bowl_plan }
+    expect (read_file("old.svg") else "").contains("<title>Noodle bowl, ")
+  })
+}
+
+const noodle_bowl_plan = """
+  Noodle bowl
+  88.0 mm tall and 194.0 mm wide, with a 4.5 mm wall, after shrinking by 13%
+  It holds 1,324 ml to the rim.
+
+  Start with 469,790 units of clay, about 893 g. A unit is 1 mm³, wet.
+  Lengths are in mm. No pull thins the wall by more than 30%.
+  Leave the floor 14.9 mm thick when you open it. The picture spreads it to 10.0 mm until shaping.
+  With the full floor, the last pull only reaches 115.7 mm.
+  Throw the rim 223.0 mm wide, and the inside 86.2 mm deep.
+
+  Stage                Height  Width  Wall  Thinned  In the pot  Trimmings
+  Center the lump        60.6  109.6                    469,790          0
+  Open it                60.6  110.7                    469,790          0
+  Widen the floor        44.1  136.4  27.8              469,790          0
+  Pull 1 of 5            53.3  136.4  20.6    26.2%     469,790          0
+  Pull 2 of 5            66.0  136.4  15.2    26.2%     469,790          0
+  Pull 3 of 5            83.4  136.4  11.2    26.2%     469,790          0
+  Pull 4 of 5           107.2  136.4   8.3    26.2%     469,790          0
+  Pull 5 of 5           139.5  136.4   6.1    26.2%     469,790          0
+  Rough out the shape   111.9  189.0                    469,790          0
+  Finish the shape      101.1  223.0   5.2              469,790          0
+  Trim the side         101.1  223.0   5.2              385,303     84,487
+  Hollow the foot       101.1  223.0   5.2              356,239    113,551
+  Dry and fire           88.0  194.0   4.5              356,239    113,551
+
+  Fired, it's within 0.02 mm of the drawing. The tolerance is 0.5 mm.
+  Warning: 1 overhang beyond the limit of 55°.
+    8.0 to 18.1 mm: leans out up to 66.4°
+
+  """
+
+test "or that the full floor would take the whole lump" with scenarios {
+  expect_plan(
+    "name Cake stand\nwall 4\nshrink 12\nfloor 50\n0 20\n54 20 corner\n70 160\n",
+    """
+      Cake stand
+      70.0 mm tall and 320.0 mm wide, with a 4.0 mm wall, after shrinking by 12%
+      It holds 235 ml to the rim.
+
+      Start with 695,465 units of clay, about 1,321 g. A unit is 1 mm³, wet.
+      Lengths are in mm. No pull thins the wall by more than 30%.
+      Leave the floor 61.4 mm thick when you open it. The picture spreads it to 21.4 mm until shaping.
+      With the full floor, no clay is left for a wall that wide.
+      Throw the rim 363.6 mm wide, and the inside 18.2 mm deep.
+
+      Stage                Height  Width  Wall  Thinned  In the pot  Trimmings
+      Center the lump        69.1  124.9                    695,465          0
+      Open it                69.1  124.9                    695,465          0
+      Widen the floor        57.4  136.4  32.6              695,465          0
+      Pull 1 of 6            66.3  136.4  24.2    26.0%     695,465          0
+      Pull 2 of 6            78.9  136.4  17.9    26.0%     695,465          0
+      Pull 3 of 6            96.2  136.4  13.2    26.0%     695,465          0
+      Pull 4 of 6           119.7  136.4   9.8    26.0%     695,465          0
+      Pull 5 of 6           151.5  136.4   7.2    26.0%     695,465          0
+      Pull 6 of 6           194.7  136.4   5.4    26.0%     695,465          0
+      Rough out the shape    62.1  284.8                    695,465          0
+      Finish the shape       79.5  363.6   4.5              695,465          0
+      Trim the side          79.5  363.6   4.5              472,477    222,988
+      Hollow the foot        79.5  363.6   4.5              467,757    227,708
+      Dry and fire           70.0  320.0   4.0              467,757    227,708
+
+      Fired, it's within 0.01 mm of the drawing. The tolerance is 0.5 mm.
+      Warning: 1 overhang beyond the limit of 45°.
+        54.0 to 70.0 mm: leans out up to 83.5°
+
+      """,
+  )
 }
