@@ -1,6 +1,7 @@
 import ./playback { Playback }
 import ./reader
-import ./samples { Design, Lesson, Sample }
+import ./ruler
+import ./samples { Design, Everyday, Lesson, Sample }
 
 // Reads the figure that's written after a label.
 fn figure(text: Str, label: Str) -> Int {
@@ -97,4 +98,54 @@ test "with slurry, the caption of centering gives the grams to weigh out, and no
       expect shown is none
     }
   }
+}
+
+// Reads the millimeters that are written after a label, or returns none if there's no such row.
+fn length_after(markup: Str, label: Str) -> Text? {
+  row = try markup.cut_text(">{label}</text>").1
+  "{(row.cut('>').1 else panic("no figure")).cut_text(" mm<").0}"
+}
+
+// Throws each pull as a pupil would, on the floor that the plan says to leave.
+fn expect_reachable_pulls(planned: Plan) {
+  (drawing, lines) = (planned.drawing, report.text(planned).lines().map(line => "{line}"))
+  advice = lines.find_where(line => line.starts_with("Leave the floor")) else panic("no floor")
+  is_spread = lines[advice].contains("The picture spreads it")
+  (floor, lump) =
+    (F64(drawing.floor + drawing.foot) / F64(1000 - drawing.shrinkage), F64(planned.lump))
+
+  var last_reach: Text? = none
+  for at, stage in planned.stages {
+    reach = length_after(caption(planned, at).text(), "With the full floor")
+    wall = stage.pot.sections[stage.pot.rings.size]
+    has_wall = ruler.cylinder_clay(wall, floor, height: floor) < lump
+    expect (reach is not none) == (stage.step is :pull(_) and is_spread and has_wall)
+    if stage.step is :pull(_) { last_reach = reach }
+    height = reach?.to_float() else continue
+    expect ruler.cylinder_clay(wall, floor, height - 0.050_001) <= lump
+    expect ruler.cylinder_clay(wall, floor, height + 0.050_001) >= lump
+  }
+
+  if last_reach is some(height) {
+    expect lines[advice + 1] == "With the full floor, the last pull only reaches {height} mm."
+  } else if is_spread {
+    expect lines[advice + 1] == "With the full floor, no clay is left for a wall that wide."
+  } else {
+    expect lines[advice + 1].starts_with("Throw the rim")
+  }
+}
+
+test "if the floor spreads, each pull gives the height at which the lump runs out on the full one" (
+  design: Design,
+) {
+  expect_reachable_pulls(plan.make(design.drawing()) catch _ { return })
+}
+
+test "so it does in any everyday pot" (pot: Everyday) {
+  expect_reachable_pulls(plan.make(pot.drawing()))
+}
+
+test "the captions gain nothing if the full floor would take the whole lump" {
+  cake_stand = plan.make(reader.read("wall 4\nshrink 12\nfloor 50\n0 20\n54 20 corner\n70 160"))
+  expect_reachable_pulls(cake_stand)
 }

@@ -45,6 +45,11 @@ pub data Sides { inside: List<Spot>, outside: List<Spot> }
 // Returns the area of clay in a level cut, in mm².
 pub fn area(section: Section) -> F64 { pi * F64(section.outer.pow(2) - section.inner.pow(2)) / 1e6 }
 
+// Returns the clay in an upright cylinder on a solid floor. The heights are in mm.
+pub fn cylinder_clay(wall: Section, floor: F64, height: F64) -> F64 {
+  area(Section { ..wall, inner: 0 }) * floor + area(wall) * (height - floor)
+}
+
 // Stacks up a pot's clay, in micrometers times `scale`. Simpson's rule is exact for a cone.
 pub fn Sides.of(pot: Pot, scale: F64 = 1.0) -> Sides {
   var sides = Sides { inside: [], outside: [] }, height = 0.0
