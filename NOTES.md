@@ -37,6 +37,9 @@
 - The wall is an upright cylinder while it's pulled, and flares in two shaping passes afterward.
 - In shaping, the wall above the fingers is carried in or out with the part that they're moving.
 - The wall swells outward under the fingers, but only by as much as it has yet to lose in that pull.
+- A pull's height with the full floor is that of an upright cylinder made of the whole lump, with
+  the pull's width and wall and the floor to leave, all before rounding. In the caption, it's just
+  under the picture's height.
 - A pot gets the fewest pulls that the share allows, and they thin the wall about equally.
 - The last pull leaves the wall a little thick for shaping to stretch, but never by more than one
   pull's share over the drawn thickness.

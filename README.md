@@ -57,8 +57,13 @@ that still leave the lump once that share of them is lost.
 
 The plan says how thick to leave the floor when the lump is opened: the drawn floor plus the foot,
 at their wet size. The picture's floor spreads under a wide cylinder, and thickens again in shaping.
-If it gets under nine tenths of that figure, the plan says so. It also gives the wet sizes for a
-gauge: the rim's outside width, and the depth from the rim to the floor.
+If it spreads to under nine tenths of that figure, the plan says so. The stages' heights are the
+picture's, so the plan then says how high the last pull reaches with the full floor, and each pull's
+caption gives its own such height. If the full floor would take the whole lump, the plan says that
+instead.
+
+The plan also gives the wet sizes for a gauge: the rim's outside width, and the depth from the rim
+to the floor.
 
 It exits with 0 when the pot is planned, even with overhangs, with 1 if the drawing has a mistake or
 can't be made or sized, and with 2 for a wrong command line, a file that can't be read or written,
@@ -130,7 +135,8 @@ without a crash.
 - The pulls thin the wall about equally.
 - Shaping never leaves an everyday pot's wall under three quarters of its shaped thickness, in any
   frame. For any other drawing, it's only tested that the rough shape keeps half.
-- The printed heights, widths, walls and floors agree with a slow, plain ruler.
+- The printed heights, widths, walls and floors agree with a slow, plain ruler. By that ruler, a
+  pull's cylinder with the full floor holds the whole lump at the height that's given for it.
 - The fired pot holds what the plan says and less than 1 ml more, by that ruler, to eleven digits.
 - The size or the refusal is what trying each size as its own drawing gives, and so is what's left
   of the ball. The printed points, drawn without `ball` or `holds`, give the same stages and flags.

@@ -32,10 +32,12 @@ fn row(y: Int, label: Str, value: Str) -> Html {
 
 fn caption(plan: Plan, stage: Int) -> Html {
   (step, measured) = (plan.stages[stage].step, report.readings(plan, stage))
-  var figures: List<(Str, Text)> = [
-    ("Aim for a height of", "{measured.height} mm"),
-    ("Width", "{measured.width} mm"),
-  ]
+  var figures: List<(Str, Text)> = [("Aim for a height of", "{measured.height} mm")]
+  if report.full_floor_height(plan, stage) is some(height) {
+    figures.push(("With the full floor", "{height} mm"))
+  }
+
+  figures.push(("Width", "{measured.width} mm"))
   if step is :center and report.weight_with_slurry(plan) is some(weighed) {
     figures.push(("Weigh out", weighed))
   }

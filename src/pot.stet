@@ -82,6 +82,14 @@ fn ring_height(squares: Int, clay: Int) -> F64 {
   F64(clay) / clay_per_height_of(squares)
 }
 
+// Returns how tall some clay stands as an upright wall on a solid floor, or none if the floor takes
+// it all.
+pub fn cylinder_height(wall: Section, floor: F64, clay: Int) -> F64? {
+  solid = Section { ..wall, inner: 0 }
+  left = F64(clay) - floor * clay_per_height(solid, solid)
+  if left <= 0.0 { none } else { floor + left / clay_per_height(wall, wall) }
+}
+
 // Returns the whole units that come closest to filling a gap, or 0 if it's filled already.
 fn clay_to_fill(gap: F64, per_height: F64) -> Int {
   claim result >= 0

@@ -2,6 +2,7 @@
 import unicode
 import ./capacity
 import ./drawing { Drawing, millimeters }
+import ./floors
 import ./gauge
 import ./overhang { Overhang }
 import ./plan { Plan, Step }
@@ -109,14 +110,30 @@ pub fn readings(plan: Plan, stage: Int) -> Readings {
   }
 }
 
-// The picture's floor keeps its own clay, so it can be too thin to copy under a wide cylinder.
+// Returns the height that a pull reaches on the full floor, if the picture's has spread.
+pub fn full_floor_height(plan: Plan, stage: Int) -> Text? {
+  if plan.stages[stage].step is not :pull(_) or not floors.of(plan).is_spread() { return none }
+  millimeters(try floors.reach_on_full_floor(plan, stage))
+}
+
+fn describe_full_floor(plan: Plan) -> Text {
+  last_pull =
+    plan.stages.find_last_where(stage => stage.step is :pull(_)) else panic("every pot is pulled")
+  match full_floor_height(plan, last_pull) {
+    some(height) => "With the full floor, the last pull only reaches {height} mm."
+    none => "With the full floor, no clay is left for a wall that wide."
+  }
+}
+
 fn describe_floor(plan: Plan) -> Text {
-  widened = plan.stages.first_where(stage => stage.step is :widen) else panic("every pot is opened")
-  (needed, shown) =
-    (plan.drawing.floor_to_leave(), widened.pot.heights()[plan.profile.wall_start - 1])
-  advice = "Leave the floor {millimeters(needed)} mm thick when you open it."
-  if shown >= 0.9 * needed { return advice }
-  "{advice} The picture spreads it to {millimeters(shown)} mm until shaping."
+  floor = floors.of(plan)
+  var advice = "Leave the floor {millimeters(floor.to_leave)} mm thick when you open it."
+  if floor.is_spread() {
+    advice += " The picture spreads it to {millimeters(floor.widened)} mm until shaping."
+    advice += "\n{describe_full_floor(plan)}"
+  }
+
+  advice
 }
 
 // The wet sizes to set a gauge to, in millimeters: the rim's outside width, and the inside's depth.

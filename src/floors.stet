@@ -1,0 +1,25 @@
+// Compares the picture's floor with the one that a pupil is told to leave. The picture's keeps its
+// own clay, so it can be too thin to copy. Lengths are wet, in micrometers.
+import ./plan { Plan, Step }
+import ./pot
+
+pub data Floors { to_leave: F64, widened: F64 }
+
+fn shown_after(plan: Plan, step: Step) -> F64 {
+  stage = plan.stages.first_where(other => other.step == step) else panic("every pot is opened")
+  stage.pot.heights()[plan.profile.wall_start - 1]
+}
+
+pub fn of(plan: Plan) -> Floors {
+  Floors { to_leave: plan.drawing.floor_to_leave(), widened: shown_after(plan, :widen) }
+}
+
+pub fn Floors.is_spread(self) -> Bool { @widened < 0.9 * @to_leave }
+
+// Returns how high a pull reaches if the floor is left as told, or none if that takes the lump.
+pub fn reach_on_full_floor(plan: Plan, stage: Int) -> F64? {
+  require plan.stages[stage].step is :pull(_)
+
+  wall = plan.stages[stage].pot.sections[plan.profile.wall_start]
+  pot.cylinder_height(wall, plan.drawing.floor_to_leave(), plan.lump)
+}
