@@ -998,3 +998,70 @@ test "or that the full floor would take the whole lump" with scenarios {
       """,
   )
 }
+
+test "the plan warns that a slender pot is opened too deep" with scenarios {
+  expect_plan(
+    "name Bud vase\nwall 5\nshrink 12\nfoot 10\nfloor 3\n0 20\n300 20\n",
+    """
+      Bud vase
+      300.0 mm tall and 40.0 mm wide, with a 5.0 mm wall, after shrinking by 12%
+      It holds 202 ml to the rim.
+
+      Start with 285,947 units of clay, about 543 g. A unit is 1 mm³, wet.
+      Lengths are in mm. No pull thins the wall by more than 30%.
+      Leave the floor 14.8 mm thick when you open it. The picture opens it to 10.8 mm, which is too thin.
+      Throw the rim 45.5 mm wide, and the inside 326.1 mm deep.
+
+      Stage                Height  Width  Wall  Thinned  In the pot  Trimmings
+      Center the lump       104.9   65.0                    285,947          0
+      Open it               104.9   65.4                    285,947          0
+      Widen the floor       197.7   45.5  14.8              285,947          0
+      Pull 1 of 3           235.6   45.5  10.7    27.3%     285,947          0
+      Pull 2 of 3           292.8   45.5   7.8    27.3%     285,947          0
+      Pull 3 of 3           374.3   45.5   5.7    27.3%     285,947          0
+      Rough out the shape   352.2   52.0                    285,947          0
+      Finish the shape      340.9   56.8   5.7              285,947          0
+      Trim the side         340.9   45.5   5.7              255,526     30,421
+      Hollow the foot       340.9   45.5   5.7              245,153     40,794
+      Dry and fire          300.0   40.0   5.0              245,153     40,794
+
+      Fired, it's within 0.01 mm of the drawing. The tolerance is 0.5 mm.
+      No overhang beyond the limit of 45°.
+
+      """,
+  )
+}
+
+test "that warning comes before the one that the floor spreads" with scenarios {
+  expect_plan(
+    "name Tapered vase\nwall 5\nshrink 12\n0 12\n100 26\n280 30\n",
+    """
+      Tapered vase
+      280.0 mm tall and 60.0 mm wide, with a 5.0 mm wall, after shrinking by 12%
+      It holds 396 ml to the rim.
+
+      Start with 321,609 units of clay, about 611 g. A unit is 1 mm³, wet.
+      Lengths are in mm. No pull thins the wall by more than 30%.
+      Leave the floor 11.4 mm thick when you open it. The picture opens it to 3.9 mm, which is too thin. The picture spreads it to 7.2 mm until shaping.
+      With the full floor, the last pull only reaches 341.7 mm.
+      Throw the rim 68.2 mm wide, and the inside 306.8 mm deep.
+
+      Stage                Height  Width  Wall  Thinned  In the pot  Trimmings
+      Center the lump       109.1   67.6                    321,609          0
+      Open it               109.1   68.1                    321,609          0
+      Widen the floor       184.8   49.8  16.7              321,609          0
+      Pull 1 of 3           219.8   49.8  12.3    26.2%     321,609          0
+      Pull 2 of 3           272.3   49.8   9.1    26.2%     321,609          0
+      Pull 3 of 3           346.5   49.8   6.7    26.2%     321,609          0
+      Rough out the shape   326.0   60.6                    321,609          0
+      Finish the shape      318.2   68.2   5.7              321,609          0
+      Trim the side         318.2   68.2   5.7              304,222     17,387
+      Hollow the foot       318.2   68.2   5.7              303,092     18,517
+      Dry and fire          280.0   60.0   5.0              303,092     18,517
+
+      Fired, it's within 0.02 mm of the drawing. The tolerance is 0.5 mm.
+      No overhang beyond the limit of 45°.
+
+      """,
+  )
+}
