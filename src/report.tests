@@ -46,11 +46,27 @@ fn expect_true_floor(planned: Plan) {
   needed = F64(drawing.floor + drawing.foot) / F64(1000 - drawing.shrinkage)
   expect is_rounded(told, needed)
 
-  widened = planned.stages.first_where(stage => stage.step is :widen) else panic("it's not opened")
-  shown = floor_top(Sides.of(widened.pot, scale: 0.001))
-  match figure_after(printed, "The picture spreads it to") {
-    some(spread) => expect shown < 0.9 * needed and is_rounded(spread, shown)
-    none => expect shown >= 0.9 * needed
+  // These are the floors from the opening to the last pull.
+  shown = planned.stages[1..3 + planned.pull_count()].map(
+    stage => floor_top(Sides.of(stage.pot, scale: 0.001))
+  )
+  (opened, widened) = (shown[0], shown[1])
+  warnings = ["opens", "spreads"].map(verb => figure_after(printed, "The picture {verb} it to"))
+
+  // A pupil who copies any of them is warned of one that's as thin, or is safe.
+  for floor in shown {
+    expect floor >= 0.9 * needed
+      or warnings.any(warning => warning?.to_float() is some(owned) and owned <= floor + 0.050_001)
+  }
+
+  match warnings[0] {
+    some(figure) => expect opened < min(0.9 * needed, widened) and is_rounded(figure, opened)
+    none => expect opened >= min(0.9 * needed, widened)
+  }
+
+  match warnings[1] {
+    some(figure) => expect widened < 0.9 * needed and is_rounded(figure, widened)
+    none => expect widened >= 0.9 * needed
   }
 }
 
@@ -62,6 +78,13 @@ test "the floor to leave shrinks to the floor plus the foot, and a thinner one i
 
 test "so does the floor of any everyday pot" (pot: Everyday) {
   expect_true_floor(plan.make(pot.drawing()))
+}
+
+type SlenderRadius = Int where 10 <= it <= 30
+type SlenderHeight = Int where 100 <= it <= 400
+
+test "and of any slender one" (foot: SlenderRadius, rim: SlenderRadius, height: SlenderHeight) {
+  expect_true_floor(plan.make(reader.read("wall 5\nshrink 12\n0 {foot}\n{height} {rim}")))
 }
 
 test "the rim to throw shrinks to the drawing's, and the depth is the thrown pot's" (
