@@ -24,6 +24,8 @@
 13. What I'm told to weigh out, less its slurry, is never lighter than the lump, and one gram less
     would be.
 14. No file is replaced, unless it's empty or a picture.
+15. If the picture opens or widens the floor to under nine tenths of what I'm told to leave, the
+    plan says so.
 
 ## Other rules that a user would notice
 - A drawing is a list of points, with the fired pot's measurements. Pictures aren't traced.
@@ -37,6 +39,8 @@
 - The wall is an upright cylinder while it's pulled, and flares in two shaping passes afterward.
 - In shaping, the wall above the fingers is carried in or out with the part that they're moving.
 - The wall swells outward under the fingers, but only by as much as it has yet to lose in that pull.
+- The picture's floors are compared with each other, and with the floor to leave, before rounding.
+  They're measured at the end of a stage.
 - A pull's height with the full floor is that of an upright cylinder made of the whole lump, with
   the pull's width and wall and the floor to leave, all before rounding. In the caption, it's just
   under the picture's height.

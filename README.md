@@ -56,11 +56,14 @@ With a `slurry` above 0, the plan and the picture say how much to weigh out: the
 that still leave the lump once that share of them is lost.
 
 The plan says how thick to leave the floor when the lump is opened: the drawn floor plus the foot,
-at their wet size. The picture's floor spreads under a wide cylinder, and thickens again in shaping.
-If it spreads to under nine tenths of that figure, the plan says so. The stages' heights are the
-picture's, so the plan then says how high the last pull reaches with the full floor, and each pull's
-caption gives its own such height. If the full floor would take the whole lump, the plan says that
-instead.
+at their wet size. The picture's floor keeps its own clay, so it's thinner than that in a slender
+pot's lump, or under a wide cylinder, until it's shaped. If it's under nine tenths of that figure
+after opening or after widening, the plan says so. It only mentions the opening if that leaves the
+thinner floor of the two.
+
+The stages' heights are the picture's. So if the floor spreads that thin in widening, the plan says
+how high the last pull reaches with the full floor, and each pull's caption gives its own such
+height. If the full floor would take the whole lump, the plan says that instead.
 
 The plan also gives the wet sizes for a gauge: the rim's outside width, and the depth from the rim
 to the floor.
@@ -108,6 +111,8 @@ without a crash.
   `holds`, a thinner wall may get another size, and then it can get fewer.
 - The floor that you're told to leave shrinks to the drawn floor plus the foot, before that figure
   is rounded for printing. The picture's floor can differ from that until it's shaped.
+- Given the floors after opening and after widening, a warning is chosen if either is under nine
+  tenths of that figure. Measuring those floors is only tested.
 - The grams to weigh out, less their slurry, are never lighter than the lump, at 1.9 g/cm³, and one
   gram less would be.
 - A sized pot never needs more clay than the ball, counting its slurry.

@@ -128,6 +128,10 @@ fn describe_full_floor(plan: Plan) -> Text {
 fn describe_floor(plan: Plan) -> Text {
   floor = floors.of(plan)
   var advice = "Leave the floor {millimeters(floor.to_leave)} mm thick when you open it."
+  if floor.is_opened_too_deep() {
+    advice += " The picture opens it to {millimeters(floor.opened)} mm, which is too thin."
+  }
+
   if floor.is_spread() {
     advice += " The picture spreads it to {millimeters(floor.widened)} mm until shaping."
     advice += "\n{describe_full_floor(plan)}"
