@@ -178,7 +178,7 @@ fn printed_plan(lesson: Lesson) -> Str {
 
       Fired, it's within 0.09 mm of the drawing. The tolerance is 0.5 mm.
       Warning: 1 overhang beyond the limit of 45°.
-        14.0 to 50.7 mm: leans out up to 87.7°
+        14.0 to 51.1 mm: leans out up to 88°
 
       """
     :seed_pot => """
@@ -266,8 +266,8 @@ fn printed_plan(lesson: Lesson) -> Str {
 
       Fired, it's within 0.18 mm of the drawing. The tolerance is 0.5 mm.
       Warning: 2 overhangs beyond the limit of 45°.
-        0.0 to 2.4 mm: leans out up to 46.4°
-        144.0 to 167.9 mm: leans in up to 53°
+        0.0 to 2.9 mm: leans out up to 46.7°
+        144.0 to 167.5 mm: leans in up to 53.1°
 
       """
     :salad_bowl => """
@@ -298,7 +298,7 @@ fn printed_plan(lesson: Lesson) -> Str {
 
       Fired, it's within 0.03 mm of the drawing. The tolerance is 0.5 mm.
       Warning: 1 overhang beyond the limit of 45°.
-        10.0 to 47.6 mm: leans out up to 75.3°
+        10.0 to 47.5 mm: leans out up to 75.6°
 
       """
     :cylinder => """
@@ -512,7 +512,7 @@ test "a sized bowl's flags are those of its new points" with scenarios {
 
     Fired, it's within 0.03 mm of the drawing. The tolerance is 0.5 mm.
     Warning: 1 overhang beyond the limit of 45°.
-      6.8 to 32.5 mm: leans out up to 75.2°
+      6.8 to 32.3 mm: leans out up to 75.6°
 
     The points at this size:
       0.0 30.6
@@ -588,7 +588,7 @@ test "the sizes at which a neck is closed are skipped" with scenarios {
 
       Fired, it's within 0.05 mm of the drawing. The tolerance is 0.5 mm.
       Warning: 1 overhang beyond the limit of 45°.
-        68.5 to 80.2 mm: leans in up to 49.2°
+        68.8 to 79.9 mm: leans in up to 49.2°
 
       The points at this size:
         0.0 40.4
@@ -729,7 +729,7 @@ test "the grams to weigh out have commas" with scenarios {
 
     Fired, it's within 0.03 mm of the drawing. The tolerance is 0.5 mm.
     Warning: 1 overhang beyond the limit of 45°.
-      10.0 to 47.6 mm: leans out up to 75.3°
+      10.0 to 47.5 mm: leans out up to 75.6°
 
     """)
 }
@@ -801,7 +801,7 @@ test "half of the clay may be slurry" with scenarios {
 
       Fired, it's within 0.02 mm of the drawing. The tolerance is 0.5 mm.
       Warning: 1 overhang beyond the limit of 45°.
-        6.0 to 18.6 mm: leans out up to 64.5°
+        6.0 to 18.7 mm: leans out up to 65°
 
       """,
   )
@@ -957,7 +957,7 @@ const noodle_bowl_plan = """
 
   Fired, it's within 0.02 mm of the drawing. The tolerance is 0.5 mm.
   Warning: 1 overhang beyond the limit of 55°.
-    8.0 to 18.1 mm: leans out up to 66.4°
+    8.0 to 18.5 mm: leans out up to 66.8°
 
   """
 
@@ -1060,6 +1060,77 @@ test "that warning comes before the one that the floor spreads" with scenarios {
       Dry and fire          280.0   60.0   5.0              303,092     18,517
 
       Fired, it's within 0.02 mm of the drawing. The tolerance is 0.5 mm.
+      No overhang beyond the limit of 45°.
+
+      """,
+  )
+}
+
+test "a lip is flagged where its curve leans beyond the limit, however briefly" with scenarios {
+  expect_plan(
+    "name Lipped cup\nwall 4\nshrink 12\n0 40\n30 40\n60 40\n90 40\n98 44\n",
+    """
+      Lipped cup
+      98.0 mm tall and 88.0 mm wide, with a 4.0 mm wall, after shrinking by 12%
+      It holds 368 ml to the rim.
+
+      Start with 204,274 units of clay, about 388 g. A unit is 1 mm³, wet.
+      Lengths are in mm. No pull thins the wall by more than 30%.
+      Leave the floor 9.1 mm thick when you open it.
+      Throw the rim 100.0 mm wide, and the inside 102.3 mm deep.
+
+      Stage                Height  Width  Wall  Thinned  In the pot  Trimmings
+      Center the lump        45.9   83.0                    204,274          0
+      Open it                45.9   85.0                    204,274          0
+      Widen the floor        38.4   90.9  22.8              204,274          0
+      Pull 1 of 5            45.6   90.9  16.5    27.4%     204,274          0
+      Pull 2 of 5            56.1   90.9  12.0    27.4%     204,274          0
+      Pull 3 of 5            70.7   90.9   8.7    27.4%     204,274          0
+      Pull 4 of 5            91.1   90.9   6.3    27.4%     204,274          0
+      Pull 5 of 5           119.2   90.9   4.6    27.4%     204,274          0
+      Rough out the shape   114.2   96.0                    204,274          0
+      Finish the shape      111.4  100.0   4.5              204,274          0
+      Trim the side         111.4  100.0   4.5              186,726     17,548
+      Hollow the foot       111.4  100.0   4.5              162,826     41,448
+      Dry and fire           98.0   88.0   4.0              162,826     41,448
+
+      Fired, it's within 0.07 mm of the drawing. The tolerance is 0.5 mm.
+      Warning: 1 overhang beyond the limit of 45°.
+        97.8 to 98.0 mm: leans out up to 45.8°
+
+      """,
+  )
+}
+
+test "points in a row at exactly the limit aren't flagged" with scenarios {
+  expect_plan(
+    "name Cone\nwall 5\nshrink 12\n0 30\n17 47\n40 70\n55.5 85.5\n",
+    """
+      Cone
+      55.5 mm tall and 171.0 mm wide, with a 5.0 mm wall, after shrinking by 12%
+      It holds 467 ml to the rim.
+
+      Start with 250,484 units of clay, about 476 g. A unit is 1 mm³, wet.
+      Lengths are in mm. No pull thins the wall by more than 30%.
+      Leave the floor 11.4 mm thick when you open it. The picture spreads it to 7.3 mm until shaping.
+      With the full floor, the last pull only reaches 74.5 mm.
+      Throw the rim 194.3 mm wide, and the inside 51.7 mm deep.
+
+      Stage                Height  Width  Wall  Thinned  In the pot  Trimmings
+      Center the lump        49.2   88.8                    250,484          0
+      Open it                49.2   90.8                    250,484          0
+      Widen the floor        36.7  111.6  21.6              250,484          0
+      Pull 1 of 4            44.4  111.6  16.1    25.3%     250,484          0
+      Pull 2 of 4            55.0  111.6  12.0    25.3%     250,484          0
+      Pull 3 of 4            69.3  111.6   9.0    25.3%     250,484          0
+      Pull 4 of 4            88.5  111.6   6.7    25.3%     250,484          0
+      Rough out the shape    69.8  162.4                    250,484          0
+      Finish the shape       63.1  194.3   5.7              250,484          0
+      Trim the side          63.1  194.3   5.7              232,512     17,972
+      Hollow the foot        63.1  194.3   5.7              218,105     32,379
+      Dry and fire           55.5  171.0   5.0              218,105     32,379
+
+      Fired, it's within 0.01 mm of the drawing. The tolerance is 0.5 mm.
       No overhang beyond the limit of 45°.
 
       """,
