@@ -43,20 +43,55 @@ fn free_heading(chord: Heading, other_end: Heading?) -> Heading {
   Heading { up: 2.0 * chord.up - other.up, out: 2.0 * chord.out - other.out }
 }
 
-// Evaluates the cubic that goes from one value to another, with these slopes at its ends.
-fn cubic(from: Int, to: Int, first_slope: F64, last_slope: F64, t: F64) -> Int {
-  rise = F64(to - from) * t * t * (3.0 - 2.0 * t)
-  bend = t * (1.0 - t) * (first_slope * (1.0 - t) - last_slope * t)
-  from + ((rise + bend).round().to_int() else panic("a span is finite"))
+// The curve from one mark to the next, with its heading at each end.
+pub type Span { pub readonly from: Point, pub readonly to: Point, first: Heading, last: Heading }
+
+fn span_below(marks: [Mark], top: Int) -> Span {
+  (from, to) = (marks[top - 1].point, marks[top].point)
+  chord = heading(from, to)
+  (leaving, arriving) = (heading_through(marks, top - 1), heading_through(marks, top))
+  Span {
+    from,
+    to,
+    first: leaving else free_heading(chord, arriving),
+    last: arriving else free_heading(chord, leaving),
+  }
 }
 
-// Adds the points of the curve from the mark before `top`, which is there already, up to `top`.
-fn add_span(edit points: List<Point>, marks: [Mark], top: Int) {
-  (from, to) = (marks[top - 1].point, marks[top].point)
+pub fn spans(marks: [Mark]) -> List<Span> {
+  List.filled_by(marks.size - 1, below => span_below(marks, below + 1))
+}
+
+// Evaluates the cubic that goes from 0 to `change`, with these slopes at its ends.
+fn cubic(change: Int, first_slope: F64, last_slope: F64, t: F64) -> F64 {
+  rise = F64(change) * t * t * (3.0 - 2.0 * t)
+  bend = t * (1.0 - t) * (first_slope * (1.0 - t) - last_slope * t)
+  rise + bend
+}
+
+// Returns the height and the radius that the span has gained, as `t` goes from 0 to 1.
+fn Span.gains(self, t: F64) -> (F64, F64) {
+  length = @from.distance_to(@to)
+  (
+    cubic(@to.height - @from.height, @first.up * length, @last.up * length, t),
+    cubic(@to.radius - @from.radius, @first.out * length, @last.out * length, t),
+  )
+}
+
+// A place on the curve itself, which needn't be at whole micrometers.
+pub data Position { height: F64, radius: F64 }
+
+pub fn Span.position(self, t: F64) -> Position {
+  (up, out) = @gains(t)
+  Position { height: F64(@from.height) + up, radius: F64(@from.radius) + out }
+}
+
+fn whole(length: F64) -> Int { length.round().to_int() else panic("a span is finite") }
+
+// Adds the points of a span, apart from its first, which is there already.
+fn add_span(edit points: List<Point>, span: Span) {
+  Span { from, to, first, last } = span
   (chord, length) = (heading(from, to), from.distance_to(to))
-  (leaving, arriving) = (heading_through(marks, top - 1), heading_through(marks, top))
-  first = leaving else free_heading(chord, arriving)
-  last = arriving else free_heading(chord, leaving)
 
   // A straight span stays one line, so that rounding can't change how far it leans.
   swerve = max(
@@ -66,9 +101,8 @@ fn add_span(edit points: List<Point>, marks: [Mark], top: Int) {
   pieces = (0.75 * swerve * length / flatness).sqrt().ceil().to_int() else panic("a span is finite")
 
   for piece in 1..pieces {
-    t = F64(piece) / F64(pieces)
-    height = cubic(from.height, to.height, first.up * length, last.up * length, t)
-    radius = cubic(from.radius, to.radius, first.out * length, last.out * length, t)
+    (up, out) = span.gains(F64(piece) / F64(pieces))
+    (height, radius) = (from.height + whole(up), from.radius + whole(out))
 
     // Where the curve is all but level, two points can round to the same height.
     if points[points.size - 1].height < height < to.height { points.push(Point { height, radius }) }
@@ -80,6 +114,6 @@ fn add_span(edit points: List<Point>, marks: [Mark], top: Int) {
 // There have to be two marks or more, rising from height 0.
 pub fn through(marks: [Mark]) -> Outline {
   var points: List<Point> = [marks[0].point]
-  for top in 1..marks.size { add_span(edit points, marks, top) }
+  for span in spans(marks) { add_span(edit points, span) }
   Outline(points)
 }

@@ -48,3 +48,17 @@ test "the curve passes through every point, and never bulges past its neighbors"
 
   expect top == marks.size
 }
+
+test "the outline's points are the spans' own positions, to the nearest micrometer" {
+  marks = [mark(0, 30), mark(10, 60), mark(26, 48)]
+  points = through(marks).points
+  for span in spans(marks) {
+    along = points.filter(point => span.from.height <= point.height <= span.to.height)
+    expect along.size > 10
+    for at, point in along {
+      exact = span.position(F64(at) / F64(along.size - 1))
+      expect exact.height.is_near(F64(point.height), 0.5)
+      expect exact.radius.is_near(F64(point.radius), 0.5)
+    }
+  }
+}
