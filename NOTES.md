@@ -12,7 +12,7 @@
    square to the surface.
 3. If I ask for the same pot with a thinner wall, I never get fewer pulls.
 4. After shrinking, the pot's outline matches my drawing within the tolerance.
-5. Every part of my drawing that leans beyond my limit is flagged, and nothing else is.
+5. Every part of my smooth curve that leans beyond my limit is flagged, and nothing else is.
 6. The picture doesn't cheat: what it shows holds as much clay as the numbers say, and each colored
    band keeps its own clay until it's trimmed.
 7. The thickness that I'm told to leave shrinks to my drawing's floor plus its foot.
@@ -67,8 +67,10 @@
 - A foot that's too narrow for a hollow is left solid.
 - A pot is refused if its wall would close it anywhere above the floor. For a solid stem, make the
   floor as thick as the stem is tall.
-- Leans are those of the short lines that stand for the curve, which may be half a degree less steep
-  on an everyday pot.
+- A flag runs from where the smooth curve passes the limit to where it comes back or ends, and gives
+  the steepest lean there. It goes on round a corner, if the curve is beyond the limit on the same
+  side both before and after. A very short one may print as "98.0 to 98.0 mm", and is marked by a
+  dot.
 - A lean of exactly the limit isn't flagged. Leans are rounded up to a tenth of a degree, and the
   foot is judged like the rest. A flag's heights are the drawing's.
 - The pulls have four stills at most. One that stands for several names the first and the last, as

@@ -68,6 +68,9 @@ height. If the full floor would take the whole lump, the plan says that instead.
 The plan also gives the wet sizes for a gauge: the rim's outside width, and the depth from the rim
 to the floor.
 
+Leans are judged on the smooth curve itself. A flag runs from where the curve passes the limit to
+where it comes back or ends, and gives the steepest lean there, rounded up to a tenth of a degree.
+
 It exits with 0 when the pot is planned, even with overhangs, with 1 if the drawing has a mistake or
 can't be made or sized, and with 2 for a wrong command line, a file that can't be read or written,
 or one that was left alone.
@@ -147,9 +150,9 @@ without a crash.
   of the ball. The printed points, drawn without `ball` or `holds`, give the same stages and flags.
 - For a pot that isn't sized, slurry adds one line to the plan and changes nothing else. On six
   sample pots, it adds one row to the picture and changes nothing else.
-- The overhang flags cover just the short lines that lean beyond the limit. Picking them out of a
-  list of angles is proved, but measuring the angles isn't. The curve itself can be about a degree
-  steeper than its lines, and go unflagged.
+- The overhang flags cover just the parts of the smooth curve that lean beyond the limit, and give
+  their steepest leans. Picking them out of a list of angles is proved, but cutting up the curve and
+  measuring the angles isn't.
 - The SVG, which the tests read back and play:
   - In every frame, each band holds its own clay, as nearly as positions in hundredths of a pixel
     allow. At the milliseconds in between, it may be out by another 3%. The pot is only turned

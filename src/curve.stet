@@ -18,6 +18,8 @@ fn heading(from: Point, to: Point) -> Heading {
   Heading { up: F64(to.height - from.height) / length, out: F64(to.radius - from.radius) / length }
 }
 
+fn Heading.cross(self, other: Heading) -> F64 { @up * other.out - @out * other.up }
+
 // Blends the slopes on the two sides of a point, by Steffen's method, which can't overshoot.
 fn blend_slopes(before: F64, after: F64, weight_of_before: F64) -> F64 {
   if before * after <= 0.0 { return 0.0 }
@@ -81,23 +83,57 @@ fn Span.gains(self, t: F64) -> (F64, F64) {
 // A place on the curve itself, which needn't be at whole micrometers.
 pub data Position { height: F64, radius: F64 }
 
+pub fn Position.of(point: Point) -> Position {
+  Position { height: F64(point.height), radius: F64(point.radius) }
+}
+
 pub fn Span.position(self, t: F64) -> Position {
   (up, out) = @gains(t)
   Position { height: F64(@from.height) + up, radius: F64(@from.radius) + out }
 }
 
-fn whole(length: F64) -> Int { length.round().to_int() else panic("a span is finite") }
+// Along a span, the heading is a quadratic Bézier curve from `first` to `last`. This is its middle
+// control point.
+fn Span.middle(self) -> Heading {
+  chord = heading(@from, @to)
+  Heading {
+    up: 3.0 * chord.up - @first.up - @last.up,
+    out: 3.0 * chord.out - @first.out - @last.out,
+  }
+}
+
+// Returns the curve's lean from upright in degrees, which is negative if it leans in. No span leans
+// both ways.
+pub fn Span.lean(self, t: F64) -> F64 {
+  (middle, early, between, late) = (@middle(), (1.0 - t).powi(2), 2.0 * t * (1.0 - t), t * t)
+  up = early * @first.up + between * middle.up + late * @last.up
+  out = early * @first.out + between * middle.out + late * @last.out
+  out.atan2(up).to_degrees()
+}
+
+// Returns each `t` inside the span at which its lean may have a peak or a trough, in order.
+pub fn Span.inflections(self) -> List<F64> {
+  // They're where a·u² + b·u + c is 0, for u = t / (1 - t).
+  middle = @middle()
+  (a, b, c) = (middle.cross(@last), @first.cross(@last), @first.cross(middle))
+  discriminant = b * b - 4.0 * a * c
+  if discriminant < 0.0 { return [] }
+
+  // This form of the roots keeps its digits when `a` is tiny. A root that's missing isn't finite.
+  q = -(b + discriminant.sqrt().copysign(b)) / 2.0
+  [q / a, c / q].filter(u => u.is_finite() and u > 0.0).map(u => u / (1.0 + u)).sorted_by(t => t)
+}
+
+// Rounds to the nearest micrometer.
+pub fn whole(length: F64) -> Int { length.round().to_int() else panic("a span is finite") }
 
 // Adds the points of a span, apart from its first, which is there already.
 fn add_span(edit points: List<Point>, span: Span) {
   Span { from, to, first, last } = span
   (chord, length) = (heading(from, to), from.distance_to(to))
 
-  // A straight span stays one line, so that rounding can't change how far it leans.
-  swerve = max(
-    (first.up * chord.out - first.out * chord.up).abs(),
-    (last.up * chord.out - last.out * chord.up).abs(),
-  )
+  // A straight span stays one line.
+  swerve = max(first.cross(chord).abs(), last.cross(chord).abs())
   pieces = (0.75 * swerve * length / flatness).sqrt().ceil().to_int() else panic("a span is finite")
 
   for piece in 1..pieces {

@@ -1,7 +1,7 @@
 // Draws the teacher's outline as a dashed guide, with its overhangs marked in red.
 import markup
+import ./curve { Position }
 import ./motion { Frame }
-import ./outline { Point }
 import ./overhang { Overhang }
 import ./plan { Plan }
 import ./svg { Pixel }
@@ -21,8 +21,8 @@ pub fn badge(number: Int, at: Pixel) -> Html {
 }
 
 // Places points on the left of the axis, which is the side that the hands aren't on.
-fn on_the_left(points: [Point], zoom: F64) -> List<Pixel> {
-  points.map(point => Pixel { x: -F64(point.radius) * zoom, y: -F64(point.height) * zoom })
+fn on_the_left(points: [Position], zoom: F64) -> List<Pixel> {
+  points.map(point => Pixel { x: -point.radius * zoom, y: -point.height * zoom })
 }
 
 // The room that a badge takes. A long number reaches past its circle.
@@ -45,12 +45,24 @@ fn find_berth(number: Int, wanted: Pixel, taken: [Berth]) -> Berth? {
   berth
 }
 
-// The mark runs just outside the outline, so that it doesn't hide the wall.
+// Returns a step of one pixel away from the pot, square to a flag that goes from `first` to `last`.
+// If those are too close to give a direction, its lean does.
+fn outward(flag: Overhang, first: Pixel, last: Pixel) -> Pixel {
+  length = first.distance_to(last)
+  if length >= 0.01 {
+    return Pixel { x: (last.y - first.y) / length, y: (first.x - last.x) / length }
+  }
+
+  lean = (F64(flag.steepest) / 10.0).to_radians()
+  Pixel { x: -lean.cos(), y: lean.sin() }
+}
+
+// The mark runs just outside the outline, so that it doesn't hide the wall. Its round ends make a
+// dot of one that has no length.
 fn mark(number: Int, flag: Overhang, zoom: F64, edit taken: List<Berth>) -> Html {
   line = on_the_left(flag.points, zoom)
   (first, last) = (line[0], line[line.size - 1])
-  length = (last.x - first.x).hypot(last.y - first.y)
-  away = Pixel { x: (last.y - first.y) / length, y: (first.x - last.x) / length }
+  away = outward(flag, first, last)
   shifted = line.map(at => Pixel { x: at.x + 5.0 * away.x, y: at.y + 5.0 * away.y })
   label = Pixel {
     x: (first.x + last.x) / 2.0 + 24.0 * away.x,
@@ -75,7 +87,8 @@ fn marks(plan: Plan, zoom: F64) -> Html {
 }
 
 fn drawn_outline(plan: Plan, zoom: F64) -> Html {
-  side = svg.line(on_the_left(plan.drawing.outline.points, zoom)).text
+  points = plan.drawing.outline.points.map(point => Position.of(point))
+  side = svg.line(on_the_left(points, zoom)).text
   """
     <g fill='none' stroke='#5d4c41' stroke-width='1.2' stroke-dasharray='5 4'><path d='{side}'/><path d='{side}' transform='scale(-1 1)'/></g>
     """

@@ -1,11 +1,11 @@
-import ./curve { Span }
+import ./curve { Mark }
 import ./reader
 import ./samples { Degrees, Design, Everyday }
 
 // Returns each overhang's lowest and highest height in tenths of a mm, and its steepest lean.
 fn flags(limit: Int, points: Str) -> List<(Int, Int, Int)> {
   find(reader.read("wall 1\nshrink 10\noverhang {limit}\n{points}")).map(flag => {
-    (flag.points[0].height / 100, flag.points[flag.points.size - 1].height / 100, flag.steepest)
+    (curve.whole(flag.low() / 100.0), curve.whole(flag.high() / 100.0), flag.steepest)
   })
 }
 
@@ -17,18 +17,40 @@ test "a wall that's exactly at the limit isn't flagged, and one that's just over
   expect flags(90, "0 2\n0.1 2000 corner\n10 2000") == []
 }
 
+type Rise = Int where 1 <= it <= 400
+
+test "nor are smooth points in a row at the limit, however they're spaced" (rises: [Rise; 4]) {
+  var leaning_out = "0 2\n", leaning_in = "0 2000\n", height = 0
+  for rise in rises {
+    height += rise
+    leaning_out += "{height} {2 + height}\n"
+    leaning_in += "{height} {2000 - height}\n"
+  }
+
+  expect flags(45, leaning_out) == [] and flags(45, leaning_in) == []
+  expect flags(44, leaning_out) == [(0, 10 * height, 450)]
+  expect flags(44, leaning_in) == [(0, 10 * height, -450)]
+}
+
+test "a curve that starts out level leans exactly 90°" {
+  points = "0 30\n1 130\n101 131"
+  expect flags(90, points) == [] and flags(89, points).map(flag => flag.2) == [900]
+}
+
 test "neighboring lines are one overhang, unless they lean opposite ways" {
   points = "0 30\n10 30 corner\n20 45 corner\n30 65 corner\n40 50 corner\n50 50 corner\n60 62"
   expect flags(45, points) == [(100, 300, 635), (300, 400, -564), (500, 600, 502)]
 }
 
-test "a line is flagged just when it's outside the limit's slope" (design: Design) {
-  drawing = design.drawing()
+test "a straight side is flagged just when it's outside the limit's slope" (design: Design) {
+  marks = design.drawing().marks.map(mark => Mark { ..mark, is_corner: true })
+  drawing = Drawing { ..design.drawing(), marks, outline: curve.through(marks) }
   (points, found) = (drawing.outline.points, find(drawing))
   for top in 1..points.size {
     (from, to) = (points[top - 1], points[top])
     allowed = F64(to.height - from.height) * F64(drawing.overhang).to_radians().tan()
-    is_flagged = found.any(flag => flag.points.has(from) and flag.points.has(to))
+    is_flagged =
+      found.any(flag => flag.points.has(Position.of(from)) and flag.points.has(Position.of(to)))
 
     // The margin is for the tangent of 45°, which comes out just under 1.
     expect is_flagged == (F64((to.radius - from.radius).abs()) > allowed * (1.0 + 1e-14))
@@ -74,8 +96,8 @@ fn lean_at_height(spans: [Span], height: F64) -> F64 {
 // two meters up, where the curve all but stops.
 const blur = 1e-5
 
-fn Overhang.low(self) -> F64 { F64(@points[0].height) }
-fn Overhang.high(self) -> F64 { F64(@points[@points.size - 1].height) }
+fn Overhang.low(self) -> F64 { @points[0].height }
+fn Overhang.high(self) -> F64 { @points[@points.size - 1].height }
 fn Overhang.side(self) -> F64 { F64(@steepest.sign()) }
 
 fn expect_nothing_missed(spans: [Span], limit: F64, found: [Overhang]) {
@@ -126,4 +148,8 @@ test "all of the smooth curve that's beyond the limit is flagged, and nothing el
 
 test "so it is in any everyday pot, at any limit" (pot: Everyday, limit: Degrees) {
   expect_true_flags(Drawing { ..pot.drawing(), overhang: limit })
+}
+
+test "flags that meet at a waist don't overlap" {
+  expect_true_flags(reader.read("wall 0.5\nshrink 0\noverhang 0\n0 26.1\n10.3 2\n10.5 173"))
 }

@@ -1,10 +1,10 @@
 // These tests read the saved SVG back, and play it as a browser would.
 import math { pi }
 import ./banding { Band }
+import ./curve { Position }
 import ./drawing { Drawing, Share }
 import ./motion { Frame, Place }
-import ./outline { Point }
-import ./overhang
+import ./overhang { Overhang }
 import ./plan { Step }
 import ./playback { Playback, PlayedHand, attribute, played_bands, played_hand, volume }
 import ./reader
@@ -246,8 +246,8 @@ fn guides(picture: Str) -> List<Guide> {
   found
 }
 
-fn on_the_left(points: [Point], scale: F64) -> List<Spot> {
-  points.map(point => Spot { x: -F64(point.radius) * scale, y: F64(point.height) * scale })
+fn on_the_left(points: [Position], scale: F64) -> List<Spot> {
+  points.map(point => Spot { x: -point.radius * scale, y: point.height * scale })
 }
 
 fn is_about_at(shown: Spot, spot: Spot) -> Bool {
@@ -264,10 +264,16 @@ fn Numeral.is_within(self, margin: F64, other: Numeral) -> Bool {
 
 // A mark follows its own part of the outline, 5 pixels clear of it, and has its number beside it,
 // unless one of the `earlier` numbers is in the way.
-fn expect_mark(mark: Str, number: Int, flagged: [Spot], edit earlier: List<Numeral>) {
+fn expect_mark(mark: Str, number: Int, flag: Overhang, scale: F64, edit earlier: List<Numeral>) {
+  flagged = on_the_left(flag.points, scale)
   line = playback.spots(playback.value(attribute(mark, "d")))
   (low, high) = (flagged[0], flagged[flagged.size - 1])
-  outward = (high.y - low.y).atan2(high.x - low.x) + pi / 2.0
+  outward = if low.distance_to(high) < 0.01 {
+    pi + (F64(flag.steepest) / 10.0).to_radians()
+  } else {
+    (high.y - low.y).atan2(high.x - low.x) + pi / 2.0
+  }
+
   expect line.size == flagged.size and outward.cos() < 0.0
   for at, spot in flagged {
     expect is_about_at(line[at], Spot {
@@ -330,7 +336,7 @@ fn expect_true_guides(planned: Plan) {
     pieces = shown.marks.split_text("<path class='overhang'").list()
     (dashed, drawn) = (
       playback.spots(playback.value(attribute(shown.outline, "d"))),
-      on_the_left(drawing.outline.points, scale),
+      on_the_left(drawing.outline.points.map(point => Position.of(point)), scale),
     )
     expect dashed.size == drawn.size
     for at, spot in drawn { expect is_about_at(dashed[at], spot) }
@@ -339,13 +345,21 @@ fn expect_true_guides(planned: Plan) {
     expect pieces.size == 1 + flags.size
     var numerals = List<Numeral>()
     for at, flag in flags {
-      expect_mark(pieces[at + 1], at + 1, on_the_left(flag.points, scale), edit numerals)
+      expect_mark(pieces[at + 1], at + 1, flag, scale, edit numerals)
     }
   }
 }
 
 test "the guides have the clay's scale, and each mark is beside its overhang" {
   expect_true_guides(plan.make(each(Sample.all).drawing()))
+}
+
+test "an overhang is marked however short it is" {
+  // The first is 0.2 mm long, and the second a few thousandths of a pixel.
+  lip = each("0 40\n30 40\n60 40\n90 40\n98 44", "0 400\n1996 400\n1999 400\n1999.8 400.4")
+  planned = plan.make(reader.read("wall 4\nshrink 12\n{lip}"))
+  expect draw(planned).count("class='overhang'") == 2
+  expect_true_guides(planned)
 }
 
 test "the numbers of overhangs that are close together don't overlap" {

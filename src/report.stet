@@ -169,7 +169,7 @@ pub fn describe_overhang(flag: Overhang) -> Text {
   (low, high) = (flag.points[0].height, flag.points[flag.points.size - 1].height)
   side = if flag.leans_out() { "out" } else { "in" }
   degrees = F64(flag.steepest.abs()) / 10.0
-  "{millimeters(F64(low))} to {millimeters(F64(high))} mm: leans {side} up to {degrees}°"
+  "{millimeters(low)} to {millimeters(high)} mm: leans {side} up to {degrees}°"
 }
 
 pub fn overhang_heading(drawing: Drawing, count: Int) -> Text {
