@@ -1136,3 +1136,40 @@ test "points in a row at exactly the limit aren't flagged" with scenarios {
       """,
   )
 }
+
+test "each of sixty ridges is flagged" with scenarios {
+  flags = List.filled_by(60, at => {
+    "  {2 * at}.0 to {2 * at + 2}.0 mm: leans {if at % 2 == 0 { "out" } else { "in" }} up to 80.6°\n"
+  })
+
+  expect_plan(samples.deep_ridges(), """
+    Deep ridges
+    120.0 mm tall and 124.0 mm wide, with a 3.0 mm wall, after shrinking by 12%
+    It holds 800 ml to the rim.
+
+    Start with 583,132 units of clay, about 1,108 g. A unit is 1 mm³, wet.
+    Lengths are in mm. No pull thins the wall by more than 30%.
+    Leave the floor 6.8 mm thick when you open it.
+    Throw the rim 113.6 mm wide, and the inside 129.5 mm deep.
+
+    Stage                Height  Width  Wall  Thinned  In the pot  Trimmings
+    Center the lump        77.5  108.0                    583,132          0
+    Open it                77.5  109.9                    583,132          0
+    Widen the floor        76.7  113.6  26.6              583,132          0
+    Pull 1 of 6            95.1  113.6  19.3    27.5%     583,132          0
+    Pull 2 of 6           121.5  113.6  14.0    27.5%     583,132          0
+    Pull 3 of 6           158.5  113.6  10.1    27.5%     583,132          0
+    Pull 4 of 6           209.8  113.6   7.3    27.5%     583,132          0
+    Pull 5 of 6           280.9  113.6   5.3    27.5%     583,132          0
+    Pull 6 of 6           379.2  113.6   3.9    27.5%     583,132          0
+    Rough out the shape   186.7  129.4                    583,132          0
+    Finish the shape      136.4  140.9   3.3              583,132          0
+    Trim the side         136.4  140.9   3.3              566,815     16,317
+    Hollow the foot       136.4  140.9   3.3              536,263     46,869
+    Dry and fire          120.0  124.0   2.9              536,263     46,869
+
+    Fired, it's within 0.01 mm of the drawing. The tolerance is 0.5 mm.
+    Warning: 60 overhangs beyond the limit of 45°.
+    {flags.join("")}
+    """)
+}

@@ -368,6 +368,29 @@ test "the numbers of overhangs that are close together don't overlap" {
   expect_true_guides(plan.make(reader.read(ridged + "250 40")))
 }
 
+// The markup of each number on a guide, and all that's painted after it.
+fn from_each_number(markup: Str) -> List<Text> {
+  pieces = markup.split_text("<g transform='translate(").list()
+  List.filled_by(pieces.size - 1, at => " transform='translate({pieces[at + 1..].join("<g")}")
+}
+
+// A mark's line is 3.5 pixels wide at most.
+fn expect_uncovered(number: Str, kind: Str) {
+  digits = (number.cut_text("fill='#fff'>").1 else panic("no number")).cut('<').0.size
+  for mark in number.split_text("<path class='{kind}'").list()[1..] {
+    line = playback.spots(playback.value(attribute(mark, "d")))
+    expect playback.translation(number).distance_to_lines(line)
+      >= (3.9 * F64(digits)).hypot(4.0) + 1.75
+  }
+}
+
+test "the numbers of deep ridges can be read in the firing" {
+  [_, fired] =
+    guides(draw(plan.make(reader.read(samples.deep_ridges())))) else panic("there are two guides")
+  for listed in 1..=4 { expect fired.marks.contains("fill='#fff'>{listed}</text>") }
+  for number in from_each_number(fired.marks) { expect_uncovered(number, "overhang") }
+}
+
 test "any drawing has true guides" (design: Design) {
   set_time_limit(120s)
   expect_true_guides(plan.make(design.drawing()) catch _ { return })

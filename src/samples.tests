@@ -37,6 +37,12 @@ pub fn Lesson.file(self) -> Str {
 
 pub fn Lesson.drawing(self) -> Drawing { reader.read(@file()) }
 
+// The drawing file of a pot with 60 overhangs, close together.
+pub fn deep_ridges() -> Text {
+  points = List.filled_by(61, ridge => "{2 * ridge} {50 + ridge % 2 * 12} corner\n")
+  "name Deep ridges\nwall 3\nshrink 12\n{points.join("")}"
+}
+
 // Any drawing that the reader might accept, with lengths in tenths of a millimeter.
 pub data Sketch {
   foot_radius: Radius,
