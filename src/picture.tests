@@ -239,7 +239,7 @@ fn guides(picture: Str) -> List<Guide> {
   var found = List<Guide>()
   for at, group in groups {
     if group.contains("stroke-dasharray='5 4'") {
-      found.push(Guide { outline: group, marks: groups[at + 1] })
+      found.push(Guide { outline: group, marks: groups[at + 1].cut('\n').0 })
     }
   }
 
@@ -313,8 +313,17 @@ fn expect_mark(mark: Str, number: Int, flag: Overhang, scale: F64, edit earlier:
 }
 
 fn expect_true_guides(planned: Plan) {
-  (drawing, frames) = (planned.drawing, motion.frames(planned))
-  [wet, fired] = guides(draw(planned)) else panic("there are two guides")
+  (drawing, frames, picture) = (planned.drawing, motion.frames(planned), draw(planned))
+  [wet, fired] = guides(picture) else panic("there are two guides")
+
+  // No number is painted over by a mark, or by the level's line in the fired pot.
+  for number in from_each_number(wet.marks) { expect_uncovered(number, "overhang") }
+  above = picture.cut_text(fired.marks).1 else panic("the marks are in the picture")
+  for number in from_each_number(fired.marks) {
+    expect_uncovered(number, "overhang")
+    expect_uncovered("{number}{above}", "waterline")
+  }
+
   for (shown, step, scale) in [
     (wet, Step.final_shape, zoom_to_fit(frames) * 1000.0 / F64(1000 - drawing.shrinkage)),
     (fired, Step.fire, zoom_to_fit(frames)),
@@ -389,6 +398,23 @@ test "the numbers of deep ridges can be read in the firing" {
     guides(draw(plan.make(reader.read(samples.deep_ridges())))) else panic("there are two guides")
   for listed in 1..=4 { expect fired.marks.contains("fill='#fff'>{listed}</text>") }
   for number in from_each_number(fired.marks) { expect_uncovered(number, "overhang") }
+}
+
+type RidgeCount = Int where 2 <= it <= 40
+type RidgeSize = Int where 1 <= it <= 15
+
+test "a pot with any ridges has true guides" (
+  count: RidgeCount,
+  rise: RidgeSize,
+  depth: RidgeSize,
+) {
+  set_time_limit(120s)
+  points = List.filled_by(count + 1, at => "{at * rise} {50 + at % 2 * depth} corner\n")
+  expect_true_guides(plan.make(reader.read("wall 1\nshrink 12\nfoot 0\n{points.join("")}")))
+}
+
+test "so has a plate whose level is as low as its number" {
+  expect_true_guides(plan.make(reader.read("wall 2\nshrink 12\nfoot 0\n0 100\n7 150")))
 }
 
 test "any drawing has true guides" (design: Design) {
