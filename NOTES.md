@@ -79,6 +79,8 @@
   in shaping and in firing.
 - No text in the picture overlaps. A listed overhang's number moves left to clear an earlier one.
   Any other is left out if its place is taken, and its mark stays.
+- No overhang's mark covers a number, and nor does the level's line. Where a number meets a mark,
+  the number is on top, so it may stand in the place of a very short one.
 - Once the pot has shrunk, a line marks the level below the headroom, with its ml beside the pot.
   With no headroom it's at the rim, and for 0 ml there's no line.
 - In a pot of over 800 slices, the picture draws ridges that are too fine to see as a plain wall

@@ -159,8 +159,8 @@ without a crash.
     over while it has faded out of sight.
   - The clay bar and its figures are the frame's. Between frames, the pot stays within 3% of them.
   - The guides have the clay's scale, and each overhang's mark is beside its part of the outline.
-    The marks wait for the shaping, and their numbers don't overlap. The other text was only
-    checked for overlaps by hand, in a browser.
+    The marks wait for the shaping. Their numbers don't overlap, and no mark covers one. The other
+    text was only checked for overlaps by hand, in a browser.
   - Once the pot has shrunk, the level's line goes from wall to wall at the headroom, and its label
     starts clear of the clay.
   - A pot has a chuck just when its rim is under half its width. In every frame of trimming, the

@@ -57,32 +57,40 @@ fn outward(flag: Overhang, first: Pixel, last: Pixel) -> Pixel {
   Pixel { x: -lean.cos(), y: lean.sin() }
 }
 
-// The mark runs just outside the outline, so that it doesn't hide the wall. Its round ends make a
-// dot of one that has no length.
-fn mark(number: Int, flag: Overhang, zoom: F64, edit taken: List<Berth>) -> Html {
-  line = on_the_left(flag.points, zoom)
-  (first, last) = (line[0], line[line.size - 1])
+// An overhang's line, and the place that's wanted for its number.
+data Mark { line: List<Pixel>, label: Pixel }
+
+// The line runs just outside the outline, so that it doesn't hide the wall.
+fn Mark.of(flag: Overhang, zoom: F64) -> Mark {
+  flagged = on_the_left(flag.points, zoom)
+  (first, last) = (flagged[0], flagged[flagged.size - 1])
   away = outward(flag, first, last)
-  shifted = line.map(at => Pixel { x: at.x + 5.0 * away.x, y: at.y + 5.0 * away.y })
-  label = Pixel {
-    x: (first.x + last.x) / 2.0 + 24.0 * away.x,
-    y: min((first.y + last.y) / 2.0 + 24.0 * away.y, -10.0),
+  Mark {
+    line: flagged.map(at => Pixel { x: at.x + 5.0 * away.x, y: at.y + 5.0 * away.y }),
+    label: Pixel {
+      x: (first.x + last.x) / 2.0 + 24.0 * away.x,
+      y: min((first.y + last.y) / 2.0 + 24.0 * away.y, -10.0),
+    },
   }
+}
 
-  var numbered: Html = ""
-  if find_berth(number, label, taken) is some(berth) {
-    numbered = badge(number, berth.middle)
-    taken.push(berth)
-  }
-
+// The round ends make a dot of a line that has no length.
+fn Mark.stroke(self) -> Html {
   """
-    <path class='overhang' d='{svg.line(shifted).text}' fill='none' stroke='{warning_color}' stroke-width='3.5' stroke-linecap='round' stroke-linejoin='round'/>{numbered}
+    <path class='overhang' d='{svg.line(@line).text}' fill='none' stroke='{warning_color}' stroke-width='3.5' stroke-linecap='round' stroke-linejoin='round'/>
     """
 }
 
+// The numbers are painted after all the lines, so that none is covered.
 fn marks(plan: Plan, zoom: F64) -> Html {
-  var drawn = List<Html>(), taken = List<Berth>()
-  for at, flag in overhang.find(plan.drawing) { drawn.push(mark(at + 1, flag, zoom, edit taken)) }
+  placed = overhang.find(plan.drawing).map(flag => Mark.of(flag, zoom))
+  var drawn = placed.map(mark => mark.stroke()), taken = List<Berth>()
+  for at, mark in placed {
+    berth = find_berth(at + 1, mark.label, taken) else continue
+    drawn.push(badge(at + 1, berth.middle))
+    taken.push(berth)
+  }
+
   Html.join(drawn)
 }
 

@@ -66,8 +66,8 @@ pub fn draw(plan: Plan, size: Percent? = none) -> Text {
     <g id='wheel' transform='translate(311 595)'>
     {wheel((F64(widest) * zoom).round() + 60.0)}
     {cutaway.animated(plan, frames, bands, zoom, loop_ms, support)}
-    {guide.animated(plan, frames, zoom, loop_ms)}
     {waterline.animated(plan, frames, zoom, loop_ms)}
+    {guide.animated(plan, frames, zoom, loop_ms)}
     {hands.animated(plan, frames, zoom, loop_ms)}
     </g>
     <g transform='translate(638 158)'>{panel.animated(plan, frames, bands, loop_ms)}</g>

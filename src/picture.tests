@@ -262,9 +262,36 @@ fn Numeral.is_within(self, margin: F64, other: Numeral) -> Bool {
     and (@middle.y - other.middle.y).abs() < 14.0 + margin
 }
 
+// The markup of each number on a guide, and all that's painted after it.
+fn from_each_number(markup: Str) -> List<Text> {
+  pieces = markup.split_text("<g transform='translate(").list()
+  List.filled_by(pieces.size - 1, at => " transform='translate({pieces[at + 1..].join("<g")}")
+}
+
+fn number_in(markup: Str) -> Str {
+  (markup.cut_text("fill='#fff'>").1 else panic("no number")).cut('<').0
+}
+
+// A mark's line is 3.5 pixels wide at most.
+fn expect_uncovered(number: Str, kind: Str) {
+  digits = number_in(number).size
+  for mark in number.split_text("<path class='{kind}'").list()[1..] {
+    line = playback.spots(playback.value(attribute(mark, "d")))
+    expect playback.translation(number).distance_to_lines(line)
+      >= (3.9 * F64(digits)).hypot(4.0) + 1.75
+  }
+}
+
 // A mark follows its own part of the outline, 5 pixels clear of it, and has its number beside it,
 // unless one of the `earlier` numbers is in the way.
-fn expect_mark(mark: Str, number: Int, flag: Overhang, scale: F64, edit earlier: List<Numeral>) {
+fn expect_mark(
+  mark: Str,
+  numbers: [Text],
+  number: Int,
+  flag: Overhang,
+  scale: F64,
+  edit earlier: List<Numeral>,
+) {
   flagged = on_the_left(flag.points, scale)
   line = playback.spots(playback.value(attribute(mark, "d")))
   (low, high) = (flagged[0], flagged[flagged.size - 1])
@@ -292,12 +319,12 @@ fn expect_mark(mark: Str, number: Int, flag: Overhang, scale: F64, edit earlier:
   }
 
   is_crowded = earlier.any(other => other.is_within(10.5, beside))
-  if not mark.contains("fill='#fff'>{number}</text>") {
-    expect is_crowded and number > 4 and not mark.contains("<text")
+  written = numbers.first_where(markup => number_in(markup) == "{number}") else {
+    expect is_crowded and number > 4
     return
   }
 
-  badge = Numeral { ..beside, middle: playback.translation(mark) }
+  badge = Numeral { ..beside, middle: playback.translation(written) }
   expect badge.middle.x <= middle.x + playback.rounding
   if is_crowded {
     expect is_about_at(Spot { ..badge.middle, x: beside.middle.x }, beside.middle)
@@ -352,10 +379,13 @@ fn expect_true_guides(planned: Plan) {
 
     flags = overhang.find(drawing)
     expect pieces.size == 1 + flags.size
+    numbers = from_each_number(shown.marks)
     var numerals = List<Numeral>()
     for at, flag in flags {
-      expect_mark(pieces[at + 1], at + 1, flag, scale, edit numerals)
+      expect_mark(pieces[at + 1], numbers, at + 1, flag, scale, edit numerals)
     }
+
+    expect numerals.size == shown.marks.count("<text")
   }
 }
 
@@ -375,22 +405,6 @@ test "the numbers of overhangs that are close together don't overlap" {
   var ridged = "wall 2\nshrink 10\n0 40\n"
   for ridge in 0..=each(2, 7, 150) { ridged += "{50 + ridge} {40 - ridge % 2 * 3} corner\n" }
   expect_true_guides(plan.make(reader.read(ridged + "250 40")))
-}
-
-// The markup of each number on a guide, and all that's painted after it.
-fn from_each_number(markup: Str) -> List<Text> {
-  pieces = markup.split_text("<g transform='translate(").list()
-  List.filled_by(pieces.size - 1, at => " transform='translate({pieces[at + 1..].join("<g")}")
-}
-
-// A mark's line is 3.5 pixels wide at most.
-fn expect_uncovered(number: Str, kind: Str) {
-  digits = (number.cut_text("fill='#fff'>").1 else panic("no number")).cut('<').0.size
-  for mark in number.split_text("<path class='{kind}'").list()[1..] {
-    line = playback.spots(playback.value(attribute(mark, "d")))
-    expect playback.translation(number).distance_to_lines(line)
-      >= (3.9 * F64(digits)).hypot(4.0) + 1.75
-  }
 }
 
 test "the numbers of deep ridges can be read in the firing" {
