@@ -1,9 +1,7 @@
 # Notes
 
 ## Open questions about the spec
-- Is `ball` the clay before any is lost as slurry? The slurry ticket doesn't mention it. It's taken
-  to be, or the plan could say to weigh out more than the ball, against rule 10. So with `slurry`, a
-  ball may make a smaller pot, or be refused as too light.
+None.
 
 ## Rules that must always hold
 1. The clay in the pot plus the trimmings is always exactly the starting lump, in whole units.
@@ -51,6 +49,8 @@
   Both become trimmings.
 - All the slurry is gone before the lump is centered. It's no part of the lump or the trimmings, and
   isn't drawn. The picture only gives the grams to weigh out, in the caption of "Center the lump".
+- `ball` is the clay before any is lost as slurry. So with `slurry`, a ball may make a smaller pot,
+  or be refused as too light.
 - What's left of a ball is the ball less the grams to weigh out. With no slurry, it's the ball less
   the lump's printed weight.
 - The lump's weight in grams assumes 1.9 g/cm³.
@@ -64,7 +64,6 @@
   tolerance. So the pot may hold much more than was asked, or leave much of the ball.
 - With both `ball` and `holds`, if no size holds enough, it's the capacity that wasn't met.
 - The rim is cut level, so a wall that flares widely ends in a sharp edge.
-- A foot that's too narrow for a hollow is left solid.
 - A pot is refused if its wall would close it anywhere above the floor. For a solid stem, make the
   floor as thick as the stem is tall.
 - A flag runs from where the smooth curve passes the limit to where it comes back or ends, and gives

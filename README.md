@@ -188,6 +188,11 @@ without a crash.
   place, only its tip may show.
 - A wall with folds finer than its own thickness can be pinched to a third of it, or less, for a
   moment while it's shaped.
+- A nearly flat rim tapers to an edge, which the Wall column leaves out.
+- A foot with no room for a hollow is silently left solid.
+- A long name is cut off in the picture.
+- Sizing doesn't say why it skips a size.
+- Sizing can merge points that are under a millimeter apart, or add overhangs between them.
 - The most detailed drawing, which has 20,000 deep ridges and pulls of 1%, takes up to a minute and
   about 7 GB of memory, and its picture is 70 MB.
 - Sizing plans the pot at each size in turn, up to 376 times, and draws it once. An everyday drawing
