@@ -40,8 +40,8 @@ None.
 - The picture's floors are compared with each other, and with the floor to leave, before rounding.
   They're measured at the end of a stage.
 - A pull's height with the full floor is that of an upright cylinder made of the whole lump, with
-  the pull's width and wall and the floor to leave, all before rounding. In the caption, it's just
-  under the picture's height.
+  the pull's width and wall and the floor to leave, all before rounding. In the caption, its row
+  follows "Aim for a height of".
 - A pot gets the fewest pulls that the share allows, and they thin the wall about equally.
 - The last pull leaves the wall a little thick for shaping to stretch, but never by more than one
   pull's share over the drawn thickness.
@@ -69,7 +69,7 @@ None.
 - A flag runs from where the smooth curve passes the limit to where it comes back or ends, and gives
   the steepest lean there. It goes on round a corner, if the curve is beyond the limit on the same
   side both before and after. A very short one may print as "98.0 to 98.0 mm", and is marked by a
-  dot.
+  dot. If the curve comes back to exactly the limit, even at one point, the flag ends there.
 - A lean of exactly the limit isn't flagged. Leans are rounded up to a tenth of a degree, and the
   foot is judged like the rest. A flag's heights are the drawing's.
 - The pulls have four stills at most. One that stands for several names the first and the last, as
