@@ -1,59 +1,83 @@
-// These tests run the real main on a simulated machine.
+// These tests run the real main on a simulated machine. Their subjects are, in order: whole plans,
+// drawings that are refused, files, floors, overhangs, capacity and sizing, and slurry.
+//
+// Each whole plan is kept once, in test/plans. A test that compares one says which of its lines
+// the test is about.
 import server/scenarios { CommandResult, read_file, read_file_bytes, run_command, write_file }
-import ./samples { Lesson }
-
-const cup = "name Cup\nwall 5\nshrink 12\n0 30\n80 40\n"
-
-fn with_tool(scene: fn()) {
-  scenarios.run(main, autostart: false, files: [("cup.txt", cup)], scene)
-}
+import ./samples { Lesson, Sample }
 
 const plans: [(Str, Str)] = embed "../test/plans/"
+
+const cup = "name Cup\nwall 5\nshrink 12\n0 30\n80 40\n"
+const beaker = "name Beaker\nwall 6\nshrink 12\nfoot 0\n0 45\n150 45\n"
+const dish = "name Dish\nwall 5\nshrink 10\n0 50\n22 60\n"
+const mug = Sample.mug.file()
+const noodle_bowl = Sample.bowl.file()
+const salad_bowl = Lesson.salad_bowl.file()
 
 fn whole_plan(name: Str) -> Text {
   (plans.first_where(file => file.0 == "{name}.txt") else panic("no plan is called {name}")).1
 }
 
-test "the plan is printed, and the picture is saved" with scenarios {
+fn with_tool(scene: fn()) {
+  scenarios.run(main, autostart: false, files: [("cup.txt", cup)], scene)
+}
+
+fn run_on(file: Str) -> CommandResult {
+  write_file("pot.txt", file)
+  run_command("pot.txt pot.svg")
+}
+
+fn expect_plan(file: Str, whole: Str, about: [Str] = []) {
   with_tool(() => {
-    expect run_command("cup.txt cup.svg") == CommandResult { stdout: whole_plan("cup") }
-    expect (read_file("cup.svg") else "").starts_with("<svg ")
+    outcome = run_on(file)
+    for line in about { expect outcome.stdout.lines().has(line) }
+    expect outcome == CommandResult { stdout: whole }
+    expect (read_file("pot.svg") else "").starts_with("<svg ")
   })
 }
 
-test "overhangs are flagged, and the pot is still planned" with scenarios {
+fn expect_refusal(file: Str, message: Str) {
   with_tool(() => {
-    write_file("cup.txt", "wall 4\nshrink 12\noverhang 40\n0 30\n30 70 corner\n60 40")
-    outcome = run_command("cup.txt cup.svg")
-    expect outcome.exit_code == 0
-    expect outcome.stdout.ends_with("""
-      Warning: 2 overhangs beyond the limit of 40°.
-        0.0 to 30.0 mm: leans out up to 53.2°
-        30.0 to 60.0 mm: leans in up to 45°
-
-      """)
+    expect run_on(file) == CommandResult { exit_code: 1, stderr: "wheel: {message}\n" }
+    expect read_file("pot.svg") is none
   })
+}
+
+// ---- Whole plans ----
+
+test "the plan is printed, and the picture is saved" with scenarios {
+  expect_plan(cup, whole_plan("cup"))
+}
+
+test "each lesson's pot gets its whole plan" with scenarios {
+  lesson = each(Lesson.all)
+  expect_plan(lesson.file(), whole_plan(lesson.name))
+}
+
+// ---- Drawings that are refused ----
+
+test "a mistake in the drawing exits with 1" with scenarios {
+  expect_refusal(cup + "wall 6", "line 6: wall is given twice")
 }
 
 test "a pot that can't be made exits with 1" with scenarios {
-  with_tool(() => {
-    write_file("cup.txt", "wall 30\nshrink 12\n0 30\n80 30\n")
-    expect run_command("cup.txt cup.svg") == CommandResult {
-      exit_code: 1,
-      stderr: "wheel: the wall closes the pot at a height of 60.0 mm: "
-        + "draw it wider, thin the wall, or raise the floor above there\n",
-    }
-  })
+  expect_refusal(
+    "wall 30\nshrink 12\n0 30\n80 30\n",
+    "the wall closes the pot at a height of 60.0 mm: "
+      + "draw it wider, thin the wall, or raise the floor above there",
+  )
 }
 
-test "a mistake in the drawing exits with 1" with scenarios {
-  with_tool(() => {
-    write_file("cup.txt", cup + "wall 6")
-    expect run_command("cup.txt cup.svg")
-      == CommandResult { exit_code: 1, stderr: "wheel: line 6: wall is given twice\n" }
-    expect read_file("cup.svg") is none
-  })
+test "a neck that's closed gets no plan" with scenarios {
+  expect_refusal(
+    "wall 6\nshrink 12\n0 40\n60 30\n90 6\n120 20\n",
+    "the wall closes the pot at a height of 90.0 mm: "
+      + "draw it wider, thin the wall, or raise the floor above there",
+  )
 }
+
+// ---- Files ----
 
 test "a drawing that can't be read exits with 2" with scenarios {
   with_tool(() => {
@@ -70,9 +94,6 @@ test "the drawing is never overwritten" with scenarios {
   })
 }
 
-const noodle_bowl = "name Noodle bowl\nwall 4.5\nshrink 13\nfoot 7\nfloor 6\noverhang 55\n"
-  + "0 34\n8 35 corner\n20 56\n45 80\n70 91\n88 97\n"
-
 test "another drawing is never overwritten" with scenarios {
   with_tool(() => {
     write_file("mug.txt", mug)
@@ -83,6 +104,14 @@ test "another drawing is never overwritten" with scenarios {
     }
 
     expect read_file("bowl.txt") == noodle_bowl
+  })
+}
+
+test "an old picture is replaced" with scenarios {
+  with_tool(() => {
+    write_file("pot.svg", "<svg xmlns='http://www.w3.org/2000/svg'/>\n")
+    expect run_on(noodle_bowl) == CommandResult { stdout: whole_plan("noodle_bowl") }
+    expect (read_file("pot.svg") else "").contains("<title>Noodle bowl, ")
   })
 }
 
@@ -125,75 +154,114 @@ test "so is a file of any bytes" (start: u8, rest: List<u8>, drawn: Drawn) with 
   expect_only_a_picture_to_go("old.svg", concat(["<svg"[..Int(start) % 5], rest]), drawn)
 }
 
-test "each lesson's plan says how thick to leave the floor" with scenarios {
-  lesson = each(Lesson.all)
+// ---- Floors ----
+
+test "the plan says how high the last pull reaches with the full floor" with scenarios {
+  expect_plan(noodle_bowl, whole_plan("noodle_bowl"), about: [
+    "Leave the floor 14.9 mm thick when you open it. The picture spreads it to 10.0 mm until shaping.",
+    "With the full floor, the last pull only reaches 115.7 mm.",
+  ])
+}
+
+test "the plan says if the full floor would take the whole lump" with scenarios {
+  stand = "name Cake stand\nwall 4\nshrink 12\nfloor 50\n0 20\n54 20 corner\n70 160\n"
+  expect_plan(stand, whole_plan("cake_stand"), about: [
+    "With the full floor, no clay is left for a wall that wide.",
+  ])
+}
+
+test "the plan warns that a slender pot is opened too deep" with scenarios {
+  vase = "name Bud vase\nwall 5\nshrink 12\nfoot 10\nfloor 3\n0 20\n300 20\n"
+  expect_plan(vase, whole_plan("slender_vase"), about: [
+    "Leave the floor 14.8 mm thick when you open it. The picture opens it to 10.8 mm, which is too thin.",
+  ])
+}
+
+test "a floor that's opened too deep is warned of before its spreading is" with scenarios {
+  vase = "name Tapered vase\nwall 5\nshrink 12\n0 12\n100 26\n280 30\n"
+  expect_plan(vase, whole_plan("tapered_vase"), about: [
+    "Leave the floor 11.4 mm thick when you open it. "
+      + "The picture opens it to 3.9 mm, which is too thin. "
+      + "The picture spreads it to 7.2 mm until shaping.",
+  ])
+}
+
+// ---- Overhangs ----
+
+test "overhangs are flagged, and the pot is still planned" with scenarios {
   with_tool(() => {
-    write_file("pot.txt", lesson.file())
-    expect run_command("pot.txt pot.svg") == CommandResult { stdout: whole_plan(lesson.name) }
+    outcome = run_on("wall 4\nshrink 12\noverhang 40\n0 30\n30 70 corner\n60 40")
+    expect outcome.exit_code == 0
+    expect outcome.stdout.ends_with("""
+      Warning: 2 overhangs beyond the limit of 40°.
+        0.0 to 30.0 mm: leans out up to 53.2°
+        30.0 to 60.0 mm: leans in up to 45°
+
+      """)
   })
 }
 
-test "a neck that's closed gets no plan, and so no floor" with scenarios {
-  with_tool(() => {
-    write_file("pot.txt", "wall 6\nshrink 12\n0 40\n60 30\n90 6\n120 20\n")
-    outcome = run_command("pot.txt pot.svg")
-    expect outcome.exit_code == 1 and outcome.stdout == "" and outcome.stderr.contains("closes")
-  })
+test "a lip is flagged where its curve leans beyond the limit, however briefly" with scenarios {
+  lipped = "name Lipped cup\nwall 4\nshrink 12\n0 40\n30 40\n60 40\n90 40\n98 44\n"
+  expect_plan(lipped, whole_plan("lipped_cup"), about: ["  97.8 to 98.0 mm: leans out up to 45.8°"])
 }
 
-fn expect_plan(file: Str, printed: Str) {
-  with_tool(() => {
-    write_file("pot.txt", file)
-    expect run_command("pot.txt pot.svg") == CommandResult { stdout: printed }
-    expect read_file("pot.svg") is not none
-  })
+test "points in a row at exactly the limit aren't flagged" with scenarios {
+  cone = "name Cone\nwall 5\nshrink 12\n0 30\n17 47\n40 70\n55.5 85.5\n"
+  expect_plan(cone, whole_plan("cone_at_the_limit"), about: [
+    "No overhang beyond the limit of 45°.",
+  ])
 }
 
-fn expect_refusal(file: Str, message: Str) {
-  with_tool(() => {
-    write_file("pot.txt", file)
-    expect run_command("pot.txt pot.svg")
-      == CommandResult { exit_code: 1, stderr: "wheel: {message}\n" }
-    expect read_file("pot.svg") is none
-  })
+test "each of sixty ridges is flagged" with scenarios {
+  expect_plan(samples.deep_ridges(), whole_plan("deep_ridges"), about: [
+    "Warning: 60 overhangs beyond the limit of 45°.",
+    "  0.0 to 2.0 mm: leans out up to 80.6°",
+    "  2.0 to 4.0 mm: leans in up to 80.6°",
+  ])
 }
 
-const mug = "name Porcelain mug\nwall 3\nshrink 15\nfloor 5\nfoot 3\nthinning 25\noverhang 60\n"
-  + "0 35\n3 35 corner\n10 41\n35 43\n75 39\n95 41\n"
-
-const beaker = "name Beaker\nwall 6\nshrink 12\nfoot 0\n0 45\n150 45\n"
-
-test "a mug is sized to what it must hold below a headroom" with scenarios {
-  expect_plan(mug + "holds 250\nheadroom 10", whole_plan("mug_holding_250_ml"))
-}
-
-test "a mug is sized to a ball" with scenarios {
-  expect_plan(mug + "ball 500", whole_plan("mug_from_500_g"))
-}
-
-test "a sized bowl's flags are those of its new points" with scenarios {
-  expect_plan(
-    Lesson.salad_bowl.file() + "ball 1000\nheadroom 15",
-    whole_plan("salad_bowl_from_1000_g"),
-  )
-}
-
-test "with a ball too, the capacity chooses the size" with scenarios {
-  expect_plan(beaker + "holds 500\nball 700", whole_plan("beaker_holding_500_ml"))
-}
-
-test "the sizes at which a neck is closed are skipped" with scenarios {
-  expect_plan(
-    "name Bud vase\nwall 6\nshrink 12\nholds 20\n0 40\n60 30\n90 6\n120 20\n",
-    whole_plan("bud_vase_holding_20_ml"),
-  )
-}
+// ---- Capacity and sizing ----
 
 test "a headroom that reaches the floor gives 0 ml" with scenarios {
   expect_plan(
-    "name Dish\nwall 5\nshrink 10\nheadroom 12\n0 50\n22 60\n",
+    dish + "headroom 12",
     whole_plan("dish").replace("to the rim.", "to the rim, and 0 ml to 12.0 mm below it."),
   )
+}
+
+test "a mug is sized to what it must hold below a headroom" with scenarios {
+  expect_plan(mug + "holds 250\nheadroom 10", whole_plan("mug_holding_250_ml"), about: [
+    "It holds 291 ml to the rim, and 256 ml to 10.0 mm below it.",
+    "Sized to 91% of the drawing.",
+  ])
+}
+
+test "a mug is sized to a ball" with scenarios {
+  expect_plan(mug + "ball 500", whole_plan("mug_from_500_g"), about: [
+    "Sized to 124% of the drawing, which leaves 5 g of the ball.",
+  ])
+}
+
+test "a sized bowl's flags are those of its new points" with scenarios {
+  expect_plan(salad_bowl + "ball 1000\nheadroom 15", whole_plan("salad_bowl_from_1000_g"), about: [
+    "  6.8 to 32.3 mm: leans out up to 75.6°",
+  ])
+}
+
+test "with both a ball and a capacity, the capacity chooses the size" with scenarios {
+  expect_plan(beaker + "holds 500\nball 700", whole_plan("beaker_holding_500_ml"), about: [
+    "It holds 502 ml to the rim.",
+    "Sized to 91% of the drawing, which leaves 28 g of the ball.",
+  ])
+}
+
+test "the sizes at which a neck is closed are skipped" with scenarios {
+  vase = "name Bud vase\nwall 6\nshrink 12\nholds 20\n0 40\n60 30\n90 6\n120 20\n"
+  expect_plan(vase, whole_plan("bud_vase_holding_20_ml"), about: [
+    "It holds 158 ml to the rim.",
+    "Sized to 101% of the drawing.",
+  ])
 }
 
 test "a ball that's too light for the capacity is refused, with the ball that it takes"
@@ -217,67 +285,74 @@ test "if no size suits, the refusal says what wasn't met" with scenarios {
 
 test "the picture's heading gives the capacity, and any size" with scenarios {
   with_tool(() => {
-    expect run_command("cup.txt cup.svg").exit_code == 0
-    plain = read_file("cup.svg") else ""
+    expect run_on(cup).exit_code == 0
+    plain = read_file("pot.svg") else ""
     expect plain.contains(">It holds 207 ml to the rim.<") and not plain.contains("Sized")
 
-    write_file("pot.txt", Lesson.salad_bowl.file() + "ball 1000\nheadroom 15")
-    expect run_command("pot.txt pot.svg").exit_code == 0
+    expect run_on(salad_bowl + "ball 1000\nheadroom 15").exit_code == 0
     sized = read_file("pot.svg") else ""
     expect sized.contains(">It holds 1,142 ml to the rim, and 737 ml to 15.0 mm below it.<")
     expect sized.contains(">Sized to 68% of the drawing, which leaves 16 g of the ball.<")
   })
 }
 
+// ---- Slurry ----
+
+// Returns a plan with one more line, under the one that gives the lump.
+fn with_weighing(whole: Str, line: Str) -> Text { whole.replace("wet.\n", "wet.\n{line}\n") }
+
 test "the plan says how much to weigh out, allowing for slurry" with scenarios {
-  expect_plan(mug + "slurry 10", whole_plan("mug_with_slurry"))
+  expect_plan(mug + "slurry 10", whole_plan("mug_with_slurry"), about: [
+    "Weigh out 356 g, to allow 10% for slurry.",
+  ])
 }
 
 test "the grams to weigh out have commas" with scenarios {
   expect_plan(
-    Lesson.salad_bowl.file() + "slurry 15",
-    whole_plan("salad_bowl")
-      .replace("wet.\n", "wet.\nWeigh out 2,635 g, to allow 15% for slurry.\n"),
+    salad_bowl + "slurry 15",
+    with_weighing(whole_plan("salad_bowl"), "Weigh out 2,635 g, to allow 15% for slurry."),
   )
 }
 
 test "grams that leave exactly the lump are enough" with scenarios {
-  expect_plan(
-    "name Beaker\nwall 5\nshrink 12\nslurry 5\n0 40\n108 40\n",
-    whole_plan("beaker_with_slurry"),
-  )
+  exact = "name Beaker\nwall 5\nshrink 12\nslurry 5\n0 40\n108 40\n"
+  expect_plan(exact, whole_plan("beaker_with_slurry"), about: [
+    "Start with 268,500 units of clay, about 510 g. A unit is 1 mm³, wet.",
+    "Weigh out 537 g, to allow 5% for slurry.",
+  ])
+}
+
+fn tea_bowl(slurry: Str) -> Text {
+  "name Tea bowl\nwall 4\nshrink 12\nslurry {slurry}\n0 25\n6 25 corner\n30 52\n70 60\n"
 }
 
 test "half of the clay may be slurry" with scenarios {
-  expect_plan(
-    "name Tea bowl\nwall 4\nshrink 12\nslurry 50\n0 25\n6 25 corner\n30 52\n70 60\n",
-    whole_plan("tea_bowl_with_slurry"),
+  expect_plan(tea_bowl(slurry: "50"), whole_plan("tea_bowl_with_slurry"), about: [
+    "Weigh out 704 g, to allow 50% for slurry.",
+  ])
+}
+
+test "a slurry that's over half, or isn't whole, is refused" with scenarios {
+  expect_refusal(
+    tea_bowl(slurry: each("51", "7.5")),
+    "line 4: slurry must be a number from 0 to 50 percent, with no decimals",
   )
+}
+
+test "a slurry of 0 isn't mentioned" with scenarios {
+  expect_plan(dish + "slurry 0", whole_plan("dish"))
 }
 
 test "slurry doesn't change the size that holds enough" with scenarios {
   expect_plan(
     mug + "holds 250\nheadroom 10\nslurry 8",
-    whole_plan("mug_holding_250_ml")
-      .replace("wet.\n", "wet.\nWeigh out 288 g, to allow 8% for slurry.\n"),
-  )
-}
-
-test "a slurry of 0 isn't mentioned" with scenarios {
-  expect_plan("name Dish\nwall 5\nshrink 10\nslurry 0\n0 50\n22 60\n", whole_plan("dish"))
-}
-
-test "a slurry that's over half, or isn't whole, is refused" with scenarios {
-  expect_refusal(
-    "name Tea bowl\nwall 4\nshrink 12\nslurry {each("51", "7.5")}\n0 25\n6 25 corner\n30 52\n70 60\n",
-    "line 4: slurry must be a number from 0 to 50 percent, with no decimals",
+    with_weighing(whole_plan("mug_holding_250_ml"), "Weigh out 288 g, to allow 8% for slurry."),
   )
 }
 
 fn expect_lines(file: Str, lines: [Str]) {
   with_tool(() => {
-    write_file("pot.txt", file)
-    outcome = run_command("pot.txt pot.svg")
+    outcome = run_on(file)
     expect outcome.exit_code == 0
     for line in lines { expect outcome.stdout.lines().has(line) }
   })
@@ -303,52 +378,4 @@ test "the ball that a refusal asks for is just enough" with scenarios {
     "Sized to 91% of the drawing, which leaves 0 g of the ball.",
     "Weigh out 748 g, to allow 10% for slurry.",
   ])
-}
-
-test "the plan says how high the last pull reaches with the full floor" with scenarios {
-  with_tool(() => {
-    write_file("bowl.txt", noodle_bowl)
-    write_file("old.svg", "<svg xmlns='http://www.w3.org/2000/svg'/>\n")
-    expect run_command("bowl.txt old.svg") == CommandResult { stdout: whole_plan("noodle_bowl") }
-    expect (read_file("old.svg") else "").contains("<title>Noodle bowl, ")
-  })
-}
-
-test "or that the full floor would take the whole lump" with scenarios {
-  expect_plan(
-    "name Cake stand\nwall 4\nshrink 12\nfloor 50\n0 20\n54 20 corner\n70 160\n",
-    whole_plan("cake_stand"),
-  )
-}
-
-test "the plan warns that a slender pot is opened too deep" with scenarios {
-  expect_plan(
-    "name Bud vase\nwall 5\nshrink 12\nfoot 10\nfloor 3\n0 20\n300 20\n",
-    whole_plan("slender_vase"),
-  )
-}
-
-test "that warning comes before the one that the floor spreads" with scenarios {
-  expect_plan(
-    "name Tapered vase\nwall 5\nshrink 12\n0 12\n100 26\n280 30\n",
-    whole_plan("tapered_vase"),
-  )
-}
-
-test "a lip is flagged where its curve leans beyond the limit, however briefly" with scenarios {
-  expect_plan(
-    "name Lipped cup\nwall 4\nshrink 12\n0 40\n30 40\n60 40\n90 40\n98 44\n",
-    whole_plan("lipped_cup"),
-  )
-}
-
-test "points in a row at exactly the limit aren't flagged" with scenarios {
-  expect_plan(
-    "name Cone\nwall 5\nshrink 12\n0 30\n17 47\n40 70\n55.5 85.5\n",
-    whole_plan("cone_at_the_limit"),
-  )
-}
-
-test "each of sixty ridges is flagged" with scenarios {
-  expect_plan(samples.deep_ridges(), whole_plan("deep_ridges"))
 }
