@@ -11,6 +11,7 @@ const plans: [(Str, Str)] = embed "../test/plans/"
 const cup = "name Cup\nwall 5\nshrink 12\n0 30\n80 40\n"
 const beaker = "name Beaker\nwall 6\nshrink 12\nfoot 0\n0 45\n150 45\n"
 const dish = "name Dish\nwall 5\nshrink 10\n0 50\n22 60\n"
+const salt_dish = "name Salt dish\nwall 5\nshrink 12\n0 40\n10 40\n"
 const mug = Sample.mug.file()
 const noodle_bowl = Sample.bowl.file()
 const salad_bowl = Lesson.salad_bowl.file()
@@ -55,6 +56,12 @@ test "each lesson's pot gets its whole plan" with scenarios {
   expect_plan(lesson.file(), whole_plan(lesson.name))
 }
 
+test "a foot with no room for a hollow is left solid, so no stage hollows it" with scenarios {
+  points = "0 40\n3 38 corner\n5 5 corner\n60 5\n85 30\n150 38\n"
+  expect_plan("name Goblet\nwall 5\nshrink 12\nfloor 70\n{points}", whole_plan("goblet"))
+  expect not whole_plan("goblet").contains("Hollow the foot")
+}
+
 // ---- Drawings that are refused ----
 
 test "a mistake in the drawing exits with 1" with scenarios {
@@ -77,6 +84,18 @@ test "a neck that's closed gets no plan" with scenarios {
   )
 }
 
+test "a pot whose floor reaches its rim is refused" with scenarios {
+  expect_refusal(salt_dish, "the foot and the floor reach the rim, so there's no wall to pull")
+}
+
+test "a pot that misses its tolerance is refused, with the one that it needs" with scenarios {
+  expect_refusal(
+    "name Thimble\nwall 0.5\nshrink 0\nfoot 0\ntolerance 0.1\n0 2\n9 2\n",
+    "in whole units of clay, this pot only comes within 0.2 mm of the drawing: "
+      + "raise the tolerance, or make it larger",
+  )
+}
+
 // ---- Files ----
 
 test "a drawing that can't be read exits with 2" with scenarios {
@@ -88,9 +107,11 @@ test "a drawing that can't be read exits with 2" with scenarios {
 
 test "the drawing is never overwritten" with scenarios {
   with_tool(() => {
-    expect run_command("cup.txt ./cup.txt")
+    file = each(cup, beaker)
+    write_file("pot.txt", file)
+    expect run_command("pot.txt ./pot.txt")
       == CommandResult { exit_code: 2, stderr: "wheel: the picture would overwrite the drawing\n" }
-    expect read_file("cup.txt") == cup
+    expect read_file("pot.txt") == file
   })
 }
 
@@ -112,6 +133,16 @@ test "an old picture is replaced" with scenarios {
     write_file("pot.svg", "<svg xmlns='http://www.w3.org/2000/svg'/>\n")
     expect run_on(noodle_bowl) == CommandResult { stdout: whole_plan("noodle_bowl") }
     expect (read_file("pot.svg") else "").contains("<title>Noodle bowl, ")
+  })
+}
+
+test "an empty file is replaced, from a drawing with no name, tabs and CR LF" with scenarios {
+  untitled = "# A cup with no name\r\nwall\t5   # mm\r\nshrink 12.5\r\n\r\n"
+    + "0\t30\r\n40\t45 corner # the belly\r\n80\t40\r\ntolerance 0.2"
+  with_tool(() => {
+    write_file("pot.svg", "")
+    expect run_on(untitled) == CommandResult { stdout: whole_plan("untitled_cup") }
+    expect (read_file("pot.svg") else "").contains("<title>Untitled pot, ")
   })
 }
 
@@ -264,6 +295,12 @@ test "the sizes at which a neck is closed are skipped" with scenarios {
   ])
 }
 
+test "a dish that has no wall as it's written is sized to one that has" with scenarios {
+  expect_plan(salt_dish + "holds 20", whole_plan("salt_dish_holding_20_ml"), about: [
+    "Sized to 130% of the drawing.",
+  ])
+}
+
 test "a ball that's too light for the capacity is refused, with the ball that it takes"
     with scenarios {
   expect_refusal(
@@ -350,17 +387,9 @@ test "slurry doesn't change the size that holds enough" with scenarios {
   )
 }
 
-fn expect_lines(file: Str, lines: [Str]) {
-  with_tool(() => {
-    outcome = run_on(file)
-    expect outcome.exit_code == 0
-    for line in lines { expect outcome.stdout.lines().has(line) }
-  })
-}
-
 test "a ball has to cover the slurry, so it makes a smaller pot" with scenarios {
   // With no slurry it makes 124%, for which 551 g would have to be weighed out.
-  expect_lines(mug + "ball 500\nslurry 10", [
+  expect_plan(mug + "ball 500\nslurry 10", whole_plan("mug_from_500_g_with_slurry"), about: [
     "Sized to 118% of the drawing, which leaves 2 g of the ball.",
     "Weigh out 498 g, to allow 10% for slurry.",
   ])
@@ -374,8 +403,10 @@ test "a ball that holds the lump, but not its slurry too, is refused" with scena
 }
 
 test "the ball that a refusal asks for is just enough" with scenarios {
-  expect_lines(beaker + "holds 500\nslurry 10\nball 748", [
-    "Sized to 91% of the drawing, which leaves 0 g of the ball.",
-    "Weigh out 748 g, to allow 10% for slurry.",
-  ])
+  with_tool(() => {
+    outcome = run_on(beaker + "holds 500\nslurry 10\nball 748")
+    expect outcome.exit_code == 0
+    expect outcome.stdout.lines().has("Sized to 91% of the drawing, which leaves 0 g of the ball.")
+    expect outcome.stdout.lines().has("Weigh out 748 g, to allow 10% for slurry.")
+  })
 }
