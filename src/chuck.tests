@@ -12,7 +12,7 @@ fn played_chuck(saved: Str) -> PlayedChuck? {
   wheel = saved.cut_text("<g id='cut'>").0
   markup = try wheel.split_text("<g opacity=").first_where(group => group.contains("class='chuck'"))
   face = markup.cut_text("<path fill='#7d868e'").1 else panic("a chuck has a face")
-  corners = playback.spots(playback.value(playback.attribute(face, "d")))
+  corners = playback.path(face)
   PlayedChuck { opacity: Playback.of(markup), face: corners + [corners[0]] }
 }
 
@@ -70,7 +70,7 @@ fn expect_true_chuck(planned: Plan) {
 
   expect is_narrow
   bands = playback.played_bands(saved)
-  pot_opacity = Playback.of(saved.cut_text("<g class='pot'").1 else panic("no pot"))
+  pot_opacity = playback.pot_opacity(saved)
   tool = playback.played_hand(saved, "tool") else panic("every pot is trimmed")
 
   // The floor and the rim are each within half a unit of their heights, in any one frame.
@@ -151,7 +151,7 @@ test "the still of a trimmed bottle has the same chuck, and no other still has o
 
   markup = still.cut_text("<path fill='#7d868e'").1 else panic("a chuck has a face")
   chuck = played_chuck(saved) else panic("a bottle needs one")
-  for at, corner in playback.spots(playback.value(playback.attribute(markup, "d"))) {
+  for at, corner in playback.path(markup) {
     expect corner.distance_to(Spot { x: 0.19 * chuck.face[at].x, y: 0.19 * chuck.face[at].y })
       <= leeway
   }

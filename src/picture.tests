@@ -6,30 +6,21 @@ import ./drawing { Drawing, Share }
 import ./motion { Frame, Place }
 import ./overhang { Overhang }
 import ./plan { Step }
-import ./playback { Playback, PlayedHand, attribute, played_bands, played_hand, volume }
+import ./playback { Playback, PlayedHand, played_bands, played_hand, pot_opacity, volume }
 import ./reader
 import ./ruler { Sides, Spot }
 import ./samples { Design, Everyday, Lesson, Sample, Sketch }
 
-// A picture, with what it takes to measure it in millimeters and milliseconds.
-data Screening { bands: List<Playback>, loop_ms: F64, pixels_per_mm: F64 }
-
-// The scale comes from the drawing alone: the pot that's left at the end is as tall as that.
-fn screen(planned: Plan) -> Screening {
-  picture = draw(planned)
-  bands = played_bands(picture)
+// Returns the picture's scale from the drawing alone: the pot that's left at the end is that tall.
+fn drawn_scale(bands: [Playback], drawing: Drawing) -> F64 {
   top = bands[bands.size - 1].shape_at(0.999).min() else panic("a band has corners")
-  last_line =
-    picture.lines().last_where(line => line.contains("class='band'")) else panic("no band")
-  Screening {
-    bands,
-    loop_ms: attribute(last_line, "dur").trim_suffix("ms").to_float() else panic("no duration"),
-    pixels_per_mm: -top * 1000.0 / F64(planned.drawing.outline.height()),
-  }
+  -top * 1000.0 / F64(drawing.outline.height())
 }
 
-fn Screening.clay_at(self, ms: Int) -> List<F64> {
-  @bands.map(band => volume(band.shape_at(F64(ms) / @loop_ms)) / @pixels_per_mm.powi(3))
+// Returns the units of clay that each band shows.
+fn clay_at(bands: [Playback], drawing: Drawing, ms: Int) -> List<F64> {
+  pixels_per_mm = drawn_scale(bands, drawing)
+  bands.map(band => volume(band.at_ms(ms)) / pixels_per_mm.powi(3))
 }
 
 // Positions are rounded to a hundredth of a pixel, and a browser goes straight from frame to frame.
@@ -39,50 +30,55 @@ fn is_about(shown: F64, clay: F64, percent: F64) -> Bool {
 
 test "in every frame until the firing, the picture holds the clay that the numbers say" {
   planned = plan.make(each(Sample.all).drawing())
-  screening = screen(planned)
+  bands = played_bands(draw(planned))
   for frame in motion.frames(planned).filter(frame => frame.scale == 1.0) {
-    expect is_about(screening.clay_at(frame.ms).sum(), F64(frame.pot.clay()), percent: 0.2)
+    expect is_about(
+      clay_at(bands, planned.drawing, frame.ms).sum(),
+      F64(frame.pot.clay()),
+      percent: 0.2,
+    )
   }
 }
 
 test "each band keeps its own clay until the trimming, even between frames" {
   planned = plan.make(each(Sample.all).drawing())
-  screening = screen(planned)
+  bands = played_bands(draw(planned))
   thrown = motion.frames(planned)
       .last_where(frame => planned.stages[frame.stage].step is :final_shape)
     else panic("every pot is shaped")
-  in_the_lump = screening.clay_at(0)
+  in_the_lump = clay_at(bands, planned.drawing, 0)
   expect in_the_lump.size >= 8
   for ms in 0..thrown.ms by 70 {
-    for band, clay in screening.clay_at(ms) {
+    for band, clay in clay_at(bands, planned.drawing, ms) {
       expect is_about(clay, in_the_lump[band], percent: 3.0)
     }
   }
 }
 
-fn pot_opacity(picture: Str) -> Playback {
-  Playback.of(picture.cut_text("<g class='pot'").1 else panic("no pot"))
-}
-
 test "a bottle doesn't collapse as it's turned over" {
   planned = plan.make(Lesson.bottle.drawing())
-  (screening, opacity) = (screen(planned), pot_opacity(draw(planned)))
+  picture = draw(planned)
+  (bands, opacity) = (played_bands(picture), pot_opacity(picture))
   frames = motion.frames(planned)
   for ms in 0..=motion.start_of(frames, planned.stages.size - 1) by 50 {
     if opacity.at_ms(ms) == [0.0] { continue }
-    expect screening.clay_at(ms).sum() >= 0.97 * F64(planned.pot().clay())
+    expect clay_at(bands, planned.drawing, ms).sum() >= 0.97 * F64(planned.pot().clay())
   }
 }
 
 test "as a wide bowl is trimmed, the figure on show keeps up with the picture" {
   planned = plan.make(Lesson.wide_bowl.drawing())
-  (screening, frames) = (screen(planned), motion.frames(planned))
+  (bands, frames) = (played_bands(draw(planned)), motion.frames(planned))
   for next in 1..frames.size {
     (from, to) = (frames[next - 1], frames[next])
     if from.pot.clay() == to.pot.clay() { continue }
 
     // A frame's figure stays until the next frame.
-    expect is_about(screening.clay_at(to.ms - 1).sum(), F64(from.pot.clay()), percent: 3.0)
+    expect is_about(
+      clay_at(bands, planned.drawing, to.ms - 1).sum(),
+      F64(from.pot.clay()),
+      percent: 3.0,
+    )
   }
 }
 
@@ -214,9 +210,10 @@ test "nor does a pull of any everyday pot, at any share" (pot: Everyday, share: 
 
 test "the pot at the end of the picture has the drawn outline" {
   planned = plan.make(each(Sample.all).drawing())
-  (screening, outline) = (screen(planned), planned.drawing.outline)
-  for band in screening.bands {
-    shape = band.shape_at(0.999).map(pixels => pixels / screening.pixels_per_mm * 1000.0)
+  (bands, outline) = (played_bands(draw(planned)), planned.drawing.outline)
+  pixels_per_mm = drawn_scale(bands, planned.drawing)
+  for band in bands {
+    shape = band.shape_at(0.999).map(pixels => pixels / pixels_per_mm * 1000.0)
     for i in 0..shape.size / 2 by 2 {
       height = (-shape[i + 1]).to_int_clamped(0, outline.height())
       expect shape[i].is_near(F64(outline.point_at(height).radius), F64(planned.drawing.tolerance))
@@ -276,7 +273,7 @@ fn number_in(markup: Str) -> Str {
 fn expect_uncovered(number: Str, kind: Str) {
   digits = number_in(number).size
   for mark in number.split_text("<path class='{kind}'").list()[1..] {
-    line = playback.spots(playback.value(attribute(mark, "d")))
+    line = playback.path(mark)
     expect playback.translation(number).distance_to_lines(line)
       >= (3.9 * F64(digits)).hypot(4.0) + 1.75
   }
@@ -293,7 +290,7 @@ fn expect_mark(
   edit earlier: List<Numeral>,
 ) {
   flagged = on_the_left(flag.points, scale)
-  line = playback.spots(playback.value(attribute(mark, "d")))
+  line = playback.path(mark)
   (low, high) = (flagged[0], flagged[flagged.size - 1])
   outward = if low.distance_to(high) < 0.01 {
     pi + (F64(flag.steepest) / 10.0).to_radians()
@@ -371,7 +368,7 @@ fn expect_true_guides(planned: Plan) {
     expect not shown.outline.contains("class='overhang'")
     pieces = shown.marks.split_text("<path class='overhang'").list()
     (dashed, drawn) = (
-      playback.spots(playback.value(attribute(shown.outline, "d"))),
+      playback.path(shown.outline),
       on_the_left(drawing.outline.points.map(point => Position.of(point)), scale),
     )
     expect dashed.size == drawn.size

@@ -6,12 +6,18 @@ pub fn attribute(element: Str, name: Str) -> Str {
   (element.cut_text(" {name}='").1 else panic("no {name}")).cut('\'').0
 }
 
-pub fn numbers(text: Str, separator: u8) -> List<F64> {
+fn numbers(text: Str, separator: u8) -> List<F64> {
   text.split(separator).map(word => word.to_float() else panic("{word} isn't a number"))
 }
 
 // Reads a path, a position or a single number.
-pub fn value(text: Str) -> List<F64> { numbers(text.trim_prefix("M").trim_suffix("Z"), ' ') }
+fn value(text: Str) -> List<F64> { numbers(text.trim_prefix("M").trim_suffix("Z"), ' ') }
+
+// Reads the first path in some markup, as x, y, x, y and so on.
+pub fn path_numbers(markup: Str) -> List<F64> { value(attribute(markup, "d")) }
+
+// Reads the corners of the first path in some markup.
+pub fn path(markup: Str) -> List<Spot> { spots(path_numbers(markup)) }
 
 // Reads the first translation in some markup.
 pub fn translation(markup: Str) -> Spot {
@@ -37,6 +43,10 @@ pub fn Playback.of(markup: Str) -> Playback {
 
 pub fn played_bands(picture: Str) -> List<Playback> {
   picture.lines().filter(line => line.contains("class='band'")).map(line => Playback.of(line))
+}
+
+pub fn pot_opacity(picture: Str) -> Playback {
+  Playback.of(picture.cut_text("<g class='pot'").1 else panic("no pot"))
 }
 
 // Returns the cut face of each band on the right of the axis, ending at its first corner.

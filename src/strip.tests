@@ -29,7 +29,7 @@ fn expect_true_stills(planned: Plan) {
 
     // The cut faces of the right half are drawn last.
     paths = markup.split_text("<path").list()
-    faces = paths.last_items(bands.size).map(path => playback.value(playback.attribute(path, "d")))
+    faces = paths.last_items(bands.size).map(path => playback.path_numbers(path))
     expect faces
       .sum(face => playback.volume(face))
       .is_near(
@@ -88,9 +88,7 @@ test "one still is lit at a time, which is named for what plays and shows how th
     (start, end) = (planned.stages[frames[first].stage], planned.stages[frames[next - 1].stage])
     expect name_of(markup) == name_for(start.step, end.step)
 
-    corners = markup.split_text("<path")
-      .list()[1..]
-      .flat_map(path => playback.spots(playback.value(playback.attribute(path, "d"))))
+    corners = markup.split_text("<path").list()[1..].flat_map(path => playback.path(path))
     sides = Sides.of(end.pot, scale: zoom * reduction * planned.scale_at(end.step))
     expect (corners.map(spot => spot.y).max() else panic("a still has corners")).is_near(
       sides.outside[sides.outside.size - 1].y,

@@ -1,7 +1,7 @@
 // These tests read the line and its label back from the saved SVG.
 import ./drawing { Drawing }
 import ./picture
-import ./playback { Playback, attribute }
+import ./playback { Playback }
 import ./reader
 import ./ruler { Sides, Spot }
 import ./samples { Design, Everyday, Lesson }
@@ -42,7 +42,7 @@ fn expect_true_line(planned: Plan) {
   rim = faces[faces.size - 1].map(spot => spot.y).max() else panic("a band has corners")
   shrinkage = F64(1000 - drawing.shrinkage) / 1000.0
   zoom = rim / (planned.pot().height() * shrinkage)
-  [left, right] = playback.spots(playback.value(attribute(markup, "d"))) else panic("it's one line")
+  [left, right] = playback.path(markup) else panic("it's one line")
   expect left == Spot { ..right, x: -right.x }
   expect right.y.is_near(rim - F64(drawing.headroom) * zoom, 2.0 * playback.rounding)
   inside = Sides.of(planned.pot(), scale: shrinkage * zoom).inside[planned.profile.wall_start - 1..]
