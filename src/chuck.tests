@@ -1,6 +1,6 @@
 // These tests read the chuck back from the saved SVG, and play the clay and the tool against it.
 import ./picture
-import ./playback { Playback }
+import ./playback { Limb, Playback }
 import ./reader
 import ./ruler { Spot }
 import ./samples { Design, Everyday, Lesson }
@@ -71,7 +71,7 @@ fn expect_true_chuck(planned: Plan) {
   expect is_narrow
   bands = playback.played_bands(saved)
   pot_opacity = playback.pot_opacity(saved)
-  tool = playback.played_hand(saved, "tool") else panic("every pot is trimmed")
+  tool = playback.played_hand(saved, :tool)
 
   // The floor and the rim are each within half a unit of their heights, in any one frame.
   fired = playback.cut_faces(bands, frames[frames.size - 1].ms).flat_map(face => face)
@@ -95,12 +95,10 @@ fn expect_true_chuck(planned: Plan) {
         expect chuck.opacity.held_at_ms(ms) == [if is_upside_down { 1.0 } else { 0.0 }]
       }
 
-      // The tool covers all that's within 9 pixels of a line that's 68 long.
-      if tool.opacity.at_ms(ms) == [0.0] { continue }
-      (tip, angle) =
-        (playback.spots(tool.position.at_ms(ms))[0], tool.angle.at_ms(ms)[0].to_radians())
-      end = Spot { x: tip.x + 68.0 * angle.cos(), y: tip.y - 68.0 * angle.sin() }
-      expect ruler.distance_to_shape(tip, end, chuck.face) >= 9.0
+      // The tool is never cut short, so this is all of it.
+      seen = tool.at_ms(ms) else continue
+      expect seen.tip.distance_to(seen.end).is_near(Limb.tool.length, playback.rounding)
+      expect ruler.distance_to_shape(seen.tip, seen.end, chuck.face) >= playback.hand_radius
     }
   }
 }

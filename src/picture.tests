@@ -6,7 +6,7 @@ import ./drawing { Drawing, Share }
 import ./motion { Frame, Place }
 import ./overhang { Overhang }
 import ./plan { Step }
-import ./playback { Playback, PlayedHand, played_bands, played_hand, pot_opacity, volume }
+import ./playback { Limb, Playback, hand_radius, played_bands, played_hand, pot_opacity, volume }
 import ./reader
 import ./ruler { Sides, Spot }
 import ./samples { Design, Everyday, Lesson, Sample, Sketch }
@@ -433,15 +433,8 @@ test "any drawing has true guides" (design: Design) {
   expect_true_guides(plan.make(design.drawing()) catch _ { return })
 }
 
-// A fingertip's radius, or that of the tool's loop, and how closely the file gives its place.
-const tip_radius = 9.0
-const leeway = 2.0 * playback.rounding
-
-// Returns where the middle of a hand's tip is, or none if it's not on show.
-fn tip_at(hand: PlayedHand?, ms: Int) -> Spot? {
-  shown = try hand
-  if shown.opacity.at_ms(ms) == [0.0] { none } else { playback.spots(shown.position.at_ms(ms))[0] }
-}
+// How closely the file gives a tip's place.
+const tip_rounding = 2.0 * playback.rounding
 
 // Returns the clay in pixels, the way up that it stands.
 fn on_the_wheel(frame: Frame, step: Step, zoom: F64) -> Sides {
@@ -460,7 +453,7 @@ fn height_at(surface: [Spot], place: Place) -> F64 {
 }
 
 fn expect_outside(tip: Spot, clay: Sides) {
-  expect tip.distance_to_lines(clay.outside).is_near(tip_radius, leeway)
+  expect tip.distance_to_lines(clay.outside).is_near(hand_radius, tip_rounding)
   expect not tip.is_within(clay.outside)
 }
 
@@ -468,42 +461,44 @@ fn expect_outside(tip: Spot, clay: Sides) {
 fn expect_inside(tip: Spot, clay: Sides, wall_start: Int) {
   (wall, rim) = (clay.inside[wall_start..], clay.inside[clay.inside.size - 1])
   distance = tip.distance_to_lines(wall)
-  expect distance <= tip_radius + leeway and (tip.x == 0.0 or distance >= tip_radius - leeway)
-  expect tip.x >= 0.0 and tip.y >= wall[0].y + tip_radius - leeway
-  expect tip.x == 0.0 or tip.is_within(wall) or tip.y >= rim.y - leeway
+  expect distance <= hand_radius + tip_rounding
+    and (tip.x == 0.0 or distance >= hand_radius - tip_rounding)
+  expect tip.x >= 0.0 and tip.y >= wall[0].y + hand_radius - tip_rounding
+  expect tip.x == 0.0 or tip.is_within(wall) or tip.y >= rim.y - tip_rounding
 }
 
 // The tool rests on the foot until the hollow is wide enough for it. Then it's down on the floor's
 // underside, against the hollow's side. The pot is upside down.
 fn expect_in_the_foot(tool: Spot, inside: [Spot], within: F64) {
   (mouth, underside) = (inside[0], inside.find_where(spot => spot.x == 0.0) else panic("no floor"))
-  expect tool.distance_to_lines(inside).is_near(tip_radius, within)
-  expect tool.x.is_near(max(mouth.x - tip_radius, 0.0), within)
-  if mouth.x < tip_radius - within { expect tool.y >= mouth.y - within }
-  if mouth.x > tip_radius + within {
-    expect inside[underside].y <= tool.y - tip_radius + within
-    expect tool.y - tip_radius - within <= inside[underside - 1].y
+  expect tool.distance_to_lines(inside).is_near(hand_radius, within)
+  expect tool.x.is_near(max(mouth.x - hand_radius, 0.0), within)
+  if mouth.x < hand_radius - within { expect tool.y >= mouth.y - within }
+  if mouth.x > hand_radius + within {
+    expect inside[underside].y <= tool.y - hand_radius + within
+    expect tool.y - hand_radius - within <= inside[underside - 1].y
   }
 }
 
 fn expect_true_hands(planned: Plan) {
   (picture, frames) = (draw(planned), motion.frames(planned))
   (zoom, wall_start) = (zoom_to_fit(frames), planned.profile.wall_start)
-  hands = ["inner_finger", "outer_finger", "tool"].map(name => played_hand(picture, name))
+  hands = Limb.all.map(limb => played_hand(picture, limb))
   for frame in frames {
     step = planned.stages[frame.stage].step
     clay = on_the_wheel(frame, step, zoom)
     work = height_at(clay.outside, frame.place)
-    match (step, hands.map(hand => tip_at(hand, frame.ms))) {
+    match (step, hands.map(hand => hand.at_ms(frame.ms)?.tip)) {
       (_, [none, none, none]) => expect step is :fire or not frame.is_touching
       (:center | :open, [some(inner), some(outer), none]) => {
         hole = F64(planned.stages[frame.stage].pot.sections[clay.inside.size - 1].inner) * zoom
-        if hole >= tip_radius {
+        if hole >= hand_radius {
           // It rests in the bottom of the hole, as far as that's open.
-          expect inner.x == 0.0 and inner.distance_to_lines(clay.inside).is_near(tip_radius, leeway)
+          expect inner.x == 0.0
+            and inner.distance_to_lines(clay.inside).is_near(hand_radius, tip_rounding)
         } else {
           pressed = if step is :center { clay.inside.size - 1 } else { frame.place.level }
-          expect is_about_at(inner, Spot { x: 0.0, y: clay.inside[pressed].y + tip_radius })
+          expect is_about_at(inner, Spot { x: 0.0, y: clay.inside[pressed].y + hand_radius })
         }
 
         expect_outside(outer, clay)
@@ -511,14 +506,14 @@ fn expect_true_hands(planned: Plan) {
       (:widen | :pull(_) | :rough_shape | :final_shape, [some(inner), some(outer), none]) => {
         expect_inside(inner, clay, wall_start)
         expect_outside(outer, clay)
-        expect outer.y >= tip_radius and outer.y.is_near(work, tip_radius + leeway)
-        expect inner.y.is_near(max(work, clay.inside[wall_start].y), tip_radius + leeway)
+        expect outer.y >= hand_radius and outer.y.is_near(work, hand_radius + tip_rounding)
+        expect inner.y.is_near(max(work, clay.inside[wall_start].y), hand_radius + tip_rounding)
       }
       (:trim_side, [none, none, some(tool)]) => {
         expect_outside(tool, clay)
-        expect tool.y.is_near(work, tip_radius + leeway)
+        expect tool.y.is_near(work, hand_radius + tip_rounding)
       }
-      (:trim_foot, [none, none, some(tool)]) => expect_in_the_foot(tool, clay.inside, leeway)
+      (:trim_foot, [none, none, some(tool)]) => expect_in_the_foot(tool, clay.inside, tip_rounding)
       else => panic("the wrong hands are on show at {frame.ms} ms")
     }
   }
@@ -554,9 +549,8 @@ fn moved(from: [Spot], to: [Spot], share: F64) -> List<Spot> {
 fn expect_hands_to_follow(planned: Plan, every_ms: Int) {
   (picture, frames) = (draw(planned), motion.frames(planned))
   (zoom, wall_start) = (zoom_to_fit(frames), planned.profile.wall_start)
-  [inner, outer, tool] = ["inner_finger", "outer_finger", "tool"].map(
-    name => played_hand(picture, name)
-  ) else panic("there are three hands")
+  [inner, outer, tool] =
+    Limb.all.map(limb => played_hand(picture, limb)) else panic("there are three hands")
   for next in 1..frames.size {
     (from, to) = (frames[next - 1], frames[next])
     step = planned.stages[from.stage].step
@@ -565,21 +559,22 @@ fn expect_hands_to_follow(planned: Plan, every_ms: Int) {
     for ms in from.ms..to.ms by every_ms {
       share = F64(ms - from.ms) / F64(to.ms - from.ms)
       if step is :trim_foot {
-        cutter = tip_at(tool, ms) else panic("it's at work")
+        cutter = tool.at_ms(ms)?.tip else panic("it's at work")
         expect_in_the_foot(cutter, moved(before.inside, after.inside, share), within: 1.0)
         continue
       }
 
       outside = moved(before.outside, after.outside, share)
-      tip = tip_at(if step is :trim_side { tool } else { outer }, ms) else panic("it's at work")
-      expect clearance(tip, outside, comes_from_outside: true).is_near(tip_radius, 1.0)
+      tip = (if step is :trim_side { tool } else { outer }).at_ms(ms)?.tip
+        else panic("it's at work")
+      expect clearance(tip, outside, comes_from_outside: true).is_near(hand_radius, 1.0)
       if step is :center | :open | :trim_side { continue }
 
       // A finger that's too wide for the hollow stays on the axis.
       wall = moved(before.inside[wall_start..], after.inside[wall_start..], share)
-      finger = tip_at(inner, ms) else panic("it's at work")
+      finger = inner.at_ms(ms)?.tip else panic("it's at work")
       room = clearance(finger, wall, comes_from_outside: false)
-      expect room <= tip_radius + 1.0 and (room >= tip_radius - 1.0 or finger.x <= 1.0)
+      expect room <= hand_radius + 1.0 and (room >= hand_radius - 1.0 or finger.x <= 1.0)
     }
   }
 }

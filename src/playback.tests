@@ -57,21 +57,50 @@ pub fn cut_faces(bands: [Playback], ms: Int) -> List<List<Spot>> {
   })
 }
 
-pub data PlayedHand { opacity: Playback, position: Playback, angle: Playback, stretch: Playback }
+// A hand is taken to cover all that's within this many pixels of the line from its tip to its end.
+// The tests keep these sizes apart from the program's.
+pub const hand_radius = 9.0
+
+pub table Limb | length: F64 {
+  inner_finger | 58.0
+  outer_finger | 58.0
+  tool         | 68.0
+}
+
+pub type PlayedHand {
+  limb: Limb,
+  opacity: Playback,
+  position: Playback,
+  angle: Playback,
+  stretch: Playback,
+}
 
 fn transform(markup: Str, kind: Str) -> Playback {
   Playback.of(markup.cut_text("type='{kind}'").1 else panic("nothing plays a {kind}"))
 }
 
-// Returns none if the picture has no use for this hand.
-pub fn played_hand(picture: Str, name: Str) -> PlayedHand? {
-  markup = try picture.cut_text("<g class='{name}'").1
+pub fn played_hand(picture: Str, limb: Limb) -> PlayedHand {
+  markup = picture.cut_text("<g class='{limb.name}'").1 else panic("there's no {limb}")
   PlayedHand {
+    limb,
     opacity: Playback.of(markup),
     position: transform(markup, "translate"),
     angle: transform(markup, "rotate"),
     stretch: transform(markup, "scale"),
   }
+}
+
+// A hand as it's seen at one time: the middle of its tip, and the far end of its shaft.
+pub data Sighting { tip: Spot, end: Spot }
+
+// Returns none if the hand isn't on show.
+pub fn PlayedHand.at_ms(self, ms: Int) -> Sighting? {
+  if @opacity.at_ms(ms) == [0.0] { return none }
+  (tip, angle) = (spots(@position.at_ms(ms))[0], @angle.at_ms(ms)[0].to_radians())
+  scale = @stretch.at_ms(ms)
+  expect scale[1] == 1.0
+  length = @limb.length * scale[0]
+  Sighting { tip, end: Spot { x: tip.x + length * angle.cos(), y: tip.y - length * angle.sin() } }
 }
 
 pub fn Playback.shape_at(self, time: F64) -> List<F64> {

@@ -2,38 +2,15 @@
 import ./motion
 import ./picture
 import ./plan { Plan, Step }
-import ./playback { Playback, PlayedHand, cut_faces }
+import ./playback { Limb, Playback, Sighting, cut_faces, hand_radius, played_hand }
 import ./reader
 import ./ruler { Spot }
 import ./samples { Everyday, Lesson, Sample }
 
-// A hand is taken to cover all that's within this many pixels of the line from its tip to its end.
-const radius = 9.0
-
-table Hand     | length: F64 {
-  inner_finger | 58.0
-  outer_finger | 58.0
-  tool         | 68.0
-}
-
-// A hand as it's seen at one time.
-data Sighting { tip: Spot, end: Spot }
-
-// Returns none if the hand isn't on show.
-fn sight(played: PlayedHand, hand: Hand, ms: Int) -> Sighting? {
-  if played.opacity.at_ms(ms) == [0.0] { return none }
-  (tip, angle) =
-    (playback.spots(played.position.at_ms(ms))[0], played.angle.at_ms(ms)[0].to_radians())
-  scale = played.stretch.at_ms(ms)
-  expect scale[1] == 1.0
-  length = hand.length * scale[0]
-  Sighting { tip, end: Spot { x: tip.x + length * angle.cos(), y: tip.y - length * angle.sin() } }
-}
-
 // Returns how far a straight line is from the cut clay, on either side of the axis. It may give any
 // larger figure for one that's well clear.
 fn distance_to_clay(start: Spot, end: Spot, faces: [List<Spot>]) -> F64 {
-  (low, high) = (min(start.y, end.y) - 2.0 * radius, max(start.y, end.y) + 2.0 * radius)
+  (low, high) = (min(start.y, end.y) - 2.0 * hand_radius, max(start.y, end.y) + 2.0 * hand_radius)
   var nearest = F64.infinity()
   for face in faces {
     if face.all(spot => spot.y < low) or face.all(spot => spot.y > high) { continue }
@@ -47,12 +24,11 @@ fn distance_to_clay(start: Spot, end: Spot, faces: [List<Spot>]) -> F64 {
   nearest
 }
 
-fn expect_clear_at(planned: Plan, hand: Hand, ms: Int) {
+fn expect_clear_at(planned: Plan, hand: Limb, ms: Int) {
   saved = picture.draw(planned)
-  played = playback.played_hand(saved, hand.name) else panic("there's no {hand}")
-  seen = sight(played, hand, ms) else panic("it's at work")
+  seen = played_hand(saved, hand).at_ms(ms) else panic("it's at work")
   expect distance_to_clay(seen.tip, seen.end, cut_faces(playback.played_bands(saved), ms))
-    >= radius - 1.0
+    >= hand_radius - 1.0
 }
 
 test "the inner finger doesn't lie across a seed pot's shoulder, or the thick wall of a jar" {
@@ -71,13 +47,13 @@ fn opened_hole(planned: Plan, bands: [Playback]) -> F64 {
 // that opens the lump always narrows to a point, so it's judged by its full width.
 fn is_squeezed(seen: Sighting, step: Step, hole: F64, faces: [List<Spot>]) -> Bool {
   if seen.tip.x > 1.0 or seen.end.x.abs() > 1.0 { return false }
-  if step is :center | :open { return step is :open and hole <= radius }
-  distance_to_clay(Spot { ..seen.tip, x: 0.0 }, Spot { ..seen.tip, x: 0.0 }, faces) < radius
+  if step is :center | :open { return step is :open and hole <= hand_radius }
+  distance_to_clay(Spot { ..seen.tip, x: 0.0 }, Spot { ..seen.tip, x: 0.0 }, faces) < hand_radius
 }
 
 // No hand comes from below. The inner finger comes from the axis's side, and the others from
 // outside.
-fn expect_from_open_air(seen: Sighting, hand: Hand) {
+fn expect_from_open_air(seen: Sighting, hand: Limb) {
   expect seen.end.y >= seen.tip.y - playback.rounding
   outward = seen.end.x - seen.tip.x
   expect (if hand is :inner_finger { -outward } else { outward }) >= -playback.rounding
@@ -88,20 +64,20 @@ fn expect_clear_hands(planned: Plan, every_ms: Int) {
   (saved, frames) = (picture.draw(planned), motion.frames(planned))
   bands = playback.played_bands(saved)
   hole = opened_hole(planned, bands)
-  for hand in Hand.all {
-    played = playback.played_hand(saved, hand.name) else continue
+  for hand in Limb.all {
+    played = played_hand(saved, hand)
     for next in 1..frames.size {
       step = planned.stages[frames[next - 1].stage].step
       for ms in frames[next - 1].ms..frames[next].ms by every_ms {
-        seen = sight(played, hand, ms) else continue
+        seen = played.at_ms(ms) else continue
         expect_from_open_air(seen, hand)
         faces = cut_faces(bands, ms)
         if hand is :inner_finger and is_squeezed(seen, step, hole, faces) { continue }
-        expect distance_to_clay(seen.tip, seen.end, faces) >= radius - 1.0
+        expect distance_to_clay(seen.tip, seen.end, faces) >= hand_radius - 1.0
 
         // It only ends early where it meets the clay.
         expect seen.tip.distance_to(seen.end).is_near(hand.length, 1.0)
-          or distance_to_clay(seen.end, seen.end, faces) <= radius + 1.0
+          or distance_to_clay(seen.end, seen.end, faces) <= hand_radius + 1.0
       }
     }
   }
@@ -145,17 +121,16 @@ test "in a narrow pot, the inner finger ends at the far wall, or under a hollow 
 test "at a jar's plain wall, the hands stand off it at their full length" {
   planned = plan.make(Lesson.jar.drawing())
   (step, hand) = each(
-    (Step.widen, Hand.inner_finger),
-    (Step.widen, Hand.outer_finger),
-    (Step.trim_side, Hand.tool),
+    (Step.widen, Limb.inner_finger),
+    (Step.widen, Limb.outer_finger),
+    (Step.trim_side, Limb.tool),
   )
   last = motion.frames(planned)
       .last_where(frame => frame.is_touching and planned.stages[frame.stage].step == step)
     else panic("the jar has that stage")
   saved = picture.draw(planned)
-  played = playback.played_hand(saved, hand.name) else panic("there's no {hand}")
-  seen = sight(played, hand, last.ms) else panic("it's at work")
+  seen = played_hand(saved, hand).at_ms(last.ms) else panic("it's at work")
   expect seen.tip.distance_to(seen.end).is_near(hand.length, playback.rounding)
   expect distance_to_clay(seen.end, seen.end, cut_faces(playback.played_bands(saved), last.ms))
-    >= 2.0 * radius
+    >= 2.0 * hand_radius
 }
