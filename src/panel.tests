@@ -3,20 +3,23 @@ import ./reader
 import ./ruler
 import ./samples { Design, Everyday, Lesson, Sample }
 
-// Reads the figure that's written after a label.
-fn figure(text: Str, label: Str) -> Int {
-  after = text.cut_text("{label}</text>").1 else panic("no {label}")
-  digits = (after.cut('>').1 else panic("no figure")).cut('<').0
-  digits.replace(",", "").to_int() else panic("{digits} isn't a number")
+// Reads what's written after a label, or returns none if there's no such row.
+fn row_value(markup: Str, label: Str) -> Text? {
+  after = try markup.cut_text(">{label}</text>").1
+  "{(after.cut('>').1 else panic("{label} has no value")).cut('<').0}"
+}
+
+fn units(markup: Str, label: Str) -> Int {
+  row_value(markup, label)?.replace(",", "").to_int() else panic("{label} has no number")
 }
 
 test "the figures on show always add up to the lump" {
   planned = plan.make(each(Sample.all).drawing())
   shown = account(motion.frames(planned), loop_ms: 100_000).map(figures => figures.text())
   expect shown.size > 2
-  expect shown.all(text => figure(text, "In the pot") + figure(text, "Trimmings") == planned.lump)
-  expect figure(shown[0], "Trimmings") == 0
-  expect figure(shown[shown.size - 1], "Trimmings") == planned.pot().trimmings
+  expect shown.all(text => units(text, "In the pot") + units(text, "+ Trimmings") == planned.lump)
+  expect units(shown[0], "+ Trimmings") == 0
+  expect units(shown[shown.size - 1], "+ Trimmings") == planned.pot().trimmings
 }
 
 test "in any pot, the bar and the figures on show are those of the frame" (design: Design) {
@@ -31,8 +34,8 @@ test "in any pot, the bar and the figures on show are those of the frame" (desig
   for frame in frames {
     on_show = accounts.filter(((opacity, _)) => opacity.held_at_ms(frame.ms) == [1.0])
     [(_, text)] = on_show else panic("{on_show.size} accounts are on show")
-    expect figure(text, "In the pot") == frame.pot.rings.sum()
-    expect figure(text, "Trimmings") == frame.pot.trimmings
+    expect units(text, "In the pot") == frame.pot.rings.sum()
+    expect units(text, "+ Trimmings") == frame.pot.trimmings
 
     edges = parts.map(played => played.at_ms(frame.ms)[0]) + [width]
     pixels_per_unit = width / F64(planned.lump)
@@ -54,56 +57,39 @@ test "overhangs that there's no room for are counted" {
   expect text.contains("7 overhangs beyond the limit of 45°") and text.contains("and 3 more")
 }
 
+// Expects a row in the captions of some steps, and in no other.
+fn expect_row(planned: Plan, label: Str, value: Str, steps: [Step]) {
+  for at, stage in planned.stages {
+    expected: Text? = if steps.has(stage.step) { value } else { none }
+    expect row_value(caption(planned, at).text(), label) == expected
+  }
+}
+
 test "the captions give the floor to leave while the lump is opened, and only then" {
   planned = plan.make(Lesson.wide_bowl.drawing())
-  for at, stage in planned.stages {
-    markup = caption(planned, at).into_text()
-    floor = markup.cut_text(">Leave a floor of</text>").1.map(rest => "{rest.cut('>').1 else ""}")
-    if stage.step is :open | :widen {
-      expect (floor else "").starts_with("15.9 mm<")
-    } else {
-      expect floor is none
-    }
-
-    // No row is written over another.
-    rows = markup.split_text("<text x=").list()[1..].map(row => playback.attribute(row, "y"))
-    expect Set.of(rows).size == rows.size
-  }
+  expect_row(planned, "Leave a floor of", "15.9 mm", steps: [:open, :widen])
 }
 
 test "the caption of the finished shape gives the rim and the depth, and no other does" {
   planned = plan.make(Lesson.bottle.drawing())
-  for at, stage in planned.stages {
-    markup = caption(planned, at).into_text()
-    for (label, length) in [("Rim", "36.4 mm<"), ("Depth inside", "272.7 mm<")] {
-      shown = markup.cut_text(">{label}</text>").1.map(rest => "{rest.cut('>').1 else ""}")
-      if stage.step is :final_shape {
-        expect (shown else "").starts_with(length)
-      } else {
-        expect shown is none
-      }
-    }
-  }
+  expect_row(planned, "Rim", "36.4 mm", steps: [:final_shape])
+  expect_row(planned, "Depth inside", "272.7 mm", steps: [:final_shape])
 }
 
 test "with slurry, the caption of centering gives the grams to weigh out, and no other does" {
   slurry = each(0, 15)
   planned = plan.make(reader.read("{Lesson.salad_bowl.file()}slurry {slurry}"))
-  for at, stage in planned.stages {
-    markup = caption(planned, at).into_text()
-    shown = markup.cut_text(">Weigh out</text>").1.map(rest => "{rest.cut('>').1 else ""}")
-    if stage.step is :center and slurry > 0 {
-      expect (shown else "").starts_with("2,635 g<")
-    } else {
-      expect shown is none
-    }
-  }
+  steps: List<Step> = if slurry > 0 { [:center] } else { [] }
+  expect_row(planned, "Weigh out", "2,635 g", steps)
 }
 
-// Reads the millimeters that are written after a label, or returns none if there's no such row.
-fn length_after(markup: Str, label: Str) -> Text? {
-  row = try markup.cut_text(">{label}</text>").1
-  "{(row.cut('>').1 else panic("no figure")).cut_text(" mm<").0}"
+test "no row of a caption is written over another" {
+  planned = plan.make(Lesson.wide_bowl.drawing())
+  for at in 0..planned.stages.size {
+    markup = caption(planned, at).into_text()
+    rows = markup.split_text("<text x=").list()[1..].map(row => playback.attribute(row, "y"))
+    expect Set.of(rows).size == rows.size
+  }
 }
 
 // Throws each pull as a pupil would, on the floor that the plan says to leave.
@@ -116,18 +102,19 @@ fn expect_reachable_pulls(planned: Plan) {
 
   var last_reach: Text? = none
   for at, stage in planned.stages {
-    reach = length_after(caption(planned, at).text(), "With the full floor")
+    reach = row_value(caption(planned, at).text(), "With the full floor")
     wall = stage.pot.sections[stage.pot.rings.size]
     has_wall = ruler.cylinder_clay(wall, floor, height: floor) < lump
     expect (reach is not none) == (stage.step is :pull(_) and is_spread and has_wall)
     if stage.step is :pull(_) { last_reach = reach }
-    height = reach?.to_float() else continue
+    told = reach else continue
+    height = told.strip_suffix(" mm")?.to_float() else panic("{told} isn't a length")
     expect ruler.cylinder_clay(wall, floor, height - 0.050_001) <= lump
     expect ruler.cylinder_clay(wall, floor, height + 0.050_001) >= lump
   }
 
   if last_reach is some(height) {
-    expect lines[advice + 1] == "With the full floor, the last pull only reaches {height} mm."
+    expect lines[advice + 1] == "With the full floor, the last pull only reaches {height}."
   } else if is_spread {
     expect lines[advice + 1] == "With the full floor, no clay is left for a wall that wide."
   } else {
