@@ -44,6 +44,9 @@ test "any fired pot holds what the plan says, and less than 1 ml more" (
   expect_true_capacity(design.drawing(), unfilled)
 }
 
-test "so does any everyday pot" (pot: Everyday, unfilled: Thousandths) {
+test "any everyday pot holds what the plan says, and less than 1 ml more" (
+  pot: Everyday,
+  unfilled: Thousandths,
+) {
   expect_true_capacity(pot.drawing(), unfilled)
 }

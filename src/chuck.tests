@@ -107,7 +107,7 @@ test "the chuck supports a lesson's pot, and keeps clear of its clay and of the 
   expect_true_chuck(plan.make(each(Lesson.all).drawing()))
 }
 
-test "so it does if the shoulder is flat, or in the skirt, or the pot is too low for a collar" {
+test "the chuck supports a shoulder that's flat or in the skirt, and a pot too low for a collar" {
   points = each(
     "0 50\n60 70 corner\n60.1 20",
     "0 100\n20 100 corner\n25 15 corner\n270 15\n280 25",
@@ -155,12 +155,16 @@ test "the still of a trimmed bottle has the same chuck, and no other still has o
   }
 }
 
-test "the chuck is true for any everyday pot" (pot: Everyday) {
+test "the chuck supports any everyday pot, and keeps clear of its clay and of the tool" (
+  pot: Everyday,
+) {
   set_time_limit(120s)
   expect_true_chuck(plan.make(pot.drawing()))
 }
 
-test "and for any drawing" (design: Design) {
+test "the chuck supports any drawing's pot, and keeps clear of its clay and of the tool" (
+  design: Design,
+) {
   set_time_limit(120s)
   expect_true_chuck(plan.make(design.drawing()) catch _ { return })
 }

@@ -17,7 +17,10 @@ test "a wall is measured square to its surface, from whichever side has the corn
   expect thinnest_mm([(0, 45, 99), (30, 45, 50), (60, 85, 130)]) == "3.00"
 }
 
-test "it agrees with a plain ruler at any stage of any pot" (design: Design, stage: u16) {
+test "the thinnest wall agrees with a plain ruler at any stage of any pot" (
+  design: Design,
+  stage: u16,
+) {
   planned = plan.make(design.drawing()) catch _ { return }
   (pot, wall_start) =
     (planned.stages[Int(stage) % planned.stages.size].pot, planned.profile.wall_start)

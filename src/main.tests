@@ -181,7 +181,11 @@ test "a file is replaced just if it's empty or begins as a picture does" with sc
   )
 }
 
-test "so is a file of any bytes" (start: u8, rest: List<u8>, drawn: Drawn) with scenarios {
+test "a file of any bytes is replaced just if it's empty or begins as a picture does" (
+  start: u8,
+  rest: List<u8>,
+  drawn: Drawn,
+) with scenarios {
   expect_only_a_picture_to_go("old.svg", concat(["<svg"[..Int(start) % 5], rest]), drawn)
 }
 

@@ -28,7 +28,7 @@ test "the frames pass through every stage in order" {
   expect_to_follow(plan.make(each(Sample.all).drawing()))
 }
 
-test "so do those of any drawing" (design: Design) {
+test "the frames of any drawing pass through every stage in order" (design: Design) {
   expect_to_follow(plan.make(design.drawing()) catch _ { return })
 }
 
@@ -84,7 +84,7 @@ fn flare_and_bulk(pot: Pot, level: Int, core: Int) -> [Int; 2] {
   [within - (below.inner + core).pow(2), section.outer.pow(2) - within]
 }
 
-test "so they are in any shaping, going by areas" (design: Design) {
+test "in any shaping, the fingers are where the wall's areas are halfway changed" (design: Design) {
   planned = plan.make(design.drawing()) catch _ { return }
   rough = planned.stages.find_where(stage => stage.step is :rough_shape) else panic("no shaping")
   ends = planned.stages[rough - 1].pot.sections + planned.stages[rough + 1].pot.sections
@@ -123,7 +123,10 @@ test "where the wall leans under the fingers, it's still no thinner than the sha
   for pull in 1..=tube.pull_count() { expect_within_share(tube, pull) }
 }
 
-test "so is the wall of any drawing" (design: Design, pull: u16) {
+test "in every frame of any drawing's pull, the wall is no thinner than the share allows" (
+  design: Design,
+  pull: u16,
+) {
   planned = plan.make(design.drawing()) catch _ { return }
   expect_within_share(planned, 1 + Int(pull) % planned.pull_count())
 }

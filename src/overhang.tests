@@ -19,7 +19,9 @@ test "a wall that's exactly at the limit isn't flagged, and one that's just over
 
 type Rise = Int where 1 <= it <= 400
 
-test "nor are smooth points in a row at the limit, however they're spaced" (rises: [Rise; 4]) {
+test "smooth points in a row at the limit aren't flagged, however they're spaced" (
+  rises: [Rise; 4],
+) {
   var leaning_out = "0 2\n", leaning_in = "0 2000\n", height = 0
   for rise in rises {
     height += rise
@@ -146,7 +148,10 @@ test "all of the smooth curve that's beyond the limit is flagged, and nothing el
   expect_true_flags(design.drawing())
 }
 
-test "so it is in any everyday pot, at any limit" (pot: Everyday, limit: Degrees) {
+test "in any everyday pot, at any limit, just the curve that's beyond the limit is flagged" (
+  pot: Everyday,
+  limit: Degrees,
+) {
   expect_true_flags(Drawing { ..pot.drawing(), overhang: limit })
 }
 

@@ -128,7 +128,9 @@ test "if the floor spreads, each pull gives the height at which the lump runs ou
   expect_reachable_pulls(plan.make(design.drawing()) catch _ { return })
 }
 
-test "so it does in any everyday pot" (pot: Everyday) {
+test "if an everyday pot's floor spreads, each pull gives its height on the full one" (
+  pot: Everyday,
+) {
   expect_reachable_pulls(plan.make(pot.drawing()))
 }
 

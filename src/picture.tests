@@ -202,7 +202,11 @@ test "as the file plays, no pull thins the wall beyond the share, even between f
   expect_share_as_played(planned, List.filled_by(planned.pull_count(), pull => pull + 1))
 }
 
-test "nor does a pull of any everyday pot, at any share" (pot: Everyday, share: Share, pull: u16) {
+test "as the file plays, no pull of an everyday pot thins the wall beyond any share" (
+  pot: Everyday,
+  share: Share,
+  pull: u16,
+) {
   set_time_limit(120s)
   planned = plan.make(Drawing { ..pot.drawing(), thinning: share })
   expect_share_as_played(planned, [1 + Int(pull) % planned.pull_count()])
@@ -424,7 +428,7 @@ test "a pot with any ridges has true guides" (
   expect_true_guides(plan.make(reader.read("wall 1\nshrink 12\nfoot 0\n{points.join("")}")))
 }
 
-test "so has a plate whose level is as low as its number" {
+test "the waterline doesn't strike out the number of a flat plate's overhang" {
   expect_true_guides(plan.make(reader.read("wall 2\nshrink 12\nfoot 0\n0 100\n7 150")))
 }
 
@@ -523,7 +527,9 @@ test "in every frame, the hands touch the clay where it's being worked, and aren
   expect_true_hands(plan.make(each(Sample.all).drawing()))
 }
 
-test "so they do for any drawing" (design: Design) {
+test "in every frame of any drawing, the hands touch the clay and aren't buried in it" (
+  design: Design,
+) {
   set_time_limit(120s)
   expect_true_hands(plan.make(design.drawing()) catch _ { return })
 }
@@ -589,7 +595,7 @@ test "between frames, the hands stay against the clay of any everyday pot" (pot:
   expect_hands_to_follow(plan.make(pot.drawing()), every_ms: 7)
 }
 
-test "and against the clay of any drawing" (design: Design) {
+test "between frames, the hands stay against the clay of any drawing" (design: Design) {
   set_time_limit(120s)
   expect_hands_to_follow(plan.make(design.drawing()) catch _ { return }, every_ms: 23)
 }

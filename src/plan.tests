@@ -146,7 +146,7 @@ test "the wall, floor and foot of an everyday pot come out as they were drawn" {
   expect_as_drawn(make(each(Sample.all).drawing()))
 }
 
-test "so do those of any drawing" (design: Design) {
+test "the wall, floor and foot of any drawing come out as they were drawn" (design: Design) {
   expect_as_drawn(make(design.drawing()) catch _ { return })
 }
 

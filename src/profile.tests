@@ -37,7 +37,7 @@ test "a neck that the wall would close is refused" {
   expect of(reader.read(bottle + "wall 5.9")).levels.last()?.section.inner == 100
 }
 
-test "so is one that's only closed between two cuts" {
+test "a neck that's only closed between two cuts is refused" {
   expect of(reader.read("wall 6\nshrink 12\n0 40\n60 30\n90 6\n120 20")) fails Closed {
     height: 90_000,
   }

@@ -6,7 +6,7 @@ test "a pull may take exactly its share, and no more" {
   expect schedule(16_000, 8999, 25).size == 4
 }
 
-test "the work is spread evenly" {
+test "the thinning is spread evenly among the pulls" {
   expect descend(20_000, 9000, 50) == [20_000, 10_000, 9000]
   expect schedule(20_000, 9000, 50) == [20_000, 13_416, 9000]
 }

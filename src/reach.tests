@@ -88,12 +88,12 @@ test "no hand is drawn over the clay of a lesson's pot" {
   expect_clear_hands(plan.make(each(Lesson.all).drawing()), every_ms: 5)
 }
 
-test "nor of a sample" {
+test "no hand is drawn over the clay of a sample pot" {
   set_time_limit(120s)
   expect_clear_hands(plan.make(each(Sample.all).drawing()), every_ms: 5)
 }
 
-test "nor of any everyday pot" (pot: Everyday) {
+test "no hand is drawn over the clay of any everyday pot" (pot: Everyday) {
   set_time_limit(120s)
   expect_clear_hands(plan.make(pot.drawing()), every_ms: 13)
 }

@@ -76,14 +76,20 @@ test "the floor to leave shrinks to the floor plus the foot, and a thinner one i
   expect_true_floor(plan.make(design.drawing()) catch _ { return })
 }
 
-test "so does the floor of any everyday pot" (pot: Everyday) {
+test "any everyday pot is told the right floor to leave, and a thinner one is owned up to" (
+  pot: Everyday,
+) {
   expect_true_floor(plan.make(pot.drawing()))
 }
 
 type SlenderRadius = Int where 10 <= it <= 30
 type SlenderHeight = Int where 100 <= it <= 400
 
-test "and of any slender one" (foot: SlenderRadius, rim: SlenderRadius, height: SlenderHeight) {
+test "any slender pot is told the right floor to leave, and a thinner one is owned up to" (
+  foot: SlenderRadius,
+  rim: SlenderRadius,
+  height: SlenderHeight,
+) {
   expect_true_floor(plan.make(reader.read("wall 5\nshrink 12\n0 {foot}\n{height} {rim}")))
 }
 

@@ -162,7 +162,10 @@ test "an everyday pot gets the size that trial finds, and its printed points giv
   expect_true_sizes(pot.drawing(), goal)
 }
 
-test "so does any drawing" (design: Design, goal: Goal) {
+test "any drawing gets the size that trial finds, and its printed points give its plan" (
+  design: Design,
+  goal: Goal,
+) {
   set_time_limit(120s)
   expect_true_sizes(design.drawing(), goal)
 }

@@ -43,7 +43,7 @@ test "each still holds the clay of the stage that it's named for" {
   expect_true_stills(plan.make(each(Sample.all).drawing()))
 }
 
-test "so do those of any drawing" (design: Design) {
+test "each still of any drawing holds the clay of the stage that it's named for" (design: Design) {
   set_time_limit(120s)
   expect_true_stills(plan.make(design.drawing()) catch _ { return })
 }

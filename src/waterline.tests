@@ -10,14 +10,14 @@ fn marked_level(saved: Str) -> Text? {
   "{try saved.split_text("<g opacity=").first_where(group => group.contains("class='waterline'"))}"
 }
 
-test "the line is labeled with what the pot holds to there" {
+test "the waterline is labeled with what the pot holds to there" {
   (headroom, label) = each((0, ">1,142 ml<"), (15, ">737 ml<"))
   points = "0 30.6\n6.8 30.6 corner\n27.2 71.4\n74.8 102"
   bowl = reader.read("wall 6\nshrink 12\nheadroom {headroom}\n{points}")
   expect (marked_level(picture.draw(plan.make(bowl))) else "").contains(label)
 }
 
-test "there's no line for 0 ml" {
+test "there's no waterline for 0 ml" {
   dish = reader.read("wall 5\nshrink 10\nheadroom {each("11.9", "12", "30")}\n0 50\n22 60")
   expect marked_level(picture.draw(plan.make(dish))) is none
 }
@@ -63,16 +63,22 @@ fn filled(drawing: Drawing, unfilled: Percent) -> Drawing {
   Drawing { ..drawing, headroom: (drawing.outline.height() - drawing.floor_top()) * unfilled / 100 }
 }
 
-test "once a pot has shrunk, the line goes from wall to wall at the headroom" {
+test "once a pot has shrunk, the waterline goes from wall to wall at the headroom" {
   expect_true_line(plan.make(filled(each(Lesson.all).drawing(), unfilled: each(0, 20))))
 }
 
-test "so it does in any everyday pot" (pot: Everyday, unfilled: Percent) {
+test "in any everyday pot, the waterline goes from wall to wall at the headroom" (
+  pot: Everyday,
+  unfilled: Percent,
+) {
   set_time_limit(120s)
   expect_true_line(plan.make(filled(pot.drawing(), unfilled)))
 }
 
-test "and in any drawing" (design: Design, unfilled: Percent) {
+test "in any drawing, the waterline goes from wall to wall at the headroom" (
+  design: Design,
+  unfilled: Percent,
+) {
   set_time_limit(120s)
   expect_true_line(plan.make(filled(design.drawing(), unfilled)) catch _ { return })
 }
