@@ -6,8 +6,7 @@ import ./pot
 pub data Floors { to_leave: F64, opened: F64, widened: F64 }
 
 fn shown_after(plan: Plan, step: Step) -> F64 {
-  stage = plan.stages.first_where(other => other.step == step) else panic("every pot is opened")
-  stage.pot.heights()[plan.profile.wall_start - 1]
+  plan.pot_after(step).heights()[plan.profile.wall_start - 1]
 }
 
 pub fn of(plan: Plan) -> Floors {

@@ -109,7 +109,7 @@ pub fn animated(plan: Plan, frames: [Frame], zoom: F64, loop_ms: Int) -> List<Ht
     else panic("every pot is shaped")
   thrown = frames.last_where(frame => plan.stages[frame.stage].step is :final_shape)
     else panic("every pot is shaped")
-  firing_ms = motion.start_of(frames, plan.stages.size - 1)
+  firing_ms = motion.start_of(frames, plan.stage_of(:fire))
   wet_zoom = zoom / plan.drawing.fired_scale()
   [
     svg.during(0, thrown.ms, loop_ms, drawn_outline(plan, wet_zoom)),

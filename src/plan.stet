@@ -73,6 +73,20 @@ pub fn Plan.pot(self) -> read Pot { @stages[@stages.size - 1].pot }
 
 pub fn Plan.pull_count(self) -> Int { @stages.count(stage => stage.step is :pull(_)) }
 
+// Returns a step's place in `stages`. Every plan has every step, but for `trim_foot` and the pulls
+// beyond its count.
+pub fn Plan.stage_of(self, step: Step) -> Int {
+  @stages.find_where(stage => stage.step == step) else panic("the plan has that step")
+}
+
+pub fn Plan.pot_after(self, step: Step) -> read Pot { @stages[@stage_of(step)].pot }
+
+pub fn Plan.last_pull(self) -> Step { :pull(@pull_count()) }
+
+pub fn Plan.last_cut(self) -> Step {
+  @stages.last_where(stage => stage.step.is_trimming())?.step else panic("every pot is trimmed")
+}
+
 // The slurry is gone before the lump is centered, so it's in none of the stages.
 pub fn Plan.grams_to_weigh(self) -> Int {
   // Less its slurry, it's never lighter than the lump, and one gram less would be.

@@ -42,6 +42,13 @@ test "the stages come in order, and a flat foot isn't hollowed" {
   expect not make(Sample.tube.drawing()).stages.any(stage => stage.step is :trim_foot)
 }
 
+test "a stage is found by its step, and the last cut is the foot's if that's hollowed" {
+  (bowl, tube) = (make(Sample.bowl.drawing()), make(Sample.tube.drawing()))
+  expect bowl.stage_of(:widen) == 2 and bowl.pot_after(:widen) == bowl.stages[2].pot
+  expect bowl.last_pull() == :pull(5)
+  expect bowl.last_cut() == :trim_foot and tube.last_cut() == :trim_side
+}
+
 test "each pull raises the wall, and trimming leaves its height alone" {
   stages = make(each(Sample.all).drawing()).stages
   for i in 1..stages.size {

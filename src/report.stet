@@ -117,9 +117,7 @@ pub fn full_floor_height(plan: Plan, stage: Int) -> Text? {
 }
 
 fn describe_full_floor(plan: Plan) -> Text {
-  last_pull =
-    plan.stages.find_last_where(stage => stage.step is :pull(_)) else panic("every pot is pulled")
-  match full_floor_height(plan, last_pull) {
+  match full_floor_height(plan, plan.stage_of(plan.last_pull())) {
     some(height) => "With the full floor, the last pull only reaches {height} mm."
     none => "With the full floor, no clay is left for a wall that wide."
   }
@@ -144,11 +142,10 @@ fn describe_floor(plan: Plan) -> Text {
 pub data Opening { rim: Text, depth: Text }
 
 pub fn opening(plan: Plan) -> Opening {
-  thrown =
-    plan.stages.first_where(stage => stage.step is :final_shape) else panic("every pot is shaped")
-  (heights, rim) = (thrown.pot.heights(), thrown.pot.rings.size)
+  thrown = plan.pot_after(:final_shape)
+  (heights, rim) = (thrown.heights(), thrown.rings.size)
   Opening {
-    rim: millimeters(F64(2 * thrown.pot.sections[rim].outer)),
+    rim: millimeters(F64(2 * thrown.sections[rim].outer)),
     depth: millimeters(heights[rim] - heights[plan.profile.wall_start]),
   }
 }

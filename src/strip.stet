@@ -50,10 +50,10 @@ pub fn animated(
   loop_ms: Int,
   holder: Chuck? = none,
 ) -> List<Html> {
-  pull_count = plan.pull_count()
+  (pull_count, last_cut) = (plan.pull_count(), plan.last_cut())
   var labels = List<(Int, Text)>()
   for at, stage in plan.stages {
-    is_last_cut = at == plan.stages.size - 2
+    is_last_cut = stage.step == last_cut
     if label(stage.step, pull_count, is_last_cut) is some(name) { labels.push((at, name)) }
   }
 
