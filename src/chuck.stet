@@ -1,12 +1,10 @@
 // Draws the chuck that holds a narrow-mouthed pot while it's trimmed upside down. It's cut in half
 // like the pot, and positions are from the middle of the wheel head.
 import markup
-import ./banding { Band }
-import ./cutaway { View }
+import ./animation { Animation }
 import ./drawing { Drawing }
 import ./hands
 import ./motion { Frame }
-import ./plan { Plan }
 import ./svg { Pixel }
 
 // A collar reaches under this share of the pot's width, if the tool allows it.
@@ -49,12 +47,13 @@ fn collar(outside: [Pixel], top: F64) -> Chuck {
 
 // A post that fills the neck, and reaches up to the floor. Cutting whole units can move the floor
 // of a very slight pot, so it stops where that's lowest.
-fn post(plan: Plan, trimming: [Frame], zoom: F64) -> Chuck {
+fn post(animation: Animation, trimming: [Frame]) -> Chuck {
+  wall_start = animation.plan.profile.wall_start
   var x = F64.infinity(), y = -F64.infinity()
   for frame in trimming {
-    view = View.of(plan, frame, zoom)
-    y = max(y, view.inside[plan.profile.wall_start].y)
-    for corner in view.inside[plan.profile.wall_start..] { x = min(x, corner.x) }
+    view = animation.view(frame)
+    y = max(y, view.inside[wall_start].y)
+    for corner in view.inside[wall_start..] { x = min(x, corner.x) }
   }
 
   face = [(0.0, 0.0), (x, 0.0), (x, y), (0.0, y)].map(corner => Pixel { x: corner.0, y: corner.1 })
@@ -62,16 +61,16 @@ fn post(plan: Plan, trimming: [Frame], zoom: F64) -> Chuck {
 }
 
 // Returns none if the pot can stand on its rim.
-pub fn under(plan: Plan, frames: [Frame], bands: [Band], zoom: F64) -> Chuck? {
-  if not is_needed(plan.drawing) { return none }
-  trimming = frames.filter(frame => plan.stages[frame.stage].step.is_trimming())
-  limit = hands.lowest_reach_of_tool(plan, trimming, zoom) + tool_gap
-  if limit > -lowest_collar { return post(plan, trimming, zoom) }
+pub fn under(animation: Animation) -> Chuck? {
+  if not is_needed(animation.plan.drawing) { return none }
+  trimming = animation.frames.filter(frame => animation.step(frame).is_trimming())
+  limit = hands.lowest_reach_of_tool(animation, trimming) + tool_gap
+  if limit > -lowest_collar { return post(animation, trimming) }
 
   // This is the outside as it's drawn, from the wheel up. No clay below the tool is cut, so a
   // collar that stays below it fits all through the trimming.
-  view = View.of(plan, trimming[0], zoom)
-  outside = bands.flat_map(band => band.trace(view.outside)).reversed()
+  view = animation.view(trimming[0])
+  outside = animation.bands.flat_map(band => band.trace(view.outside)).reversed()
   widest = outside.map(corner => corner.x).max() else panic("a pot has corners")
   shoulder = outside.first_where(corner => corner.x >= reach * widest) else panic("one is widest")
   collar(outside, top: max(min(shoulder.y, -seat_height), limit))
@@ -90,13 +89,8 @@ pub fn Chuck.still(self, scale: F64 = 1.0) -> Html {
 }
 
 // It comes and goes while the pot is out of sight, being turned over.
-pub fn Chuck.animated(self, plan: Plan, frames: [Frame], loop_ms: Int) -> Html {
-  var turns_ms = List<Int>()
-  for next in 1..frames.size {
-    (from, to) = (frames[next - 1], frames[next])
-    if motion.is_turned_over(plan, from.stage, to.stage) { turns_ms.push((from.ms + to.ms) / 2) }
-  }
-
-  [over_ms, back_ms] = turns_ms else panic("a pot is turned over, and back")
-  svg.during(over_ms, back_ms, loop_ms, @still())
+pub fn Chuck.animated(self, animation: Animation) -> Html {
+  turns_ms = List.filled_by(animation.frames.size, at => animation.turn_before(at))
+  [over_ms, back_ms] = turns_ms.filter_map(ms => ms) else panic("a pot is turned over, and back")
+  animation.during(over_ms, back_ms, @still())
 }

@@ -4,6 +4,7 @@ import ./playback { Limb, Playback }
 import ./reader
 import ./ruler { Spot }
 import ./samples { Design, Everyday, Lesson }
+import ./plan { Plan }
 
 // The chuck's cut face on the right of the axis, ending at its first corner.
 data PlayedChuck { opacity: Playback, face: List<Spot> }

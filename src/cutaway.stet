@@ -1,6 +1,7 @@
 // Draws the pot cut in half, in colored bands that each stay with the same rings of clay.
 // Positions are from the middle of the wheel head. The right half is drawn, and then mirrored.
 import markup
+import ./animation { Animation }
 import ./banding { Band, Color }
 import ./motion { Frame }
 import ./plan { Plan }
@@ -53,11 +54,11 @@ pub fn shading() -> Html {
     """))
 }
 
-pub fn still(view: View, layers: [Band]) -> Html {
+pub fn still(view: View, bands: [Band]) -> Html {
   walls: List<Html> =
-    layers.map(band => "<path fill='url(#{band.color.name})' d='{view.far_wall(band).text}'/>")
+    bands.map(band => "<path fill='url(#{band.color.name})' d='{view.far_wall(band).text}'/>")
   faces: List<Html> =
-    layers.map(band => "<path fill='{band.color.cut}' d='{view.cut_face(band).text}'/>")
+    bands.map(band => "<path fill='{band.color.cut}' d='{view.cut_face(band).text}'/>")
   "{walls}<g transform='scale(-1 1)'>{walls}{faces}</g>{faces}"
 }
 
@@ -68,40 +69,37 @@ const unseen_ms = 100
 // The outlines of each band's far wall and cut face, as the picture plays.
 type Outlines = List<(Track, Track)>
 
-fn add_view(edit tracks: Outlines, ms: Int, view: View, layers: [Band]) {
-  for at, band in layers {
+fn add_view(edit tracks: Outlines, ms: Int, view: View, bands: [Band]) {
+  for at, band in bands {
     tracks[at].0.add(ms, view.far_wall(band))
     tracks[at].1.add(ms, view.cut_face(band))
   }
 }
 
 // `support` fades with the pot. It's drawn in front of the far wall, and behind the cut clay.
-pub fn animated(
-  plan: Plan,
-  frames: [Frame],
-  layers: [Band],
-  zoom: F64,
-  loop_ms: Int,
-  support: Html,
-) -> Html {
-  var tracks = List.filled(layers.size, (Track(loop_ms), Track(loop_ms))), opacity = Track(loop_ms)
-  for at, frame in frames {
-    view = View.of(plan, frame, zoom)
-    last = frames[max(at - 1, 0)]
-    if motion.is_turned_over(plan, last.stage, frame.stage) {
-      middle = (last.ms + frame.ms) / 2
-      opacity.add(middle - unseen_ms / 2, svg.number(0.0))
-      add_view(edit tracks, middle - unseen_ms / 4, View.of(plan, last, zoom), layers)
-      add_view(edit tracks, middle + unseen_ms / 4, view, layers)
-      opacity.add(middle + unseen_ms / 2, svg.number(0.0))
+pub fn animated(animation: Animation, support: Html) -> Html {
+  (bands, loop_ms) = (animation.bands, animation.loop_ms)
+  var tracks = List.filled(bands.size, (Track(loop_ms), Track(loop_ms))), opacity = Track(loop_ms)
+  for at, frame in animation.frames {
+    view = animation.view(frame)
+    if animation.turn_before(at) is some(turn_ms) {
+      opacity.add(turn_ms - unseen_ms / 2, svg.number(0.0))
+      add_view(
+        edit tracks,
+        turn_ms - unseen_ms / 4,
+        animation.view(animation.frames[at - 1]),
+        bands,
+      )
+      add_view(edit tracks, turn_ms + unseen_ms / 4, view, bands)
+      opacity.add(turn_ms + unseen_ms / 2, svg.number(0.0))
     }
 
-    add_view(edit tracks, frame.ms, view, layers)
+    add_view(edit tracks, frame.ms, view, bands)
     opacity.add(frame.ms, svg.number(1.0))
   }
 
   var walls = List<Html>(), faces = List<Html>()
-  for at, band in layers {
+  for at, band in bands {
     (wall, face) = tracks[at]
     walls.push(
       "<path fill='url(#{band.color.name})' d='{wall.last()}'>{wall.play(:outline)}</path>\n"

@@ -1,7 +1,7 @@
 // Draws the teacher's outline as a dashed guide, with its overhangs marked in red.
 import markup
+import ./animation { Animation }
 import ./curve { Position }
-import ./motion { Frame }
 import ./overhang { Overhang }
 import ./plan { Plan }
 import ./svg { Pixel }
@@ -104,17 +104,16 @@ fn drawn_outline(plan: Plan, zoom: F64) -> Html {
 
 // The guide is at its wet size while the pot is thrown, and its marks wait for the shaping. It
 // comes back at its true size for the firing, and the pot shrinks into it.
-pub fn animated(plan: Plan, frames: [Frame], zoom: F64, loop_ms: Int) -> List<Html> {
-  shaping = frames.first_where(frame => plan.stages[frame.stage].step is :rough_shape)
-    else panic("every pot is shaped")
-  thrown = frames.last_where(frame => plan.stages[frame.stage].step is :final_shape)
-    else panic("every pot is shaped")
-  firing_ms = motion.start_of(frames, plan.stage_of(:fire))
+pub fn animated(animation: Animation) -> List<Html> {
+  (plan, zoom) = (animation.plan, animation.zoom)
+  shaping_ms = animation.start_of(plan.stage_of(:rough_shape))
+  thrown_ms = animation.last_frame_of(plan.stage_of(:final_shape)).ms
+  firing_ms = animation.start_of(plan.stage_of(:fire))
   wet_zoom = zoom / plan.drawing.fired_scale()
   [
-    svg.during(0, thrown.ms, loop_ms, drawn_outline(plan, wet_zoom)),
-    svg.during(shaping.ms, thrown.ms, loop_ms, marks(plan, wet_zoom)),
-    svg.during(firing_ms, loop_ms, loop_ms, drawn_outline(plan, zoom)),
-    svg.during(firing_ms, loop_ms, loop_ms, marks(plan, zoom)),
+    animation.during(0, thrown_ms, drawn_outline(plan, wet_zoom)),
+    animation.during(shaping_ms, thrown_ms, marks(plan, wet_zoom)),
+    animation.during(firing_ms, animation.loop_ms, drawn_outline(plan, zoom)),
+    animation.during(firing_ms, animation.loop_ms, marks(plan, zoom)),
   ]
 }

@@ -1,10 +1,10 @@
 // Shows where the fingertips and the trimming tool meet the clay. Angles are in degrees, clockwise
 // from pointing right, as SVG has them.
 import markup
+import ./animation { Animation }
 import ./clearance
 import ./cutaway { View }
 import ./motion { Frame, Place }
-import ./plan { Plan }
 import ./svg { Pixel, Track }
 
 // In pixels. No part of a hand is wider than its tip.
@@ -146,13 +146,13 @@ fn pressing_down(x: F64, y: F64, rest: Rest = :below) -> Pose {
   Pose { tip: Pixel { x, y: y - tip_radius }, angle: up, rest }
 }
 
-// Returns none if the hand has no part in this frame's stage. `zoom` is the view's.
-fn pose(plan: Plan, frame: Frame, view: View, zoom: F64, hand: Hand) -> Pose? {
-  (wall_start, rim) = (plan.profile.wall_start, view.outside.size - 1)
-  aimed = match (plan.stages[frame.stage].step, hand) {
+// Returns none if the hand has no part in this frame's stage. `view` is the frame's.
+fn pose(animation: Animation, frame: Frame, view: View, hand: Hand) -> Pose? {
+  (wall_start, rim) = (animation.plan.profile.wall_start, view.outside.size - 1)
+  aimed = match (animation.step(frame), hand) {
     (:center, :inner_finger) => pressing_down(0.0, view.outside[rim].y)
     (:open, :inner_finger) => {
-      hole = F64(plan.stages[frame.stage].pot.sections[rim].inner) * zoom
+      hole = F64(animation.plan.stages[frame.stage].pot.sections[rim].inner) * animation.zoom
       rest = if hole < tip_radius { Rest.loose } else { Rest.below }
       pressing_down(0.0, view.inside[frame.place.level].y, rest)
     }
@@ -176,9 +176,8 @@ fn pose(plan: Plan, frame: Frame, view: View, zoom: F64, hand: Hand) -> Pose? {
 
 // Returns the `y` of the lowest part of the tool in any frame. It goes no lower in between, since
 // it only gives way sideways there, or rests on the foot.
-pub fn lowest_reach_of_tool(plan: Plan, frames: [Frame], zoom: F64) -> F64 {
-  tips =
-    frames.filter_map(frame => pose(plan, frame, View.of(plan, frame, zoom), zoom, :tool)?.tip.y)
+pub fn lowest_reach_of_tool(animation: Animation, frames: [Frame]) -> F64 {
+  tips = frames.filter_map(frame => pose(animation, frame, animation.view(frame), :tool)?.tip.y)
   tip_radius + (tips.max() else panic("every pot is trimmed"))
 }
 
@@ -249,23 +248,22 @@ pub const shading: Html = """
   <linearGradient id='skin-edge'><stop offset='0.65' stop-color='#94603f'/><stop offset='1' stop-color='#94603f' stop-opacity='0'/></linearGradient>
   """
 
-pub fn animated(plan: Plan, frames: [Frame], zoom: F64, loop_ms: Int) -> List<Html> {
+pub fn animated(animation: Animation) -> List<Html> {
+  (loop_ms, wall_start) = (animation.loop_ms, animation.plan.profile.wall_start)
   var drawn = List<Html>()
   for hand in Hand.all {
     var route = Route { position: Track(loop_ms), angle: Track(loop_ms), stretch: Track(loop_ms) }
     var opacity = Track(loop_ms), working: Shot? = none
-    for frame in frames {
-      view = View.of(plan, frame, zoom)
-      held = pose(plan, frame, view, zoom, hand)
+    for frame in animation.frames {
+      view = animation.view(frame)
+      held = pose(animation, frame, view, hand)
       opacity.add(
         frame.ms,
         svg.number(if held is not none and frame.is_touching { 1.0 } else { 0.0 }),
       )
       if held is some(now) {
-        shot = Shot.of(frame.ms, hand, view, now, plan.profile.wall_start)
-        if frame.is_touching and working is some(last) {
-          route.add_detours(last, shot, plan.profile.wall_start)
-        }
+        shot = Shot.of(frame.ms, hand, view, now, wall_start)
+        if frame.is_touching and working is some(last) { route.add_detours(last, shot, wall_start) }
 
         route.add(shot)
         working = if frame.is_touching { shot } else { none }

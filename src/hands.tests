@@ -1,11 +1,13 @@
+import ./plan
 import ./samples { Sample }
 
 test "in a pull, the fingertips are on the two sides of the wall" {
   tube = plan.make(Sample.tube.drawing())
-  for frame in motion.frames(tube).filter(frame => tube.stages[frame.stage].step is :pull(_)) {
-    view = View.of(tube, frame, zoom: 0.002)
-    inner = pose(tube, frame, view, 0.002, :inner_finger) else panic("a pull takes two fingers")
-    outer = pose(tube, frame, view, 0.002, :outer_finger) else panic("a pull takes two fingers")
+  animation = Animation { ..Animation.of(tube), zoom: 0.002 }
+  for frame in animation.frames.filter(frame => animation.step(frame) is :pull(_)) {
+    view = animation.view(frame)
+    inner = pose(animation, frame, view, :inner_finger) else panic("a pull takes two fingers")
+    outer = pose(animation, frame, view, :outer_finger) else panic("a pull takes two fingers")
     (within, beyond) = (view.inside[frame.place.level], view.outside[frame.place.level])
     expect inner.tip.x < within.x and beyond.x < outer.tip.x
     expect (outer.tip.x - beyond.x).hypot(outer.tip.y - beyond.y) < 2.0 * tip_radius
@@ -18,8 +20,9 @@ test "in a pull, the fingertips are on the two sides of the wall" {
 
 test "fingers throw, the tool trims, and nothing touches the pot in the kiln" {
   planned = plan.make(each(Sample.all).drawing())
-  for frame in motion.frames(planned) {
-    view = View.of(planned, frame, zoom: 0.001)
+  animation = Animation { ..Animation.of(planned), zoom: 0.001 }
+  for frame in animation.frames {
+    view = animation.view(frame)
     step = planned.stages[frame.stage].step
     expected: List<Hand> = if step is :fire {
       []
@@ -29,6 +32,6 @@ test "fingers throw, the tool trims, and nothing touches the pot in the kiln" {
       [:inner_finger, :outer_finger]
     }
 
-    expect Hand.all.filter(hand => pose(planned, frame, view, 0.001, hand) is not none) == expected
+    expect Hand.all.filter(hand => pose(animation, frame, view, hand) is not none) == expected
   }
 }

@@ -1,9 +1,8 @@
 // The column beside the wheel: the stage, the clay's account and the overhangs. Positions are from
 // its top left.
 import markup
-import ./banding { Band }
+import ./animation { Animation }
 import ./guide { listed_overhangs }
-import ./motion { Frame }
 import ./overhang
 import ./plan { Plan, Step }
 import ./report
@@ -57,22 +56,22 @@ fn caption(plan: Plan, stage: Int) -> Html {
   "<text font-size='21' font-weight='700'>{report.title(plan, step)}</text><text y='24' font-style='italic'>{advice(step)}</text>{rows}"
 }
 
-fn captions(plan: Plan, frames: [Frame], loop_ms: Int) -> List<Html> {
-  List.filled_by(plan.stages.size, stage => {
-    end = if stage + 1 < plan.stages.size { motion.start_of(frames, stage + 1) } else { loop_ms }
-    svg.during(motion.start_of(frames, stage), end, loop_ms, caption(plan, stage))
+fn captions(animation: Animation) -> List<Html> {
+  List.filled_by(animation.plan.stages.size, stage => {
+    shown = caption(animation.plan, stage)
+    animation.during(animation.start_of(stage), animation.end_of(stage), shown)
   })
 }
 
 // A bar as long as the lump, which has each band's clay, and the trimmings at its left end.
-fn clay_bar(plan: Plan, frames: [Frame], bands: [Band], loop_ms: Int) -> Html {
+fn clay_bar(animation: Animation) -> Html {
   var parts = List<Html>()
-  for band in bands {
+  for band in animation.bands {
     // Each part runs to the right end, and the next covers what isn't its own.
-    var track = Track(loop_ms)
-    for frame in frames {
+    var track = Track(animation.loop_ms)
+    for frame in animation.frames {
       before = frame.pot.trimmings + frame.pot.rings[..band.levels[0]].sum()
-      left = width * F64(before) / F64(plan.lump)
+      left = width * F64(before) / F64(animation.plan.lump)
       corners = [(left, 196.0), (width, 196.0), (width, 216.0), (left, 216.0)]
       track.add(frame.ms, svg.polygon(corners.map(((x, y)) => Pixel { x, y })))
     }
@@ -84,17 +83,18 @@ fn clay_bar(plan: Plan, frames: [Frame], bands: [Band], loop_ms: Int) -> Html {
 }
 
 // The figures change with each frame of the trimming.
-fn account(frames: [Frame], loop_ms: Int) -> List<Html> {
+fn account(animation: Animation) -> List<Html> {
+  frames = animation.frames
   var figures = List<Html>(), since_ms = 0
   for at, frame in frames {
     is_last = at == frames.size - 1
     if not is_last and frames[at + 1].pot.trimmings == frame.pot.trimmings { continue }
-    until_ms = if is_last { loop_ms } else { frames[at + 1].ms }
+    until_ms = if is_last { animation.loop_ms } else { frames[at + 1].ms }
     rows = [
       row(240, "In the pot", frame.pot.clay().with_commas()),
       row(262, "+ Trimmings", frame.pot.trimmings.with_commas()),
     ]
-    figures.push(svg.during(since_ms, until_ms, loop_ms, Html.join(rows)))
+    figures.push(animation.during(since_ms, until_ms, Html.join(rows)))
     since_ms = until_ms
   }
 
@@ -120,13 +120,14 @@ fn overhangs(plan: Plan) -> Html {
   "<text y='362' font-size='13' font-weight='700' fill='{color}'>{report.overhang_heading(plan.drawing, flags.size)}</text>{lines}"
 }
 
-pub fn animated(plan: Plan, frames: [Frame], bands: [Band], loop_ms: Int) -> Html {
+pub fn animated(animation: Animation) -> Html {
+  plan = animation.plan
   """
-    {captions(plan, frames, loop_ms)}
+    {captions(animation)}
     <path d='M0 150H{width}M0 330H{width}M170 271H{width}' stroke='#d9cdbd'/>
     <text y='182' font-size='13' font-weight='700'>Clay, in units of 1 mm³</text>
-    {clay_bar(plan, frames, bands, loop_ms)}
-    {account(frames, loop_ms)}
+    {clay_bar(animation)}
+    {account(animation)}
     {row(290, "= The lump", plan.lump.with_commas())}
     {row(310, "", report.weight(plan.lump))}
     {overhangs(plan)}

@@ -15,7 +15,7 @@ fn units(markup: Str, label: Str) -> Int {
 
 test "the figures on show always add up to the lump" {
   planned = plan.make(each(Sample.all).drawing())
-  shown = account(motion.frames(planned), loop_ms: 100_000).map(figures => figures.text())
+  shown = account(Animation.of(planned)).map(figures => figures.text())
   expect shown.size > 2
   expect shown.all(text => units(text, "In the pot") + units(text, "+ Trimmings") == planned.lump)
   expect units(shown[0], "+ Trimmings") == 0
@@ -25,13 +25,11 @@ test "the figures on show always add up to the lump" {
 test "in any pot, the bar and the figures on show are those of the frame" (design: Design) {
   set_time_limit(120s)
   planned = plan.make(design.drawing()) catch _ { return }
-  (frames, bands) = (motion.frames(planned), banding.bands(planned))
-  loop_ms = frames[frames.size - 1].ms + 1000
-  bar = clay_bar(planned, frames, bands, loop_ms).into_text()
+  animation = Animation.of(planned)
+  bar = clay_bar(animation).into_text()
   parts = bar.split_text("<path").list()[1..].map(markup => Playback.of(markup))
-  accounts =
-    account(frames, loop_ms).map(figures => (Playback.of(figures.text()), "{figures.text()}"))
-  for frame in frames {
+  accounts = account(animation).map(figures => (Playback.of(figures.text()), "{figures.text()}"))
+  for frame in animation.frames {
     on_show = accounts.filter(((opacity, _)) => opacity.held_at_ms(frame.ms) == [1.0])
     [(_, text)] = on_show else panic("{on_show.size} accounts are on show")
     expect units(text, "In the pot") == frame.pot.rings.sum()
@@ -40,7 +38,7 @@ test "in any pot, the bar and the figures on show are those of the frame" (desig
     edges = parts.map(played => played.at_ms(frame.ms)[0]) + [width]
     pixels_per_unit = width / F64(planned.lump)
     expect edges[0].is_near(F64(frame.pot.trimmings) * pixels_per_unit, playback.rounding)
-    for at, band in bands {
+    for at, band in animation.bands {
       clay = frame.pot.rings[band.levels[0]..band.levels[band.levels.size - 1]].sum()
       expect (edges[at + 1] - edges[at]).is_near(
         F64(clay) * pixels_per_unit,

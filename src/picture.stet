@@ -1,32 +1,16 @@
 // Lays out the animated SVG.
 import markup
-import ./banding
-import ./chuck
+import ./animation { Animation }
+import ./chuck { Chuck }
 import ./cutaway
 import ./guide
 import ./hands
-import ./motion { Frame }
 import ./panel
 import ./plan { Plan }
 import ./report
 import ./sizing { Percent }
 import ./strip
 import ./waterline
-
-// The room for the pot, in pixels above the wheel head and to each side of its axis.
-const headroom = 405.0
-const elbow_room = 225.0
-
-// How long the fired pot stays before the loop starts again.
-const closing_ms = 3000
-
-// Returns the pixels in a micrometer at which every frame fits.
-fn zoom_to_fit(frames: [Frame]) -> F64 {
-  frames
-      .map(frame => min(headroom / frame.pot.height(), elbow_room / F64(frame.pot.widest_radius())))
-      .min()
-    else panic("a plan has frames")
-}
 
 fn wheel(radius: F64) -> Html {
   spin: Html =
@@ -46,15 +30,24 @@ fn heading(plan: Plan, size: Percent?) -> List<Html> {
   )
 }
 
-pub fn draw(plan: Plan, size: Percent? = none) -> Text {
-  frames = motion.frames(plan)
-  loop_ms = frames[frames.size - 1].ms + closing_ms
-  zoom = zoom_to_fit(frames)
-  bands = banding.bands(plan)
-  widest = frames.map(frame => frame.pot.widest_radius()).max() else panic("a plan has frames")
-  holder = chuck.under(plan, frames, bands, zoom)
-  support: Html = holder?.animated(plan, frames, loop_ms) else ""
+// Returns what's on the wheel, in the order that it's painted. The guide has to come after the
+// waterline, or the line could strike out an overhang's number.
+fn scene(animation: Animation, holder: Chuck?) -> Html {
+  widest =
+    animation.frames.map(frame => frame.pot.widest_radius()).max() else panic("a plan has frames")
+  support: Html = holder?.animated(animation) else ""
+  """
+    {wheel((F64(widest) * animation.zoom).round() + 60.0)}
+    {cutaway.animated(animation, support)}
+    {waterline.animated(animation)}
+    {guide.animated(animation)}
+    {hands.animated(animation)}
+    """
+}
 
+pub fn draw(plan: Plan, size: Percent? = none) -> Text {
+  animation = Animation.of(plan)
+  holder = chuck.under(animation)
   page: Html = """
     <svg xmlns='http://www.w3.org/2000/svg' viewBox='0 0 960 780' font-family='system-ui, sans-serif' font-size='14' fill='#3b2a20'>
     <title>{plan.drawing.name}, from the lump to the fired pot</title>
@@ -64,14 +57,10 @@ pub fn draw(plan: Plan, size: Percent? = none) -> Text {
     {heading(plan, size)}
     <rect x='622' y='126' width='322' height='520' rx='10' fill='#fffdf8' stroke='#e3d8c8'/>
     <g id='wheel' transform='translate(311 595)'>
-    {wheel((F64(widest) * zoom).round() + 60.0)}
-    {cutaway.animated(plan, frames, bands, zoom, loop_ms, support)}
-    {waterline.animated(plan, frames, zoom, loop_ms)}
-    {guide.animated(plan, frames, zoom, loop_ms)}
-    {hands.animated(plan, frames, zoom, loop_ms)}
+    {scene(animation, holder)}
     </g>
-    <g transform='translate(638 158)'>{panel.animated(plan, frames, bands, loop_ms)}</g>
-    <g transform='translate(480 746)'>{strip.animated(plan, frames, bands, zoom, loop_ms, holder)}</g>
+    <g transform='translate(638 158)'>{panel.animated(animation)}</g>
+    <g transform='translate(480 746)'>{strip.animated(animation, holder)}</g>
     </svg>
 
     """

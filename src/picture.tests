@@ -98,8 +98,8 @@ fn expect_true_turn(played: [Playback], opacity: Playback, from_ms: Int, to_ms: 
 // Compares each band in the file with its own rings, in every frame and on the way to the next.
 fn expect_true_bands(planned: Plan) {
   picture = draw(planned)
-  (frames, played, opacity) = (motion.frames(planned), played_bands(picture), pot_opacity(picture))
-  (bands, pixels_per_mm) = (banding.bands(planned), 1000.0 * zoom_to_fit(frames))
+  Animation { frames, bands, zoom, .. } = Animation.of(planned)
+  (played, opacity, pixels_per_mm) = (played_bands(picture), pot_opacity(picture), 1000.0 * zoom)
   expect played.size == bands.size
   for frame in frames {
     expect opacity.at_ms(frame.ms) == [1.0]
@@ -341,7 +341,8 @@ fn expect_mark(
 }
 
 fn expect_true_guides(planned: Plan) {
-  (drawing, frames, picture) = (planned.drawing, motion.frames(planned), draw(planned))
+  Animation { frames, zoom, .. } = Animation.of(planned)
+  (drawing, picture) = (planned.drawing, draw(planned))
   [wet, fired] = guides(picture) else panic("there are two guides")
 
   // No number is painted over by a mark, or by the level's line in the fired pot.
@@ -353,8 +354,8 @@ fn expect_true_guides(planned: Plan) {
   }
 
   for (shown, step, scale) in [
-    (wet, Step.final_shape, zoom_to_fit(frames) * 1000.0 / F64(1000 - drawing.shrinkage)),
-    (fired, Step.fire, zoom_to_fit(frames)),
+    (wet, Step.final_shape, zoom * 1000.0 / F64(1000 - drawing.shrinkage)),
+    (fired, Step.fire, zoom),
   ] {
     // Each is on show as the pot comes to its size, and not while the pot is upside down.
     (opacity, marks_opacity) = (Playback.of(shown.outline), Playback.of(shown.marks))
@@ -485,8 +486,8 @@ fn expect_in_the_foot(tool: Spot, inside: [Spot], within: F64) {
 }
 
 fn expect_true_hands(planned: Plan) {
-  (picture, frames) = (draw(planned), motion.frames(planned))
-  (zoom, wall_start) = (zoom_to_fit(frames), planned.profile.wall_start)
+  Animation { frames, zoom, .. } = Animation.of(planned)
+  (picture, wall_start) = (draw(planned), planned.profile.wall_start)
   hands = Limb.all.map(limb => played_hand(picture, limb))
   for frame in frames {
     step = planned.stages[frame.stage].step
@@ -553,8 +554,8 @@ fn moved(from: [Spot], to: [Spot], share: F64) -> List<Spot> {
 // Plays the hands every few milliseconds, while the clay goes straight from frame to frame. A tip
 // may press a pixel into the clay, or lift a pixel off it.
 fn expect_hands_to_follow(planned: Plan, every_ms: Int) {
-  (picture, frames) = (draw(planned), motion.frames(planned))
-  (zoom, wall_start) = (zoom_to_fit(frames), planned.profile.wall_start)
+  Animation { frames, zoom, .. } = Animation.of(planned)
+  (picture, wall_start) = (draw(planned), planned.profile.wall_start)
   [inner, outer, tool] =
     Limb.all.map(limb => played_hand(picture, limb)) else panic("there are three hands")
   for next in 1..frames.size {
@@ -617,7 +618,8 @@ test "any pot that can be planned can be drawn, and stays in its part of the pic
     for shape in band.shapes {
       expect shape.size == band.shapes[0].size
       for i in 0..shape.size by 2 {
-        expect 0.0 <= shape[i] <= elbow_room and -headroom <= shape[i + 1] <= 0.0
+        expect 0.0 <= shape[i] <= animation.room_beside
+          and -animation.room_above <= shape[i + 1] <= 0.0
       }
     }
   }

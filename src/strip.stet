@@ -1,13 +1,10 @@
 // A row of small stills under the wheel, so that the whole plan shows at a glance, or on paper.
 // Positions are from the middle of the line that they stand on.
 import markup
-import ./banding { Band }
+import ./animation { Animation }
 import ./chuck { Chuck }
-import ./cutaway { View }
-import ./motion { Frame }
-import ./plan { Plan, Step }
-import ./report
-import ./svg
+import ./cutaway
+import ./plan { Step }
 
 const spacing = 102.0
 
@@ -42,14 +39,8 @@ fn label(step: Step, pull_count: Int, is_last_cut: Bool = false) -> Text? {
 }
 
 // Each still lights up while the animation is on its way there.
-pub fn animated(
-  plan: Plan,
-  frames: [Frame],
-  bands: [Band],
-  zoom: F64,
-  loop_ms: Int,
-  holder: Chuck? = none,
-) -> List<Html> {
+pub fn animated(animation: Animation, holder: Chuck? = none) -> List<Html> {
+  plan = animation.plan
   (pull_count, last_cut) = (plan.pull_count(), plan.last_cut())
   var labels = List<(Int, Text)>()
   for at, stage in plan.stages {
@@ -59,8 +50,8 @@ pub fn animated(
 
   var stills = List<Html>(), since_ms = 0
   for at, (stage, name) in labels {
-    last = frames.partition_point(frame => frame.stage <= stage) - 1
-    until_ms = frames.get(last + 1)?.ms else loop_ms
+    until_ms = animation.end_of(stage)
+    pot = cutaway.still(animation.view(animation.last_frame_of(stage), reduction), animation.bands)
     light: Html =
       "<rect x='-49' y='-88' width='98' height='114' rx='8' fill='#fffdf8' stroke='#c9b79e'/>"
     x = spacing * (F64(at) - F64(labels.size - 1) / 2.0)
@@ -70,7 +61,7 @@ pub fn animated(
     }
 
     stills.push("""
-      <g transform='translate({x} 0)'>{svg.during(since_ms, until_ms, loop_ms, light)}{cutaway.still(View.of(plan, frames[last], zoom * reduction), bands)}{support}<text y='18' text-anchor='middle' font-size='12'>{name}</text></g>
+      <g transform='translate({x} 0)'>{animation.during(since_ms, until_ms, light)}{pot}{support}<text y='18' text-anchor='middle' font-size='12'>{name}</text></g>
       """)
     since_ms = until_ms
   }

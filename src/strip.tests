@@ -1,3 +1,4 @@
+import ./plan { Plan }
 import ./playback { Playback }
 import ./ruler { Sides }
 import ./samples { Design, Lesson, Sample }
@@ -13,13 +14,16 @@ test "a few pulls all have stills, and many share four" {
 
 test "there's one still of the trimmed pot, whether or not its foot is hollow" {
   planned = plan.make(each(Sample.mug, Sample.tube).drawing())
-  stills = animated(planned, motion.frames(planned), banding.bands(planned), 0.001, loop_ms: 99_000)
+  stills = animated(Animation.of(planned))
   expect Html.join(stills).text().count(">Trimmed<") == 1
 }
 
+// The stills are measured at a scale of the tests' own, in pixels to a micrometer.
+const zoom = 0.002
+
 fn expect_true_stills(planned: Plan) {
-  (bands, zoom) = (banding.bands(planned), 0.002)
-  for still in animated(planned, motion.frames(planned), bands, zoom, loop_ms: 99_000) {
+  animation = Animation { ..Animation.of(planned), zoom }
+  for still in animated(animation) {
     markup = still.text()
     var clay = F64(planned.lump)
     if markup.contains(">Trimmed<") { clay = F64(planned.pot().clay()) }
@@ -29,7 +33,7 @@ fn expect_true_stills(planned: Plan) {
 
     // The cut faces of the right half are drawn last.
     paths = markup.split_text("<path").list()
-    faces = paths.last_items(bands.size).map(path => playback.path_numbers(path))
+    faces = paths.last_items(animation.bands.size).map(path => playback.path_numbers(path))
     expect faces
       .sum(face => playback.volume(face))
       .is_near(
@@ -54,7 +58,7 @@ fn name_of(still: Str) -> Str {
 
 test "a still that stands for two pulls names them both" {
   planned = plan.make(Lesson.salad_bowl.drawing())
-  stills = animated(planned, motion.frames(planned), banding.bands(planned), 0.001, loop_ms: 99_000)
+  stills = animated(Animation.of(planned))
   expect stills.map(still => "{name_of(still.text())}")
     == ["Lump", "Opened", "Pulls 1–2", "Pull 3", "Pull 4", "Pull 5", "Shaped", "Trimmed", "Fired"]
 }
@@ -77,9 +81,10 @@ test "one still is lit at a time, which is named for what plays and shows how th
 ) {
   set_time_limit(120s)
   planned = plan.make(design.drawing()) catch _ { return }
-  (frames, bands, zoom) = (motion.frames(planned), banding.bands(planned), 0.002)
+  animation = Animation { ..Animation.of(planned), zoom }
+  frames = animation.frames
   var next = 0
-  for still in animated(planned, frames, bands, zoom, frames[frames.size - 1].ms + 1000) {
+  for still in animated(animation) {
     (markup, first) = (still.text(), next)
     light = Playback.of(markup)
     while next < frames.size and light.held_at_ms(frames[next].ms) == [1.0] { next += 1 }

@@ -1,10 +1,8 @@
 // Marks the level below the headroom in the fired pot, and says what it holds to there.
 import markup
+import ./animation { Animation }
 import ./capacity
 import ./clearance
-import ./cutaway { View }
-import ./motion { Frame }
-import ./plan { Plan }
 import ./report
 import ./svg { Pixel }
 
@@ -18,25 +16,22 @@ const badge_reach = 20.0
 
 // Draws nothing if the pot holds 0 ml below its headroom. The label is on the right of the pot,
 // so that it covers no clay.
-pub fn animated(plan: Plan, frames: [Frame], zoom: F64, loop_ms: Int) -> Html {
+pub fn animated(animation: Animation) -> Html {
+  (plan, zoom) = (animation.plan, animation.zoom)
   milliliters = capacity.below_headroom(plan)
   if milliliters == 0 { return "" }
 
-  (fired, shore) = (frames[frames.size - 1], capacity.shore(plan))
+  (fired, shore) = (animation.last_frame_of(plan.stage_of(:fire)), capacity.shore(plan))
   end = Pixel { x: shore.radius * zoom, y: -shore.height * zoom }
   middle = min(end.y, -margin)
   var widest = badge_reach
-  for corner in clearance.between(
-    View.of(plan, fired, zoom).outside,
-    middle - margin,
-    middle + margin,
-  ) {
+  for corner in clearance.between(animation.view(fired).outside, middle - margin, middle + margin) {
     widest = max(widest, corner.x)
   }
 
   (line, label) =
     (svg.line([Pixel { ..end, x: -end.x }, end]), Pixel { x: widest + margin, y: middle + 4.0 })
-  svg.during(fired.ms, loop_ms, loop_ms, """
+  animation.during(fired.ms, animation.loop_ms, """
     <path class='waterline' d='{line.text}' stroke='{color}' stroke-width='2'/><text transform='translate({svg.pair(label).text})' font-size='12' fill='{color}'>{report.volume(milliliters)}</text>
     """)
 }

@@ -5,6 +5,8 @@ import ./playback { Playback }
 import ./reader
 import ./ruler { Sides, Spot }
 import ./samples { Design, Everyday, Lesson }
+import ./plan { Plan }
+import ./motion
 
 fn marked_level(saved: Str) -> Text? {
   "{try saved.split_text("<g opacity=").first_where(group => group.contains("class='waterline'"))}"
