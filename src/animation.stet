@@ -1,10 +1,10 @@
 // What every part of the picture is drawn from: the plan's frames, at one scale and in one loop.
 import markup
 import ./banding { Band }
-import ./cutaway { View }
 import ./motion { Frame }
 import ./plan { Plan, Step }
 import ./svg
+import ./view { View }
 
 // The room for the pot, in pixels above the wheel head and to each side of its axis.
 pub const room_above = 405.0
@@ -39,7 +39,7 @@ pub fn Animation.step(self, frame: Frame) -> Step { @plan.stages[frame.stage].st
 
 // Returns a frame as it's seen, at a share of its size.
 pub fn Animation.view(self, frame: Frame, scale: F64 = 1.0) -> View {
-  View.of(@plan, frame, @zoom * scale)
+  View.of(frame.pot, @zoom * scale * frame.scale, motion.is_upside_down(@step(frame)))
 }
 
 pub fn Animation.last_frame_of(self, stage: Int) -> read Frame {

@@ -1,7 +1,8 @@
 // Divides the clay into colored bands, which each stay with the same rings.
 import ./plan { Plan }
 import ./pot { Pot }
-import ./svg { Pixel, moved }
+import ./svg { Pixel }
+import ./view { View }
 
 // A band's color on the cut face, and on the far wall at its middle and at its edge.
 pub table Color | cut: Str  | lit: Str  | shaded: Str {
@@ -37,24 +38,24 @@ fn levels_to_draw(plan: Plan, start: Int, end: Int) -> List<Int> {
   drawn
 }
 
-// Divides the lump into layers with about the same clay in each.
+// Divides the lump into bands with about the same clay in each.
 pub fn bands(plan: Plan) -> List<Band> {
   shares = plan.stages[0].pot.shares_below()
-  var layers = List<Band>(), start = 0
-  for layer in 1..=band_count {
-    end = if layer == band_count {
+  var made = List<Band>(), start = 0
+  for band in 1..=band_count {
+    end = if band == band_count {
       shares.size - 1
     } else {
-      shares.partition_point(share => share < F64(layer) / F64(band_count))
+      shares.partition_point(share => share < F64(band) / F64(band_count))
     }
 
     if end == start { continue }
-    color = Color.all[layers.size % Color.all.size]
-    layers.push(Band { levels: levels_to_draw(plan, start, end), color })
+    color = Color.all[made.size % Color.all.size]
+    made.push(Band { levels: levels_to_draw(plan, start, end), color })
     start = end
   }
 
-  layers
+  made
 }
 
 // Returns the corners of one of a band's surfaces, given that surface's place at every level. Where
@@ -90,29 +91,24 @@ fn swept(surface: [Pixel]) -> F64 {
   volume / 3.0
 }
 
-// A band's two surfaces as they're drawn, but in micrometers.
-pub data Figure { inside: List<Pixel>, outside: List<Pixel> }
-
-pub fn figures(layers: [Band], pot: Pot) -> List<Figure> {
-  (heights, sections) = (pot.heights(), pot.sections)
-  inside = List.filled_by(heights.size, at => Pixel { x: F64(sections[at].inner), y: heights[at] })
-  outside = List.filled_by(heights.size, at => Pixel { x: F64(sections[at].outer), y: heights[at] })
-  layers.map(band => Figure { inside: band.trace(inside), outside: band.trace(outside) })
+// Returns each band of an upright pot as it's drawn. These are only compared with each other, so
+// any zoom will do.
+pub fn views(all: [Band], pot: Pot) -> List<View> {
+  whole = View.of(pot, zoom: 1.0)
+  all.map(band => View { inside: band.trace(whole.inside), outside: band.trace(whole.outside) })
 }
 
-// Returns the volume when every corner has gone a share of the way to its place in `next`.
-fn Figure.volume_toward(self, next: Figure, share: F64) -> F64 {
-  swept(moved(@outside, next.outside, share)) - swept(moved(@inside, next.inside, share))
-}
+// Returns the clay in an upright band, over π. Its y falls as it rises.
+fn clay_in(band: View) -> F64 { swept(band.inside) - swept(band.outside) }
 
 // Whether each band stays within 3% of its clay while a browser moves its corners in straight
 // lines. The error is a cubic that's 0 at both ends, so it's never over 4/3 of what it is at the
 // quarters.
-pub fn keeps_clay_between(from: [Figure], to: [Figure]) -> Bool {
-  for band, figure in from {
-    clay = swept(figure.outside) - swept(figure.inside)
+pub fn keeps_clay_between(from: [View], to: [View]) -> Bool {
+  for at, band in from {
+    clay = clay_in(band)
     for share in [0.25, 0.75] {
-      if not figure.volume_toward(to[band], share).is_near(clay, 0.022 * clay) { return false }
+      if not clay_in(band.toward(to[at], share)).is_near(clay, 0.022 * clay) { return false }
     }
   }
 

@@ -3,47 +3,16 @@
 import markup
 import ./animation { Animation }
 import ./banding { Band, Color }
-import ./motion { Frame }
-import ./plan { Plan }
 import ./svg { Pixel, Track, Value }
+import ./view { View }
 
-// A frame as it's seen: each section's inside and outside, on the right of the axis.
-pub data View { inside: List<Pixel>, outside: List<Pixel> }
-
-// `zoom` is the pixels in a micrometer.
-pub fn View.of(plan: Plan, frame: Frame, zoom: F64) -> View {
-  (heights, scale) = (frame.pot.heights(), zoom * frame.scale)
-  is_upside_down = motion.is_upside_down(plan.stages[frame.stage].step)
-  var view = View { inside: [], outside: [] }
-  for level, section in frame.pot.sections {
-    height = if is_upside_down {
-      heights[heights.size - 1] - heights[level]
-    } else {
-      heights[level]
-    }
-
-    view.inside.push(Pixel { x: F64(section.inner) * scale, y: -height * scale })
-    view.outside.push(Pixel { x: F64(section.outer) * scale, y: -height * scale })
-  }
-
-  view
-}
-
-// Returns what a browser shows, a share of the way to the next frame.
-pub fn View.toward(self, next: View, share: F64) -> View {
-  View {
-    inside: svg.moved(@inside, next.inside, share),
-    outside: svg.moved(@outside, next.outside, share),
-  }
-}
-
-fn View.cut_face(self, band: Band) -> Value {
-  svg.polygon(band.trace(@outside) + band.trace(@inside).reversed())
+fn cut_face(view: View, band: Band) -> Value {
+  svg.polygon(band.trace(view.outside) + band.trace(view.inside).reversed())
 }
 
 // This reaches just past the axis, so that no seam shows between the halves.
-fn View.far_wall(self, band: Band) -> Value {
-  edge = band.trace(@inside)
+fn far_wall(view: View, band: Band) -> Value {
+  edge = band.trace(view.inside)
   svg.polygon(edge + [edge[edge.size - 1], edge[0]].map(end => Pixel { x: -0.5, y: end.y }))
 }
 
@@ -56,9 +25,9 @@ pub fn shading() -> Html {
 
 pub fn still(view: View, bands: [Band]) -> Html {
   walls: List<Html> =
-    bands.map(band => "<path fill='url(#{band.color.name})' d='{view.far_wall(band).text}'/>")
+    bands.map(band => "<path fill='url(#{band.color.name})' d='{far_wall(view, band).text}'/>")
   faces: List<Html> =
-    bands.map(band => "<path fill='{band.color.cut}' d='{view.cut_face(band).text}'/>")
+    bands.map(band => "<path fill='{band.color.cut}' d='{cut_face(view, band).text}'/>")
   "{walls}<g transform='scale(-1 1)'>{walls}{faces}</g>{faces}"
 }
 
@@ -71,8 +40,8 @@ type Outlines = List<(Track, Track)>
 
 fn add_view(edit tracks: Outlines, ms: Int, view: View, bands: [Band]) {
   for at, band in bands {
-    tracks[at].0.add(ms, view.far_wall(band))
-    tracks[at].1.add(ms, view.cut_face(band))
+    tracks[at].0.add(ms, far_wall(view, band))
+    tracks[at].1.add(ms, cut_face(view, band))
   }
 }
 

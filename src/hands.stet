@@ -3,9 +3,9 @@
 import markup
 import ./animation { Animation }
 import ./clearance
-import ./cutaway { View }
 import ./motion { Frame, Place }
 import ./svg { Pixel, Track }
+import ./view { View }
 
 // In pixels. No part of a hand is wider than its tip.
 const tip_radius = 9.0

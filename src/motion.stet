@@ -211,7 +211,7 @@ fn add_stage(
   (step, timing) = (plan.stages[stage].step, pace(plan, stage))
   var pending = timing.cues(start_ms).reversed()
   var shown = pending[pending.size - 1]
-  var figures = banding.figures(bands, plan.stages[max(stage - 1, 0)].pot)
+  var views = banding.views(bands, plan.stages[max(stage - 1, 0)].pot)
   while pending.pop() is some(cue) {
     invariant keeps_to_plan(plan, frames) and is_ready_for(plan, stage, frames)
 
@@ -222,11 +222,11 @@ fn add_stage(
     // swell a band or shrink it, another frame goes in between. So it does where so much is cut
     // that the last frame's figures, which are still on show, would be wrong.
     if cue.progress > shown.progress {
-      next = banding.figures(bands, pot)
+      next = banding.views(bands, pot)
       is_small_change = if step.is_trimming() {
         F64(pot.clay()) >= 0.975 * F64(last.clay())
       } else {
-        banding.keeps_clay_between(figures, next)
+        banding.keeps_clay_between(views, next)
       }
 
       if cue.ms > shown.ms + 1 and not is_small_change {
@@ -234,7 +234,7 @@ fn add_stage(
         continue
       }
 
-      figures = next
+      views = next
     }
 
     frames.push(Frame {
