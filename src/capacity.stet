@@ -1,28 +1,24 @@
 // Measures what the fired pot holds, from its clay.
 import math { pi }
+import ./outline { Position }
 import ./plan { Plan }
-import ./svg { toward }
 
 const cubic_micrometers_per_milliliter = 1e12
 
-// Where a liquid meets the inside of the fired pot, in micrometers.
-pub data Shore { height: F64, radius: F64 }
-
 // Returns the pot's inside, from the middle of the floor up to `headroom` below the rim.
-fn wetted(plan: Plan, headroom: Int) -> List<Shore> {
+fn wetted(plan: Plan, headroom: Int) -> List<Position> {
   (heights, scale) = (plan.pot().heights(), plan.drawing.fired_scale())
   surface = heights[heights.size - 1] * scale - F64(headroom)
-  var inside = List<Shore>()
+  var inside = List<Position>()
   for level in plan.profile.wall_start - 1..heights.size {
-    next = Shore {
+    next = Position {
       height: heights[level] * scale,
       radius: F64(plan.pot().sections[level].inner) * scale,
     }
 
     if next.height > surface {
       last = inside.last() else break
-      share = (surface - last.height) / (next.height - last.height)
-      inside.push(Shore { height: surface, radius: toward(last.radius, next.radius, share) })
+      inside.push(last.toward(next, surface))
       break
     }
 
@@ -33,7 +29,7 @@ fn wetted(plan: Plan, headroom: Int) -> List<Shore> {
 }
 
 // This is rounded down.
-fn milliliters(inside: [Shore]) -> Int {
+fn milliliters(inside: [Position]) -> Int {
   var volume = 0.0
   for top in 1..inside.size {
     (from, to) = (inside[top - 1], inside[top])
@@ -54,7 +50,7 @@ pub fn below_headroom(plan: Plan) -> Int {
   milliliters(wetted(plan, drawing.headroom))
 }
 
-// Returns the edge of the liquid, in a pot that holds some below its headroom.
-pub fn shore(plan: Plan) -> Shore {
+// Returns where the liquid meets the inside, in a pot that holds some below its headroom.
+pub fn shore(plan: Plan) -> Position {
   wetted(plan, plan.drawing.headroom).last() else panic("the pot holds something")
 }

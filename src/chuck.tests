@@ -62,7 +62,7 @@ fn expect_support(chuck: [Spot], faces: [List<Spot>], play: F64) {
 
 fn expect_true_chuck(planned: Plan) {
   (saved, frames) = (picture.draw(planned), motion.frames(planned))
-  radii = planned.drawing.marks.map(mark => mark.point.radius)
+  radii = planned.drawing.knots.map(knot => knot.point.radius)
   is_narrow = radii.any(radius => radius > 2 * radii[radii.size - 1])
   chuck = played_chuck(saved) else {
     expect not is_narrow

@@ -2,13 +2,13 @@
 //
 // Each span is a cubic that stays inside the box between its two points. So the curve never bulges
 // past what was drawn, and never turns back down.
-import ./outline { Outline, Point }
+import ./outline { Outline, Point, Position }
 
 // About how far the outline's straight lines may stray from the curve, in micrometers.
 const flatness = 10.0
 
-// A drawn point. The curve may turn sharply at a corner.
-pub data Mark { point: Point, is_corner: Bool }
+// A point that was drawn, which the curve goes through. It may turn sharply at a corner.
+pub data Knot { point: Point, is_corner: Bool }
 
 // How quickly the curve gains height and radius, for each micrometer of a span's length.
 data Heading { up: F64, out: F64 }
@@ -27,10 +27,10 @@ fn blend_slopes(before: F64, after: F64, weight_of_before: F64) -> F64 {
   min(blend.abs(), 2.0 * min(before.abs(), after.abs())).copysign(before)
 }
 
-// Returns the curve's heading through a mark, or none at a corner or an end.
-fn heading_through(marks: [Mark], at: Int) -> Heading? {
-  if at == 0 or at == marks.size - 1 or marks[at].is_corner { return none }
-  (below, point, above) = (marks[at - 1].point, marks[at].point, marks[at + 1].point)
+// Returns the curve's heading through a knot, or none at a corner or an end.
+fn heading_through(knots: [Knot], at: Int) -> Heading? {
+  if at == 0 or at == knots.size - 1 or knots[at].is_corner { return none }
+  (below, point, above) = (knots[at - 1].point, knots[at].point, knots[at + 1].point)
   (before, after) = (heading(below, point), heading(point, above))
   weight = point.distance_to(above) / (below.distance_to(point) + point.distance_to(above))
   Heading {
@@ -45,13 +45,13 @@ fn free_heading(chord: Heading, other_end: Heading?) -> Heading {
   Heading { up: 2.0 * chord.up - other.up, out: 2.0 * chord.out - other.out }
 }
 
-// The curve from one mark to the next, with its heading at each end.
+// The curve from one knot to the next, with its heading at each end.
 pub type Span { pub readonly from: Point, pub readonly to: Point, first: Heading, last: Heading }
 
-fn span_below(marks: [Mark], top: Int) -> Span {
-  (from, to) = (marks[top - 1].point, marks[top].point)
+fn span_below(knots: [Knot], top: Int) -> Span {
+  (from, to) = (knots[top - 1].point, knots[top].point)
   chord = heading(from, to)
-  (leaving, arriving) = (heading_through(marks, top - 1), heading_through(marks, top))
+  (leaving, arriving) = (heading_through(knots, top - 1), heading_through(knots, top))
   Span {
     from,
     to,
@@ -60,8 +60,8 @@ fn span_below(marks: [Mark], top: Int) -> Span {
   }
 }
 
-pub fn spans(marks: [Mark]) -> List<Span> {
-  List.filled_by(marks.size - 1, below => span_below(marks, below + 1))
+pub fn spans(knots: [Knot]) -> List<Span> {
+  List.filled_by(knots.size - 1, below => span_below(knots, below + 1))
 }
 
 // Evaluates the cubic that goes from 0 to `change`, with these slopes at its ends.
@@ -78,13 +78,6 @@ fn Span.gains(self, t: F64) -> (F64, F64) {
     cubic(@to.height - @from.height, @first.up * length, @last.up * length, t),
     cubic(@to.radius - @from.radius, @first.out * length, @last.out * length, t),
   )
-}
-
-// A place on the curve itself, which needn't be at whole micrometers.
-pub data Position { height: F64, radius: F64 }
-
-pub fn Position.of(point: Point) -> Position {
-  Position { height: F64(point.height), radius: F64(point.radius) }
 }
 
 pub fn Span.position(self, t: F64) -> Position {
@@ -147,9 +140,9 @@ fn add_span(edit points: List<Point>, span: Span) {
   points.push(to)
 }
 
-// There have to be two marks or more, rising from height 0.
-pub fn through(marks: [Mark]) -> Outline {
-  var points: List<Point> = [marks[0].point]
-  for span in spans(marks) { add_span(edit points, span) }
+// There have to be two knots or more, rising from height 0.
+pub fn through(knots: [Knot]) -> Outline {
+  var points: List<Point> = [knots[0].point]
+  for span in spans(knots) { add_span(edit points, span) }
   Outline(points)
 }

@@ -1,5 +1,5 @@
 // What the teacher asks for. Lengths are the fired pot's, in micrometers.
-import ./curve { Mark }
+import ./curve { Knot }
 import ./outline { Outline }
 
 // The share of each length that's lost from wet to fired, in thousandths.
@@ -16,7 +16,7 @@ pub type Wall = Int where 500 <= it <= 2_000_000
 
 pub data Drawing {
   name: Text,
-  marks: List<Mark>,  // The points that were drawn, which the outline goes through.
+  knots: List<Knot>,  // The points that were drawn, which the outline goes through.
   outline: Outline,
   wall: Wall,
   floor: Int,

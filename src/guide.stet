@@ -1,7 +1,7 @@
 // Draws the teacher's outline as a dashed guide, with its overhangs marked in red.
 import markup
 import ./animation { Animation }
-import ./curve { Position }
+import ./outline { Position }
 import ./overhang { Overhang }
 import ./plan { Plan }
 import ./svg { Pixel }

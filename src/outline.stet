@@ -3,6 +3,19 @@
 // Both measurements are in micrometers.
 pub data Point { height: Int, radius: Int }
 
+// A place on the curve or on the clay, which needn't be at whole micrometers.
+pub data Position { height: F64, radius: F64 }
+
+pub fn Position.of(point: Point) -> Position {
+  Position { height: F64(point.height), radius: F64(point.radius) }
+}
+
+// Returns the place at a height, on the line from here up to `top`.
+pub fn Position.toward(self, top: Position, height: F64) -> Position {
+  share = (height - @height) / (top.height - @height)
+  Position { height, radius: @radius + (top.radius - @radius) * share }
+}
+
 pub type Outline { pub readonly points: List<Point> }
   where points.size >= 2
     and points[0].height == 0

@@ -1,9 +1,9 @@
 // Finds where the smooth curve leans beyond the teacher's limit. The outline's straight lines won't
 // do, as the curve is steeper than they are. Shrinking doesn't change angles, so the wet pot leans
 // in the same places.
-import ./curve { Position, Span }
+import ./curve { Span }
 import ./drawing { Drawing }
-import ./outline { Outline }
+import ./outline { Outline, Position }
 
 // Part of the curve that's beyond the limit all the way, and on one side of upright. `points` has
 // its two ends, and the outline's points between them.
@@ -102,7 +102,7 @@ fn trace(outline: Outline, first: Arc, last: Arc) -> List<Position> {
 
 pub fn find(drawing: Drawing) -> List<Overhang> {
   limit = 10 * drawing.overhang
-  arcs = curve.spans(drawing.marks).flat_map(arcs_of).flat_map(arc => arc.cut_at(limit))
+  arcs = curve.spans(drawing.knots).flat_map(arcs_of).flat_map(arc => arc.cut_at(limit))
   leans = arcs.map(arc => arc.steepest())
   runs_beyond(leans, limit).map(run => Overhang {
     points: trace(drawing.outline, arcs[run.start], arcs[run.end - 1]),

@@ -1,4 +1,4 @@
-import ./curve { Mark }
+import ./curve { Knot }
 import ./reader
 import ./samples { Degrees, Design, Everyday }
 
@@ -45,8 +45,8 @@ test "neighboring lines are one overhang, unless they lean opposite ways" {
 }
 
 test "a straight side is flagged just when it's outside the limit's slope" (design: Design) {
-  marks = design.drawing().marks.map(mark => Mark { ..mark, is_corner: true })
-  drawing = Drawing { ..design.drawing(), marks, outline: curve.through(marks) }
+  knots = design.drawing().knots.map(knot => Knot { ..knot, is_corner: true })
+  drawing = Drawing { ..design.drawing(), knots, outline: curve.through(knots) }
   (points, found) = (drawing.outline.points, find(drawing))
   for top in 1..points.size {
     (from, to) = (points[top - 1], points[top])
@@ -125,12 +125,12 @@ fn expect_no_false_alarm(spans: [Span], limit: F64, flag: Overhang) {
 }
 
 fn expect_true_flags(drawing: Drawing) {
-  (spans, found, limit) = (curve.spans(drawing.marks), find(drawing), F64(drawing.overhang))
+  (spans, found, limit) = (curve.spans(drawing.knots), find(drawing), F64(drawing.overhang))
   expect_nothing_missed(spans, limit, found)
 
   // A flag ends where the curve is at the limit, or else at a corner, the foot or the rim.
   breaks = [0, drawing.outline.height()]
-    + drawing.marks.filter(mark => mark.is_corner).map(mark => mark.point.height)
+    + drawing.knots.filter(knot => knot.is_corner).map(knot => knot.point.height)
   for at, flag in found {
     expect flag.low() <= flag.high() and (at == 0 or found[at - 1].high() <= flag.low())
     expect_no_false_alarm(spans, limit, flag)

@@ -1,9 +1,9 @@
 // These tests read the saved SVG back, and play it as a browser would.
 import math { pi }
 import ./banding { Band }
-import ./curve { Position }
 import ./drawing { Drawing, Share }
 import ./motion { Frame, Place }
+import ./outline { Position }
 import ./overhang { Overhang }
 import ./plan { Step }
 import ./playback { Limb, Playback, hand_radius, played_bands, played_hand, pot_opacity, volume }

@@ -1,6 +1,6 @@
 // Reads a drawing file, whose format is in README.md.
 import printf
-import ./curve { Mark }
+import ./curve { Knot }
 import ./drawing { Drawing, millimeters }
 import ./outline { Point }
 
@@ -65,7 +65,7 @@ fn Measure.read(self, word: Str) -> Number {
 fn micrometers(length: Number) -> Int { length.units * 100 }
 
 // What the lines so far have said.
-type Draft { name: Text? = none, settings: Map<Measure, Number> = Map(), marks: List<Mark> = [] }
+type Draft { name: Text? = none, settings: Map<Measure, Number> = Map(), knots: List<Knot> = [] }
 
 fn Draft.add_line(edit self, line: Str) {
   // A name is the rest of its line, since it may have a # in it.
@@ -75,8 +75,8 @@ fn Draft.add_line(edit self, line: Str) {
   match words {
     [] => {}
     [word, ..] if word[0].is_letter() => @add_setting(word, words[1..])
-    [height, radius] => @add_mark(height, radius, is_corner: false)
-    [height, radius, "corner"] => @add_mark(height, radius, is_corner: true)
+    [height, radius] => @add_knot(height, radius, is_corner: false)
+    [height, radius, "corner"] => @add_knot(height, radius, is_corner: true)
     else => fail refuse("a point is a height and a radius, as in \"40 62.5\" or \"40 62.5 corner\"")
   }
 }
@@ -96,30 +96,30 @@ fn Draft.add_setting(edit self, word: Str, values: [Str]) {
   @settings[measure] = measure.read(value)
 }
 
-fn Draft.add_mark(edit self, height: Str, radius: Str, is_corner: Bool) {
+fn Draft.add_knot(edit self, height: Str, radius: Str, is_corner: Bool) {
   point = Point {
     height: micrometers(Measure.height.read(height)),
     radius: micrometers(Measure.radius.read(radius)),
   }
 
-  if @marks.last()?.point is some(last) {
+  if @knots.last()?.point is some(last) {
     if point.height <= last.height { fail refuse("each point must be higher than the one before") }
   } else if point.height != 0 {
     fail refuse("the first point must be at height 0")
   }
 
-  @marks.push(Mark { point, is_corner })
+  @knots.push(Knot { point, is_corner })
 }
 
 fn Draft.finish(self) -> Drawing {
   wall = @settings.get(:wall) else fail refuse("the wall's thickness is missing, as in \"wall 5\"")
   shrink = @settings.get(:shrink) else fail refuse("the shrinkage is missing, as in \"shrink 12\"")
-  if @marks.size < 2 { fail refuse("the outline needs two points or more") }
+  if @knots.size < 2 { fail refuse("the outline needs two points or more") }
 
   drawing = Drawing {
     name: @name else "Untitled pot",
-    marks: @marks,
-    outline: curve.through(@marks),
+    knots: @knots,
+    outline: curve.through(@knots),
     wall: micrometers(wall),
     floor: micrometers(@settings.get(:floor) else wall),
     foot: micrometers(@settings.get(:foot) else wall),
@@ -154,14 +154,14 @@ pub fn read(text: Str) -> Drawing {
 }
 
 // Gives a drawing other points, and refuses them as it would if they were written in its file.
-pub fn redraw(drawing: Drawing, marks: [Mark]) -> Drawing {
+pub fn redraw(drawing: Drawing, knots: [Knot]) -> Drawing {
   var draft = Draft {}
-  for mark in marks {
-    (height, radius) = (millimeters(F64(mark.point.height)), millimeters(F64(mark.point.radius)))
-    draft.add_mark(height, radius, mark.is_corner)
+  for knot in knots {
+    (height, radius) = (millimeters(F64(knot.point.height)), millimeters(F64(knot.point.radius)))
+    draft.add_knot(height, radius, knot.is_corner)
   }
 
-  redrawn = Drawing { ..drawing, marks: draft.marks, outline: curve.through(draft.marks) }
+  redrawn = Drawing { ..drawing, knots: draft.knots, outline: curve.through(draft.knots) }
   check_room_for_a_wall(redrawn)
   redrawn
 }

@@ -14,7 +14,7 @@ test "what's left out takes its default" {
   ]
   expect read(cup) == Drawing {
     name: "Untitled pot",
-    marks: points.map(point => Mark { point, is_corner: false }),
+    knots: points.map(point => Knot { point, is_corner: false }),
     outline: Outline(points),
     wall: 5000,
     floor: 5000,

@@ -203,9 +203,9 @@ fn stage_table(plan: Plan) -> Text {
 
 // These are written as a drawing has them.
 fn point_list(drawing: Drawing) -> Text {
-  lines = drawing.marks.map(mark => {
-    (height, radius) = (millimeters(F64(mark.point.height)), millimeters(F64(mark.point.radius)))
-    "  {height} {radius}{if mark.is_corner { " corner" } else { "" }}\n"
+  lines = drawing.knots.map(knot => {
+    (height, radius) = (millimeters(F64(knot.point.height)), millimeters(F64(knot.point.radius)))
+    "  {height} {radius}{if knot.is_corner { " corner" } else { "" }}\n"
   })
 
   "\nThe points at this size:\n{lines.join("")}"

@@ -3,7 +3,7 @@
 // The sizes are tried one by one. A search by halves could miss the right one, since any size may
 // be refused, and rounding the points can make a larger size the lighter one.
 import ./capacity
-import ./curve { Mark }
+import ./curve { Knot }
 import ./drawing { Drawing }
 import ./outline { Point }
 import ./plan { Plan }
@@ -29,20 +29,20 @@ fn plan_at(drawing: Drawing, percent: Percent) -> Plan? {
   claim if result is some(made) {
     identical(made.drawing, Drawing {
       ..drawing,
-      marks: made.drawing.marks,
+      knots: made.drawing.knots,
       outline: made.drawing.outline,
     })
   }
 
-  marks = drawing.marks.map(mark => Mark {
-    ..mark,
+  knots = drawing.knots.map(knot => Knot {
+    ..knot,
     point: Point {
-      height: scaled(mark.point.height, percent),
-      radius: scaled(mark.point.radius, percent),
+      height: scaled(knot.point.height, percent),
+      radius: scaled(knot.point.radius, percent),
     },
   })
 
-  plan.make(reader.redraw(drawing, marks)) catch _ { return none }
+  plan.make(reader.redraw(drawing, knots)) catch _ { return none }
 }
 
 // `percent` is none if the drawing asks for no sizing.

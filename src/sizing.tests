@@ -31,11 +31,11 @@ test "a size is skipped for anything that a drawing is refused for" {
 fn by_trial(drawing: Drawing) -> List<(Int, Plan)> {
   var made = List<(Int, Plan)>()
   for percent in 25..=400 {
-    points = drawing.marks.map(mark => {
-      tenths = [mark.point.height, mark.point.radius].map(
+    points = drawing.knots.map(knot => {
+      tenths = [knot.point.height, knot.point.radius].map(
         length => (F64(length / 100 * percent) / 100.0).round()
       )
-      "{tenths[0] / 10.0} {tenths[1] / 10.0} {if mark.is_corner { "corner" } else { "" }}\n"
+      "{tenths[0] / 10.0} {tenths[1] / 10.0} {if knot.is_corner { "corner" } else { "" }}\n"
     })
 
     planned = plan.make(reader.read(settings_of(drawing) + points.join(""))) catch _ { continue }
