@@ -1,6 +1,5 @@
 // These tests read the chuck back from the saved SVG, and play the clay and the tool against it.
-import ./picture
-import ./playback { Limb, Playback }
+import ./playback { Limb, Playback, picture_of }
 import ./reader
 import ./ruler { Spot }
 import ./samples { Design, Everyday, Lesson }
@@ -20,7 +19,7 @@ fn played_chuck(saved: Str) -> PlayedChuck? {
 test "only a rim that's under half the pot's width gets a chuck" {
   (rim, is_chucked) = each(("39.9", true), ("40", false), ("80", false))
   pot = reader.read("wall 5\nshrink 13\n0 40\n60 80\n120 {rim}")
-  expect (played_chuck(picture.draw(plan.make(pot))) is not none) == is_chucked
+  expect (played_chuck(picture_of(plan.make(pot))) is not none) == is_chucked
 }
 
 // Returns how deep a spot is in a shape, or 0 if it's outside.
@@ -61,7 +60,7 @@ fn expect_support(chuck: [Spot], faces: [List<Spot>], play: F64) {
 }
 
 fn expect_true_chuck(planned: Plan) {
-  (saved, frames) = (picture.draw(planned), motion.frames(planned))
+  (saved, frames) = (picture_of(planned), motion.frames(planned))
   radii = planned.drawing.knots.map(knot => knot.point.radius)
   is_narrow = radii.any(radius => radius > 2 * radii[radii.size - 1])
   chuck = played_chuck(saved) else {
@@ -132,7 +131,7 @@ test "a post keeps out of a thimble's floor, which moves as whole units are cut"
 
 test "a bottle rests on its shoulder, in a collar that has over half its width" {
   planned = plan.make(Lesson.bottle.drawing())
-  saved = picture.draw(planned)
+  saved = picture_of(planned)
   chuck = played_chuck(saved) else panic("a bottle needs one")
   trimmed_ms = motion.frames(planned)
       .last_where(frame => frame.stage == planned.stages.size - 2)?.ms
@@ -142,7 +141,7 @@ test "a bottle rests on its shoulder, in a collar that has over half its width" 
 }
 
 test "the still of a trimmed bottle has the same chuck, and no other still has one" {
-  saved = picture.draw(plan.make(Lesson.bottle.drawing()))
+  saved = picture_of(plan.make(Lesson.bottle.drawing()))
   [still] = saved.lines()
       .filter(line => line.contains("class='chuck'") and line.contains("font-size='12'"))
     else panic("one still has it")

@@ -82,8 +82,8 @@ fn Mark.stroke(self) -> Html {
 }
 
 // The numbers are painted after all the lines, so that none is covered.
-fn marks(plan: Plan, zoom: F64) -> Html {
-  placed = overhang.find(plan.drawing).map(flag => Mark.of(flag, zoom))
+fn marks(overhangs: [Overhang], zoom: F64) -> Html {
+  placed = overhangs.map(flag => Mark.of(flag, zoom))
   var drawn = placed.map(mark => mark.stroke()), taken = List<Berth>()
   for at, mark in placed {
     berth = find_berth(at + 1, mark.label, taken) else continue
@@ -104,7 +104,7 @@ fn drawn_outline(plan: Plan, zoom: F64) -> Html {
 
 // The guide is at its wet size while the pot is thrown, and its marks wait for the shaping. It
 // comes back at its true size for the firing, and the pot shrinks into it.
-pub fn animated(animation: Animation) -> List<Html> {
+pub fn animated(animation: Animation, overhangs: [Overhang]) -> List<Html> {
   (plan, zoom) = (animation.plan, animation.zoom)
   shaping_ms = animation.start_of(plan.stage_of(:rough_shape))
   thrown_ms = animation.last_frame_of(plan.stage_of(:final_shape)).ms
@@ -112,8 +112,8 @@ pub fn animated(animation: Animation) -> List<Html> {
   wet_zoom = zoom / plan.drawing.fired_scale()
   [
     animation.during(0, thrown_ms, drawn_outline(plan, wet_zoom)),
-    animation.during(shaping_ms, thrown_ms, marks(plan, wet_zoom)),
+    animation.during(shaping_ms, thrown_ms, marks(overhangs, wet_zoom)),
     animation.during(firing_ms, animation.loop_ms, drawn_outline(plan, zoom)),
-    animation.during(firing_ms, animation.loop_ms, marks(plan, zoom)),
+    animation.during(firing_ms, animation.loop_ms, marks(overhangs, zoom)),
   ]
 }

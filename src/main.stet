@@ -8,6 +8,7 @@ import ./profile
 import ./reader
 import ./report
 import ./sizing
+import ./survey { Survey }
 
 // Plans how to throw a drawn pot from a lump of clay.
 data Options {
@@ -50,13 +51,13 @@ fn run(options: Options) {
   if io.is_same_file(source, target) { fail WouldOverwrite {} }
   check_replaceable(target)
 
-  sized = sizing.choose(reader.read(io.read_text(source)))
-  drawn = picture.draw(sized.plan, sized.percent)
+  survey = Survey.of(sizing.choose(reader.read(io.read_text(source))))
+  drawn = picture.draw(survey)
 
   // Planning can take minutes, and the name may have been given to something else meanwhile.
   check_replaceable(target)
   io.save(target, drawn)
-  io.write_stdout(report.text(sized.plan, sized.percent))
+  io.write_stdout(report.text(survey))
 }
 
 fn complain(exit_code: u8, message: Str) -> u8 {

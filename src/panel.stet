@@ -3,9 +3,9 @@
 import markup
 import ./animation { Animation }
 import ./guide { listed_overhangs }
-import ./overhang
 import ./plan { Plan, Step }
 import ./report
+import ./survey { Survey }
 import ./svg { Pixel, Track }
 
 const width = 290.0
@@ -101,8 +101,8 @@ fn account(animation: Animation) -> List<Html> {
   figures
 }
 
-fn overhangs(plan: Plan) -> Html {
-  flags = overhang.find(plan.drawing)
+fn overhangs(survey: Survey) -> Html {
+  flags = survey.overhangs
   var lines = List<Html>()
   for at, flag in flags.first_items(listed_overhangs) {
     y = 388.0 + 23.0 * F64(at)
@@ -117,10 +117,10 @@ fn overhangs(plan: Plan) -> Html {
   }
 
   color = if flags.is_empty() { "#4d7038" } else { guide.warning_color }
-  "<text y='362' font-size='13' font-weight='700' fill='{color}'>{report.overhang_heading(plan.drawing, flags.size)}</text>{lines}"
+  "<text y='362' font-size='13' font-weight='700' fill='{color}'>{report.overhang_heading(survey)}</text>{lines}"
 }
 
-pub fn animated(animation: Animation) -> Html {
+pub fn animated(animation: Animation, survey: Survey) -> Html {
   plan = animation.plan
   """
     {captions(animation)}
@@ -130,6 +130,6 @@ pub fn animated(animation: Animation) -> Html {
     {account(animation)}
     {row(290, "= The lump", plan.lump.with_commas())}
     {row(310, "", report.weight(plan.lump))}
-    {overhangs(plan)}
+    {overhangs(survey)}
     """
 }

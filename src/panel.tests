@@ -1,7 +1,7 @@
 import ./playback { Playback }
 import ./reader
 import ./ruler
-import ./samples { Design, Everyday, Lesson, Sample }
+import ./samples { Design, Everyday, Lesson, Sample, survey_of }
 
 // Reads what's written after a label, or returns none if there's no such row.
 fn row_value(markup: Str, label: Str) -> Text? {
@@ -51,7 +51,7 @@ test "in any pot, the bar and the figures on show are those of the frame" (desig
 test "overhangs that there's no room for are counted" {
   var ridges = "wall 2\nshrink 10\n"
   for ridge in 0..=7 { ridges += "{ridge * 5} {40 + ridge % 2 * 10} corner\n" }
-  text = overhangs(plan.make(reader.read(ridges))).into_text()
+  text = overhangs(survey_of(plan.make(reader.read(ridges)))).into_text()
   expect text.contains("7 overhangs beyond the limit of 45°") and text.contains("and 3 more")
 }
 
@@ -92,7 +92,8 @@ test "no row of a caption is written over another" {
 
 // Throws each pull as a pupil would, on the floor that the plan says to leave.
 fn expect_reachable_pulls(planned: Plan) {
-  (drawing, lines) = (planned.drawing, report.text(planned).lines().map(line => "{line}"))
+  (drawing, lines) =
+    (planned.drawing, report.text(survey_of(planned)).lines().map(line => "{line}"))
   advice = lines.find_where(line => line.starts_with("Leave the floor")) else panic("no floor")
   is_spread = lines[advice].contains("The picture spreads it")
   (floor, lump) =

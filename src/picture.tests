@@ -5,8 +5,10 @@ import ./drawing { Drawing, Share }
 import ./motion { Frame, Place }
 import ./outline { Position }
 import ./overhang { Overhang }
-import ./plan { Step }
-import ./playback { Limb, Playback, hand_radius, played_bands, played_hand, pot_opacity, volume }
+import ./plan { Plan, Step }
+import ./playback {
+  Limb, Playback, hand_radius, picture_of, played_bands, played_hand, pot_opacity, volume,
+}
 import ./reader
 import ./ruler { Sides, Spot }
 import ./samples { Design, Everyday, Lesson, Sample, Sketch }
@@ -30,7 +32,7 @@ fn is_about(shown: F64, clay: F64, percent: F64) -> Bool {
 
 test "in every frame until the firing, the picture holds the clay that the numbers say" {
   planned = plan.make(each(Sample.all).drawing())
-  bands = played_bands(draw(planned))
+  bands = played_bands(picture_of(planned))
   for frame in motion.frames(planned).filter(frame => frame.scale == 1.0) {
     expect is_about(
       clay_at(bands, planned.drawing, frame.ms).sum(),
@@ -42,7 +44,7 @@ test "in every frame until the firing, the picture holds the clay that the numbe
 
 test "each band keeps its own clay until the trimming, even between frames" {
   planned = plan.make(each(Sample.all).drawing())
-  bands = played_bands(draw(planned))
+  bands = played_bands(picture_of(planned))
   thrown = motion.frames(planned)
       .last_where(frame => planned.stages[frame.stage].step is :final_shape)
     else panic("every pot is shaped")
@@ -57,7 +59,7 @@ test "each band keeps its own clay until the trimming, even between frames" {
 
 test "a bottle doesn't collapse as it's turned over" {
   planned = plan.make(Lesson.bottle.drawing())
-  picture = draw(planned)
+  picture = picture_of(planned)
   (bands, opacity) = (played_bands(picture), pot_opacity(picture))
   frames = motion.frames(planned)
   for ms in 0..=motion.start_of(frames, planned.stages.size - 1) by 50 {
@@ -68,7 +70,7 @@ test "a bottle doesn't collapse as it's turned over" {
 
 test "as a wide bowl is trimmed, the figure on show keeps up with the picture" {
   planned = plan.make(Lesson.wide_bowl.drawing())
-  (bands, frames) = (played_bands(draw(planned)), motion.frames(planned))
+  (bands, frames) = (played_bands(picture_of(planned)), motion.frames(planned))
   for next in 1..frames.size {
     (from, to) = (frames[next - 1], frames[next])
     if from.pot.clay() == to.pot.clay() { continue }
@@ -97,7 +99,7 @@ fn expect_true_turn(played: [Playback], opacity: Playback, from_ms: Int, to_ms: 
 
 // Compares each band in the file with its own rings, in every frame and on the way to the next.
 fn expect_true_bands(planned: Plan) {
-  picture = draw(planned)
+  picture = picture_of(planned)
   Animation { frames, bands, zoom, .. } = Animation.of(planned)
   (played, opacity, pixels_per_mm) = (played_bands(picture), pot_opacity(picture), 1000.0 * zoom)
   expect played.size == bands.size
@@ -183,7 +185,7 @@ fn thinnest_shown(bands: [Playback], ms: Int) -> F64 {
 }
 
 fn expect_share_as_played(planned: Plan, pulls: [Int]) {
-  (frames, bands) = (motion.frames(planned), played_bands(draw(planned)))
+  (frames, bands) = (motion.frames(planned), played_bands(picture_of(planned)))
   for at, stage in planned.stages {
     :pull(pull) = stage.step else continue
     if not pulls.has(pull) { continue }
@@ -214,7 +216,7 @@ test "as the file plays, no pull of an everyday pot thins the wall beyond any sh
 
 test "the pot at the end of the picture has the drawn outline" {
   planned = plan.make(each(Sample.all).drawing())
-  (bands, outline) = (played_bands(draw(planned)), planned.drawing.outline)
+  (bands, outline) = (played_bands(picture_of(planned)), planned.drawing.outline)
   pixels_per_mm = drawn_scale(bands, planned.drawing)
   for band in bands {
     shape = band.shape_at(0.999).map(pixels => pixels / pixels_per_mm * 1000.0)
@@ -227,8 +229,8 @@ test "the pot at the end of the picture has the drawn outline" {
 
 test "each overhang is marked on the wet guide and on the fired one" {
   vase = Sample.vase.drawing()
-  expect draw(plan.make(vase)).count("class='overhang'") == 2 * 3  // Foot, shoulder and lip.
-  expect draw(plan.make(Drawing { ..vase, overhang: 60 })).count("class='overhang'") == 0
+  expect picture_of(plan.make(vase)).count("class='overhang'") == 2 * 3  // Foot, shoulder and lip.
+  expect picture_of(plan.make(Drawing { ..vase, overhang: 60 })).count("class='overhang'") == 0
 }
 
 // The markup of a dashed outline, and of the marks that come after it.
@@ -342,7 +344,7 @@ fn expect_mark(
 
 fn expect_true_guides(planned: Plan) {
   Animation { frames, zoom, .. } = Animation.of(planned)
-  (drawing, picture) = (planned.drawing, draw(planned))
+  (drawing, picture) = (planned.drawing, picture_of(planned))
   [wet, fired] = guides(picture) else panic("there are two guides")
 
   // No number is painted over by a mark, or by the level's line in the fired pot.
@@ -399,7 +401,7 @@ test "an overhang is marked however short it is" {
   // The first is 0.2 mm long, and the second a few thousandths of a pixel.
   lip = each("0 40\n30 40\n60 40\n90 40\n98 44", "0 400\n1996 400\n1999 400\n1999.8 400.4")
   planned = plan.make(reader.read("wall 4\nshrink 12\n{lip}"))
-  expect draw(planned).count("class='overhang'") == 2
+  expect picture_of(planned).count("class='overhang'") == 2
   expect_true_guides(planned)
 }
 
@@ -410,8 +412,8 @@ test "the numbers of overhangs that are close together don't overlap" {
 }
 
 test "the numbers of deep ridges can be read in the firing" {
-  [_, fired] =
-    guides(draw(plan.make(reader.read(samples.deep_ridges())))) else panic("there are two guides")
+  [_, fired] = guides(picture_of(plan.make(reader.read(samples.deep_ridges()))))
+    else panic("there are two guides")
   for listed in 1..=4 { expect fired.marks.contains("fill='#fff'>{listed}</text>") }
   for number in from_each_number(fired.marks) { expect_uncovered(number, "overhang") }
 }
@@ -487,7 +489,7 @@ fn expect_in_the_foot(tool: Spot, inside: [Spot], within: F64) {
 
 fn expect_true_hands(planned: Plan) {
   Animation { frames, zoom, .. } = Animation.of(planned)
-  (picture, wall_start) = (draw(planned), planned.profile.wall_start)
+  (picture, wall_start) = (picture_of(planned), planned.profile.wall_start)
   hands = Limb.all.map(limb => played_hand(picture, limb))
   for frame in frames {
     step = planned.stages[frame.stage].step
@@ -555,7 +557,7 @@ fn moved(from: [Spot], to: [Spot], share: F64) -> List<Spot> {
 // may press a pixel into the clay, or lift a pixel off it.
 fn expect_hands_to_follow(planned: Plan, every_ms: Int) {
   Animation { frames, zoom, .. } = Animation.of(planned)
-  (picture, wall_start) = (draw(planned), planned.profile.wall_start)
+  (picture, wall_start) = (picture_of(planned), planned.profile.wall_start)
   [inner, outer, tool] =
     Limb.all.map(limb => played_hand(picture, limb)) else panic("there are three hands")
   for next in 1..frames.size {
@@ -603,7 +605,7 @@ test "between frames, the hands stay against the clay of any drawing" (design: D
 
 test "a name can't add markup" {
   named = Drawing { ..Sample.mug.drawing(), name: "<script>&" }
-  picture = draw(plan.make(named))
+  picture = picture_of(plan.make(named))
   expect picture.contains("&lt;script&gt;&amp;") and not picture.contains("<script")
 }
 
@@ -612,7 +614,7 @@ test "any pot that can be planned can be drawn, and stays in its part of the pic
 ) {
   set_time_limit(120s)
   planned = plan.make(sketch.drawing()) catch _ { return }
-  for band in played_bands(draw(planned)) {
+  for band in played_bands(picture_of(planned)) {
     expect band.times[0] == 0.0 and band.times.last() == 1.0 and band.times.is_sorted()
     expect band.times.size == band.shapes.size
     for shape in band.shapes {
@@ -630,6 +632,7 @@ test "slurry adds one row to the picture, and changes nothing else in it" {
   planned = plan.make(Drawing { ..drawing, slurry: each(1, 50) })
   row = "<text y='94' fill='#76655a'>Weigh out</text>"
     + "<text x='290' y='94' text-anchor='end'>{planned.grams_to_weigh().with_commas()} g</text>"
-  (before, some(after)) = draw(planned).cut_text(row) else panic("the picture has no such row")
-  expect "{before}{after}" == draw(plan.make(drawing))
+  (before, some(after)) =
+    picture_of(planned).cut_text(row) else panic("the picture has no such row")
+  expect "{before}{after}" == picture_of(plan.make(drawing))
 }

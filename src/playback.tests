@@ -1,6 +1,12 @@
 // Reads a saved SVG back, and plays it as a browser would, for the other modules' tests.
 import math { pi }
+import ./picture
+import ./plan { Plan }
 import ./ruler { Spot }
+import ./samples
+
+// Returns the SVG that's saved for a plan.
+pub fn picture_of(planned: Plan) -> Text { picture.draw(samples.survey_of(planned)) }
 
 pub fn attribute(element: Str, name: Str) -> Str {
   (element.cut_text(" {name}='").1 else panic("no {name}")).cut('\'').0

@@ -1,8 +1,7 @@
 // These tests play the whole of each hand in the saved SVG, against the cut clay that's in it.
 import ./motion
-import ./picture
 import ./plan { Plan, Step }
-import ./playback { Limb, Playback, Sighting, cut_faces, hand_radius, played_hand }
+import ./playback { Limb, Playback, Sighting, cut_faces, hand_radius, picture_of, played_hand }
 import ./reader
 import ./ruler { Spot }
 import ./samples { Everyday, Lesson, Sample }
@@ -25,7 +24,7 @@ fn distance_to_clay(start: Spot, end: Spot, faces: [List<Spot>]) -> F64 {
 }
 
 fn expect_clear_at(planned: Plan, hand: Limb, ms: Int) {
-  saved = picture.draw(planned)
+  saved = picture_of(planned)
   seen = played_hand(saved, hand).at_ms(ms) else panic("it's at work")
   expect distance_to_clay(seen.tip, seen.end, cut_faces(playback.played_bands(saved), ms))
     >= hand_radius - 1.0
@@ -61,7 +60,7 @@ fn expect_from_open_air(seen: Sighting, hand: Limb) {
 
 // Plays the hands every few milliseconds. None may be more than a pixel over the cut clay.
 fn expect_clear_hands(planned: Plan, every_ms: Int) {
-  (saved, frames) = (picture.draw(planned), motion.frames(planned))
+  (saved, frames) = (picture_of(planned), motion.frames(planned))
   bands = playback.played_bands(saved)
   hole = opened_hole(planned, bands)
   for hand in Limb.all {
@@ -128,7 +127,7 @@ test "at a jar's plain wall, the hands stand off it at their full length" {
   last = motion.frames(planned)
       .last_where(frame => frame.is_touching and planned.stages[frame.stage].step == step)
     else panic("the jar has that stage")
-  saved = picture.draw(planned)
+  saved = picture_of(planned)
   seen = played_hand(saved, hand).at_ms(last.ms) else panic("it's at work")
   expect seen.tip.distance_to(seen.end).is_near(hand.length, playback.rounding)
   expect distance_to_clay(seen.end, seen.end, cut_faces(playback.played_bands(saved), last.ms))

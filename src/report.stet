@@ -6,7 +6,7 @@ import ./floors
 import ./gauge
 import ./overhang { Overhang }
 import ./plan { Plan, Step }
-import ./sizing { Percent }
+import ./survey { Survey }
 import ./weighing
 
 pub fn describe(drawing: Drawing) -> Text {
@@ -26,8 +26,10 @@ fn describe_capacity(plan: Plan) -> Text {
   "{brimful}, and {volume(capacity.below_headroom(plan))} to {headroom} mm below it."
 }
 
-fn describe_size(plan: Plan, percent: Percent) -> Text {
-  sized = "Sized to {percent}% of the drawing"
+// Returns none if the drawing asked for no sizing.
+fn describe_size(survey: Survey) -> Text? {
+  plan = survey.plan()
+  sized = "Sized to {try survey.sized.percent}% of the drawing"
   ball = plan.drawing.ball else return "{sized}."
 
   // This is the figure that the plan tells the potter to take from the ball.
@@ -41,9 +43,9 @@ fn describe_size(plan: Plan, percent: Percent) -> Text {
 }
 
 // Returns the lines that follow the pot's measurements: its capacity, and any size.
-pub fn summary(plan: Plan, size: Percent?) -> List<Text> {
-  var lines: List<Text> = [describe_capacity(plan)]
-  if size is some(percent) { lines.push(describe_size(plan, percent)) }
+pub fn summary(survey: Survey) -> List<Text> {
+  var lines: List<Text> = [describe_capacity(survey.plan())]
+  if describe_size(survey) is some(size) { lines.push(size) }
   lines
 }
 
@@ -169,14 +171,14 @@ pub fn describe_overhang(flag: Overhang) -> Text {
   "{millimeters(low)} to {millimeters(high)} mm: leans {side} up to {degrees}°"
 }
 
-pub fn overhang_heading(drawing: Drawing, count: Int) -> Text {
+pub fn overhang_heading(survey: Survey) -> Text {
+  count = survey.overhangs.size
   found = if count == 0 { "No overhang" } else { count.with_noun("overhang", "overhangs") }
-  "{found} beyond the limit of {drawing.overhang}°"
+  "{found} beyond the limit of {survey.plan().drawing.overhang}°"
 }
 
-fn overhang_list(drawing: Drawing) -> Text {
-  flags = overhang.find(drawing)
-  heading = overhang_heading(drawing, flags.size)
+fn overhang_list(survey: Survey) -> Text {
+  (flags, heading) = (survey.overhangs, overhang_heading(survey))
   if flags.is_empty() { return "{heading}." }
   "Warning: {heading}.\n{flags.map(flag => "  {describe_overhang(flag)}").join("\n")}"
 }
@@ -211,12 +213,13 @@ fn point_list(drawing: Drawing) -> Text {
   "\nThe points at this size:\n{lines.join("")}"
 }
 
-pub fn text(plan: Plan, size: Percent? = none) -> Text {
-  points = if size is none { "" } else { point_list(plan.drawing) }
+pub fn text(survey: Survey) -> Text {
+  plan = survey.plan()
+  points = if survey.sized.percent is none { "" } else { point_list(plan.drawing) }
   """
     {plan.drawing.name}
     {describe(plan.drawing)}
-    {summary(plan, size).join("\n")}
+    {summary(survey).join("\n")}
 
     {describe_lump(plan)}
     Lengths are in mm. No pull thins the wall by more than {plan.drawing.thinning}%.
@@ -225,7 +228,7 @@ pub fn text(plan: Plan, size: Percent? = none) -> Text {
 
     {stage_table(plan)}
     {describe_fit(plan)}
-    {overhang_list(plan.drawing)}
+    {overhang_list(survey)}
     {points}
     """
 }

@@ -1,7 +1,7 @@
 import ./drawing { Slurry }
 import ./reader
 import ./ruler { Sides }
-import ./samples { Design, Everyday }
+import ./samples { Design, Everyday, survey_of }
 
 test "every printed length is what a plain ruler finds in the clay" (design: Design, pull: u16) {
   planned = plan.make(design.drawing()) catch _ { return }
@@ -41,7 +41,7 @@ fn floor_top(sides: Sides) -> F64 {
 }
 
 fn expect_true_floor(planned: Plan) {
-  (drawing, printed) = (planned.drawing, text(planned))
+  (drawing, printed) = (planned.drawing, text(survey_of(planned)))
   told = figure_after(printed, "Leave the floor") else panic("the plan gives no floor")
   needed = F64(drawing.floor + drawing.foot) / F64(1000 - drawing.shrinkage)
   expect is_rounded(told, needed)
@@ -97,7 +97,7 @@ test "the rim to throw shrinks to the drawing's, and the depth is the thrown pot
   design: Design,
 ) {
   planned = plan.make(design.drawing()) catch _ { return }
-  (drawing, printed) = (planned.drawing, text(planned))
+  (drawing, printed) = (planned.drawing, text(survey_of(planned)))
   rim = drawing.outline.points[drawing.outline.points.size - 1]
   told = figure_after(printed, "Throw the rim") else panic("the plan gives no rim")
 
@@ -118,8 +118,8 @@ test "slurry only adds a line, with the fewest grams that leave the lump" (
   slurry: Slurry,
 ) {
   planned = plan.make(design.drawing()) catch _ { return }
-  printed = text(plan.make(Drawing { ..planned.drawing, slurry }))
-  var expected = text(planned)
+  printed = text(survey_of(plan.make(Drawing { ..planned.drawing, slurry })))
+  var expected = text(survey_of(planned))
   if slurry > 0 {
     told = figure_after(printed, "Weigh out") else panic("the plan gives nothing to weigh out")
     grams = told.replace(",", "").to_int() else panic("{told} isn't a number")

@@ -1,7 +1,10 @@
 // Drawings for the other modules' tests.
 import random
 import ./drawing { Drawing, Share, Shrinkage }
+import ./plan { Plan }
 import ./reader
+import ./sizing { Sized }
+import ./survey { Survey }
 
 const vase: Str = embed "../examples/vase.txt"
 const bowl: Str = embed "../examples/bowl.txt"
@@ -44,6 +47,9 @@ pub fn deep_ridges() -> Text {
   points = List.filled_by(61, ridge => "{2 * ridge} {50 + ridge % 2 * 12} corner\n")
   "name Deep ridges\nwall 3\nshrink 12\n{points.join("")}"
 }
+
+// Measures a plan that wasn't sized.
+pub fn survey_of(planned: Plan) -> Survey { Survey.of(Sized { plan: planned, percent: none }) }
 
 // Any drawing that the reader might accept, with lengths in tenths of a millimeter.
 pub data Sketch {

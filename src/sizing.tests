@@ -2,6 +2,7 @@ import ./drawing { Slurry }
 import ./report
 import ./ruler { Sides }
 import ./samples { Design, Everyday }
+import ./survey { Survey }
 
 const settings = "name Cup\nwall 4\nshrink 12\nfloor 6\nfoot 3\nthinning 20\nheadroom 5\n"
 
@@ -104,6 +105,7 @@ fn expect_as_by_trial(drawing: Drawing, made: [(Int, Plan)]) {
   }
 
   sized = choose(drawing)
+  survey = Survey.of(sized)
   expect sized.percent == percent and sized.plan.stages == expected.stages
   if drawing.holds is some(asked) {
     expect measured_milliliters(sized.plan) * (1.0 + 1e-11) >= F64(asked)
@@ -113,16 +115,15 @@ fn expect_as_by_trial(drawing: Drawing, made: [(Int, Plan)]) {
     taken = if drawing.slurry == 0 { grams(expected).round() } else { grams(expected).ceil() }
     left = ball - (taken.to_int() else panic("a lump has a weight"))
     expect left >= 0
-    expect report.summary(sized.plan, sized.percent)[1]
+    expect report.summary(survey)[1]
       == "Sized to {percent}% of the drawing, which leaves {left.with_commas()} g of the ball."
   }
 
-  (printed, some(points)) = report.text(sized.plan, sized.percent)
-      .cut_text("\nThe points at this size:\n")
+  (printed, some(points)) = report.text(survey).cut_text("\nThe points at this size:\n")
     else panic("the plan gives no points")
   redrawn = plan.make(reader.read(settings_of(drawing) + points))
   expect redrawn.stages == sized.plan.stages
-  expect report.text(redrawn).lines()
+  expect report.text(samples.survey_of(redrawn)).lines()
     == printed.lines().filter(line => not line.starts_with("Sized to "))
 }
 

@@ -1,7 +1,6 @@
 // These tests read the line and its label back from the saved SVG.
 import ./drawing { Drawing }
-import ./picture
-import ./playback { Playback }
+import ./playback { Playback, picture_of }
 import ./reader
 import ./ruler { Sides, Spot }
 import ./samples { Design, Everyday, Lesson }
@@ -16,16 +15,16 @@ test "the waterline is labeled with what the pot holds to there" {
   (headroom, label) = each((0, ">1,142 ml<"), (15, ">737 ml<"))
   points = "0 30.6\n6.8 30.6 corner\n27.2 71.4\n74.8 102"
   bowl = reader.read("wall 6\nshrink 12\nheadroom {headroom}\n{points}")
-  expect (marked_level(picture.draw(plan.make(bowl))) else "").contains(label)
+  expect (marked_level(picture_of(plan.make(bowl))) else "").contains(label)
 }
 
 test "there's no waterline for 0 ml" {
   dish = reader.read("wall 5\nshrink 10\nheadroom {each("11.9", "12", "30")}\n0 50\n22 60")
-  expect marked_level(picture.draw(plan.make(dish))) is none
+  expect marked_level(picture_of(plan.make(dish))) is none
 }
 
 fn expect_true_line(planned: Plan) {
-  (saved, frames, drawing) = (picture.draw(planned), motion.frames(planned), planned.drawing)
+  (saved, frames, drawing) = (picture_of(planned), motion.frames(planned), planned.drawing)
   markup = marked_level(saved) else {
     expect capacity.below_headroom(planned) == 0
     return
