@@ -2,10 +2,11 @@
 // its top left.
 import markup
 import ./animation { Animation }
+import ./drawing { Share, millimeters }
 import ./guide { listed_overhangs }
-import ./plan { Plan, Step }
+import ./plan { Step }
 import ./report
-import ./survey { Survey }
+import ./survey { Readings, Survey }
 import ./svg { Pixel, Track }
 
 const width = 290.0
@@ -29,37 +30,35 @@ fn row(y: Int, label: Str, value: Str) -> Html {
   "<text y='{y}' fill='#76655a'>{label}</text><text x='{width}' y='{y}' text-anchor='end'>{value}</text>"
 }
 
-fn caption(plan: Plan, stage: Int) -> Html {
-  (step, measured) = (plan.stages[stage].step, report.readings(plan, stage))
-  var figures: List<(Str, Text)> = [("Aim for a height of", "{measured.height} mm")]
-  if report.full_floor_height(plan, stage) is some(height) {
-    figures.push(("With the full floor", "{height} mm"))
-  }
+fn length(micrometers: F64) -> Text { "{millimeters(micrometers)} mm" }
 
-  figures.push(("Width", "{measured.width} mm"))
-  if step is :center and report.weight_with_slurry(plan) is some(weighed) {
-    figures.push(("Weigh out", weighed))
-  }
+// Returns the label and the value of each figure that a stage has.
+fn labeled(measured: Readings, limit: Share) -> List<(Text, Text)> {
+  all: List<(Text, Text?)> = [
+    ("Aim for a height of", length(measured.height)),
+    ("With the full floor", measured.full_floor_height.map(length)),
+    ("Width", length(measured.width)),
+    ("Weigh out", measured.grams_to_weigh.map(report.grams)),
+    ("Wall", measured.wall.map(length)),
+    ("Leave a floor of", measured.floor_to_leave.map(length)),
+    ("Rim", measured.opening.map(opening => length(opening.rim))),
+    ("Depth inside", measured.opening.map(opening => length(opening.depth))),
+    ("Thinned by", measured.thinned.map(share => "{report.percent(share)} (limit {limit}%)")),
+  ]
+  all.filter_map(((label, value)) => (label, try value))
+}
 
-  if measured.wall is some(wall) { figures.push(("Wall", "{wall} mm")) }
-  if measured.floor is some(floor) { figures.push(("Leave a floor of", "{floor} mm")) }
-  if step is :final_shape {
-    opening = report.opening(plan)
-    figures.extend([("Rim", "{opening.rim} mm"), ("Depth inside", "{opening.depth} mm")])
-  }
-
-  if measured.thinned is some(share) {
-    figures.push(("Thinned by", "{share} (limit {plan.drawing.thinning}%)"))
-  }
-
+fn caption(survey: Survey, stage: Int) -> Html {
+  plan = survey.plan()
+  (step, figures) =
+    (plan.stages[stage].step, labeled(survey.readings[stage], plan.drawing.thinning))
   rows = List.filled_by(figures.size, at => row(52 + 21 * at, figures[at].0, figures[at].1))
   "<text font-size='21' font-weight='700'>{report.title(plan, step)}</text><text y='24' font-style='italic'>{advice(step)}</text>{rows}"
 }
 
-fn captions(animation: Animation) -> List<Html> {
-  List.filled_by(animation.plan.stages.size, stage => {
-    shown = caption(animation.plan, stage)
-    animation.during(animation.start_of(stage), animation.end_of(stage), shown)
+fn captions(animation: Animation, survey: Survey) -> List<Html> {
+  List.filled_by(survey.readings.size, stage => {
+    animation.during(animation.start_of(stage), animation.end_of(stage), caption(survey, stage))
   })
 }
 
@@ -123,7 +122,7 @@ fn overhangs(survey: Survey) -> Html {
 pub fn animated(animation: Animation, survey: Survey) -> Html {
   plan = animation.plan
   """
-    {captions(animation)}
+    {captions(animation, survey)}
     <path d='M0 150H{width}M0 330H{width}M170 271H{width}' stroke='#d9cdbd'/>
     <text y='182' font-size='13' font-weight='700'>Clay, in units of 1 mm³</text>
     {clay_bar(animation)}

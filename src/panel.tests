@@ -1,3 +1,4 @@
+import ./plan { Plan }
 import ./playback { Playback }
 import ./reader
 import ./ruler
@@ -57,9 +58,10 @@ test "overhangs that there's no room for are counted" {
 
 // Expects a row in the captions of some steps, and in no other.
 fn expect_row(planned: Plan, label: Str, value: Str, steps: [Step]) {
+  survey = survey_of(planned)
   for at, stage in planned.stages {
     expected: Text? = if steps.has(stage.step) { value } else { none }
-    expect row_value(caption(planned, at).text(), label) == expected
+    expect row_value(caption(survey, at).text(), label) == expected
   }
 }
 
@@ -81,10 +83,26 @@ test "with slurry, the caption of centering gives the grams to weigh out, and no
   expect_row(planned, "Weigh out", "2,635 g", steps)
 }
 
+test "a caption gives the same height, width, wall and thinning as the printed plan" {
+  survey = survey_of(plan.make(each(Sample.all).drawing()))
+  printed = report.text(survey)
+  for at, stage in survey.plan().stages {
+    (markup, title) = (caption(survey, at).into_text(), report.title(survey.plan(), stage.step))
+    line = printed.lines().first_where(other => other.starts_with(title)) else panic("no {title}")
+    cells = line.trim_prefix(title).words().map(cell => "{cell}")
+    shown = ["Aim for a height of", "Width", "Wall", "Thinned by"].filter_map(
+      label => "{(try row_value(markup, label)).cut(' ').0}"
+    )
+
+    // The last two columns are the clay's.
+    expect shown == cells[..cells.size - 2]
+  }
+}
+
 test "no row of a caption is written over another" {
-  planned = plan.make(Lesson.wide_bowl.drawing())
-  for at in 0..planned.stages.size {
-    markup = caption(planned, at).into_text()
+  survey = survey_of(plan.make(Lesson.wide_bowl.drawing()))
+  for at in 0..survey.plan().stages.size {
+    markup = caption(survey, at).into_text()
     rows = markup.split_text("<text x=").list()[1..].map(row => playback.attribute(row, "y"))
     expect Set.of(rows).size == rows.size
   }
@@ -92,8 +110,8 @@ test "no row of a caption is written over another" {
 
 // Throws each pull as a pupil would, on the floor that the plan says to leave.
 fn expect_reachable_pulls(planned: Plan) {
-  (drawing, lines) =
-    (planned.drawing, report.text(survey_of(planned)).lines().map(line => "{line}"))
+  (drawing, survey) = (planned.drawing, survey_of(planned))
+  lines = report.text(survey).lines().map(line => "{line}")
   advice = lines.find_where(line => line.starts_with("Leave the floor")) else panic("no floor")
   is_spread = lines[advice].contains("The picture spreads it")
   (floor, lump) =
@@ -101,7 +119,7 @@ fn expect_reachable_pulls(planned: Plan) {
 
   var last_reach: Text? = none
   for at, stage in planned.stages {
-    reach = row_value(caption(planned, at).text(), "With the full floor")
+    reach = row_value(caption(survey, at).text(), "With the full floor")
     wall = stage.pot.sections[stage.pot.rings.size]
     has_wall = ruler.cylinder_clay(wall, floor, height: floor) < lump
     expect (reach is not none) == (stage.step is :pull(_) and is_spread and has_wall)

@@ -2,11 +2,9 @@
 import unicode
 import ./capacity
 import ./drawing { Drawing, millimeters }
-import ./floors
-import ./gauge
 import ./overhang { Overhang }
 import ./plan { Plan, Step }
-import ./survey { Survey }
+import ./survey { Opening, Survey }
 import ./weighing
 
 pub fn describe(drawing: Drawing) -> Text {
@@ -18,6 +16,10 @@ pub fn describe(drawing: Drawing) -> Text {
 }
 
 pub fn volume(milliliters: Int) -> Text { "{milliliters.with_commas()} ml" }
+
+pub fn grams(whole: Int) -> Text { "{whole.with_commas()} g" }
+
+pub fn percent(share: F64) -> Text { "{share.to_fixed(1)}%" }
 
 fn describe_capacity(plan: Plan) -> Text {
   brimful = "It holds {volume(capacity.to_the_rim(plan))} to the rim"
@@ -51,17 +53,12 @@ pub fn summary(survey: Survey) -> List<Text> {
 
 pub fn weight(clay: Int) -> Text { "about {weighing.nearest_grams(clay).with_commas()} g" }
 
-// Returns none if there's no slurry to allow for.
-pub fn weight_with_slurry(plan: Plan) -> Text? {
-  if plan.drawing.slurry == 0 { return none }
-  "{plan.grams_to_weigh().with_commas()} g"
-}
-
-fn describe_lump(plan: Plan) -> Text {
+fn describe_lump(survey: Survey) -> Text {
+  plan = survey.plan()
   start =
     "Start with {plan.lump.with_commas()} units of clay, {weight(plan.lump)}. A unit is 1 mm³, wet."
-  weighed = weight_with_slurry(plan) else return start
-  "{start}\nWeigh out {weighed}, to allow {plan.drawing.slurry}% for slurry."
+  weighed = survey.after(:center).grams_to_weigh else return start
+  "{start}\nWeigh out {grams(weighed)}, to allow {plan.drawing.slurry}% for slurry."
 }
 
 pub fn title(plan: Plan, step: Step) -> Text {
@@ -78,55 +75,15 @@ pub fn title(plan: Plan, step: Step) -> Text {
   }
 }
 
-// Measures the wall where it's thinnest after a stage, or returns none if it's only roughly formed.
-fn wall(plan: Plan, stage: Int) -> F64? {
-  (step, pot) = (plan.stages[stage].step, plan.stages[stage].pot)
-  match step {
-    :center | :open | :rough_shape => none
-    // The wall is upright, and as thick all the way up.
-    :widen | :pull(_) => F64(pot.sections[plan.profile.wall_start].thickness())
-    :final_shape | :trim_side | :trim_foot | :fire =>
-      gauge.thinnest(pot, plan.profile.wall_start) * plan.scale_at(step)
-  }
-}
-
-// What a ruler would show after a stage, in millimeters, and how much a pull thinned the wall.
-// `floor` is the thickness to leave, in the stages that open the lump.
-pub data Readings { height: Text, width: Text, wall: Text?, thinned: Text?, floor: Text? }
-
-pub fn readings(plan: Plan, stage: Int) -> Readings {
-  (step, pot) = (plan.stages[stage].step, plan.stages[stage].pot)
-  var thinned: Text? = none
-  if step is :pull(_)
-      and wall(plan, stage - 1) is some(before)
-      and wall(plan, stage) is some(after) {
-    thinned = "{(100.0 * (before - after) / before).to_fixed(1)}%"
-  }
-
-  Readings {
-    height: millimeters(pot.height() * plan.scale_at(step)),
-    width: millimeters(F64(2 * pot.widest_radius()) * plan.scale_at(step)),
-    wall: wall(plan, stage).map(thickness => millimeters(thickness)),
-    thinned,
-    floor: if step is :open | :widen { millimeters(plan.drawing.floor_to_leave()) } else { none },
-  }
-}
-
-// Returns the height that a pull reaches on the full floor, if the picture's has spread.
-pub fn full_floor_height(plan: Plan, stage: Int) -> Text? {
-  if plan.stages[stage].step is not :pull(_) or not floors.of(plan).is_spread() { return none }
-  millimeters(try floors.reach_on_full_floor(plan, stage))
-}
-
-fn describe_full_floor(plan: Plan) -> Text {
-  match full_floor_height(plan, plan.stage_of(plan.last_pull())) {
-    some(height) => "With the full floor, the last pull only reaches {height} mm."
+fn describe_full_floor(survey: Survey) -> Text {
+  match survey.after(survey.plan().last_pull()).full_floor_height {
+    some(height) => "With the full floor, the last pull only reaches {millimeters(height)} mm."
     none => "With the full floor, no clay is left for a wall that wide."
   }
 }
 
-fn describe_floor(plan: Plan) -> Text {
-  floor = floors.of(plan)
+fn describe_floor(survey: Survey) -> Text {
+  floor = survey.floors
   var advice = "Leave the floor {millimeters(floor.to_leave)} mm thick when you open it."
   if floor.is_opened_too_deep() {
     advice += " The picture opens it to {millimeters(floor.opened)} mm, which is too thin."
@@ -134,27 +91,15 @@ fn describe_floor(plan: Plan) -> Text {
 
   if floor.is_spread() {
     advice += " The picture spreads it to {millimeters(floor.widened)} mm until shaping."
-    advice += "\n{describe_full_floor(plan)}"
+    advice += "\n{describe_full_floor(survey)}"
   }
 
   advice
 }
 
-// The wet sizes to set a gauge to, in millimeters: the rim's outside width, and the inside's depth.
-pub data Opening { rim: Text, depth: Text }
-
-pub fn opening(plan: Plan) -> Opening {
-  thrown = plan.pot_after(:final_shape)
-  (heights, rim) = (thrown.heights(), thrown.rings.size)
-  Opening {
-    rim: millimeters(F64(2 * thrown.sections[rim].outer)),
-    depth: millimeters(heights[rim] - heights[plan.profile.wall_start]),
-  }
-}
-
-fn describe_opening(plan: Plan) -> Text {
-  Opening { rim, depth } = opening(plan)
-  "Throw the rim {rim} mm wide, and the inside {depth} mm deep."
+fn describe_opening(survey: Survey) -> Text {
+  Opening { rim, depth } = survey.after(:final_shape).opening else panic("shaping gives it")
+  "Throw the rim {millimeters(rim)} mm wide, and the inside {millimeters(depth)} mm deep."
 }
 
 pub fn describe_fit(plan: Plan) -> Text {
@@ -183,23 +128,24 @@ fn overhang_list(survey: Survey) -> Text {
   "Warning: {heading}.\n{flags.map(flag => "  {describe_overhang(flag)}").join("\n")}"
 }
 
-fn stage_table(plan: Plan) -> Text {
+fn stage_row(survey: Survey, at: Int) -> List<Text> {
+  (stage, measured) = (survey.plan().stages[at], survey.readings[at])
+  [
+    title(survey.plan(), stage.step),
+    millimeters(measured.height),
+    millimeters(measured.width),
+    measured.wall.map(millimeters) else "",
+    measured.thinned.map(percent) else "",
+    stage.pot.clay().with_commas(),
+    stage.pot.trimmings.with_commas(),
+  ]
+}
+
+fn stage_table(survey: Survey) -> Text {
   var rows: List<List<Text>> = [
     ["Stage", "Height", "Width", "Wall", "Thinned", "In the pot", "Trimmings"],
   ]
-  for at, stage in plan.stages {
-    measured = readings(plan, at)
-    rows.push([
-      title(plan, stage.step),
-      measured.height,
-      measured.width,
-      measured.wall else "",
-      measured.thinned else "",
-      stage.pot.clay().with_commas(),
-      stage.pot.trimmings.with_commas(),
-    ])
-  }
-
+  for at in 0..survey.readings.size { rows.push(stage_row(survey, at)) }
   unicode.format_table(rows, [:left, :right, :right, :right, :right, :right, :right])
 }
 
@@ -221,12 +167,12 @@ pub fn text(survey: Survey) -> Text {
     {describe(plan.drawing)}
     {summary(survey).join("\n")}
 
-    {describe_lump(plan)}
+    {describe_lump(survey)}
     Lengths are in mm. No pull thins the wall by more than {plan.drawing.thinning}%.
-    {describe_floor(plan)}
-    {describe_opening(plan)}
+    {describe_floor(survey)}
+    {describe_opening(survey)}
 
-    {stage_table(plan)}
+    {stage_table(survey)}
     {describe_fit(plan)}
     {overhang_list(survey)}
     {points}

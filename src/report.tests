@@ -5,17 +5,18 @@ import ./samples { Design, Everyday, survey_of }
 
 test "every printed length is what a plain ruler finds in the clay" (design: Design, pull: u16) {
   planned = plan.make(design.drawing()) catch _ { return }
+  survey = survey_of(planned)
   one_pull = Step.pull(1 + Int(pull) % planned.pull_count())
   for at, stage in planned.stages {
     if stage.step is :pull(_) and stage.step != one_pull { continue }
     shrinkage = if stage.step is :fire { F64(planned.drawing.shrinkage) / 1000.0 } else { 0.0 }
     sides = Sides.of(stage.pot, scale: (1.0 - shrinkage) / 1000.0)
-    printed = readings(planned, at)
-    expect is_rounded(printed.height, sides.outside[sides.outside.size - 1].y)
-    expect is_rounded(printed.width, 2.0 * (sides.outside.map(spot => spot.x).max() else 0.0))
-    expect (printed.wall is none) == (stage.step is :center | :open | :rough_shape)
-    if printed.wall is some(thickness) {
-      expect is_rounded(thickness, sides.thinnest(planned.profile.wall_start))
+    [_, height, width, wall, ..] = stage_row(survey, at) else panic("a row has those columns")
+    expect is_rounded(height, sides.outside[sides.outside.size - 1].y)
+    expect is_rounded(width, 2.0 * (sides.outside.map(spot => spot.x).max() else 0.0))
+    expect wall.is_empty() == (stage.step is :center | :open | :rough_shape)
+    if not wall.is_empty() {
+      expect is_rounded(wall, sides.thinnest(planned.profile.wall_start))
     }
   }
 }
@@ -28,7 +29,9 @@ test "a wall that comes out thinner than it was drawn is printed as it is" {
   // The slices cut across the curve of this belly, which a loose tolerance lets them do.
   planned =
     plan.make(reader.read("wall 20\nshrink 0\ntolerance 5\n0 100\n300 400\n500 100\n900 300"))
-  expect readings(planned, planned.stages.size - 1).wall == "19.6"
+  [_, _, _, wall, ..] =
+    stage_row(survey_of(planned), planned.stages.size - 1) else panic("a row has a wall")
+  expect wall == "19.6"
 }
 
 // Returns the figure that comes after some words in the printed plan.
