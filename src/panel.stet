@@ -120,15 +120,14 @@ fn overhangs(survey: Survey) -> Html {
 }
 
 pub fn animated(animation: Animation, survey: Survey) -> Html {
-  plan = animation.plan
   """
     {captions(animation, survey)}
     <path d='M0 150H{width}M0 330H{width}M170 271H{width}' stroke='#d9cdbd'/>
     <text y='182' font-size='13' font-weight='700'>Clay, in units of 1 mm³</text>
     {clay_bar(animation)}
     {account(animation)}
-    {row(290, "= The lump", plan.lump.with_commas())}
-    {row(310, "", report.weight(plan.lump))}
+    {row(290, "= The lump", animation.plan.lump.with_commas())}
+    {row(310, "", report.lump_weight(survey))}
     {overhangs(survey)}
     """
 }

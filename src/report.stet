@@ -5,7 +5,6 @@ import ./drawing { Drawing, millimeters }
 import ./overhang { Overhang }
 import ./plan { Plan, Step }
 import ./survey { Opening, Survey }
-import ./weighing
 
 pub fn describe(drawing: Drawing) -> Text {
   height = millimeters(F64(drawing.outline.height()))
@@ -30,18 +29,9 @@ fn describe_capacity(plan: Plan) -> Text {
 
 // Returns none if the drawing asked for no sizing.
 fn describe_size(survey: Survey) -> Text? {
-  plan = survey.plan()
   sized = "Sized to {try survey.sized.percent}% of the drawing"
-  ball = plan.drawing.ball else return "{sized}."
-
-  // This is the figure that the plan tells the potter to take from the ball.
-  taken = if plan.drawing.slurry == 0 {
-    weighing.nearest_grams(plan.lump)
-  } else {
-    plan.grams_to_weigh()
-  }
-
-  "{sized}, which leaves {(ball - taken).with_commas()} g of the ball."
+  ball = survey.plan().drawing.ball else return "{sized}."
+  "{sized}, which leaves {grams(ball - survey.weights.to_take())} of the ball."
 }
 
 // Returns the lines that follow the pot's measurements: its capacity, and any size.
@@ -51,13 +41,12 @@ pub fn summary(survey: Survey) -> List<Text> {
   lines
 }
 
-pub fn weight(clay: Int) -> Text { "about {weighing.nearest_grams(clay).with_commas()} g" }
+pub fn lump_weight(survey: Survey) -> Text { "about {grams(survey.weights.lump)}" }
 
 fn describe_lump(survey: Survey) -> Text {
   plan = survey.plan()
-  start =
-    "Start with {plan.lump.with_commas()} units of clay, {weight(plan.lump)}. A unit is 1 mm³, wet."
-  weighed = survey.after(:center).grams_to_weigh else return start
+  start = "Start with {plan.lump.with_commas()} units of clay, {lump_weight(survey)}. A unit is 1 mm³, wet."
+  weighed = survey.weights.with_slurry else return start
   "{start}\nWeigh out {grams(weighed)}, to allow {plan.drawing.slurry}% for slurry."
 }
 

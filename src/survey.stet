@@ -5,6 +5,20 @@ import ./gauge
 import ./overhang { Overhang }
 import ./plan { Plan, Step }
 import ./sizing { Sized }
+import ./weighing
+
+// In grams. `with_slurry` is what to weigh out, and is none if there's no slurry to allow for.
+pub data Weights { lump: Int, with_slurry: Int? }
+
+fn Weights.of(plan: Plan) -> Weights {
+  Weights {
+    lump: weighing.nearest_grams(plan.lump),
+    with_slurry: if plan.drawing.slurry == 0 { none } else { plan.grams_to_weigh() },
+  }
+}
+
+// Returns the figure that the plan tells the potter to take from a ball.
+pub fn Weights.to_take(self) -> Int { @with_slurry else @lump }
 
 // The wet sizes to set a gauge to: the rim's outside width, and the inside's depth.
 pub data Opening { rim: F64, depth: F64 }
@@ -47,18 +61,14 @@ fn opening(plan: Plan, stage: Int) -> Opening {
   }
 }
 
-fn Readings.of(plan: Plan, floor: Floors, stage: Int) -> Readings {
+fn Readings.of(plan: Plan, weights: Weights, floor: Floors, stage: Int) -> Readings {
   (step, pot) = (plan.stages[stage].step, plan.stages[stage].pot)
   Readings {
     height: pot.height() * plan.scale_at(step),
     width: F64(2 * pot.widest_radius()) * plan.scale_at(step),
     wall: wall(plan, stage),
     thinned: if step is :pull(_) { thinned(plan, stage) } else { none },
-    grams_to_weigh: if step is :center and plan.drawing.slurry > 0 {
-      plan.grams_to_weigh()
-    } else {
-      none
-    },
+    grams_to_weigh: if step is :center { weights.with_slurry } else { none },
     floor_to_leave: if step is :open | :widen { floor.to_leave } else { none },
     full_floor_height: if step is :pull(_) and floor.is_spread() {
       floors.reach_on_full_floor(plan, stage)
@@ -72,6 +82,7 @@ fn Readings.of(plan: Plan, floor: Floors, stage: Int) -> Readings {
 // `readings` has an item for each of the plan's stages.
 pub data Survey {
   sized: Sized,
+  weights: Weights,
   floors: Floors,
   readings: List<Readings>,
   overhangs: List<Overhang>,
@@ -79,10 +90,10 @@ pub data Survey {
 
 pub fn Survey.of(take sized: Sized) -> Survey {
   plan = sized.plan
-  floor = floors.of(plan)
-  readings = List.filled_by(plan.stages.size, stage => Readings.of(plan, floor, stage))
+  (weights, floor) = (Weights.of(plan), floors.of(plan))
+  readings = List.filled_by(plan.stages.size, stage => Readings.of(plan, weights, floor, stage))
   overhangs = overhang.find(plan.drawing)
-  Survey { sized, floors: floor, readings, overhangs }
+  Survey { sized, weights, floors: floor, readings, overhangs }
 }
 
 pub fn Survey.plan(self) -> read Plan { @sized.plan }
