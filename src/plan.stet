@@ -93,6 +93,11 @@ pub fn Plan.grams_to_weigh(self) -> Int {
   claim is_enough(result, @drawing.slurry, @lump)
   claim not is_enough(result - 1, @drawing.slurry, @lump)
 
+  // So nobody is told to weigh out more than a ball that's enough.
+  claim every ball: Int {
+    if is_enough(ball, @drawing.slurry, @lump) { result <= ball }
+  }
+
   weighing.ball_for(@lump, @drawing.slurry)
 }
 

@@ -130,9 +130,6 @@ pub fn choose(drawing: Drawing) -> Sized {
     capacity.below_headroom(result.plan) >= asked
   }
 
-  // Nobody is told to weigh out more than the ball.
-  claim if succeeds and drawing.ball is some(ball) { result.plan.grams_to_weigh() <= ball }
-
   // It's filled to the headroom that was asked for, and allows for the slurry that was given.
   claim if succeeds { result.plan.drawing.headroom == drawing.headroom }
   claim if succeeds { result.plan.drawing.slurry == drawing.slurry }
