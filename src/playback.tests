@@ -139,6 +139,8 @@ pub fn volume(shape: [F64]) -> F64 {
 // The file gives positions to a hundredth of a pixel, so each may be out by this much either way.
 pub const rounding = 0.005_001
 
+pub fn is_about_at(shown: Spot, spot: Spot) -> Bool { shown.distance_to(spot) <= 2.0 * rounding }
+
 // Returns the most that rounding a shape's corners can have changed its volume.
 pub fn volume_rounding(shape: [F64]) -> F64 {
   var surface = 0.0
