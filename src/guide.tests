@@ -123,7 +123,7 @@ fn expect_true_guides(planned: Plan) {
   (drawing, picture) = (planned.drawing, picture_of(planned))
   [wet, fired] = guides(picture) else panic("there are two guides")
 
-  // No number is painted over by a mark, or by the level's line in the fired pot.
+  // No number is painted over by a mark, or by the waterline in the fired pot.
   for number in from_each_number(wet.marks) { expect_uncovered(number, "overhang") }
   above = picture.cut_text(fired.marks).1 else panic("the marks are in the picture")
   for number in from_each_number(fired.marks) {

@@ -7,6 +7,7 @@ import server/scenarios { CommandResult, read_file, read_file_bytes, run_command
 import ./samples { Lesson, Sample }
 
 const plans: [(Str, Str)] = embed "../test/plans/"
+const readme: Str = embed "../README.md"
 
 const cup = "name Cup\nwall 5\nshrink 12\n0 30\n80 40\n"
 const beaker = "name Beaker\nwall 6\nshrink 12\nfoot 0\n0 45\n150 45\n"
@@ -54,6 +55,13 @@ test "the plan is printed, and the picture is saved" with scenarios {
 test "each lesson's pot gets its whole plan" with scenarios {
   lesson = each(Lesson.all)
   expect_plan(lesson.file(), whole_plan(lesson.name))
+}
+
+test "the README's example has the drawing in examples/, and the plan that it prints" {
+  for shown in [noodle_bowl, whole_plan("noodle_bowl")] {
+    indented = shown.lines().map(line => if line.is_empty() { "" } else { "    {line}" })
+    expect readme.contains("\n\n{indented.join("\n")}\n\n")
+  }
 }
 
 test "a foot with no room for a hollow is left solid, so no stage hollows it" with scenarios {
